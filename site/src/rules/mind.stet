@@ -1,0 +1,109 @@
+// What one bird believes, and when that sends it diving for cover. A Mind knows nothing of the
+// world but what its bird is told through `hear`, `see_theft` and `think`.
+import ./opinion { Loudness, Opinion, Trust, first_trust, full_trust, full_voice }
+import ./species { Species, species_count }
+import ./ticks { ticks_per_second }
+
+// A bird stays in cover for this long after its last reason to be there.
+pub const fear_ticks = 3 * ticks_per_second
+
+// An alarm that arrives this soon after the bird saw the eagle still counts as true.
+const memory_ticks = 3 * ticks_per_second
+
+// Doubt is on the same scale as trust. A bird whose doubt is 300 dives at one nearby call from any
+// species that it trusts by more than 300.
+pub type Doubt = Int where 1 <= it <= full_trust
+type Fear = Int where 0 <= it <= fear_ticks
+type Memory = Int where 0 <= it <= memory_ticks
+
+pub type Mind {
+  opinions: [Opinion; species_count],
+  pub readonly doubt: Doubt,
+  fear: Fear = 0,
+  eagle_memory: Memory = 0,
+}
+
+pub fn Mind.new(doubt: Doubt) -> Mind {
+  claim result.doubt == doubt and not result.is_afraid() and not result.knows_of_eagle()
+  claim every species: Species { result.trust_in(species) == first_trust }
+  claim not result.is_alert() and result.alarm() == 0
+
+  Mind { opinions: [Opinion(); species_count], doubt }
+}
+
+pub fn Mind.opinion_of(self, species: Species) -> Opinion { @opinions[Int(species)] }
+
+pub fn Mind.trust_in(self, species: Species) -> Trust { @opinions[Int(species)].trust }
+
+// A bird makes for cover, and stays there, for just as long as it's afraid.
+pub fn Mind.is_afraid(self) -> Bool { @fear > 0 }
+
+pub fn Mind.knows_of_eagle(self) -> Bool { @eagle_memory > 0 }
+
+// Any alarm makes a bird look up, even one that it doesn't believe.
+pub fn Mind.is_alert(self) -> Bool { @opinions.any(opinion => opinion.awaits_eagle()) }
+
+// The weight of all the calls that the bird hears now.
+pub fn Mind.alarm(self) -> Int { @opinions.sum(opinion => opinion.weight()) }
+
+// Hearing a call changes no trust, and by itself frightens nobody.
+pub fn Mind.hear(edit self, voice: Species, loudness: Loudness) {
+  claim @trust_in(voice) == old @trust_in(voice)
+  claim @opinion_of(voice).awaits_eagle() and @opinion_of(voice).din >= loudness
+  claim differ_only_about(voice, self, old self)
+
+  @opinions[Int(voice)].hear(loudness)
+}
+
+pub fn Mind.see_theft(edit self, thief: Species) {
+  claim @trust_in(thief) < old @trust_in(thief) or @trust_in(thief) == 0
+  claim differ_only_about(thief, self, old self)
+
+  @opinions[Int(thief)].resent_theft()
+}
+
+spec fn differ_only_about(species: Species, a: Mind, b: Mind) -> Bool {
+  identical(a, Mind { ..b, opinions: a.opinions }) and every other: Species {
+    other == species or a.opinion_of(other) == b.opinion_of(other)
+  }
+}
+
+// Lets a tick pass, and returns true if the bird dives for cover.
+pub fn Mind.think(edit self, sees_eagle: Bool) -> Bool {
+  // A bird in the open dives just when it sees the eagle, or the calls outweigh its doubt.
+  spec calls = (old @opinions).sum(heard => heard.din * heard.trust / full_voice)
+  spec has_reason = sees_eagle or calls > old @doubt
+  claim result == (has_reason and not old @is_afraid())
+  claim result == (@is_afraid() and not old @is_afraid())
+  claim @doubt == old @doubt
+
+  // No bird is left in the open with the eagle in sight, however little it trusts. None is scared
+  // off its food by silence or by callers that it has given up on, and none hides for ever.
+  claim if sees_eagle { @is_afraid() }
+  claim if result and not sees_eagle {
+    any heard in old @opinions { heard.din > 0 and heard.trust > 0 }
+  }
+
+  claim if not has_reason { @fear == max(old @fear - 1, 0) }
+
+  // Trust moves only on an alarm that this bird heard, by whether this bird saw the eagle.
+  claim @eagle_memory == if sees_eagle { memory_ticks } else { max(old @eagle_memory - 1, 0) }
+  claim every species: Species {
+    is_fair_verdict(old @opinion_of(species), @opinion_of(species), @knows_of_eagle())
+  }
+
+  was_afraid = @is_afraid()
+  @fear = if sees_eagle or @alarm() > @doubt { fear_ticks } else { max(@fear - 1, 0) }
+  @eagle_memory = if sees_eagle { memory_ticks } else { max(@eagle_memory - 1, 0) }
+
+  knows_of_eagle = @knows_of_eagle()
+  for edit opinion in @opinions { opinion.review(knows_of_eagle) }
+
+  @is_afraid() and not was_afraid
+}
+
+spec fn is_fair_verdict(earlier: Opinion, later: Opinion, saw_eagle: Bool) -> Bool {
+  should_rise = earlier.awaits_eagle() and saw_eagle and earlier.trust < full_trust
+  should_fall = earlier.patience == 1 and not saw_eagle and earlier.trust > 0
+  (later.trust > earlier.trust) == should_rise and (later.trust < earlier.trust) == should_fall
+}

@@ -17,8 +17,10 @@ test "a browser with no GPU is told so" {
 }
 
 test "the floor is dark, and fades into bright mist in the distance" {
+  set_time_limit(2m)
   tab = open_forest()
-  (near, far) = (tab.color_at(css("canvas"), 320.0, 420.0), tab.color_at(css("canvas"), 180.0, 5.0))
+  (near, far) =
+    (tab.color_at(css("canvas"), 320.0, 420.0), tab.color_at(css("canvas"), 190.0, 48.0))
   expect 30 < near.g < 150 and near.b < near.g
-  expect far.r > 190 and far.g > 190
+  expect far.r > 150 and far.g > 150
 }

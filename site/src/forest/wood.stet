@@ -4,7 +4,7 @@ import shading { Vec2, saturate }
 import ./ground { between, is_within }
 
 const trunk_count = 15
-const bush_count = 44
+const bush_count = 38
 
 pub data Trunk { at: Vec2, radius: F32 }
 pub data Bush { at: Vec2, radius: F32 }
@@ -17,7 +17,7 @@ pub fn Wood.new(edit rng: Rng) -> Wood {
 
   Wood {
     trunks: places[..trunk_count].map(at => Trunk { at, radius: between(edit rng, 1.3, 3.2) }),
-    bushes: places[trunk_count..].map(at => Bush { at, radius: between(edit rng, 6, 9) }),
+    bushes: places[trunk_count..].map(at => Bush { at, radius: between(edit rng, 6, 10) }),
   }
 }
 

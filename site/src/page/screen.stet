@@ -2,22 +2,30 @@
 import browser
 import gpu
 import graphics
+import random
+import ../forest/wood { Wood }
 import ../picture/camera { Camera }
 import ../picture/picture { Scenery }
 
 var canvas: HTMLCanvasElement? = none
 var lacks_gpu = false
 var camera = Camera()
+var wood = plant_wood()
 
 // This is none whenever there's no GPU to hold it.
 var scenery: Scenery? = none
+
+fn plant_wood() -> Wood {
+  var rng = random.new(1)
+  Wood(edit rng)
+}
 
 // A browser may take its GPU away, as after a long sleep, and then have none for a while.
 task find_gpu {
   loop {
     @lacks_gpu = not await gpu.start()
     if not @lacks_gpu {
-      @scenery = Scenery()
+      @scenery = Scenery(@wood)
       await gpu.lost()
       @scenery = none
     }
@@ -32,7 +40,7 @@ task play {
     if @canvas is some(canvas) and @scenery is some(scenery) {
       graphics.resize_to_display(canvas)
       @camera.resize(F32(max(canvas.width, 1)) / F32(max(canvas.height, 1)))
-      picture.draw(canvas, scenery, @camera.shown(), F32(now / 1000.0))
+      picture.draw(canvas, @wood, scenery, @camera.shown(), F32(now / 1000.0))
     }
   }
 }

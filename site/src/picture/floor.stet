@@ -1,8 +1,9 @@
 // The forest floor: moss and bare earth, with drifts of fallen leaves.
 import gpu
-import graphics { Fragment, RenderPass }
+import graphics { RenderPass }
 import math { tau }
-import shading { Quad, Rgb, Rgba, Vec2, direction, noise, random, rgb, smoothstep, vec2 }
+import shading { Quad, Rgb, Vec2, direction, noise, random, rgb, smoothstep, vec2 }
+import ./foliage
 import ./light
 import ./stage { Scene, to_ground, to_stage }
 
@@ -44,17 +45,14 @@ fn soil_color(place: Vec2) -> Rgb {
   rgb(0.06, 0.048, 0.022).mix(moss, mossiness(place)) * (0.75 + tufts * 0.5)
 }
 
-fn FallenLeaf.color_at(self, pixel: Fragment) -> Rgba {
-  at = pixel.uv * 2 - 1
-  midrib = smoothstep(0.15, 0, at.y.abs())
-  (@color * (1 + at.y * 0.2 - midrib * 0.25)).with_alpha(
-    smoothstep(0, 0.25, 1 - at.x * at.x - at.y.abs())
-  )
-}
-
 pub fn draw(edit pass: RenderPass, leaves: gpu.Buffer<FallenLeaf>, scene: Scene) {
   pass.fill(pixel => soil_color(to_ground(pixel.position_2d())))
-  pass.draw_quads(leaves, :alpha, leaf => leaf.quad, (pixel, leaf) => leaf.color_at(pixel))
+  pass.draw_quads(
+    leaves,
+    :alpha,
+    leaf => leaf.quad,
+    (pixel, leaf) => foliage.leaf_color(leaf.color, pixel),
+  )
   pass.fill_with_alpha(
     :multiply,
     pixel => light.daylight(to_ground(pixel.position_2d()), scene).opaque(),

@@ -19,7 +19,7 @@ pub fn daylight(place: Vec2, scene: Scene) -> Rgb {
 // golden toward the sun, which is beyond the top left corner.
 pub fn mist(point: Vec2, distance: F32) -> Rgba {
   color = rgb(0.1, 0.24, 0.24).mix(rgb(0.95, 0.85, 0.45), nearness_to_sun(point))
-  color.with_alpha(smoothstep(300, 790, distance).powi(3) * 0.95)
+  color.with_alpha(smoothstep(300, 730, distance).powi(4) * 0.95)
 }
 
 pub fn through_mist(color: Rgb, point: Vec2, distance: F32) -> Rgb {

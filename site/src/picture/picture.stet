@@ -2,22 +2,41 @@
 import browser
 import gpu
 import graphics { Frame, RenderPass }
+import random
 import shading { Camera2d, black, transparent }
+import ../forest/wood { Trunk, Wood }
 import ./floor { FallenLeaf }
+import ./foliage { Leaf }
 import ./light
 import ./stage { Scene }
+import ./trunks
 
 // The things that never move, which are sent to the GPU once.
-pub type Scenery { fallen_leaves: gpu.Buffer<FallenLeaf> }
+pub type Scenery {
+  fallen_leaves: gpu.Buffer<FallenLeaf>,
+  undergrowth: gpu.Buffer<Leaf>,
+  bushes: gpu.Buffer<Leaf>,
+  trunks: gpu.Buffer<Trunk>,
+  boughs: gpu.Buffer<Leaf>,
+}
 
-pub fn Scenery.new() -> Scenery { Scenery { fallen_leaves: floor.fallen_leaves() } }
+pub fn Scenery.new(wood: Wood) -> Scenery {
+  var rng = random.new(1)
+  Scenery {
+    fallen_leaves: floor.fallen_leaves(),
+    undergrowth: foliage.undergrowth(edit rng),
+    bushes: foliage.bushes(wood, edit rng),
+    trunks: trunks.with_distant_ones(wood),
+    boughs: foliage.boughs(edit rng),
+  }
+}
 
-pub fn draw(canvas: HTMLCanvasElement, scenery: Scenery, camera: Camera2d, time: F32) {
+pub fn draw(canvas: HTMLCanvasElement, wood: Wood, scenery: Scenery, camera: Camera2d, time: F32) {
   var frame = Frame.new(canvas)
   scene = Scene { time, pixel: camera.size.y / F32(frame.height) }
   layers = frame.render_to_texture(frame.width, frame.height, transparent, (edit pass) => {
     pass.camera = camera
-    draw_layers(edit pass, scenery, scene)
+    draw_layers(edit pass, wood, scenery, scene)
   })
 
   frame.render_to_screen(black, (edit pass) => {
@@ -29,7 +48,13 @@ pub fn draw(canvas: HTMLCanvasElement, scenery: Scenery, camera: Camera2d, time:
   })
 }
 
-fn draw_layers(edit pass: RenderPass, scenery: Scenery, scene: Scene) {
+fn draw_layers(edit pass: RenderPass, wood: Wood, scenery: Scenery, scene: Scene) {
   floor.draw(edit pass, scenery.fallen_leaves, scene)
+  trunks.draw_shadows(edit pass, scenery.trunks)
+  foliage.draw_shadows(edit pass, wood)
   pass.fill_with_alpha(:alpha, pixel => light.mist_on_ground(pixel.position_2d()))
+  foliage.draw(edit pass, scenery.undergrowth, scene)
+  foliage.draw(edit pass, scenery.bushes, scene)
+  trunks.draw(edit pass, scenery.trunks, scene)
+  foliage.draw(edit pass, scenery.boughs, scene)
 }

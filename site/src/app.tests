@@ -1,15 +1,10 @@
-import test_tabs { BrowserTab, css, open_blank_tab, open_tab, wait }
+import shading { vec2 }
+import test_tabs { css, open_tab, wait }
+import ./forest/forest { Forest }
+import ./looking { color_at, look, open_forest, pixel_of, shows_near }
+import ./rules/species { Species }
 
 with test_tabs
-
-fn open_forest() -> BrowserTab {
-  tab = open_blank_tab()
-  tab.add_gpu()
-  tab.resize(640, 440)
-  tab.visit("/")
-  wait(50ms)
-  tab
-}
 
 test "a browser with no GPU is told so" {
   tab = open_tab("/")
@@ -19,8 +14,22 @@ test "a browser with no GPU is told so" {
 test "the floor is dark, and fades into bright mist in the distance" {
   set_time_limit(2m)
   tab = open_forest()
-  (near, far) =
-    (tab.color_at(css("canvas"), 320.0, 420.0), tab.color_at(css("canvas"), 190.0, 48.0))
+  look(tab)
+  (near, far) = (color_at(tab, vec2(480, 650)), color_at(tab, vec2(285, 72)))
   expect 30 < near.g < 150 and near.b < near.g
   expect far.r > 150 and far.g > 150
+}
+
+test "birds are drawn where they stand, in their species' colors" {
+  set_time_limit(2m)
+  tab = open_forest()
+  look(tab)
+  birds = Forest(1).birds.sorted_by(bird => bird.body.at.y)
+  for species in Species.all {
+    nearest = birds.filter(bird => bird.species == species)[..10]
+    seen = nearest.count(bird => shows_near(tab, pixel_of(bird.body.at, 1.4), species))
+
+    // A few are behind a bush, a trunk or another bird.
+    expect seen >= 6
+  }
 }

@@ -41,6 +41,17 @@ pub fn Wood.clear_of_trunks(self, at: Vec2, clearance: F32) -> Vec2 {
   pushed_out(at, trunk.at, trunk.radius + clearance)
 }
 
+// Moves a place out from under any bush, and away from any trunk.
+pub fn Wood.in_the_open(self, at: Vec2) -> Vec2 {
+  bush = @nearest_bush(at)
+  clearance = bush.radius + 2
+  if is_within(at, bush.at, clearance) {
+    pushed_out(at, bush.at, clearance)
+  } else {
+    @clear_of_trunks(at, 4)
+  }
+}
+
 fn pushed_out(at: Vec2, center: Vec2, radius: F32) -> Vec2 {
   center + ((at - center).normalize() else Vec2 { x: 1, y: 0 }) * radius
 }

@@ -4,7 +4,10 @@ import gpu
 import graphics { Frame, RenderPass }
 import random
 import shading { Camera2d, black, transparent }
+import ../forest/forest { Forest }
 import ../forest/wood { Trunk, Wood }
+import ../rules/ticks { tick_seconds }
+import ./birds { Figure }
 import ./floor { FallenLeaf }
 import ./foliage { Leaf }
 import ./light
@@ -31,12 +34,18 @@ pub fn Scenery.new(wood: Wood) -> Scenery {
   }
 }
 
-pub fn draw(canvas: HTMLCanvasElement, wood: Wood, scenery: Scenery, camera: Camera2d, time: F32) {
+// How the forest is being looked at. Frames fall between ticks, and `blend` says where, from 0
+// to 1.
+pub data Viewing { camera: Camera2d, blend: F32 }
+
+pub fn draw(canvas: HTMLCanvasElement, forest: Forest, scenery: Scenery, viewing: Viewing) {
   var frame = Frame.new(canvas)
+  camera = viewing.camera
+  time = (F32(forest.now) + viewing.blend) * tick_seconds
   scene = Scene { time, pixel: camera.size.y / F32(frame.height) }
   layers = frame.render_to_texture(frame.width, frame.height, transparent, (edit pass) => {
     pass.camera = camera
-    draw_layers(edit pass, wood, scenery, scene)
+    draw_layers(edit pass, forest, scenery, viewing, scene)
   })
 
   frame.render_to_screen(black, (edit pass) => {
@@ -48,12 +57,24 @@ pub fn draw(canvas: HTMLCanvasElement, wood: Wood, scenery: Scenery, camera: Cam
   })
 }
 
-fn draw_layers(edit pass: RenderPass, wood: Wood, scenery: Scenery, scene: Scene) {
+fn draw_layers(
+  edit pass: RenderPass,
+  forest: Forest,
+  scenery: Scenery,
+  viewing: Viewing,
+  scene: Scene,
+) {
+  figures = gpu.Buffer.of(
+    List.filled_by(forest.birds.size, k => Figure.of(forest.birds[k], k, viewing.blend))
+  )
+
   floor.draw(edit pass, scenery.fallen_leaves, scene)
   trunks.draw_shadows(edit pass, scenery.trunks)
-  foliage.draw_shadows(edit pass, wood)
+  foliage.draw_shadows(edit pass, forest.wood)
   pass.fill_with_alpha(:alpha, pixel => light.mist_on_ground(pixel.position_2d()))
   foliage.draw(edit pass, scenery.undergrowth, scene)
+  birds.draw_shadows(edit pass, figures)
+  birds.draw(edit pass, figures, scene)
   foliage.draw(edit pass, scenery.bushes, scene)
   trunks.draw(edit pass, scenery.trunks, scene)
   foliage.draw(edit pass, scenery.boughs, scene)

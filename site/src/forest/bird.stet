@@ -1,0 +1,63 @@
+// One bird, and what it does with itself.
+import random { Rng }
+import shading { Vec2, direction, vec2 }
+import ../rules/mind { Mind }
+import ../rules/species { Species }
+import ./body { Body }
+import ./flock { species_of_member, spot_of_member }
+import ./ground { between, is_within }
+import ./wood { Wood }
+
+const longest_hop: F32 = 8
+
+// `spot` is its usual place, measured from the middle of its flock. `pause` is how many more ticks
+// it will stay where it is.
+pub data Bird {
+  species: Species,
+  flock: Int,
+  mind: Mind,
+  body: Body,
+  spot: Vec2,
+  pause: Int = 0,
+  has_insect: Bool = false,
+}
+
+pub fn Bird.new(member: Int, flock: Int, flock_at: Vec2, edit rng: Rng) -> Bird {
+  spot = spot_of_member(member).rotate(direction(F32(flock))) + small_step(edit rng) / 2
+  var body = Body(ground.keep_inside(flock_at + spot))
+  body.head_for(ground.keep_inside(body.at + small_step(edit rng)), :hopping)
+  mind = Mind(rng.between(110, 380))
+  Bird { species: species_of_member(member), flock, mind, body, spot, pause: rng.below(40) }
+}
+
+fn small_step(edit rng: Rng) -> Vec2 { vec2(between(edit rng, -2, 2), between(edit rng, -2, 2)) }
+
+// A feeding bird hops, pecks, and sometimes finds an insect, which takes a while to swallow.
+pub fn Bird.feed(edit self, flock_at: Vec2, wood: Wood, edit rng: Rng) {
+  if not @finish_pause() { return }
+
+  @pause = rng.between(25, 75)
+  @has_insect = not @has_insect and rng.chance(0.3)
+  if not @has_insect { @go_to_spot(flock_at, wood, edit rng) }
+}
+
+// A sentinel flits from post to post around its flock.
+pub fn Bird.keep_watch(edit self, flock_at: Vec2, wood: Wood, edit rng: Rng) {
+  if not @finish_pause() { return }
+
+  @pause = rng.between(60, 180)
+  @spot = @spot.rotate(direction(between(edit rng, -0.9, 0.9)))
+  @go_to_spot(flock_at, wood, edit rng)
+}
+
+// Counts off a tick of the pause, if the bird is standing, and says whether it's over.
+fn Bird.finish_pause(edit self) -> Bool {
+  if not @body.has_arrived() { return false }
+  @pause -= 1
+  @pause <= 0
+}
+
+fn Bird.go_to_spot(edit self, flock_at: Vec2, wood: Wood, edit rng: Rng) {
+  goal = ground.keep_inside(wood.in_the_open(flock_at + @spot + small_step(edit rng)))
+  @body.head_for(goal, if is_within(goal, @body.at, longest_hop) { :hopping } else { :flying })
+}

@@ -1,0 +1,21 @@
+import ../rules/species { Species }
+import ./ground { is_within }
+
+fn run_for(edit forest: Forest, seconds: Int) {
+  for _ in 0..seconds * 30 { forest.tick() }
+}
+
+test "there are thousands of birds, and few of them are sentinels" {
+  birds = Forest(1).birds
+  counts = Species.all.map(species => birds.count(bird => bird.species == species))
+  expect counts == [42, 42, 168, 1260, 1288]
+}
+
+test "birds keep up with their flock as it drifts, and find insects" {
+  var forest = Forest(1, flock_count: 1)
+  start = forest.flocks[0].at
+  run_for(edit forest, 120)
+  expect not is_within(forest.flocks[0].at, start, 10)
+  expect forest.birds.all(bird => is_within(bird.body.at, forest.flocks[0].at, 55))
+  expect 20 < forest.birds.count(bird => bird.has_insect) < 70
+}

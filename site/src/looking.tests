@@ -1,0 +1,50 @@
+// Helpers for the tests that open the page on a GPU and look at its picture.
+import shading { Vec2, vec2 }
+import test_tabs { BrowserTab, TestColor, css, open_blank_tab, wait }
+import ./rules/species { Species }
+
+// The canvas shows the whole stage, at three pixels to a unit. Drawing is slow in a test, so it's
+// only on while the test looks.
+pub fn open_forest() -> BrowserTab {
+  tab = open_blank_tab()
+  tab.add_gpu()
+  tab.resize(960, 660)
+  tab.visit("/")
+  tab.set_gpu_drawing(false)
+  tab
+}
+
+pub fn look(tab: BrowserTab) {
+  tab.set_gpu_drawing(true)
+  wait(34ms)
+  tab.set_gpu_drawing(false)
+}
+
+// Where a place should be drawn. This is worked out by hand, and shares nothing with the page.
+pub fn pixel_of(place: Vec2, height: F32 = 0) -> Vec2 {
+  vec2(480 + 1170 * place.x / place.y, 1170 * (215 - height) / place.y - 330)
+}
+
+pub fn color_at(tab: BrowserTab, pixel: Vec2) -> TestColor {
+  tab.color_at(css("canvas"), F64(pixel.x), F64(pixel.y))
+}
+
+// The species that has this color, if any does. Nothing in the scenery is as bright.
+pub fn species_colored(color: TestColor) -> Species? {
+  TestColor { r, g, b, .. } = color
+  if min(r, min(g, b)) > 160 and g >= r and g >= b { return :warbler }
+  if b > 150 and b > r and r > g + 10 { return :drongo }
+  if b > 150 and b >= g and g > r + 15 { return :tit }
+  if r > 170 and r > g + 40 and g < b + 35 { return :shrike }
+  if r > 180 and r > g and g > b + 35 { return :babbler }
+  none
+}
+
+// The colors of the 25 pixels around a point.
+pub fn colors_near(tab: BrowserTab, pixel: Vec2) -> List<TestColor> {
+  List.filled_by(25, k => color_at(tab, pixel + vec2(F32(k % 5 - 2), F32(k / 5 - 2))))
+}
+
+pub fn shows_near(tab: BrowserTab, pixel: Vec2, species: Species) -> Bool {
+  colors_near(tab, pixel).count(color => species_colored(color) == species) >= 3
+}

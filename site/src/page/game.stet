@@ -1,0 +1,19 @@
+// The forest that the page shows, and the passing of its time.
+import ../forest/forest { Forest }
+import ../rules/ticks { tick_seconds }
+
+pub var forest = Forest(1)
+
+// The time that has passed since the last tick, in seconds.
+var unspent: F32 = 0
+
+// How far it is to the next tick, from 0 to 1.
+pub fn blend() -> F32 { @unspent / tick_seconds }
+
+pub fn advance(seconds: F32) {
+  @unspent += seconds
+  while @unspent >= tick_seconds {
+    @forest.tick()
+    @unspent -= tick_seconds
+  }
+}

@@ -2,34 +2,26 @@
 import gpu
 import graphics { RenderPass }
 import math { tau }
-import shading { Quad, Rgb, Vec2, direction, noise, random, rgb, smoothstep, vec2 }
-import ./foliage
+import shading { Rgb, Vec2, direction, noise, random, rgb, smoothstep, vec2 }
+import ./foliage { Leaf }
 import ./light
 import ./stage { Scene, to_ground, to_stage }
 
 const leaf_count = 30_000
 
-pub data FallenLeaf { quad: Quad, color: Rgb }
-
-pub fn fallen_leaves() -> gpu.Buffer<FallenLeaf> {
+pub fn fallen_leaves() -> gpu.Buffer<Leaf> {
   gpu.Buffer.of(List.filled_by(leaf_count, k => k * 8).filter_map(fallen_leaf))
 }
 
 // Few leaves lie on the moss, so this is none for most that would.
-fn fallen_leaf(seed: Int) -> FallenLeaf? {
+fn fallen_leaf(seed: Int) -> Leaf? {
   place = to_ground(vec2(random(seed) * 330 - 165, random(seed + 1).pow(1.3) * 225))
   if random(seed + 2) < mossiness(place) * 0.93 { return none }
 
   length = direction(random(seed + 3) * tau) * (0.6 + random(seed + 4) * 0.7)
-  center = to_stage(place)
-  quad = Quad {
-    center,
-    across: to_stage(place + length) - center,
-    down: to_stage(place + length.perpendicular() * 0.5) - center,
-  }
-
+  base = to_stage(place - length)
   color = rgb(0.075, 0.045, 0.018).mix(rgb(0.16, 0.1, 0.028), random(seed + 5).powi(2))
-  FallenLeaf { quad, color }
+  Leaf { base, span: to_stage(place + length) - base, breadth: 0.45, color, sway: 0 }
 }
 
 fn mossiness(place: Vec2) -> F32 {
@@ -45,14 +37,9 @@ fn soil_color(place: Vec2) -> Rgb {
   rgb(0.06, 0.048, 0.022).mix(moss, mossiness(place)) * (0.75 + tufts * 0.5)
 }
 
-pub fn draw(edit pass: RenderPass, leaves: gpu.Buffer<FallenLeaf>, scene: Scene) {
+pub fn draw(edit pass: RenderPass, leaves: gpu.Buffer<Leaf>, scene: Scene) {
   pass.fill(pixel => soil_color(to_ground(pixel.position_2d())))
-  pass.draw_quads(
-    leaves,
-    :alpha,
-    leaf => leaf.quad,
-    (pixel, leaf) => foliage.leaf_color(leaf.color, pixel),
-  )
+  foliage.draw(edit pass, leaves, scene)
   pass.fill_with_alpha(
     :multiply,
     pixel => light.daylight(to_ground(pixel.position_2d()), scene).opaque(),

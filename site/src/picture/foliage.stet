@@ -1,6 +1,6 @@
 // Bushes, ferns, grass and the boughs overhead, which are all made of the same swaying leaf.
 import gpu
-import graphics { Fragment, RenderPass }
+import graphics { RenderPass }
 import math { pi }
 import random { Rng }
 import shading {
@@ -11,8 +11,9 @@ import ../forest/wood { Bush, Wood }
 import ./light
 import ./stage { Scene, quad_on_ground, scale_at, to_ground, to_stage }
 
-// `span` runs from the leaf's base to its tip, on the stage. `breadth` is a share of its length.
-pub data Leaf { base: Vec2, span: Vec2, breadth: F32, color: Rgb }
+// `span` runs from the leaf's base to its tip, on the stage. `breadth` is a share of its length,
+// and `sway` is the angle that the wind turns it by.
+pub data Leaf { base: Vec2, span: Vec2, breadth: F32, color: Rgb, sway: F32 = 0.14 }
 
 // A leaf of the plant at `root`. `offset` and `span` are in the ground's units, with y downward.
 fn leaf_of(root: Vec2, offset: Vec2, span: Vec2, breadth: F32, color: Rgb) -> Leaf {
@@ -110,25 +111,38 @@ pub fn boughs(edit rng: Rng) -> gpu.Buffer<Leaf> {
 
 fn Leaf.quad(self, scene: Scene) -> Quad {
   gust = sin(scene.time * 0.6 - @base.x * 0.03) * 0.5 + 0.6
-  half = @span.rotate(direction(sin(scene.time * 2.3 + @base.x * 0.7 + @base.y) * gust * 0.14)) / 2
+  half = @span.rotate(direction(sin(scene.time * 2.3 + @base.x * 0.7 + @base.y) * gust * @sway)) / 2
   Quad { center: @base + half, across: half, down: half.perpendicular() * @breadth }
 }
 
-// The outline and shading of any leaf, whether it's growing or has fallen.
-pub fn leaf_color(color: Rgb, pixel: Fragment) -> Rgba {
-  at = pixel.uv * 2 - 1
+// `at` runs from -1 to 1, along the leaf and across it.
+fn leaf_color(color: Rgb, at: Vec2) -> Rgba {
   midrib = smoothstep(0.15, 0, at.y.abs())
   (color * (1 + at.y * 0.2 - midrib * 0.25)).with_alpha(
     smoothstep(0, 0.25, 1 - at.x * at.x - at.y.abs())
   )
 }
 
+const corners: [Vec2; 6] = [
+  vec2(-1, -1), vec2(1, -1), vec2(-1, 1), vec2(-1, 1), vec2(1, -1), vec2(1, 1),
+]
+
+// All the leaves go in one list of triangles, because tens of thousands of separate quads take
+// seconds on the software GPU that tests use.
 pub fn draw(edit pass: RenderPass, leaves: gpu.Buffer<Leaf>, scene: Scene) {
-  pass.draw_quads(
-    leaves,
+  camera = pass.camera
+  pass.draw(
+    :triangles,
+    leaves.size * 6,
+    1,
     :alpha,
-    leaf => leaf.quad(scene),
-    (pixel, leaf) => leaf_color(leaf.color, pixel),
+    (vertex, _) => {
+      (leaf, corner) = (leaves.items()[u32(vertex) / 6], corners[u32(vertex) % 6])
+      quad = leaf.quad(scene)
+      point = quad.center + quad.across * corner.x + quad.down * corner.y
+      (camera.project(point), (leaf.color, corner))
+    },
+    (_, (color, at), _) => leaf_color(color, at),
   )
 }
 

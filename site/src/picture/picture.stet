@@ -8,7 +8,7 @@ import ../forest/forest { Forest }
 import ../forest/wood { Trunk, Wood }
 import ../rules/ticks { tick_seconds }
 import ./birds { Figure }
-import ./floor { FallenLeaf }
+import ./floor
 import ./foliage { Leaf }
 import ./light
 import ./stage { Scene }
@@ -16,7 +16,7 @@ import ./trunks
 
 // The things that never move, which are sent to the GPU once.
 pub type Scenery {
-  fallen_leaves: gpu.Buffer<FallenLeaf>,
+  fallen_leaves: gpu.Buffer<Leaf>,
   undergrowth: gpu.Buffer<Leaf>,
   bushes: gpu.Buffer<Leaf>,
   trunks: gpu.Buffer<Trunk>,

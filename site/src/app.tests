@@ -33,3 +33,17 @@ test "birds are drawn where they stand, in their species' colors" {
     expect seen >= 6
   }
 }
+
+test "the eagle's shadow comes to the pointer, and goes when that's let go" {
+  set_time_limit(4m)
+  tab = open_forest()
+  tab.point_at(css("canvas"), 520.0, 340.0)
+  tab.pointer_down()
+  wait(750ms)
+  look(tab)
+  expect color_at(tab, vec2(520, 340)).g < 50
+  tab.pointer_up()
+  wait(1s)
+  look(tab)
+  expect color_at(tab, vec2(520, 340)).g > 70
+}

@@ -1,4 +1,5 @@
 // One bird, and what it does with itself.
+import math { tau }
 import random { Rng }
 import shading { Vec2, direction, vec2 }
 import ../rules/mind { Mind }
@@ -10,6 +11,8 @@ import ./wood { Wood }
 
 const longest_hop: F32 = 8
 
+pub type Activity = foraging | sheltering
+
 // `spot` is its usual place, measured from the middle of its flock. `pause` is how many more ticks
 // it will stay where it is.
 pub data Bird {
@@ -18,6 +21,7 @@ pub data Bird {
   mind: Mind,
   body: Body,
   spot: Vec2,
+  activity: Activity = :foraging,
   pause: Int = 0,
   has_insect: Bool = false,
 }
@@ -32,8 +36,42 @@ pub fn Bird.new(member: Int, flock: Int, flock_at: Vec2, edit rng: Rng) -> Bird 
 
 fn small_step(edit rng: Rng) -> Vec2 { vec2(between(edit rng, -2, 2), between(edit rng, -2, 2)) }
 
+pub fn Bird.is_hidden(self) -> Bool { @activity == :sheltering and @body.has_arrived() }
+
+// How far off it would notice the eagle. A bird with its head down sees very little, and a
+// frightened one searches the whole sky, which is how it finds out whether an alarm was true.
+pub fn Bird.sight(self) -> F32 {
+  if @mind.is_afraid() { 115 } else if @species.is_sentinel { 60 } else { 15 }
+}
+
+pub fn Bird.dive(edit self, wood: Wood, edit rng: Rng) {
+  bush = wood.nearest_bush(@body.at)
+  perch =
+    direction(between(edit rng, 0, tau)) * (between(edit rng, 0, 1).sqrt() * bush.radius * 0.85)
+  @body.head_for(bush.at + perch, :darting)
+  (@activity, @pause, @has_insect) = (:sheltering, rng.between(1, 60), false)
+}
+
+// Gets on with whatever it's doing, for a tick.
+pub fn Bird.act(edit self, flock_at: Vec2, wood: Wood, edit rng: Rng) {
+  match @activity {
+    :sheltering => @wait_in_cover(flock_at, wood, edit rng)
+    :foraging if @species.is_sentinel => @keep_watch(flock_at, wood, edit rng)
+    :foraging => @feed(flock_at, wood, edit rng)
+  }
+
+  @body.tick()
+}
+
+fn Bird.wait_in_cover(edit self, flock_at: Vec2, wood: Wood, edit rng: Rng) {
+  if @mind.is_afraid() or not @finish_pause() { return }
+
+  (@activity, @pause) = (:foraging, rng.between(10, 50))
+  @go_to_spot(flock_at, wood, edit rng)
+}
+
 // A feeding bird hops, pecks, and sometimes finds an insect, which takes a while to swallow.
-pub fn Bird.feed(edit self, flock_at: Vec2, wood: Wood, edit rng: Rng) {
+fn Bird.feed(edit self, flock_at: Vec2, wood: Wood, edit rng: Rng) {
   if not @finish_pause() { return }
 
   @pause = rng.between(25, 75)
@@ -42,7 +80,7 @@ pub fn Bird.feed(edit self, flock_at: Vec2, wood: Wood, edit rng: Rng) {
 }
 
 // A sentinel flits from post to post around its flock.
-pub fn Bird.keep_watch(edit self, flock_at: Vec2, wood: Wood, edit rng: Rng) {
+fn Bird.keep_watch(edit self, flock_at: Vec2, wood: Wood, edit rng: Rng) {
   if not @finish_pause() { return }
 
   @pause = rng.between(60, 180)

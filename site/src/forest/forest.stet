@@ -1,6 +1,7 @@
 // The whole living forest. It has no pictures in it, so it runs the same in a test as on the page.
 import random { Rng }
 import ./bird { Bird }
+import ./eagle { Eagle }
 import ./flock { Flock, flock_size }
 import ./wood { Wood }
 
@@ -8,6 +9,7 @@ pub type Forest {
   pub readonly wood: Wood,
   pub readonly flocks: List<Flock>,
   pub readonly birds: List<Bird>,
+  pub eagle: Eagle = Eagle(),
   pub readonly now: Int = 0,
   rng: Rng,
 }
@@ -27,18 +29,14 @@ pub fn Forest.new(seed: Int, flock_count: Size = 14) -> Forest {
 pub fn Forest.tick(edit self) {
   @now += 1
   flock.drift(edit @flocks, edit @rng)
+  @eagle.tick(@wood)
   @move_birds()
 }
 
 fn Forest.move_birds(edit self) {
   for edit bird in @birds {
-    flock_at = @flocks[bird.flock].at
-    if bird.species.is_sentinel {
-      bird.keep_watch(flock_at, @wood, edit @rng)
-    } else {
-      bird.feed(flock_at, @wood, edit @rng)
-    }
-
-    bird.body.tick()
+    sees_eagle = @eagle.is_seen_from(bird.body.at, bird.sight(), @wood)
+    if bird.mind.think(sees_eagle) { bird.dive(@wood, edit @rng) }
+    bird.act(@flocks[bird.flock].at, @wood, edit @rng)
   }
 }

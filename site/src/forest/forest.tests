@@ -19,3 +19,18 @@ test "birds keep up with their flock as it drifts, and find insects" {
   expect forest.birds.all(bird => is_within(bird.body.at, forest.flocks[0].at, 55))
   expect 20 < forest.birds.count(bird => bird.has_insect) < 70
 }
+
+test "birds hide in bushes from the eagle, and come out when it has gone" {
+  var forest = Forest(1, flock_count: 1)
+  forest.eagle.steer(forest.flocks[0].at)
+  run_for(edit forest, 8)
+  hidden = forest.birds.filter(bird => bird.is_hidden())
+  expect hidden.size > 150
+  for bird in hidden {
+    expect forest.wood.bushes.any(bush => is_within(bird.body.at, bush.at, bush.radius))
+  }
+
+  forest.eagle.leave()
+  run_for(edit forest, 8)
+  expect forest.birds.count(bird => bird.is_hidden()) == 0
+}

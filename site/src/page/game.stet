@@ -1,4 +1,5 @@
 // The forest that the page shows, and the passing of its time.
+import shading { Vec2 }
 import ../forest/forest { Forest }
 import ../rules/ticks { tick_seconds }
 
@@ -17,3 +18,7 @@ pub fn advance(seconds: F32) {
     @unspent -= tick_seconds
   }
 }
+
+pub fn steer_eagle(to: Vec2) { @forest.eagle.steer(to) }
+
+pub fn release_eagle() { @forest.eagle.leave() }

@@ -3,13 +3,16 @@ import browser
 import gpu
 import graphics
 
+import shading { vec2 }
 import ../picture/camera { Camera }
 import ../picture/picture { Scenery, Viewing }
+import ../picture/stage { to_ground }
 import ./game
 
 var surface: HTMLCanvasElement? = none
 var lacks_gpu = false
 var camera = Camera()
+var is_steering = false
 
 // This is none whenever there's no GPU to hold it.
 var scenery: Scenery? = none
@@ -51,8 +54,27 @@ fn draw() {
   })
 }
 
+fn steer(event: PointerEvent) {
+  uv = vec2(F32(event.x / max(event.width, 1.0)), F32(event.y / max(event.height, 1.0)))
+  @is_steering = true
+  game.steer_eagle(to_ground(@camera.point_at(uv)))
+}
+
+fn let_go() {
+  @is_steering = false
+  game.release_eagle()
+}
+
 pub view Screen() {
-  <canvas role="img" aria-label="A sunlit forest floor" on.mount={@surface = element}></canvas>
+  <canvas
+    role="img"
+    aria-label="Flocks of birds feeding on a forest floor. Hold and drag to fly the eagle over them."
+    on.mount={@surface = element}
+    on.pointerdown={steer(event)}
+    on.pointermove={if @is_steering { steer(event) }}
+    on.pointerup={let_go()}
+    on.pointercancel={let_go()}
+  ></canvas>
   if @lacks_gpu {
     <p class="alert" role="alert">"This page needs a browser that has WebGPU."</p>
   }

@@ -11,8 +11,9 @@ import ./stage { Scene, quad_on_ground, scale_at, to_stage }
 
 pub const insect_color = rgb(1.3, 3, 0.25)
 const feet: F32 = 0.48
+const perch_height: F32 = 1.6
 
-pub type Pose = pecking | upright | hopping | flying
+pub type Pose = pecking | upright | hopping | flying | peeking
 
 // `seed` is from 0 to 1, and keeps the birds from moving in step.
 pub data Figure {
@@ -29,7 +30,7 @@ pub data Figure {
 pub fn Figure.of(bird: Bird, number: Int, blend: F32) -> Figure {
   Figure {
     at: bird.body.was_at.mix(bird.body.at, blend),
-    height: bird.body.height,
+    height: if bird.is_hidden() { perch_height } else { bird.body.height },
     facing: bird.body.facing,
     pose: pose_of(bird),
     species: u32(Int(bird.species)),
@@ -39,6 +40,7 @@ pub fn Figure.of(bird: Bird, number: Int, blend: F32) -> Figure {
 }
 
 fn pose_of(bird: Bird) -> Pose {
+  if bird.is_hidden() { return :peeking }
   match bird.body.gait {
     :flying | :darting => :flying
     :hopping => :hopping
@@ -87,6 +89,11 @@ fn Figure.color_at(self, point: Vec2, scene: Scene) -> Rgba {
   color = paint(color, plumage.wing, @wing(point, scene), blur)
   if @has_insect {
     color = paint(color, insect_color, circle(point, beak_tip, 0.09), blur)
+  }
+
+  // The leaves hide all of a bird in a bush but its head.
+  if @pose == :peeking {
+    color *= smoothstep(0.5, 0.25, (point - head - vec2(0.1, 0)).length())
   }
 
   veil = light.mist(to_stage(@at), @at.y)

@@ -8,6 +8,7 @@ import ../forest/forest { Forest }
 import ../forest/wood { Trunk, Wood }
 import ../rules/ticks { tick_seconds }
 import ./birds { Figure }
+import ./eagle_shadow
 import ./floor
 import ./foliage { Leaf }
 import ./light
@@ -64,18 +65,24 @@ fn draw_layers(
   viewing: Viewing,
   scene: Scene,
 ) {
-  figures = gpu.Buffer.of(
-    List.filled_by(forest.birds.size, k => Figure.of(forest.birds[k], k, viewing.blend))
-  )
+  figures = List.filled_by(forest.birds.size, k => Figure.of(forest.birds[k], k, viewing.blend))
+  in_the_open = gpu.Buffer.of(figures.filter(figure => figure.pose != :peeking))
+  in_bushes = gpu.Buffer.of(figures.filter(figure => figure.pose == :peeking))
 
-  floor.draw(edit pass, scenery.fallen_leaves, scene)
-  trunks.draw_shadows(edit pass, scenery.trunks)
-  foliage.draw_shadows(edit pass, forest.wood)
-  pass.fill_with_alpha(:alpha, pixel => light.mist_on_ground(pixel.position_2d()))
-  foliage.draw(edit pass, scenery.undergrowth, scene)
-  birds.draw_shadows(edit pass, figures)
-  birds.draw(edit pass, figures, scene)
+  draw_ground(edit pass, forest.wood, scenery, scene)
+  birds.draw_shadows(edit pass, in_the_open)
+  birds.draw(edit pass, in_the_open, scene)
   foliage.draw(edit pass, scenery.bushes, scene)
+  birds.draw(edit pass, in_bushes, scene)
+  eagle_shadow.draw(edit pass, forest.eagle, viewing.blend, scene)
   trunks.draw(edit pass, scenery.trunks, scene)
   foliage.draw(edit pass, scenery.boughs, scene)
+}
+
+fn draw_ground(edit pass: RenderPass, wood: Wood, scenery: Scenery, scene: Scene) {
+  floor.draw(edit pass, scenery.fallen_leaves, scene)
+  trunks.draw_shadows(edit pass, scenery.trunks)
+  foliage.draw_shadows(edit pass, wood)
+  pass.fill_with_alpha(:alpha, pixel => light.mist_on_ground(pixel.position_2d()))
+  foliage.draw(edit pass, scenery.undergrowth, scene)
 }

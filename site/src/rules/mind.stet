@@ -26,7 +26,7 @@ pub type Mind {
 pub fn Mind.new(doubt: Doubt) -> Mind {
   claim result.doubt == doubt and not result.is_afraid() and not result.knows_of_eagle()
   claim every species: Species { result.trust_in(species) == first_trust }
-  claim not result.is_alert() and result.alarm() == 0
+  claim every opinion in result.opinions { opinion.din == 0 and not opinion.awaits_eagle() }
 
   Mind { opinions: [Opinion(); species_count], doubt }
 }
@@ -39,9 +39,6 @@ pub fn Mind.trust_in(self, species: Species) -> Trust { @opinions[Int(species)].
 pub fn Mind.is_afraid(self) -> Bool { @fear > 0 }
 
 pub fn Mind.knows_of_eagle(self) -> Bool { @eagle_memory > 0 }
-
-// Any alarm makes a bird look up, even one that it doesn't believe.
-pub fn Mind.is_alert(self) -> Bool { @opinions.any(opinion => opinion.awaits_eagle()) }
 
 // The weight of all the calls that the bird hears now.
 pub fn Mind.alarm(self) -> Int { @opinions.sum(opinion => opinion.weight()) }

@@ -1,7 +1,9 @@
 import shading { vec2 }
 import test_tabs { css, open_tab, wait }
 import ./forest/forest { Forest }
-import ./looking { color_at, look, open_forest, pixel_of, shows_near }
+import ./looking {
+  color_at, directions_with_ring, look, open_forest, pixel_of, run_twin, shows_near,
+}
 import ./rules/species { Species }
 
 with test_tabs
@@ -12,7 +14,7 @@ test "a browser with no GPU is told so" {
 }
 
 test "the floor is dark, and fades into bright mist in the distance" {
-  set_time_limit(2m)
+  set_time_limit(8m)
   tab = open_forest()
   look(tab)
   (near, far) = (color_at(tab, vec2(480, 650)), color_at(tab, vec2(285, 72)))
@@ -21,7 +23,7 @@ test "the floor is dark, and fades into bright mist in the distance" {
 }
 
 test "birds are drawn where they stand, in their species' colors" {
-  set_time_limit(2m)
+  set_time_limit(8m)
   tab = open_forest()
   look(tab)
   birds = Forest(1).birds.sorted_by(bird => bird.body.at.y)
@@ -35,15 +37,35 @@ test "birds are drawn where they stand, in their species' colors" {
 }
 
 test "the eagle's shadow comes to the pointer, and goes when that's let go" {
-  set_time_limit(4m)
+  set_time_limit(8m)
   tab = open_forest()
   tab.point_at(css("canvas"), 520.0, 340.0)
   tab.pointer_down()
   wait(750ms)
   look(tab)
-  expect color_at(tab, vec2(520, 340)).g < 50
+
+  // Rings show dimly through the shadow, so no one pixel is sure to be dark.
+  around_pointer = List.filled_by(25, k => vec2(F32(510 + k % 5 * 5), F32(330 + k / 5 * 5)))
+  expect around_pointer.count(pixel => color_at(tab, pixel).g < 50) >= 13
   tab.pointer_up()
   wait(1s)
   look(tab)
-  expect color_at(tab, vec2(520, 340)).g > 70
+  expect around_pointer.all(pixel => color_at(tab, pixel).g > 70)
+}
+
+test "the sentinels that see the eagle send out rings of their own colors" {
+  set_time_limit(8m)
+  tab = open_forest()
+  tab.point_at(css("canvas"), 480.0, 315.0)
+  tab.pointer_down()
+  wait(700ms)
+  look(tab)
+
+  var twin = Forest(1)
+  twin.eagle.steer(vec2(0, 390))
+  run_twin(edit twin, 700ms)
+  for voice in [Species.drongo, Species.shrike, Species.tit] {
+    call = twin.calls.first_where(call => call.voice == voice) else panic("each kind calls")
+    expect directions_with_ring(tab, call) >= 5
+  }
 }

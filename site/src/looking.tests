@@ -1,6 +1,8 @@
 // Helpers for the tests that open the page on a GPU and look at its picture.
-import shading { Vec2, vec2 }
+import shading { Vec2, direction, vec2 }
 import test_tabs { BrowserTab, TestColor, css, open_blank_tab, wait }
+import ./forest/call { Call }
+import ./forest/forest { Forest }
 import ./rules/species { Species }
 
 // The canvas shows the whole stage, at three pixels to a unit. Drawing is slow in a test, so it's
@@ -47,4 +49,18 @@ pub fn colors_near(tab: BrowserTab, pixel: Vec2) -> List<TestColor> {
 
 pub fn shows_near(tab: BrowserTab, pixel: Vec2, species: Species) -> Bool {
   colors_near(tab, pixel).count(color => species_colored(color) == species) >= 3
+}
+
+// The page's forest always starts from the same seed, so a test can run a twin of it to learn where
+// things should be.
+pub fn run_twin(edit twin: Forest, time: Duration) {
+  for _ in 0..time.ms() * 30 / 1000 { twin.tick() }
+}
+
+// In how many of eight directions a call's ring is found, in the color of its voice.
+pub fn directions_with_ring(tab: BrowserTab, call: Call) -> Int {
+  List.filled_by(8, k => direction(F32(k) * 0.785)).count(outward => {
+    places = List.filled_by(11, k => call.from + outward * (call.radius() + F32(k) * 0.5 - 1))
+    places.any(place => species_colored(color_at(tab, pixel_of(place))) == call.voice)
+  })
 }

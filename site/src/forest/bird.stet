@@ -5,8 +5,10 @@ import shading { Vec2, direction, vec2 }
 import ../rules/mind { Mind }
 import ../rules/species { Species }
 import ./body { Body }
-import ./flock { species_of_member, spot_of_member }
+import ./call { Call, Motive }
+import ./flock { Flock, flock_size, species_of_member, spot_of_member }
 import ./ground { between, is_within }
+import ./voice { Voice }
 import ./wood { Wood }
 
 const longest_hop: F32 = 8
@@ -16,9 +18,11 @@ pub type Activity = foraging | sheltering
 // `spot` is its usual place, measured from the middle of its flock. `pause` is how many more ticks
 // it will stay where it is.
 pub data Bird {
+  number: Int,
   species: Species,
   flock: Int,
   mind: Mind,
+  voice: Voice,
   body: Body,
   spot: Vec2,
   activity: Activity = :foraging,
@@ -26,12 +30,15 @@ pub data Bird {
   has_insect: Bool = false,
 }
 
-pub fn Bird.new(member: Int, flock: Int, flock_at: Vec2, edit rng: Rng) -> Bird {
+// Birds are numbered through the whole forest, a flock at a time.
+pub fn Bird.new(number: Int, flocks: [Flock], edit rng: Rng) -> Bird {
+  (flock, member) = (number / flock_size, number % flock_size)
+  species = species_of_member(member)
   spot = spot_of_member(member).rotate(direction(F32(flock))) + small_step(edit rng) / 2
-  var body = Body(ground.keep_inside(flock_at + spot))
+  var body = Body(ground.keep_inside(flocks[flock].at + spot))
   body.head_for(ground.keep_inside(body.at + small_step(edit rng)), :hopping)
   mind = Mind(rng.between(110, 380))
-  Bird { species: species_of_member(member), flock, mind, body, spot, pause: rng.below(40) }
+  Bird { number, species, flock, mind, voice: Voice(species), body, spot, pause: rng.below(40) }
 }
 
 fn small_step(edit rng: Rng) -> Vec2 { vec2(between(edit rng, -2, 2), between(edit rng, -2, 2)) }
@@ -42,6 +49,19 @@ pub fn Bird.is_hidden(self) -> Bool { @activity == :sheltering and @body.has_arr
 // frightened one searches the whole sky, which is how it finds out whether an alarm was true.
 pub fn Bird.sight(self) -> F32 {
   if @mind.is_afraid() { 115 } else if @species.is_sentinel { 60 } else { 15 }
+}
+
+pub fn Bird.listen(edit self, calls: [Call]) {
+  for call in calls {
+    if call.reaches(@body) and call.caller != @number {
+      @mind.hear(call.voice, call.loudness())
+      @voice.hear(call.voice)
+    }
+  }
+}
+
+pub fn Bird.cry(self, motive: Motive) -> Call {
+  Call { caller: @number, voice: @species, motive, from: @body.at }
 }
 
 pub fn Bird.dive(edit self, wood: Wood, edit rng: Rng) {

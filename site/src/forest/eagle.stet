@@ -34,8 +34,9 @@ pub fn Eagle.leave(edit self) { @plan = :tour([]) }
 
 pub fn Eagle.is_present(self) -> Bool { @nearness >= visible_nearness }
 
-pub fn Eagle.is_seen_from(self, eye: Vec2, sight: F32, wood: Wood) -> Bool {
-  @is_present() and is_within(eye, @at, sight) and wood.has_clear_view(eye, @at)
+pub fn Eagle.distance_if_seen(self, eye: Vec2, sight: F32, wood: Wood) -> F32? {
+  is_seen = @is_present() and is_within(eye, @at, sight) and wood.has_clear_view(eye, @at)
+  if is_seen { (@at - eye).length() } else { none }
 }
 
 pub fn Eagle.tick(edit self, wood: Wood) {

@@ -34,3 +34,14 @@ test "birds hide in bushes from the eagle, and come out when it has gone" {
   run_for(edit forest, 8)
   expect forest.birds.count(bird => bird.is_hidden()) == 0
 }
+
+fn mean_trust(birds: [Bird], species: Species) -> Int {
+  birds.sum(bird => bird.mind.trust_in(species)) / birds.size
+}
+
+test "real attacks build trust in every sentinel" {
+  var forest = Forest(1, flock_count: 1)
+  forest.eagle.steer(forest.flocks[0].at)
+  run_for(edit forest, 12)
+  expect mean_trust(forest.birds, each(Species.drongo, Species.shrike, Species.tit)) > 850
+}

@@ -27,17 +27,20 @@ pub data Figure {
 }
 
 // `blend` is how far the picture is from the last tick to the present one.
-pub fn Figure.of(bird: Bird, number: Int, blend: F32) -> Figure {
+pub fn Figure.of(bird: Bird, blend: F32) -> Figure {
   Figure {
     at: bird.body.was_at.mix(bird.body.at, blend),
     height: if bird.is_hidden() { perch_height } else { bird.body.height },
     facing: bird.body.facing,
     pose: pose_of(bird),
     species: u32(Int(bird.species)),
-    seed: F32(number * 37 % 101) / 101,
+    seed: F32(bird.number * 37 % 101) / 101,
     has_insect: bird.has_insect,
   }
 }
+
+// Most of the birds in a bush are too deep in it to be seen.
+pub fn Figure.peeks_out(self) -> Bool { @pose == :peeking and @seed < 0.25 }
 
 fn pose_of(bird: Bird) -> Pose {
   if bird.is_hidden() { return :peeking }

@@ -1,12 +1,12 @@
 // The eagle's shadow, which is wide and faint while it's high, and sharpens as it comes down.
 import gpu
 import graphics { RenderPass }
-import shading { Rgba, Vec2, direction, mix, rgb, sin, vec2, white }
+import shading { Rgba, Vec2, direction, mix, rgb, sin, vec2 }
 import ../forest/eagle { Eagle }
 import ./shapes { coverage, taper }
 import ./stage { Scene, quad_on_ground, to_ground }
 
-const half_span: F32 = 24
+const half_span: F32 = 29
 
 data Shadow { at: Vec2, heading: Vec2, nearness: F32, size: F32 }
 
@@ -51,7 +51,7 @@ fn Shadow.color_at(self, place: Vec2, scene: Scene) -> Rgba {
   distance =
     outline(vec2(offset.dot(@heading), offset.cross(@heading)), sin(scene.time * 4) * 0.35 + 0.3)
   depth = coverage(distance, mix(0.25, 0.025, @nearness)) * @nearness
-  white.mix(rgb(0.05, 0.055, 0.12), depth).opaque()
+  rgb(0.001, 0.002, 0.008).with_alpha(depth * 0.95)
 }
 
 pub fn draw(edit pass: RenderPass, eagle: Eagle, blend: F32, scene: Scene) {
@@ -64,7 +64,7 @@ pub fn draw(edit pass: RenderPass, eagle: Eagle, blend: F32, scene: Scene) {
 
   pass.draw_quads(
     gpu.Buffer.of([shadow]),
-    :multiply,
+    :alpha,
     cast => quad_on_ground(cast.at, cast.size * 1.3),
     (pixel, cast) => cast.color_at(to_ground(pixel.position_2d()), scene),
   )

@@ -12,6 +12,7 @@ import ./eagle_shadow
 import ./floor
 import ./foliage { Leaf }
 import ./light
+import ./rings
 import ./stage { Scene }
 import ./trunks
 
@@ -65,12 +66,13 @@ fn draw_layers(
   viewing: Viewing,
   scene: Scene,
 ) {
-  figures = List.filled_by(forest.birds.size, k => Figure.of(forest.birds[k], k, viewing.blend))
+  figures = forest.birds.map(bird => Figure.of(bird, viewing.blend))
   in_the_open = gpu.Buffer.of(figures.filter(figure => figure.pose != :peeking))
-  in_bushes = gpu.Buffer.of(figures.filter(figure => figure.pose == :peeking))
+  in_bushes = gpu.Buffer.of(figures.filter(figure => figure.peeks_out()))
 
   draw_ground(edit pass, forest.wood, scenery, scene)
   birds.draw_shadows(edit pass, in_the_open)
+  rings.draw(edit pass, forest.calls, viewing.blend)
   birds.draw(edit pass, in_the_open, scene)
   foliage.draw(edit pass, scenery.bushes, scene)
   birds.draw(edit pass, in_bushes, scene)

@@ -1,0 +1,40 @@
+// An alarm call, which spreads as a ring. A bird hears it once, as the ring passes.
+import shading { Vec2 }
+import ../rules/opinion { Loudness, full_voice }
+import ../rules/species { Species }
+import ../rules/ticks { tick_seconds }
+import ./body { Body }
+import ./ground { is_within }
+
+// This is faster than any bird, so none can get back outside a ring.
+pub const ring_growth: F32 = 46 * tick_seconds
+
+// Why a bird called. The viewer is shown this, but a listener can't tell.
+pub type Motive = sighting | hearsay
+
+// `age` is in ticks.
+pub data Call { caller: Int, voice: Species, motive: Motive, from: Vec2, age: Int = 0 }
+
+pub table range_of(voice: Species) -> F32 {
+  :drongo or :shrike => 56
+  :tit               => 50
+  :babbler           => 48
+  :warbler           => 26
+}
+
+pub fn Call.radius(self) -> F32 { radius_at(@age) }
+
+fn radius_at(age: Int) -> F32 { F32(age) * ring_growth }
+
+pub fn Call.has_faded(self) -> Bool { @radius() > range_of(@voice) }
+
+// Whether the ring has overtaken this body in the last tick.
+pub fn Call.reaches(self, body: Body) -> Bool {
+  is_within(body.at, @from, @radius())
+    and (@age == 1 or not is_within(body.was_at, @from, radius_at(@age - 1)))
+}
+
+// It falls to 40% of a full voice at the edge of its range.
+pub fn Call.loudness(self) -> Loudness {
+  (F32(full_voice) * (1 - 0.6 * @radius() / range_of(@voice))).to_int_clamped(1, full_voice)
+}

@@ -1,0 +1,42 @@
+// Each alarm is a glowing ring on the ground, in the color of the voice that it's in.
+import gpu
+import graphics { Fragment, RenderPass }
+import shading { Rgb, Rgba, Vec2, exp, smoothstep }
+import ../forest/call { Call, Motive, range_of, ring_growth }
+import ./plumage
+import ./stage { quad_on_ground, to_ground }
+
+// `progress` runs from 0 to 1 as the ring spreads.
+data Ring { center: Vec2, radius: F32, progress: F32, color: Rgb, motive: Motive }
+
+fn Ring.of(call: Call, blend: F32) -> Ring {
+  radius = call.radius() + blend * ring_growth
+  Ring {
+    center: call.from,
+    radius,
+    progress: radius / range_of(call.voice),
+    color: plumage.color_of(call.voice),
+    motive: call.motive,
+  }
+}
+
+// A bright line leads, and a rippling wash of color trails behind it.
+fn Ring.color_at(self, pixel: Fragment) -> Rgba {
+  offset = to_ground(pixel.position_2d()) - @center
+  behind = @radius - offset.length()
+  thickness: F32 = if @motive == :hearsay { 0.16 } else { 0.32 }
+  blur = pixel.width_of(near => (to_ground(near.position_2d()) - @center).length())
+  line = smoothstep(thickness + blur * 0.6, thickness - blur * 0.6, behind.abs())
+  wash = exp(-max(behind * 0.3, behind * -1.5)) * (0.15 + (behind * 2.2).cos() * 0.05)
+  strength = max(line, wash) * smoothstep(1, 0.55, @progress)
+  (@color * (strength * (0.9 + line * 0.6))).with_alpha(strength * 0.8)
+}
+
+pub fn draw(edit pass: RenderPass, calls: [Call], blend: F32) {
+  pass.draw_quads(
+    gpu.Buffer.of(calls.map(call => Ring.of(call, blend))),
+    :premultiplied,
+    ring => quad_on_ground(ring.center, ring.radius + 3),
+    (pixel, ring) => ring.color_at(pixel),
+  )
+}

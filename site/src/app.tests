@@ -2,7 +2,8 @@ import shading { vec2 }
 import test_tabs { css, open_tab, wait }
 import ./forest/forest { Forest }
 import ./looking {
-  color_at, directions_with_ring, look, open_forest, pixel_of, run_twin, shows_near,
+  color_at, colors_near, directions_with_ring, is_insect_green, look, open_forest, pixel_of,
+  run_twin, shows_near,
 }
 import ./rules/species { Species }
 
@@ -53,7 +54,7 @@ test "the eagle's shadow comes to the pointer, and goes when that's let go" {
   expect around_pointer.all(pixel => color_at(tab, pixel).g > 70)
 }
 
-test "the sentinels that see the eagle send out rings of their own colors" {
+test "sentinels that see the eagle send out rings of their own colors, and insects fly up" {
   set_time_limit(8m)
   tab = open_forest()
   tab.point_at(css("canvas"), 480.0, 315.0)
@@ -68,4 +69,7 @@ test "the sentinels that see the eagle send out rings of their own colors" {
     call = twin.calls.first_where(call => call.voice == voice) else panic("each kind calls")
     expect directions_with_ring(tab, call) >= 5
   }
+
+  insects = twin.insects.in_sight[..8].map(insect => pixel_of(insect.at(), insect.height()))
+  expect insects.count(pixel => colors_near(tab, pixel).any(is_insect_green)) >= 6
 }

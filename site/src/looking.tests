@@ -64,3 +64,7 @@ pub fn directions_with_ring(tab: BrowserTab, call: Call) -> Int {
     places.any(place => species_colored(color_at(tab, pixel_of(place))) == call.voice)
   })
 }
+
+pub fn is_insect_green(color: TestColor) -> Bool {
+  color.g > 225 and color.g > color.r + 10 and color.g > color.b + 50
+}

@@ -8,6 +8,7 @@ import ./body { Body }
 import ./call { Call, Motive }
 import ./flock { Flock, flock_size, species_of_member, spot_of_member }
 import ./ground { between, is_within }
+import ./insects { Insects }
 import ./voice { Voice }
 import ./wood { Wood }
 
@@ -64,7 +65,9 @@ pub fn Bird.cry(self, motive: Motive) -> Call {
   Call { caller: @number, voice: @species, motive, from: @body.at }
 }
 
-pub fn Bird.dive(edit self, wood: Wood, edit rng: Rng) {
+pub fn Bird.dive(edit self, wood: Wood, edit insects: Insects, edit rng: Rng) {
+  if @has_insect { insects.drop_at(@body.at, edit rng) }
+
   bush = wood.nearest_bush(@body.at)
   perch =
     direction(between(edit rng, 0, tau)) * (between(edit rng, 0, 1).sqrt() * bush.radius * 0.85)

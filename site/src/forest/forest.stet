@@ -5,6 +5,7 @@ import ./call { Call }
 import ./eagle { Eagle }
 import ./flock { Flock, flock_size }
 import ./ground { is_within }
+import ./insects { Insects }
 import ./wood { Wood }
 
 pub type Forest {
@@ -13,6 +14,7 @@ pub type Forest {
   pub readonly birds: List<Bird>,
   pub eagle: Eagle = Eagle(),
   pub readonly calls: List<Call> = [],
+  pub readonly insects: Insects = Insects(),
   pub readonly now: Int = 0,
   rng: Rng,
 }
@@ -30,6 +32,7 @@ pub fn Forest.tick(edit self) {
   @now += 1
   flock.drift(edit @flocks, edit @rng)
   @eagle.tick(@wood)
+  @insects.tick()
   for edit call in @calls { call.age += 1 }
   @calls.retain(call => not call.has_faded())
   @move_birds()
@@ -41,7 +44,7 @@ fn Forest.move_birds(edit self) {
     bird.listen(calls_by_flock[bird.flock])
     eagle_distance = @eagle.distance_if_seen(bird.body.at, bird.sight(), @wood)
     dives = bird.mind.think(eagle_distance is not none)
-    if dives { bird.dive(@wood, edit @rng) }
+    if dives { bird.dive(@wood, edit @insects, edit @rng) }
     if bird.voice.tick(eagle_distance, dives, edit @rng) is some(motive) {
       @calls.push(bird.cry(motive))
     }

@@ -4,12 +4,12 @@ import gpu
 import graphics { RenderPass }
 import shading { Quad, Rgba, Vec2, gray, rgb, sin, smoothstep, transparent, vec2, white }
 import ../forest/bird { Bird }
+import ./falling_insects { insect_color }
 import ./light
 import ./plumage { Plumage, plumages }
 import ./shapes { circle, coverage, paint, taper }
 import ./stage { Scene, quad_on_ground, scale_at, to_stage }
 
-pub const insect_color = rgb(1.3, 3, 0.25)
 const feet: F32 = 0.48
 const perch_height: F32 = 1.6
 

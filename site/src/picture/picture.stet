@@ -9,6 +9,7 @@ import ../forest/wood { Trunk, Wood }
 import ../rules/ticks { tick_seconds }
 import ./birds { Figure }
 import ./eagle_shadow
+import ./falling_insects
 import ./floor
 import ./foliage { Leaf }
 import ./light
@@ -77,6 +78,7 @@ fn draw_layers(
   foliage.draw(edit pass, scenery.bushes, scene)
   birds.draw(edit pass, in_bushes, scene)
   eagle_shadow.draw(edit pass, forest.eagle, viewing.blend, scene)
+  falling_insects.draw(edit pass, forest.insects.in_sight, scene)
   trunks.draw(edit pass, scenery.trunks, scene)
   foliage.draw(edit pass, scenery.boughs, scene)
 }

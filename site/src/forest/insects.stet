@@ -1,0 +1,53 @@
+// The insects that diving birds let go of. The ledger decides what becomes of each, and this adds
+// where it is.
+import math { tau }
+import random { Rng }
+import shading { Vec2, direction, saturate }
+import ../rules/ledger { Ledger, fall_ticks }
+import ./ground { between, is_within }
+
+// An insect that has landed can be seen for this long, before it's lost among the leaves.
+const lingering_ticks = 45
+
+// It's flung from `from`, and lands at `to`. `age` is in ticks.
+pub data Insect { number: Int, from: Vec2, to: Vec2, age: Int = 0 }
+
+fn Insect.progress(self) -> F32 { saturate(F32(@age) / F32(fall_ticks)) }
+
+pub fn Insect.at(self) -> Vec2 { @from.mix(@to, @progress()) }
+
+// It's tossed up quickly, and flutters down slowly.
+pub fn Insect.height(self) -> F32 { (@progress().sqrt() - @progress()) * 18 }
+
+// This is 1 until it lands, and then falls to 0.
+pub fn Insect.visibility(self) -> F32 {
+  saturate(1 - F32(@age - fall_ticks) / F32(lingering_ticks))
+}
+
+pub type Insects {
+  pub readonly ledger: Ledger = Ledger(),
+  pub readonly in_sight: List<Insect> = [],
+}
+
+pub fn Insects.new() -> Insects { Insects {} }
+
+pub fn Insects.drop_at(edit self, from: Vec2, edit rng: Rng) {
+  to = from + direction(between(edit rng, 0, tau)) * between(edit rng, 1, 5)
+  @in_sight.push(Insect { number: @ledger.drop_insect(), from, to })
+}
+
+pub fn Insects.nearest_falling(self, to: Vec2, range: F32) -> Insect? {
+  @in_sight
+    .filter(insect => is_within(insect.at(), to, range) and @ledger.falling.has(insect.number))
+    .min_by(insect => (insect.at() - to).length_squared())
+}
+
+pub fn Insects.snatch(edit self, number: Int, bird: Int) {
+  if @ledger.snatch(number, bird) { @in_sight.retain(insect => insect.number != number) }
+}
+
+pub fn Insects.tick(edit self) {
+  @ledger.tick()
+  for edit insect in @in_sight { insect.age += 1 }
+  @in_sight.retain(insect => insect.age < fall_ticks + lingering_ticks)
+}

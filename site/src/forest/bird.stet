@@ -14,7 +14,8 @@ import ./wood { Wood }
 
 const longest_hop: F32 = 8
 
-pub type Activity = foraging | sheltering
+// A bird that's lurking or thieving is steered by its Heist.
+pub type Activity = foraging | sheltering | lurking | thieving
 
 // `spot` is its usual place, measured from the middle of its flock. `pause` is how many more ticks
 // it will stay where it is.
@@ -53,6 +54,9 @@ pub fn Bird.sight(self) -> F32 {
 }
 
 pub fn Bird.listen(edit self, calls: [Call]) {
+  // A thief knows that the uproar is its own doing.
+  if @activity == :thieving { return }
+
   for call in calls {
     if call.reaches(@body) and call.caller != @number {
       @mind.hear(call.voice, call.loudness())
@@ -61,12 +65,19 @@ pub fn Bird.listen(edit self, calls: [Call]) {
   }
 }
 
+// A bird only holds a theft against the thief's species if it sees it happen.
+pub fn Bird.suffer_theft(edit self, thief: Species, at: Vec2, wood: Wood) {
+  if is_within(@body.at, at, @sight()) and wood.has_clear_view(@body.at, at) {
+    @mind.see_theft(thief)
+  }
+}
+
 pub fn Bird.cry(self, motive: Motive) -> Call {
   Call { caller: @number, voice: @species, motive, from: @body.at }
 }
 
 pub fn Bird.dive(edit self, wood: Wood, edit insects: Insects, edit rng: Rng) {
-  if @has_insect { insects.drop_at(@body.at, edit rng) }
+  if @has_insect { insects.drop_at(@body.at, @number, edit rng) }
 
   bush = wood.nearest_bush(@body.at)
   perch =
@@ -78,6 +89,7 @@ pub fn Bird.dive(edit self, wood: Wood, edit insects: Insects, edit rng: Rng) {
 // Gets on with whatever it's doing, for a tick.
 pub fn Bird.act(edit self, flock_at: Vec2, wood: Wood, edit rng: Rng) {
   match @activity {
+    :lurking | :thieving => {}
     :sheltering => @wait_in_cover(flock_at, wood, edit rng)
     :foraging if @species.is_sentinel => @keep_watch(flock_at, wood, edit rng)
     :foraging => @feed(flock_at, wood, edit rng)

@@ -10,7 +10,7 @@ import ./ground { is_within }
 pub const ring_growth: F32 = 46 * tick_seconds
 
 // Why a bird called. The viewer is shown this, but a listener can't tell.
-pub type Motive = sighting | hearsay
+pub type Motive = sighting | hearsay | lie
 
 // `age` is in ticks.
 pub data Call { caller: Int, voice: Species, motive: Motive, from: Vec2, age: Int = 0 }

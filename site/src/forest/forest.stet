@@ -1,10 +1,13 @@
 // The whole living forest. It has no pictures in it, so it runs the same in a test as on the page.
 import random { Rng }
+import ../rules/species { Species }
 import ./bird { Bird }
 import ./call { Call }
+import ./chronicle { Chronicle, Getaway }
 import ./eagle { Eagle }
 import ./flock { Flock, flock_size }
 import ./ground { is_within }
+import ./heist { Deed, Heist }
 import ./insects { Insects }
 import ./wood { Wood }
 
@@ -16,6 +19,8 @@ pub type Forest {
   pub readonly calls: List<Call> = [],
   pub readonly insects: Insects = Insects(),
   pub readonly now: Int = 0,
+  pub readonly chronicle: Chronicle = Chronicle(),
+  heists: List<Heist>,
   rng: Rng,
 }
 
@@ -25,7 +30,8 @@ pub fn Forest.new(seed: Int, flock_count: Size = 14) -> Forest {
   flocks = flock.gather(flock_count, edit rng)
   birds = List.filled_by(flock_count * flock_size, number => Bird(number, flocks, edit rng))
 
-  Forest { wood, flocks, birds, rng }
+  heists = birds.filter_map(bird => Heist.planned_by(bird, edit rng))
+  Forest { wood, flocks, birds, heists, rng }
 }
 
 pub fn Forest.tick(edit self) {
@@ -36,6 +42,7 @@ pub fn Forest.tick(edit self) {
   for edit call in @calls { call.age += 1 }
   @calls.retain(call => not call.has_faded())
   @move_birds()
+  @run_heists()
 }
 
 fn Forest.move_birds(edit self) {
@@ -47,6 +54,7 @@ fn Forest.move_birds(edit self) {
     if dives { bird.dive(@wood, edit @insects, edit @rng) }
     if bird.voice.tick(eagle_distance, dives, edit @rng) is some(motive) {
       @calls.push(bird.cry(motive))
+      @chronicle.note_call(bird.species, motive)
     }
 
     bird.act(@flocks[bird.flock].at, @wood, edit @rng)
@@ -62,4 +70,34 @@ fn Forest.calls_near_flock(self, number: Int) -> List<Call> {
   }
 
   @calls.filter(call => is_within(call.from, middle, call.radius() + widest.sqrt() + 1))
+}
+
+fn Forest.run_heists(edit self) {
+  for k in 0..@heists.size {
+    thief = @heists[k].thief
+    flock_at = @flocks[@birds[thief].flock].at
+    deed =
+      @heists[k].tick(edit @birds[thief], flock_at, @wood, edit @insects, edit @rng) else continue
+    @carry_out(deed, thief)
+  }
+}
+
+fn Forest.carry_out(edit self, deed: Deed, thief: Int) {
+  species = @birds[thief].species
+  match deed {
+    :lie => {
+      @calls.push(@birds[thief].cry(:lie))
+      @chronicle.note_call(species, :lie)
+    }
+    :theft(insect) => {
+      @birds[insect.owner].suffer_theft(species, insect.at(), @wood)
+      @chronicle.note_theft(species)
+    }
+    :getaway(loot) => @chronicle.last_getaway = Getaway { thief: species, loot }
+  }
+}
+
+// The mean of every bird's trust in a species.
+pub fn Forest.trust_in(self, species: Species) -> Int {
+  @birds.sum(bird => bird.mind.trust_in(species)) / @birds.size
 }

@@ -1,4 +1,3 @@
-import ../rules/species { Species }
 import ./ground { is_within }
 
 fn run_for(edit forest: Forest, seconds: Int) {
@@ -11,8 +10,9 @@ test "there are thousands of birds, and few of them are sentinels" {
   expect counts == [42, 42, 168, 1260, 1288]
 }
 
-test "birds keep up with their flock as it drifts, and find insects" {
+test "undisturbed birds keep up with their flock as it drifts, and find insects" {
   var forest = Forest(1, flock_count: 1)
+  forest.heists.clear()
   start = forest.flocks[0].at
   run_for(edit forest, 120)
   expect not is_within(forest.flocks[0].at, start, 10)
@@ -35,13 +35,51 @@ test "birds hide in bushes from the eagle, and come out when it has gone" {
   expect forest.birds.count(bird => bird.is_hidden()) == 0
 }
 
-fn mean_trust(birds: [Bird], species: Species) -> Int {
-  birds.sum(bird => bird.mind.trust_in(species)) / birds.size
-}
-
 test "real attacks build trust in every sentinel" {
   var forest = Forest(1, flock_count: 1)
   forest.eagle.steer(forest.flocks[0].at)
   run_for(edit forest, 12)
-  expect mean_trust(forest.birds, each(Species.drongo, Species.shrike, Species.tit)) > 850
+  expect forest.trust_in(each(Species.drongo, Species.shrike, Species.tit)) > 850
+}
+
+fn thefts_during(edit forest: Forest, seconds: Int) -> Int {
+  earlier = forest.insects.ledger.in_beaks()
+  run_for(edit forest, seconds)
+  forest.insects.ledger.in_beaks() - earlier
+}
+
+test "left alone, the liars wear out their trust, and a real attack makes lying pay again" {
+  var forest = Forest(each(1, 2, 3), flock_count: 1)
+  expect thefts_during(edit forest, 90) > 20
+
+  run_for(edit forest, 900)
+  expect forest.trust_in(:drongo) < 30 and forest.trust_in(:shrike) < 130
+  expect forest.trust_in(:tit) == 700 and forest.trust_in(:warbler) == 700
+  expect thefts_during(edit forest, 90) == 0
+
+  forest.eagle.steer(forest.flocks[0].at)
+  run_for(edit forest, 10)
+  forest.eagle.leave()
+  expect thefts_during(edit forest, 90) > 20
+}
+
+test "only drongos and shrikes lie and steal, and only babblers repeat them" {
+  var forest = Forest(1, flock_count: 2)
+  run_for(edit forest, 210)
+  for species in Species.all {
+    conduct = forest.chronicle.conduct_of(species)
+    kin = forest.birds.filter(bird => bird.species == species)
+    expect conduct.thefts == kin.sum(bird => forest.insects.ledger.snatched_by(bird.number))
+    expect (conduct.lies > 0) == (species is :drongo | :shrike)
+    expect (conduct.thefts > 0) == (species is :drongo | :shrike)
+    expect (conduct.hearsay > 0) == (species == :babbler)
+    expect conduct.sightings == 0
+  }
+}
+
+test "the first theft turns its victim against the thief, and nobody else" {
+  var forest = Forest(1, flock_count: 1)
+  while forest.insects.ledger.in_beaks() == 0 { forest.tick() }
+  trusts = forest.birds.flat_map(bird => Species.all.map(species => bird.mind.trust_in(species)))
+  expect trusts.filter(trust => trust != 700) == [466]
 }

@@ -9,8 +9,9 @@ import ./ground { between, is_within }
 // An insect that has landed can be seen for this long, before it's lost among the leaves.
 const lingering_ticks = 45
 
-// It's flung from `from`, and lands at `to`. `age` is in ticks.
-pub data Insect { number: Int, from: Vec2, to: Vec2, age: Int = 0 }
+// `owner` is the number of the bird that dropped it. It's flung from `from`, and lands at `to`.
+// `age` is in ticks.
+pub data Insect { number: Int, owner: Int, from: Vec2, to: Vec2, age: Int = 0 }
 
 fn Insect.progress(self) -> F32 { saturate(F32(@age) / F32(fall_ticks)) }
 
@@ -31,9 +32,9 @@ pub type Insects {
 
 pub fn Insects.new() -> Insects { Insects {} }
 
-pub fn Insects.drop_at(edit self, from: Vec2, edit rng: Rng) {
+pub fn Insects.drop_at(edit self, from: Vec2, owner: Int, edit rng: Rng) {
   to = from + direction(between(edit rng, 0, tau)) * between(edit rng, 1, 5)
-  @in_sight.push(Insect { number: @ledger.drop_insect(), from, to })
+  @in_sight.push(Insect { number: @ledger.drop_insect(), owner, from, to })
 }
 
 pub fn Insects.nearest_falling(self, to: Vec2, range: F32) -> Insect? {

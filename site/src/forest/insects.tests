@@ -2,7 +2,7 @@ import shading { vec2 }
 
 test "an insect is in reach just while it's drawn above the ground" {
   var insects = Insects(), rng = random.new(1)
-  insects.drop_at(vec2(0, 0), edit rng)
+  insects.drop_at(vec2(0, 0), 3, edit rng)
   for _ in 0..fall_ticks + 10 {
     insects.tick()
     is_in_reach = insects.nearest_falling(vec2(0, 0), 6) is not none
@@ -17,7 +17,7 @@ test "an insect is in reach just while it's drawn above the ground" {
 
 test "a snatched insect is gone from sight, and the next nearest is left" {
   var insects = Insects(), rng = random.new(1)
-  for x in [30, 10, 20] { insects.drop_at(vec2(F32(x), 0), edit rng) }
+  for x in [30, 10, 20] { insects.drop_at(vec2(F32(x), 0), 3, edit rng) }
   expect insects.nearest_falling(vec2(0, 0), 50)?.number == 1
   insects.snatch(1, 9)
   expect insects.in_sight.map(insect => insect.number) == [0, 2]

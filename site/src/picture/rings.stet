@@ -20,15 +20,27 @@ fn Ring.of(call: Call, blend: F32) -> Ring {
   }
 }
 
-// A bright line leads, and a rippling wash of color trails behind it.
+table thickness_of(motive: Motive) -> F32 {
+  :sighting => 0.32
+  :hearsay  => 0.16
+  :lie      => 0.45
+}
+
+// A bright line leads, and a rippling wash of color trails behind it. A lie's line is broken.
 fn Ring.color_at(self, pixel: Fragment) -> Rgba {
   offset = to_ground(pixel.position_2d()) - @center
   behind = @radius - offset.length()
-  thickness: F32 = if @motive == :hearsay { 0.16 } else { 0.32 }
+  thickness = thickness_of(@motive)
   blur = pixel.width_of(near => (to_ground(near.position_2d()) - @center).length())
   line = smoothstep(thickness + blur * 0.6, thickness - blur * 0.6, behind.abs())
   wash = exp(-max(behind * 0.3, behind * -1.5)) * (0.15 + (behind * 2.2).cos() * 0.05)
-  strength = max(line, wash) * smoothstep(1, 0.55, @progress)
+  dashes = if @motive == :lie {
+    smoothstep(-0.6, -0.2, (offset.y.atan2(offset.x) * 26).sin())
+  } else {
+    1
+  }
+
+  strength = max(line * dashes, wash) * smoothstep(1, 0.55, @progress)
   (@color * (strength * (0.9 + line * 0.6))).with_alpha(strength * 0.8)
 }
 

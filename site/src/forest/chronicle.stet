@@ -1,0 +1,29 @@
+// The truth about every alarm, which is kept for the viewer. No bird ever reads it.
+import ../rules/species { Species, species_count }
+import ./call { Motive }
+
+// What the birds of one species have done.
+pub data Conduct { sightings: Int = 0, hearsay: Int = 0, lies: Int = 0, thefts: Int = 0 }
+
+// How a lie turned out.
+pub data Getaway { thief: Species, loot: Int }
+
+pub type Chronicle {
+  conduct: [Conduct; species_count] = [Conduct {}; species_count],
+  pub last_getaway: Getaway? = none,
+}
+
+pub fn Chronicle.new() -> Chronicle { Chronicle {} }
+
+pub fn Chronicle.conduct_of(self, species: Species) -> Conduct { @conduct[Int(species)] }
+
+pub fn Chronicle.note_call(edit self, caller: Species, motive: Motive) {
+  edit conduct = @conduct[Int(caller)]
+  match motive {
+    :sighting => conduct.sightings += 1
+    :hearsay => conduct.hearsay += 1
+    :lie => conduct.lies += 1
+  }
+}
+
+pub fn Chronicle.note_theft(edit self, thief: Species) { @conduct[Int(thief)].thefts += 1 }

@@ -1,0 +1,88 @@
+// A liar's trade: bide its time, slip in among the feeders, cry eagle, and snatch what they drop.
+import random { Rng }
+import shading { Vec2 }
+import ../rules/species { Species }
+import ../rules/ticks { ticks_per_second }
+import ./bird { Bird }
+import ./ground { is_within }
+import ./insects { Insect, Insects }
+import ./wood { Wood }
+
+const snatching_ticks = 4 * ticks_per_second
+const hunting_range: F32 = 45
+const beak_reach: F32 = 2
+
+// About how many seconds a bird leaves between lies. It's none for a species that never lies.
+table seconds_between_lies(species: Species) -> Int? {
+  :drongo => 80
+  :shrike => 200
+  else    => none
+}
+
+type Stage = biding | creeping | snatching
+
+// What a liar has just done, for the forest to act on.
+pub type Deed = lie | theft(Insect) | getaway(loot: Int)
+
+// `thief` is the liar's number. `wait` is how many ticks are left of biding or snatching.
+pub type Heist {
+  pub readonly thief: Int,
+  usual_wait: Int,
+  wait: Int,
+  stage: Stage = :biding,
+  loot: Int = 0,
+}
+
+// This is none for an honest bird.
+pub fn Heist.planned_by(bird: Bird, edit rng: Rng) -> Heist? {
+  usual_wait = (try seconds_between_lies(bird.species)) * ticks_per_second
+  Heist { thief: bird.number, usual_wait, wait: rng.below(usual_wait) }
+}
+
+pub fn Heist.tick(
+  edit self,
+  edit thief: Bird,
+  flock_at: Vec2,
+  wood: Wood,
+  edit insects: Insects,
+  edit rng: Rng,
+) -> Deed? {
+  @wait -= 1
+  is_scared_off = thief.activity == :sheltering
+  match @stage {
+    :biding => if @wait <= 0 and not is_scared_off { @creep_in(edit thief, flock_at, wood) }
+    :creeping if is_scared_off => (@stage, @wait) = (:biding, 10 * ticks_per_second)
+    :creeping if thief.body.has_arrived() => {
+      (@stage, @wait, @loot) = (:snatching, snatching_ticks, 0)
+      thief.activity = :thieving
+      return :lie
+    }
+    :creeping => {}
+    :snatching if @wait <= 0 or is_scared_off => return @get_away(edit thief, edit rng)
+    :snatching => return @chase(edit thief, edit insects)
+  }
+
+  none
+}
+
+fn Heist.creep_in(edit self, edit thief: Bird, flock_at: Vec2, wood: Wood) {
+  @stage = :creeping
+  thief.activity = :lurking
+  thief.body.head_for(wood.in_the_open(flock_at + thief.spot * 0.2), :flying)
+}
+
+fn Heist.chase(edit self, edit thief: Bird, edit insects: Insects) -> Deed? {
+  insect = try insects.nearest_falling(thief.body.at, hunting_range)
+  thief.body.head_for(insect.at(), :darting)
+  if not is_within(thief.body.at, insect.at(), beak_reach) { return none }
+
+  insects.snatch(insect.number, @thief)
+  @loot += 1
+  :theft(insect)
+}
+
+fn Heist.get_away(edit self, edit thief: Bird, edit rng: Rng) -> Deed {
+  (@stage, @wait) = (:biding, @usual_wait / 2 + rng.below(@usual_wait))
+  if thief.activity == :thieving { (thief.activity, thief.pause) = (:foraging, 0) }
+  :getaway(@loot)
+}

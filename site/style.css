@@ -1,9 +1,57 @@
 @import "stet/look";
-@palette { color: #8fb35a }
+@palette { color: #e3c567 }
 
-html, body { margin: 0; background: #0c1410; }
-main { display: grid; height: 100dvh; }
+:root { --font-size: 14px; --serif: "Iowan Old Style", "Palatino Linotype", Palatino, Georgia, serif; }
+html, body { margin: 0; background: #0e1712; }
+main {
+  --ink: #ecefdf; --faint: #9cae9b; --line: #26352b;
+  display: grid; grid-template-columns: 1fr 340px; height: 100dvh; color: var(--ink); background: #0e1712;
+}
 
+/* These are the body colors in src/picture/plumage.stet. */
+.of-drongo { --species: #b977ff; }
+.of-shrike { --species: #ff5a52; }
+.of-tit { --species: #45c8ff; }
+.of-babbler { --species: #ffb62e; }
+.of-warbler { --species: #e4f5dc; }
+
+/* The forest, and what floats over it */
 .forest { position: relative; overflow: hidden; }
-.forest canvas { position: absolute; inset: 0; width: 100%; height: 100%; touch-action: none; }
+.forest canvas { position: absolute; inset: 0; width: 100%; height: 100%; touch-action: none; cursor: crosshair; }
 .forest .alert { position: absolute; inset: 40% 1rem auto; }
+.forest footer {
+  position: absolute; inset: auto 0 0; display: flex; flex-wrap: wrap; gap: 0.4rem 1rem; align-items: center;
+  padding: 2rem 1.1rem 0.8rem; background: linear-gradient(transparent, #060c08cc); pointer-events: none;
+}
+.news { flex: 1 1 20rem; margin: 0; font: italic 1.1rem/1.3 var(--serif); text-shadow: 0 1px 4px black; }
+
+/* The notebook */
+aside { display: flex; flex-direction: column; gap: 0.9rem; padding: 0.9rem 1.1rem; overflow-y: auto; border-left: 1px solid var(--line); }
+aside h1 { margin: 0 0 0.3rem; font: 400 1.75rem/1.1 var(--serif); color: #f4e7b8; }
+aside h2 { margin: 0 0 0.3rem; font-size: 0.68rem; font-weight: 600; letter-spacing: 0.1em; text-transform: uppercase; color: #d3c48d; }
+aside p { margin: 0; font-size: 0.78rem; line-height: 1.4; color: var(--faint); }
+
+.standings { border: 0; background: none; }
+.standings table { width: 100%; min-width: 0; }
+.standings :is(th, td) { height: auto; padding: 0.15rem 0 0.15rem 0.5rem; border-color: var(--line); background: none; font-size: 0.8rem; }
+.standings :is(th, td):first-child { padding-left: 0; }
+.standings th { font-size: 0.7rem; color: var(--faint); }
+.name { display: grid; line-height: 1.15; white-space: nowrap; }
+.name b { color: var(--species); font-weight: 600; }
+.name small { font-size: 0.68rem; color: var(--faint); }
+
+.trust { display: flex; align-items: center; gap: 0.3rem; min-width: 6.8rem; }
+.track { position: relative; display: flex; flex: 1; height: 6px; border-radius: 3px; background: var(--line); }
+.fill { border-radius: 3px; background: var(--species); transition: width 0.2s linear; }
+.figure { width: 2.3rem; text-align: right; font-variant-numeric: tabular-nums; }
+
+.tally { display: grid; grid-template-columns: repeat(4, 1fr); gap: 0; margin: 0; }
+.tally div { display: flex; flex-direction: column-reverse; }
+.tally dt { font-size: 0.7rem; color: var(--faint); }
+.tally dd { margin: 0; font-size: 1rem; line-height: 1.2; color: #cdf27a; font-variant-numeric: tabular-nums; }
+
+@media (max-width: 760px) and (orientation: portrait) {
+  main { grid-template: 58dvh minmax(0, 1fr) / minmax(0, 1fr); }
+  aside { border-left: 0; }
+  .news { font-size: 0.85rem; }
+}

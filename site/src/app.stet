@@ -1,8 +1,25 @@
 // Who Cried Eagle: mixed flocks learn whose alarms to believe.
+import ./page/game
 import ./page/screen { Screen }
+import ./page/standings { InsectTally, Standings }
 
 view Page() {
   <main class="dark">
-    <div class="forest"><Screen/></div>
+    <div class="forest">
+      <Screen/>
+      <footer><p class="news">{game.report.news}</p></footer>
+    </div>
+    <Notebook/>
   </main>
+}
+
+view Notebook() {
+  <aside>
+    <header>
+      <h1>"Who Cried Eagle"</h1>
+      <p>"Each ring is an alarm. Broken rings are lies, told to make birds drop their food. You can tell them apart, but the birds have to learn."</p>
+    </header>
+    <section><h2>"Whom the forest believes"</h2><Standings/></section>
+    <section><h2>"Insects"</h2><InsectTally/></section>
+  </aside>
 }

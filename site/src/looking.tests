@@ -10,7 +10,7 @@ import ./rules/species { Species }
 pub fn open_forest() -> BrowserTab {
   tab = open_blank_tab()
   tab.add_gpu()
-  tab.resize(960, 660)
+  tab.resize(1300, 660)
   tab.visit("/")
   tab.set_gpu_drawing(false)
   tab

@@ -2,8 +2,13 @@
 import shading { Vec2 }
 import ../forest/forest { Forest }
 import ../rules/ticks { tick_seconds }
+import ./report { Report }
+
+// Figures that changed at every tick would be too quick to read.
+const ticks_per_report = 6
 
 pub var forest = Forest(1)
+pub var report = Report.of(@forest)
 
 // The time that has passed since the last tick, in seconds.
 var unspent: F32 = 0
@@ -15,6 +20,7 @@ pub fn advance(seconds: F32) {
   @unspent += seconds
   while @unspent >= tick_seconds {
     @forest.tick()
+    if @forest.now % ticks_per_report == 0 { @report = Report.of(@forest) }
     @unspent -= tick_seconds
   }
 }

@@ -1,0 +1,62 @@
+// The figures and words that the page shows of the forest at one moment.
+import fields
+import ../forest/chronicle { Getaway }
+import ../forest/forest { Forest }
+import ../rules/opinion { full_trust }
+import ../rules/species { Species }
+
+// `trust` is a percentage. `sightings` and `lies` count the species' true and false alarms.
+pub data Standing { species: Species, trust: Int, sightings: Int, lies: Int }
+pub Standing is fields.Fields
+
+pub data InsectCounts { dropped: Int, stolen: Int, on_ground: Int, falling: Int }
+
+pub data Report { standings: List<Standing>, insects: InsectCounts, news: Text }
+
+pub fn Report.of(forest: Forest) -> Report {
+  ledger = forest.insects.ledger
+  Report {
+    standings: Species.all.map(species => standing_of(species, forest)),
+    insects: InsectCounts {
+      dropped: ledger.dropped,
+      stolen: ledger.in_beaks(),
+      on_ground: ledger.on_ground,
+      falling: ledger.falling.size,
+    },
+    news: news_of(forest),
+  }
+}
+
+// Trust, doubt or alarm as a percentage of full trust, to the nearest whole number.
+pub fn percent(amount: Int) -> Int { (amount * 100 + full_trust / 2) / full_trust }
+
+fn standing_of(species: Species, forest: Forest) -> Standing {
+  conduct = forest.chronicle.conduct_of(species)
+  Standing {
+    species,
+    trust: percent(forest.trust_in(species)),
+    sightings: conduct.sightings,
+    lies: conduct.lies,
+  }
+}
+
+fn news_of(forest: Forest) -> Text {
+  if forest.eagle.is_present() {
+    hiding = forest.birds.count(bird => bird.activity == :sheltering)
+    return "This time it's real. In cover: {hiding.with_commas()} of {forest.birds.size.with_commas()} birds."
+  }
+
+  getaway = forest.chronicle.last_getaway
+    else return "The sky is empty. Any alarm that you see now is false."
+  tell_of(getaway)
+}
+
+fn tell_of(getaway: Getaway) -> Text {
+  outcome = if getaway.loot == 0 {
+    "got nothing for it"
+  } else {
+    "stole {getaway.loot.with_noun("insect", "insects")}"
+  }
+
+  "A {getaway.thief.name} cried eagle, and {outcome}."
+}

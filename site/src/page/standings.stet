@@ -1,0 +1,56 @@
+// How far the forest trusts each species, and what has become of the insects.
+import extra/data_table { column }
+import ../rules/species { Species }
+import ./game
+
+table character_of(species: Species) -> Str {
+  :drongo  => "lies often"
+  :shrike  => "lies at times"
+  :tit     => "never lies"
+  :babbler => "repeats rumors"
+  :warbler => "seldom looks up"
+}
+
+pub view Standings() {
+  live columns = [
+    column("species", "Voice", sortable: false),
+    column("trust", "Trust", sortable: false),
+    column("sightings", "True", sortable: false, numeric: true),
+    column("lies", "Lies", sortable: false, numeric: true),
+  ]
+  live table = data_table.table(game.report.standings, row => row.species.name, @columns)
+
+  <data_table.Table table={@table} label="Trust in each species" cards={false} class="standings">
+    view cell(standing, field) {
+      match field {
+        "species" => <Name species={standing.species}/>
+        "trust" => <TrustBar species={standing.species} percent={standing.trust}/>
+        else => "{@table.cell_text(standing, field)}"
+      }
+    }
+  </data_table.Table>
+}
+
+view Name(species: Species) {
+  <span class="name of-{species.name}">
+    <b>{species.title}</b> " " <small>{character_of(species)}</small>
+  </span>
+}
+
+pub view TrustBar(species: Species, percent: Int) {
+  <span class="trust of-{species.name}">
+    <span class="track"><span class="fill" style.width="{percent}%"></span></span>
+    <span class="figure">"{percent}%"</span>
+  </span>
+}
+
+pub view InsectTally() {
+  live insects = game.report.insects
+
+  <dl class="tally">
+    <div><dt>"dropped"</dt><dd>{@insects.dropped.with_commas()}</dd></div>
+    <div><dt>"stolen"</dt><dd>{@insects.stolen.with_commas()}</dd></div>
+    <div><dt>"landed"</dt><dd>{@insects.on_ground.with_commas()}</dd></div>
+    <div><dt>"falling"</dt><dd>{@insects.falling.with_commas()}</dd></div>
+  </dl>
+}

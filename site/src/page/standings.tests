@@ -1,0 +1,34 @@
+import test_tabs { css, open_tab, wait }
+import ../forest/forest { Forest }
+import ../looking { run_twin }
+
+with test_tabs
+
+test "every species starts out equally trusted" {
+  tab = open_tab("/")
+  expect tab.texts(css(".standings b")) == ["Drongo", "Shrike", "Tit", "Babbler", "Warbler"]
+  expect tab.texts(css(".standings .figure")) == List.filled(5, "70%")
+  expect tab.texts(css(".tally dd")) == ["0", "0", "0", "0"]
+  expect tab.is_visible("The sky is empty. Any alarm that you see now is false.")
+}
+
+test "the page shows the forest's own figures" {
+  set_time_limit(2m)
+  tab = open_tab("/")
+  wait(20050ms)
+  var twin = Forest(1)
+  run_twin(edit twin, 20s)
+
+  trust = Species.all.map(species => twin.birds.sum(bird => bird.mind.trust_in(species)))
+  expect tab.texts(css(".standings .figure"))
+    == trust.map(sum => "{(F64(sum) / 28000.0).to_fixed(0)}%")
+  lies = Species.all.map(species => "{twin.chronicle.conduct_of(species).lies}")
+  expect tab.texts(css(".standings td:nth-child(3)")) == List.filled(5, "0")
+  expect tab.texts(css(".standings td:nth-child(4)")) == lies and lies[0] != "0"
+
+  ledger = twin.insects.ledger
+  counts = [ledger.dropped, ledger.in_beaks(), ledger.on_ground, ledger.falling.size]
+  expect tab.texts(css(".tally dt")) == ["dropped", "stolen", "landed", "falling"]
+  expect tab.texts(css(".tally dd")) == counts.map(count => count.with_commas())
+  expect tab.has_text(css(".news"), "cried eagle, and stole")
+}

@@ -45,6 +45,10 @@ aside p { margin: 0; font-size: 0.78rem; line-height: 1.4; color: var(--faint); 
 .fill { border-radius: 3px; background: var(--species); transition: width 0.2s linear; }
 .figure { width: 2.3rem; text-align: right; font-variant-numeric: tabular-nums; }
 
+.chart { display: block; width: 100%; margin-top: 0.5rem; border-radius: 4px; background: #142019; }
+.chart rect { fill: #364338; shape-rendering: crispEdges; }
+.chart polyline { fill: none; stroke: var(--species); stroke-width: 1.6; stroke-linejoin: round; }
+
 .tally { display: grid; grid-template-columns: repeat(4, 1fr); gap: 0; margin: 0; }
 .tally div { display: flex; flex-direction: column-reverse; }
 .tally dt { font-size: 0.7rem; color: var(--faint); }

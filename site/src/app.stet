@@ -1,7 +1,7 @@
 // Who Cried Eagle: mixed flocks learn whose alarms to believe.
 import ./page/game
 import ./page/screen { Screen }
-import ./page/standings { InsectTally, Standings }
+import ./page/standings { InsectTally, Standings, TrustChart }
 
 view Page() {
   <main class="dark">
@@ -17,9 +17,11 @@ view Notebook() {
   <aside>
     <header>
       <h1>"Who Cried Eagle"</h1>
-      <p>"Each ring is an alarm. Broken rings are lies, told to make birds drop their food. You can tell them apart, but the birds have to learn."</p>
+      <p>
+        "Each ring is an alarm. Broken rings are lies, told to make birds drop their food. You can tell them apart, but the birds have to learn."
+      </p>
     </header>
-    <section><h2>"Whom the forest believes"</h2><Standings/></section>
+    <section><h2>"Whom the forest believes"</h2><Standings/><TrustChart/></section>
     <section><h2>"Insects"</h2><InsectTally/></section>
   </aside>
 }

@@ -1,7 +1,8 @@
 // The forest that the page shows, and the passing of its time.
 import shading { Vec2 }
 import ../forest/forest { Forest }
-import ../rules/ticks { tick_seconds }
+import ../rules/ticks { tick_seconds, ticks_per_second }
+import ./history { History, Sample }
 import ./report { Report }
 
 // Figures that changed at every tick would be too quick to read.
@@ -9,6 +10,7 @@ const ticks_per_report = 6
 
 pub var forest = Forest(1)
 pub var report = Report.of(@forest)
+pub var history = History(Sample.of(@forest))
 
 // The time that has passed since the last tick, in seconds.
 var unspent: F32 = 0
@@ -19,10 +21,15 @@ pub fn blend() -> F32 { @unspent / tick_seconds }
 pub fn advance(seconds: F32) {
   @unspent += seconds
   while @unspent >= tick_seconds {
-    @forest.tick()
-    if @forest.now % ticks_per_report == 0 { @report = Report.of(@forest) }
+    tick()
     @unspent -= tick_seconds
   }
+}
+
+fn tick() {
+  @forest.tick()
+  if @forest.now % ticks_per_report == 0 { @report = Report.of(@forest) }
+  if @forest.now % ticks_per_second == 0 { @history.add(Sample.of(@forest)) }
 }
 
 pub fn steer_eagle(to: Vec2) { @forest.eagle.steer(to) }

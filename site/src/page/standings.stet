@@ -2,6 +2,7 @@
 import extra/data_table { column }
 import ../rules/species { Species }
 import ./game
+import ./history { chart_height, chart_width }
 
 table character_of(species: Species) -> Str {
   :drongo  => "lies often"
@@ -42,6 +43,22 @@ pub view TrustBar(species: Species, percent: Int) {
     <span class="track"><span class="fill" style.width="{percent}%"></span></span>
     <span class="figure">"{percent}%"</span>
   </span>
+}
+
+pub view TrustChart() {
+  <svg
+    class="chart"
+    viewBox="0 0 {chart_width} {chart_height}"
+    role="img"
+    aria-label="Trust in each species over the last few minutes, with the eagle's visits shaded"
+  >
+    for k, x in game.history.eagle_marks() key k {
+      <rect x={x} width={game.history.second_width()} height={chart_height}/>
+    }
+    for species in Species.all.reversed() {
+      <polyline class="of-{species.name}" points={game.history.line_of(species)}/>
+    }
+  </svg>
 }
 
 pub view InsectTally() {

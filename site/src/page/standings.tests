@@ -26,6 +26,9 @@ test "the page shows the forest's own figures" {
   expect tab.texts(css(".standings td:nth-child(3)")) == List.filled(5, "0")
   expect tab.texts(css(".standings td:nth-child(4)")) == lies and lies[0] != "0"
 
+  line = tab.attribute(css(".chart .of-drongo"), "points") else ""
+  expect line.ends_with(" 100.0,{(70.0 - F64(twin.trust_in(:drongo)) * 0.07).to_fixed(1)}")
+
   ledger = twin.insects.ledger
   counts = [ledger.dropped, ledger.in_beaks(), ledger.on_ground, ledger.falling.size]
   expect tab.texts(css(".tally dt")) == ["dropped", "stolen", "landed", "falling"]

@@ -1,0 +1,53 @@
+// How trust has gone over the last few minutes, laid out for a chart.
+import ../forest/forest { Forest }
+import ../rules/opinion { full_trust }
+import ../rules/species { Species }
+
+pub const chart_width = 300.0
+pub const chart_height = 70.0
+
+// The chart begins by showing a minute, and squeezes in more until it shows six.
+const fewest_seconds = 60
+const most_seconds = 360
+
+// One is taken each second. `trust` has each species' share of full trust, from 0 to 1.
+pub data Sample { trust: List<F64>, has_eagle: Bool }
+
+pub fn Sample.of(forest: Forest) -> Sample {
+  trust = Species.all.map(species => F64(forest.trust_in(species)) / F64(full_trust))
+  Sample { trust, has_eagle: forest.eagle.is_present() }
+}
+
+pub type History { samples: List<Sample> }
+
+pub fn History.new(first: Sample) -> History { History { samples: [first] } }
+
+pub fn History.add(edit self, sample: Sample) {
+  @samples.push(sample)
+  if @samples.size > most_seconds + 1 { _ = @samples.remove(0) }
+}
+
+pub fn History.second_width(self) -> F64 {
+  chart_width / F64(max(@samples.size - 1, fewest_seconds))
+}
+
+// The points of a species' line, as an SVG polyline takes them.
+pub fn History.line_of(self, species: Species) -> Text {
+  List
+    .filled_by(@samples.size, second => {
+      x = F64(second) * @second_width()
+      y = (1.0 - @samples[second].trust[Int(species)]) * chart_height
+      "{x.to_fixed(1)},{y.to_fixed(1)}"
+    })
+    .join(" ")
+}
+
+// The left edge of each second at whose end the eagle was there.
+pub fn History.eagle_marks(self) -> List<F64> {
+  var marks = List<F64>()
+  for second, sample in @samples {
+    if sample.has_eagle { marks.push(F64(second - 1) * @second_width()) }
+  }
+
+  marks
+}

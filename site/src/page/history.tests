@@ -1,0 +1,19 @@
+fn sample_of(shrike: F64, has_eagle: Bool = false) -> Sample {
+  Sample { trust: [1.0, shrike, 1.0, 1.0, 1.0], has_eagle }
+}
+
+test "time runs to the right, and more trust is higher" {
+  var history = History(sample_of(1.0))
+  history.add(sample_of(0.0))
+  history.add(sample_of(0.5, has_eagle: true))
+  expect history.line_of(:shrike) == "0.0,0.0 5.0,70.0 10.0,35.0"
+  expect history.eagle_marks() == [5.0]
+}
+
+test "after six minutes the oldest samples go, and the line ends at the right edge" {
+  var history = History(sample_of(0.0, has_eagle: true))
+  for _ in 0..361 { history.add(sample_of(0.5)) }
+  line = history.line_of(:shrike)
+  expect line.starts_with("0.0,35.0 ") and line.ends_with(" 300.0,35.0")
+  expect history.eagle_marks().is_empty()
+}

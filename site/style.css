@@ -25,6 +25,9 @@ main {
 }
 .news { flex: 1 1 20rem; margin: 0; font: italic 1.1rem/1.3 var(--serif); text-shadow: 0 1px 4px black; }
 
+.controls { display: flex; gap: 0.4rem; pointer-events: auto; }
+.controls [aria-pressed="true"] { color: #0e1712; background: var(--ink); }
+
 /* The notebook */
 aside { display: flex; flex-direction: column; gap: 0.9rem; padding: 0.9rem 1.1rem; overflow-y: auto; border-left: 1px solid var(--line); }
 aside h1 { margin: 0 0 0.3rem; font: 400 1.75rem/1.1 var(--serif); color: #f4e7b8; }

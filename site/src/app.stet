@@ -1,13 +1,14 @@
 // Who Cried Eagle: mixed flocks learn whose alarms to believe.
+import ./page/controls { Controls, press_key }
 import ./page/game
 import ./page/screen { Screen }
 import ./page/standings { InsectTally, Standings, TrustChart }
 
 view Page() {
-  <main class="dark">
+  <main class="dark" on.keydown={press_key(event)}>
     <div class="forest">
       <Screen/>
-      <footer><p class="news">{game.report.news}</p></footer>
+      <footer><p class="news">{game.report.news}</p><Controls/></footer>
     </div>
     <Notebook/>
   </main>

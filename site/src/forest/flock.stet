@@ -52,3 +52,15 @@ pub fn drift(edit flocks: List<Flock>, edit rng: Rng) {
     flock.heading += between(edit rng, -0.08, 0.08)
   }
 }
+
+// The places of up to `stops` flocks, each the nearest to the one before.
+pub fn route(flocks: [Flock], start: Vec2, stops: Int) -> List<Vec2> {
+  var unvisited = flocks.map(flock => flock.at), visited = List<Vec2>()
+  for _ in 0..min(stops, flocks.size) {
+    here = visited.last() else start
+    unvisited.sort_by(place => (place - here).length())
+    visited.push(unvisited.remove(0))
+  }
+
+  visited
+}

@@ -1,5 +1,6 @@
 // The whole living forest. It has no pictures in it, so it runs the same in a test as on the page.
 import random { Rng }
+import shading { Vec2 }
 import ../rules/species { Species }
 import ./bird { Bird }
 import ./call { Call }
@@ -33,6 +34,9 @@ pub fn Forest.new(seed: Int, flock_count: Size = 14) -> Forest {
   heists = birds.filter_map(bird => Heist.planned_by(bird, edit rng))
   Forest { wood, flocks, birds, heists, rng }
 }
+
+// Sends the eagle over the flock that's nearest to a place, and on over the next few.
+pub fn Forest.raid(edit self, start: Vec2) { @eagle.tour(flock.route(@flocks, start, 5)) }
 
 pub fn Forest.tick(edit self) {
   @now += 1

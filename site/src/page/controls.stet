@@ -1,0 +1,67 @@
+// The buttons over the forest, and the keys that do the same.
+import icons { Icon }
+import widgets/shortcuts { Command, Listener }
+import widgets/tooltips { Tooltips }
+import ./game
+
+type Order = send_eagle | hurry | pause
+
+const commands: List<Command<Order>> = [
+  Command { id: Order.send_eagle, label: "Send the eagle", keys: "e" },
+  Command { id: Order.hurry, label: "Hurry time", keys: "f" },
+  Command { id: Order.pause, label: "Pause", keys: "p" },
+]
+
+var listener = Listener()
+
+pub fn press_key(event: KeyEvent) {
+  order = @listener.press(event, commands) else return
+  match order {
+    :send_eagle => game.send_eagle()
+    :hurry => game.toggle_pace(:hurried)
+    :pause => game.toggle_pace(:paused)
+  }
+}
+
+pub view Controls() {
+  <div class="controls">
+    <button
+      class="primary"
+      data-tip="A raid on five flocks"
+      data-tip-keys="E"
+      on.click={game.send_eagle()}
+    >
+      <Icon name={icons.feather}/>"Send the eagle"
+    </button>
+    <Toggle
+      label="Hurry time"
+      shortcut="F"
+      is_on={game.pace == :hurried}
+      on.flip={game.toggle_pace(:hurried)}
+    >
+      <Icon name={icons.fast_forward}/>
+    </Toggle>
+    <Toggle
+      label="Pause"
+      shortcut="P"
+      is_on={game.pace == :paused}
+      on.flip={game.toggle_pace(:paused)}
+    >
+      <Icon name={icons.pause}/>
+    </Toggle>
+    <Tooltips/>
+  </div>
+}
+
+view Toggle(label: Str, shortcut: Str, is_on: Bool, children: view(), on.flip) {
+  <button
+    class="icon"
+    aria-label={label}
+    aria-pressed={is_on}
+    data-tip={label}
+    data-tip-keys={shortcut}
+    on.click={on.flip()}
+  >
+    children()
+  </button>
+}

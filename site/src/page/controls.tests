@@ -1,0 +1,30 @@
+import test_tabs { BrowserTab, css, open_tab, wait }
+
+with test_tabs
+
+fn seconds_charted(tab: BrowserTab) -> Int {
+  (tab.attribute(css(".chart .of-tit"), "points") else "").split(' ').list().size - 1
+}
+
+test "the eagle can be sent by its button or its key" {
+  set_time_limit(2m)
+  tab = open_tab("/")
+  if each(true, false) { tab.click("Send the eagle") } else { tab.press("e") }
+  wait(2s)
+  expect tab.has_text(css(".news"), "This time it's real.")
+  expect tab.texts(css(".standings td:nth-child(3)"))[2] != "0"
+}
+
+test "time can be hurried five times over, stopped, and started again" {
+  set_time_limit(2m)
+  tab = open_tab("/")
+  tab.click("Hurry time")
+  wait(1100ms)
+  expect seconds_charted(tab) == 5
+  tab.press("p")
+  wait(2s)
+  expect seconds_charted(tab) == 5
+  tab.click("Pause")
+  wait(1s)
+  expect seconds_charted(tab) == 6
+}

@@ -23,6 +23,10 @@ main {
   position: absolute; inset: auto 0 0; display: flex; flex-wrap: wrap; gap: 0.4rem 1rem; align-items: center;
   padding: 2rem 1.1rem 0.8rem; background: linear-gradient(transparent, #060c08cc); pointer-events: none;
 }
+.hint {
+  position: absolute; inset: 0.8rem 0.8rem auto; width: fit-content; margin: 0 auto; padding: 0.3rem 0.9rem;
+  border-radius: 1rem; background: #0e1712d0; text-align: center; pointer-events: none;
+}
 .news { flex: 1 1 20rem; margin: 0; font: italic 1.1rem/1.3 var(--serif); text-shadow: 0 1px 4px black; }
 
 .controls { display: flex; gap: 0.4rem; pointer-events: auto; }
@@ -51,6 +55,13 @@ aside p { margin: 0; font-size: 0.78rem; line-height: 1.4; color: var(--faint); 
 .chart { display: block; width: 100%; margin-top: 0.5rem; border-radius: 4px; background: #142019; }
 .chart rect { fill: #364338; shape-rendering: crispEdges; }
 .chart polyline { fill: none; stroke: var(--species); stroke-width: 1.6; stroke-linejoin: round; }
+
+aside .doing { font-size: 0.85rem; color: var(--ink); }
+.doing b { color: var(--species); }
+.mind { display: grid; grid-template-columns: auto 1fr; gap: 0 0.7rem; margin: 0.2rem 0; font-size: 0.75rem; line-height: 1.45; }
+.mind dt { font-size: inherit; color: var(--faint); }
+.mind dd { margin: 0; }
+.doubt { position: absolute; inset-block: -4px; width: 2px; background: white; box-shadow: 0 0 0 1px #0e1712; }
 
 .tally { display: grid; grid-template-columns: repeat(4, 1fr); gap: 0; margin: 0; }
 .tally div { display: flex; flex-direction: column-reverse; }

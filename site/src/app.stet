@@ -1,6 +1,7 @@
 // Who Cried Eagle: mixed flocks learn whose alarms to believe.
 import ./page/controls { Controls, press_key }
 import ./page/game
+import ./page/mind_reader { MindReader }
 import ./page/screen { Screen }
 import ./page/standings { InsectTally, Standings, TrustChart }
 
@@ -8,6 +9,9 @@ view Page() {
   <main class="dark" on.keydown={press_key(event)}>
     <div class="forest">
       <Screen/>
+      <p class="hint">
+        <b>"Hold and drag"</b>" to fly the eagle. "<b>"Tap a bird"</b>" to read its mind."
+      </p>
       <footer><p class="news">{game.report.news}</p><Controls/></footer>
     </div>
     <Notebook/>
@@ -23,6 +27,7 @@ view Notebook() {
       </p>
     </header>
     <section><h2>"Whom the forest believes"</h2><Standings/><TrustChart/></section>
+    <section><h2>"One bird's mind"</h2><MindReader/></section>
     <section><h2>"Insects"</h2><InsectTally/></section>
   </aside>
 }

@@ -2,8 +2,8 @@ import shading { vec2 }
 import test_tabs { css, open_tab, wait }
 import ./forest/forest { Forest }
 import ./looking {
-  color_at, colors_near, directions_with_ring, is_insect_green, look, open_forest, pixel_of,
-  run_twin, shows_near,
+  color_at, colors_near, hold_pointer, is_insect_green, look, open_forest, pixel_of, run_twin,
+  shows_near, shows_ring,
 }
 import ./rules/species { Species }
 
@@ -40,8 +40,7 @@ test "birds are drawn where they stand, in their species' colors" {
 test "the eagle's shadow comes to the pointer, and goes when that's let go" {
   set_time_limit(8m)
   tab = open_forest()
-  tab.point_at(css("canvas"), 520.0, 340.0)
-  tab.pointer_down()
+  hold_pointer(tab, 520.0, 340.0)
   wait(750ms)
   look(tab)
 
@@ -57,8 +56,7 @@ test "the eagle's shadow comes to the pointer, and goes when that's let go" {
 test "sentinels that see the eagle send out rings of their own colors, and insects fly up" {
   set_time_limit(8m)
   tab = open_forest()
-  tab.point_at(css("canvas"), 480.0, 315.0)
-  tab.pointer_down()
+  hold_pointer(tab, 480.0, 315.0)
   wait(700ms)
   look(tab)
 
@@ -66,8 +64,10 @@ test "sentinels that see the eagle send out rings of their own colors, and insec
   twin.eagle.steer(vec2(0, 390))
   run_twin(edit twin, 700ms)
   for voice in [Species.drongo, Species.shrike, Species.tit] {
-    call = twin.calls.first_where(call => call.voice == voice) else panic("each kind calls")
-    expect directions_with_ring(tab, call) >= 5
+    // Sunbeams wash out the distant rings, so this takes the nearest that has had time to spread.
+    spread = twin.calls.filter(call => call.voice == voice and call.age >= 6)
+    call = spread.min_by(ring => ring.from.y) else panic("each kind calls")
+    expect shows_ring(tab, call, twin.eagle.at)
   }
 
   insects = twin.insects.in_sight[..8].map(insect => pixel_of(insect.at(), insect.height()))

@@ -22,6 +22,15 @@ pub fn look(tab: BrowserTab) {
   tab.set_gpu_drawing(false)
 }
 
+// The forest is paused until the press counts as a hold, so the eagle comes at the very next tick.
+pub fn hold_pointer(tab: BrowserTab, x: F64, y: F64) {
+  tab.press("p")
+  tab.point_at(css("canvas"), x, y)
+  tab.pointer_down()
+  wait(250ms)
+  tab.press("p")
+}
+
 // Where a place should be drawn. This is worked out by hand, and shares nothing with the page.
 pub fn pixel_of(place: Vec2, height: F32 = 0) -> Vec2 {
   vec2(480 + 1170 * place.x / place.y, 1170 * (215 - height) / place.y - 330)
@@ -57,12 +66,18 @@ pub fn run_twin(edit twin: Forest, time: Duration) {
   for _ in 0..time.ms() * 30 / 1000 { twin.tick() }
 }
 
-// In how many of eight directions a call's ring is found, in the color of its voice.
-pub fn directions_with_ring(tab: BrowserTab, call: Call) -> Int {
-  List.filled_by(8, k => direction(F32(k) * 0.785)).count(outward => {
-    places = List.filled_by(11, k => call.from + outward * (call.radius() + F32(k) * 0.5 - 1))
+// Whether most of a call's ring is found, in the color of its voice. Birds, bushes and trunks hide
+// some of it, and the part that the eagle's shadow may dim isn't looked for.
+pub fn shows_ring(tab: BrowserTab, call: Call, eagle_at: Vec2) -> Bool {
+  directions = List
+    .filled_by(16, k => direction(F32(k) * 0.393))
+    .filter(outward => (call.from + outward * call.radius() - eagle_at).length() > 30)
+  found = directions.count(outward => {
+    places = List.filled_by(11, k => call.from + outward * (call.radius() + F32(k) * 0.4 - 0.5))
     places.any(place => species_colored(color_at(tab, pixel_of(place))) == call.voice)
   })
+
+  found >= 4 and found * 8 >= directions.size * 5
 }
 
 pub fn is_insect_green(color: TestColor) -> Bool {

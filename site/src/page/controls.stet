@@ -3,11 +3,13 @@ import icons { Icon }
 import widgets/shortcuts { Command, Listener }
 import widgets/tooltips { Tooltips }
 import ./game
+import ./viewpoint
 
-type Order = send_eagle | hurry | pause
+type Order = send_eagle | look_closer | hurry | pause
 
 const commands: List<Command<Order>> = [
   Command { id: Order.send_eagle, label: "Send the eagle", keys: "e" },
+  Command { id: Order.look_closer, label: "Look closer", keys: "z" },
   Command { id: Order.hurry, label: "Hurry time", keys: "f" },
   Command { id: Order.pause, label: "Pause", keys: "p" },
 ]
@@ -18,6 +20,7 @@ pub fn press_key(event: KeyEvent) {
   order = @listener.press(event, commands) else return
   match order {
     :send_eagle => game.send_eagle()
+    :look_closer => viewpoint.toggle_close_look()
     :hurry => game.toggle_pace(:hurried)
     :pause => game.toggle_pace(:paused)
   }
@@ -33,6 +36,14 @@ pub view Controls() {
     >
       <Icon name={icons.feather}/>"Send the eagle"
     </button>
+    <Toggle
+      label="Look closer"
+      shortcut="Z"
+      is_on={viewpoint.is_close}
+      on.flip={viewpoint.toggle_close_look()}
+    >
+      <Icon name={icons.binoculars}/>
+    </Toggle>
     <Toggle
       label="Hurry time"
       shortcut="F"

@@ -1,6 +1,8 @@
 // The forest that the page shows, and the passing of its time.
 import shading { Vec2, vec2 }
+import ../forest/bird { Bird }
 import ../forest/forest { Forest }
+import ../picture/stage { to_stage }
 import ../rules/ticks { tick_seconds, ticks_per_second }
 import ./history { History, Sample }
 import ./report { Report }
@@ -9,14 +11,18 @@ import ./report { Report }
 const ticks_per_report = 6
 
 pub table Pace | rate: F32 {
-  paused | 0
-  normal | 1
-  hurried | 5
+  paused       | 0
+  normal       | 1
+  hurried      | 5
 }
 
 pub var pace = Pace.normal
 pub var forest = Forest(1)
-pub var report = Report.of(@forest)
+
+// The number of the bird whose mind is shown.
+pub var followed = bird_drawn_nearest(@forest, vec2(0, 140))
+
+pub var report = Report.of(@forest, @followed)
 pub var history = History(Sample.of(@forest))
 
 // The time that has passed since the last tick, in seconds.
@@ -35,7 +41,7 @@ pub fn advance(seconds: F32) {
 
 fn tick() {
   @forest.tick()
-  if @forest.now % ticks_per_report == 0 { @report = Report.of(@forest) }
+  if @forest.now % ticks_per_report == 0 { @report = Report.of(@forest, @followed) }
   if @forest.now % ticks_per_second == 0 { @history.add(Sample.of(@forest)) }
 }
 
@@ -43,7 +49,22 @@ pub fn steer_eagle(to: Vec2) { @forest.eagle.steer(to) }
 
 pub fn release_eagle() { @forest.eagle.leave() }
 
-pub fn send_eagle() { @forest.raid(vec2(0, 390)) }
+pub fn send_eagle() { @forest.raid(followed_bird().body.at) }
 
 // Choosing the present pace again goes back to the normal one.
-pub fn toggle_pace(chosen: Pace) { @pace = if @pace == chosen { :normal } else { chosen } }
+pub fn toggle_pace(chosen: Pace) {
+  @pace = if @pace == chosen { :normal } else { chosen }
+}
+
+pub fn followed_bird() -> Bird { @forest.birds[@followed] }
+
+pub fn follow_bird_at(point: Vec2) {
+  @followed = bird_drawn_nearest(@forest, point)
+  @report = Report.of(@forest, @followed)
+}
+
+fn bird_drawn_nearest(among: Forest, point: Vec2) -> Int {
+  nearest =
+    among.birds.min_by(bird => (to_stage(bird.body.at, bird.body.height + 1) - point).length())
+  nearest?.number else panic("a forest has birds")
+}

@@ -1,5 +1,6 @@
 // The figures and words that the page shows of the forest at one moment.
 import fields
+import ../forest/bird { Bird }
 import ../forest/chronicle { Getaway }
 import ../forest/forest { Forest }
 import ../rules/opinion { full_trust }
@@ -11,9 +12,9 @@ pub Standing is fields.Fields
 
 pub data InsectCounts { dropped: Int, stolen: Int, on_ground: Int, falling: Int }
 
-pub data Report { standings: List<Standing>, insects: InsectCounts, news: Text }
+pub data Report { standings: List<Standing>, insects: InsectCounts, news: Text, followed: Bird }
 
-pub fn Report.of(forest: Forest) -> Report {
+pub fn Report.of(forest: Forest, followed: Int) -> Report {
   ledger = forest.insects.ledger
   Report {
     standings: Species.all.map(species => standing_of(species, forest)),
@@ -24,6 +25,7 @@ pub fn Report.of(forest: Forest) -> Report {
       falling: ledger.falling.size,
     },
     news: news_of(forest),
+    followed: forest.birds[followed],
   }
 }
 

@@ -3,16 +3,13 @@ import browser
 import gpu
 import graphics
 
-import shading { vec2 }
-import ../picture/camera { Camera }
 import ../picture/picture { Scenery, Viewing }
-import ../picture/stage { to_ground }
 import ./game
+import ./pointer
+import ./viewpoint
 
 var surface: HTMLCanvasElement? = none
 var lacks_gpu = false
-var camera = Camera()
-var is_steering = false
 
 // This is none whenever there's no GPU to hold it.
 var scenery: Scenery? = none
@@ -37,8 +34,10 @@ task play {
     now = await Window.next_frame()
 
     // A hidden tab gets no frames, so the gap is limited.
-    game.advance(F32(min(now - last_frame, 100.0) / 1000.0))
+    seconds = F32(min(now - last_frame, 100.0) / 1000.0)
     last_frame = now
+    game.advance(seconds)
+    viewpoint.advance(seconds)
     draw()
   }
 }
@@ -47,22 +46,12 @@ fn draw() {
   canvas = @surface else return
   still_things = @scenery else return
   graphics.resize_to_display(canvas)
-  @camera.resize(F32(max(canvas.width, 1)) / F32(max(canvas.height, 1)))
+  viewpoint.resize(F32(max(canvas.width, 1)) / F32(max(canvas.height, 1)))
   picture.draw(canvas, game.forest, still_things, Viewing {
-    camera: @camera.shown(),
+    camera: viewpoint.camera.shown(),
     blend: game.blend(),
+    followed: game.followed,
   })
-}
-
-fn steer(event: PointerEvent) {
-  uv = vec2(F32(event.x / max(event.width, 1.0)), F32(event.y / max(event.height, 1.0)))
-  @is_steering = true
-  game.steer_eagle(to_ground(@camera.point_at(uv)))
-}
-
-fn let_go() {
-  @is_steering = false
-  game.release_eagle()
 }
 
 pub view Screen() {
@@ -70,10 +59,11 @@ pub view Screen() {
     role="img"
     aria-label="Flocks of birds feeding on a forest floor. Hold and drag to fly the eagle over them."
     on.mount={@surface = element}
-    on.pointerdown={steer(event)}
-    on.pointermove={if @is_steering { steer(event) }}
-    on.pointerup={let_go()}
-    on.pointercancel={let_go()}
+    on.pointerdown={pointer.press(event)}
+    on.pointermove={pointer.move(event)}
+    on.pointerup={pointer.lift(event)}
+    on.pointercancel={pointer.cancel(event)}
+    on.wheel.prevent={pointer.turn_wheel(event)}
   ></canvas>
   if @lacks_gpu {
     <p class="alert" role="alert">"This page needs a browser that has WebGPU."</p>

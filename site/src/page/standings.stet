@@ -38,9 +38,12 @@ view Name(species: Species) {
   </span>
 }
 
-pub view TrustBar(species: Species, percent: Int) {
+pub view TrustBar(species: Species, percent: Int, doubt: Int? = none) {
   <span class="trust of-{species.name}">
-    <span class="track"><span class="fill" style.width="{percent}%"></span></span>
+    <span class="track">
+      <span class="fill" style.width="{percent}%"></span>
+      if doubt is some(mark) { <span class="doubt" style.left="{mark}%"></span> }
+    </span>
     <span class="figure">"{percent}%"</span>
   </span>
 }

@@ -13,6 +13,7 @@ import ./falling_insects
 import ./floor
 import ./foliage { Leaf }
 import ./light
+import ./marker
 import ./rings
 import ./stage { Scene }
 import ./trunks
@@ -39,7 +40,8 @@ pub fn Scenery.new(wood: Wood) -> Scenery {
 
 // How the forest is being looked at. Frames fall between ticks, and `blend` says where, from 0
 // to 1.
-pub data Viewing { camera: Camera2d, blend: F32 }
+// `followed` is the number of the bird to mark.
+pub data Viewing { camera: Camera2d, blend: F32, followed: Int }
 
 pub fn draw(canvas: HTMLCanvasElement, forest: Forest, scenery: Scenery, viewing: Viewing) {
   var frame = Frame.new(canvas)
@@ -81,6 +83,7 @@ fn draw_layers(
   falling_insects.draw(edit pass, forest.insects.in_sight, scene)
   trunks.draw(edit pass, scenery.trunks, scene)
   foliage.draw(edit pass, scenery.boughs, scene)
+  marker.draw(edit pass, figures[viewing.followed], scene)
 }
 
 fn draw_ground(edit pass: RenderPass, wood: Wood, scenery: Scenery, scene: Scene) {

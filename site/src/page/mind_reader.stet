@@ -1,0 +1,55 @@
+// One bird's own scores, and the calls that it's weighing against its doubt.
+import ../forest/bird { Bird }
+import ../rules/species { Species }
+import ./game
+import ./report { percent }
+import ./standings { TrustBar }
+
+fn doing(bird: Bird) -> Str {
+  match bird.activity {
+    :sheltering if bird.mind.knows_of_eagle() => "has seen the eagle"
+    :sheltering => "is hiding, on the word of others"
+    :lurking => "is about to lie"
+    :thieving => "is after dropped insects"
+    :foraging if Species.all.any(voice => bird.mind.opinion_of(voice).awaits_eagle()) =>
+      "is ignoring an alarm"
+    :foraging if bird.species.is_sentinel => "is keeping watch"
+    :foraging if bird.has_insect => "has found an insect"
+    :foraging => "is feeding"
+  }
+}
+
+pub view MindReader() {
+  live bird = game.report.followed
+  live doubt = percent(@bird.mind.doubt)
+
+  <p class="doing of-{@bird.species.name}">
+    <b>"{@bird.species.title} {@bird.number + 1}"</b>" {doing(@bird)}."
+  </p>
+  <dl class="mind">
+    for voice in Species.all {
+      <dt>"Trusts {voice.name}s"</dt>
+      <dd>
+        <TrustBar species={voice} percent={percent(@bird.mind.trust_in(voice))} doubt={@doubt}/>
+      </dd>
+    }
+    <dt>"Calls weigh"</dt>
+    <dd><Scales bird={@bird}/></dd>
+  </dl>
+  <p>"Calls send it diving when they pass the mark, its doubt of {@doubt}%."</p>
+}
+
+view Scales(bird: Bird) {
+  <span class="trust">
+    <span class="track">
+      for voice in Species.all {
+        <span
+          class="fill of-{voice.name}"
+          style.width="{percent(bird.mind.opinion_of(voice).weight())}%"
+        ></span>
+      }
+      <span class="doubt" style.left="{percent(bird.mind.doubt)}%"></span>
+    </span>
+    <span class="figure">"{percent(bird.mind.alarm())}%"</span>
+  </span>
+}

@@ -1,0 +1,33 @@
+// Where the viewer is looking.
+import shading { Vec2 }
+import ../picture/camera { Camera }
+import ../picture/stage { to_stage }
+import ./game
+
+const close_zoom: F32 = 3
+
+// What the camera glides toward. It stays where it's put after the viewer has moved it by hand.
+type Aim = whole_forest | followed_bird | by_hand
+
+var aim = Aim.whole_forest
+pub var camera = Camera()
+pub live is_close = @aim == :followed_bird
+
+pub fn toggle_close_look() {
+  @aim = if @is_close { :whole_forest } else { :followed_bird }
+}
+
+pub fn drag_and_zoom(at: Vec2, moved: Vec2, scale: F32) {
+  @aim = :by_hand
+  @camera.drag_and_zoom(at, moved, scale)
+}
+
+pub fn resize(aspect: F32) { @camera.resize(aspect) }
+
+pub fn advance(seconds: F32) {
+  match @aim {
+    :whole_forest => @camera.glide_home(seconds)
+    :followed_bird => @camera.glide(to_stage(game.followed_bird().body.at), close_zoom, seconds)
+    :by_hand => {}
+  }
+}

@@ -38,12 +38,14 @@ aside h1 { margin: 0 0 0.3rem; font: 400 1.75rem/1.1 var(--serif); color: #f4e7b
 aside h2 { margin: 0 0 0.3rem; font-size: 0.68rem; font-weight: 600; letter-spacing: 0.1em; text-transform: uppercase; color: #d3c48d; }
 aside p { margin: 0; font-size: 0.78rem; line-height: 1.4; color: var(--faint); }
 
-.standings { border: 0; background: none; }
+.standings { overflow: visible; border: 0; background: none; }
 .standings table { width: 100%; min-width: 0; }
 .standings :is(th, td) { height: auto; padding: 0.15rem 0 0.15rem 0.5rem; border-color: var(--line); background: none; font-size: 0.8rem; }
 .standings :is(th, td):first-child { padding-left: 0; }
 .standings th { font-size: 0.7rem; color: var(--faint); }
-.name { display: grid; line-height: 1.15; white-space: nowrap; }
+.name { display: grid; gap: 0; width: 100%; margin-left: -0.35rem; padding: 0.1rem 0.35rem; border-radius: 4px; line-height: 1.15; white-space: nowrap; cursor: pointer; }
+.name:hover { background: var(--line); }
+.name[aria-pressed="true"] { box-shadow: inset 0 0 0 1px var(--species); }
 .name b { color: var(--species); font-weight: 600; }
 .name small { font-size: 0.68rem; color: var(--faint); }
 

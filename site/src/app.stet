@@ -4,18 +4,27 @@ import ./page/game
 import ./page/mind_reader { MindReader }
 import ./page/screen { Screen }
 import ./page/standings { InsectTally, Standings, TrustChart }
+import ./page/viewpoint
 
 view Page() {
   <main class="dark" on.keydown={press_key(event)}>
     <div class="forest">
       <Screen/>
-      <p class="hint">
-        <b>"Hold and drag"</b>" to fly the eagle. "<b>"Tap a bird"</b>" to read its mind."
-      </p>
+      <Hint/>
       <footer><p class="news">{game.report.news}</p><Controls/></footer>
     </div>
     <Notebook/>
   </main>
+}
+
+view Hint() {
+  <p class="hint">
+    if viewpoint.dyed_for is some(species) {
+      "Bright birds still believe {species.name}s. Dark ones have stopped."
+    } else {
+      <b>"Hold and drag"</b>" to fly the eagle. "<b>"Tap a bird"</b>" to read its mind."
+    }
+  </p>
 }
 
 view Notebook() {
@@ -26,7 +35,12 @@ view Notebook() {
         "Each ring is an alarm. Broken rings are lies, told to make birds drop their food. You can tell them apart, but the birds have to learn."
       </p>
     </header>
-    <section><h2>"Whom the forest believes"</h2><Standings/><TrustChart/></section>
+    <section>
+      <h2>"Whom the forest believes"</h2>
+      <p>"Pick a voice to see who still believes it."</p>
+      <Standings/>
+      <TrustChart/>
+    </section>
     <section><h2>"One bird's mind"</h2><MindReader/></section>
     <section><h2>"Insects"</h2><InsectTally/></section>
   </aside>

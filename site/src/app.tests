@@ -73,3 +73,24 @@ test "sentinels that see the eagle send out rings of their own colors, and insec
   insects = twin.insects.in_sight[..8].map(insect => pixel_of(insect.at(), insect.height()))
   expect insects.count(pixel => colors_near(tab, pixel).any(is_insect_green)) >= 6
 }
+
+test "picking a voice colors the birds that believe it, and darkens those that don't" {
+  set_time_limit(8m)
+  var twin = Forest(1)
+  run_twin(edit twin, 60s)
+  tab = open_forest()
+  tab.press("f")
+  wait(12s)
+  tab.press("p")
+  tab.click(css(".name.of-drongo"))
+  look(tab)
+  expect tab.is_visible("Bright birds still believe drongos. Dark ones have stopped.")
+
+  still = twin.birds
+    .filter(bird => bird.activity == :foraging and bird.body.has_arrived())
+    .sorted_by(bird => bird.body.at.y)
+  believers = still.filter(bird => bird.mind.trust_in(:drongo) > bird.mind.doubt)[..8]
+  doubters = still.filter(bird => bird.mind.trust_in(:drongo) <= bird.mind.doubt)[..8]
+  expect believers.count(bird => shows_near(tab, pixel_of(bird.body.at, 1), :drongo)) >= 6
+  expect doubters.count(bird => color_at(tab, pixel_of(bird.body.at, 0.9)).g < 50) >= 6
+}

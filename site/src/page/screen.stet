@@ -51,6 +51,7 @@ fn draw() {
     camera: viewpoint.camera.shown(),
     blend: game.blend(),
     followed: game.followed,
+    dyed_for: viewpoint.dyed_for,
   })
 }
 

@@ -3,6 +3,7 @@ import extra/data_table { column }
 import ../rules/species { Species }
 import ./game
 import ./history { chart_height, chart_width }
+import ./viewpoint
 
 table character_of(species: Species) -> Str {
   :drongo  => "lies often"
@@ -33,9 +34,15 @@ pub view Standings() {
 }
 
 view Name(species: Species) {
-  <span class="name of-{species.name}">
-    <b>{species.title}</b> " " <small>{character_of(species)}</small>
-  </span>
+  <button
+    class="plain name of-{species.name}"
+    aria-pressed={viewpoint.dyed_for == species}
+    data-tip="Show who believes {species.name}s"
+    on.click={viewpoint.toggle_dye(species)}
+  >
+    <b>{species.title}</b>
+    <small>{character_of(species)}</small>
+  </button>
 }
 
 pub view TrustBar(species: Species, percent: Int, doubt: Int? = none) {

@@ -2,6 +2,7 @@
 import shading { Vec2 }
 import ../picture/camera { Camera }
 import ../picture/stage { to_stage }
+import ../rules/species { Species }
 import ./game
 
 const close_zoom: F32 = 3
@@ -12,6 +13,13 @@ type Aim = whole_forest | followed_bird | by_hand
 var aim = Aim.whole_forest
 pub var camera = Camera()
 pub live is_close = @aim == :followed_bird
+
+// The species whose believers are picked out in the picture.
+pub var dyed_for: Species? = none
+
+pub fn toggle_dye(species: Species) {
+  @dyed_for = if @dyed_for == species { none } else { species }
+}
 
 pub fn toggle_close_look() {
   @aim = if @is_close { :whole_forest } else { :followed_bird }

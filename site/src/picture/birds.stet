@@ -4,9 +4,11 @@ import gpu
 import graphics { RenderPass }
 import shading { Quad, Rgba, Vec2, gray, rgb, sin, smoothstep, transparent, vec2, white }
 import ../forest/bird { Bird }
+import ../rules/opinion { full_trust }
+import ../rules/species { Species }
 import ./falling_insects { insect_color }
 import ./light
-import ./plumage { Plumage, plumages }
+import ./plumage { Plumage, color_of, plumages }
 import ./shapes { circle, coverage, paint, taper }
 import ./stage { Scene, quad_on_ground, scale_at, to_stage }
 
@@ -15,7 +17,8 @@ const perch_height: F32 = 1.6
 
 pub type Pose = pecking | upright | hopping | flying | peeking
 
-// `seed` is from 0 to 1, and keeps the birds from moving in step.
+// `seed` is from 0 to 1, and keeps the birds from moving in step. `dye` is painted over its
+// feathers.
 pub data Figure {
   at: Vec2,
   height: F32,
@@ -24,10 +27,11 @@ pub data Figure {
   species: u32,
   seed: F32,
   has_insect: Bool,
+  dye: Rgba,
 }
 
 // `blend` is how far the picture is from the last tick to the present one.
-pub fn Figure.of(bird: Bird, blend: F32) -> Figure {
+pub fn Figure.of(bird: Bird, blend: F32, dyed_for: Species?) -> Figure {
   Figure {
     at: bird.body.was_at.mix(bird.body.at, blend),
     height: if bird.is_hidden() { perch_height } else { bird.body.height },
@@ -36,7 +40,16 @@ pub fn Figure.of(bird: Bird, blend: F32) -> Figure {
     species: u32(Int(bird.species)),
     seed: F32(bird.number * 37 % 101) / 101,
     has_insect: bird.has_insect,
+    dye: dyed_for.map(voice => dye_of(bird, voice)) else transparent,
   }
+}
+
+// A bird takes a voice's color if one nearby call would make it dive, and is brighter the more it
+// trusts. Otherwise it's dark.
+fn dye_of(bird: Bird, voice: Species) -> Rgba {
+  trust = bird.mind.trust_in(voice)
+  if trust <= bird.mind.doubt { return rgb(0.008, 0.009, 0.014).opaque() }
+  (color_of(voice) * (0.3 + 1.7 * F32(trust) / F32(full_trust))).opaque()
 }
 
 // Most of the birds in a bush are too deep in it to be seen.
@@ -90,6 +103,7 @@ fn Figure.color_at(self, point: Vec2, scene: Scene) -> Rgba {
   color = paint(color, rgb(0.25, 0.14, 0.04), taper(point, head, beak_tip, 0.11, 0.005), blur)
   color = paint_body(color, point, head, plumage, blur)
   color = paint(color, plumage.wing, @wing(point, scene), blur)
+  color = color.mix(@dye * color.a, @dye.a)
   if @has_insect {
     color = paint(color, insect_color, circle(point, beak_tip, 0.09), blur)
   }

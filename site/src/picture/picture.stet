@@ -6,6 +6,7 @@ import random
 import shading { Camera2d, black, transparent }
 import ../forest/forest { Forest }
 import ../forest/wood { Trunk, Wood }
+import ../rules/species { Species }
 import ../rules/ticks { tick_seconds }
 import ./birds { Figure }
 import ./eagle_shadow
@@ -38,10 +39,9 @@ pub fn Scenery.new(wood: Wood) -> Scenery {
   }
 }
 
-// How the forest is being looked at. Frames fall between ticks, and `blend` says where, from 0
-// to 1.
-// `followed` is the number of the bird to mark.
-pub data Viewing { camera: Camera2d, blend: F32, followed: Int }
+// Frames fall between ticks, and `blend` says where, from 0 to 1. `followed` is the number of the
+// bird to mark. With `dyed_for`, each bird is colored by its trust in that species.
+pub data Viewing { camera: Camera2d, blend: F32, followed: Int, dyed_for: Species? }
 
 pub fn draw(canvas: HTMLCanvasElement, forest: Forest, scenery: Scenery, viewing: Viewing) {
   var frame = Frame.new(canvas)
@@ -69,7 +69,7 @@ fn draw_layers(
   viewing: Viewing,
   scene: Scene,
 ) {
-  figures = forest.birds.map(bird => Figure.of(bird, viewing.blend))
+  figures = forest.birds.map(bird => Figure.of(bird, viewing.blend, viewing.dyed_for))
   in_the_open = gpu.Buffer.of(figures.filter(figure => figure.pose != :peeking))
   in_bushes = gpu.Buffer.of(figures.filter(figure => figure.peeks_out()))
 

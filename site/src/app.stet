@@ -1,5 +1,5 @@
 // Who Cried Eagle: mixed flocks learn whose alarms to believe.
-import ./page/controls { Controls, press_key }
+import ./page/controls { Controls, Experiments, press_key }
 import ./page/game
 import ./page/mind_reader { MindReader }
 import ./page/screen { Screen }
@@ -43,5 +43,6 @@ view Notebook() {
     </section>
     <section><h2>"One bird's mind"</h2><MindReader/></section>
     <section><h2>"Insects"</h2><InsectTally/></section>
+    <section><h2>"What if"</h2><Experiments/></section>
   </aside>
 }

@@ -6,7 +6,7 @@ import ./call { Motive }
 pub data Conduct { sightings: Int = 0, hearsay: Int = 0, lies: Int = 0, thefts: Int = 0 }
 
 // How a lie turned out.
-pub data Getaway { thief: Species, loot: Int }
+pub data Getaway { thief: Species, voice: Species, loot: Int }
 
 pub type Chronicle {
   conduct: [Conduct; species_count] = [Conduct {}; species_count],

@@ -21,6 +21,7 @@ pub type Forest {
   pub readonly insects: Insects = Insects(),
   pub readonly now: Int = 0,
   pub readonly chronicle: Chronicle = Chronicle(),
+  pub readonly drongos_mimic: Bool = false,
   heists: List<Heist>,
   rng: Rng,
 }
@@ -37,6 +38,11 @@ pub fn Forest.new(seed: Int, flock_count: Size = 14) -> Forest {
 
 // Sends the eagle over the flock that's nearest to a place, and on over the next few.
 pub fn Forest.raid(edit self, start: Vec2) { @eagle.tour(flock.route(@flocks, start, 5)) }
+
+pub fn Forest.let_drongos_mimic(edit self, may_mimic: Bool) {
+  @drongos_mimic = may_mimic
+  for edit heist in @heists { heist.use_voice(@birds[heist.thief].species) }
+}
 
 pub fn Forest.tick(edit self) {
   @now += 1
@@ -83,21 +89,24 @@ fn Forest.run_heists(edit self) {
     deed =
       @heists[k].tick(edit @birds[thief], flock_at, @wood, edit @insects, edit @rng) else continue
     @carry_out(deed, thief)
+    if deed is :getaway(_, _) and @drongos_mimic and @birds[thief].species == :drongo {
+      @heists[k].rethink_voice(edit @rng)
+    }
   }
 }
 
 fn Forest.carry_out(edit self, deed: Deed, thief: Int) {
   species = @birds[thief].species
   match deed {
-    :lie => {
-      @calls.push(@birds[thief].cry(:lie))
+    :lie(voice) => {
+      @calls.push(Call { ..@birds[thief].cry(:lie), voice })
       @chronicle.note_call(species, :lie)
     }
     :theft(insect) => {
       @birds[insect.owner].suffer_theft(species, insect.at(), @wood)
       @chronicle.note_theft(species)
     }
-    :getaway(loot) => @chronicle.last_getaway = Getaway { thief: species, loot }
+    :getaway(voice, loot) => @chronicle.last_getaway = Getaway { thief: species, voice, loot }
   }
 }
 

@@ -83,3 +83,16 @@ test "the first theft turns its victim against the thief, and nobody else" {
   trusts = forest.birds.flat_map(bird => Species.all.map(species => bird.mind.trust_in(species)))
   expect trusts.filter(trust => trust != 700) == [466]
 }
+
+test "mimics spend the honest tits' good name, until they're stopped" {
+  var forest = Forest(1, flock_count: 1)
+  forest.let_drongos_mimic(true)
+  run_for(edit forest, 700)
+  expect forest.trust_in(:tit) < 500 and forest.chronicle.conduct_of(:tit).lies == 0
+
+  forest.let_drongos_mimic(false)
+  run_for(edit forest, 5)
+  trust = forest.trust_in(:tit)
+  run_for(edit forest, 200)
+  expect forest.trust_in(:tit) == trust
+}

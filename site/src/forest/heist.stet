@@ -12,6 +12,9 @@ const snatching_ticks = 4 * ticks_per_second
 const hunting_range: F32 = 45
 const beak_reach: F32 = 2
 
+// A mimic gives up on a voice that has won it fewer insects than this.
+const poor_loot = 4
+
 // About how many seconds a bird leaves between lies. It's none for a species that never lies.
 table seconds_between_lies(species: Species) -> Int? {
   :drongo => 80
@@ -22,11 +25,13 @@ table seconds_between_lies(species: Species) -> Int? {
 type Stage = biding | creeping | snatching
 
 // What a liar has just done, for the forest to act on.
-pub type Deed = lie | theft(Insect) | getaway(loot: Int)
+pub type Deed = lie(voice: Species) | theft(Insect) | getaway(voice: Species, loot: Int)
 
-// `thief` is the liar's number. `wait` is how many ticks are left of biding or snatching.
+// `thief` is the liar's number. `wait` is how many ticks are left of biding or snatching. `voice`
+// is the one that its next lie will be in.
 pub type Heist {
   pub readonly thief: Int,
+  voice: Species,
   usual_wait: Int,
   wait: Int,
   stage: Stage = :biding,
@@ -36,7 +41,7 @@ pub type Heist {
 // This is none for an honest bird.
 pub fn Heist.planned_by(bird: Bird, edit rng: Rng) -> Heist? {
   usual_wait = (try seconds_between_lies(bird.species)) * ticks_per_second
-  Heist { thief: bird.number, usual_wait, wait: rng.below(usual_wait) }
+  Heist { thief: bird.number, voice: bird.species, usual_wait, wait: rng.below(usual_wait) }
 }
 
 pub fn Heist.tick(
@@ -55,7 +60,7 @@ pub fn Heist.tick(
     :creeping if thief.body.has_arrived() => {
       (@stage, @wait, @loot) = (:snatching, snatching_ticks, 0)
       thief.activity = :thieving
-      return :lie
+      return :lie(@voice)
     }
     :creeping => {}
     :snatching if @wait <= 0 or is_scared_off => return @get_away(edit thief, edit rng)
@@ -84,5 +89,14 @@ fn Heist.chase(edit self, edit thief: Bird, edit insects: Insects) -> Deed? {
 fn Heist.get_away(edit self, edit thief: Bird, edit rng: Rng) -> Deed {
   (@stage, @wait) = (:biding, @usual_wait / 2 + rng.below(@usual_wait))
   if thief.activity == :thieving { (thief.activity, thief.pause) = (:foraging, 0) }
-  :getaway(@loot)
+  :getaway(@voice, @loot)
 }
+
+// Real drongos do this: when one alarm stops working, they copy another species'.
+pub fn Heist.rethink_voice(edit self, edit rng: Rng) {
+  if @loot >= poor_loot { return }
+  others = Species.all.filter(species => species.is_sentinel and species != @voice)
+  @voice = rng.choice(others) else panic("there are three kinds of sentinel")
+}
+
+pub fn Heist.use_voice(edit self, voice: Species) { @voice = voice }

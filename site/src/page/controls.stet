@@ -76,3 +76,15 @@ view Toggle(label: Str, shortcut: Str, is_on: Bool, children: view(), on.flip) {
     children()
   </button>
 }
+
+pub view Experiments() {
+  <label class="experiment">
+    <input
+      type="checkbox"
+      role="switch"
+      checked={game.report.drongos_mimic}
+      on.change={game.let_drongos_mimic(checked)}
+    />
+    "Ignored drongos mimic other voices"
+  </label>
+}

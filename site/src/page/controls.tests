@@ -28,3 +28,11 @@ test "time can be hurried five times over, stopped, and started again" {
   wait(1s)
   expect seconds_charted(tab) == 6
 }
+
+test "mimicry can be switched on" {
+  tab = open_tab("/")
+  expect not tab.is_checked("Ignored drongos mimic other voices")
+  tab.click("Ignored drongos mimic other voices")
+  wait(500ms)
+  expect tab.is_checked("Ignored drongos mimic other voices")
+}

@@ -41,9 +41,11 @@ pub fn advance(seconds: F32) {
 
 fn tick() {
   @forest.tick()
-  if @forest.now % ticks_per_report == 0 { @report = Report.of(@forest, @followed) }
+  if @forest.now % ticks_per_report == 0 { update_report() }
   if @forest.now % ticks_per_second == 0 { @history.add(Sample.of(@forest)) }
 }
+
+fn update_report() { @report = Report.of(@forest, @followed) }
 
 pub fn steer_eagle(to: Vec2) { @forest.eagle.steer(to) }
 
@@ -56,11 +58,16 @@ pub fn toggle_pace(chosen: Pace) {
   @pace = if @pace == chosen { :normal } else { chosen }
 }
 
+pub fn let_drongos_mimic(may_mimic: Bool) {
+  @forest.let_drongos_mimic(may_mimic)
+  update_report()
+}
+
 pub fn followed_bird() -> Bird { @forest.birds[@followed] }
 
 pub fn follow_bird_at(point: Vec2) {
   @followed = bird_drawn_nearest(@forest, point)
-  @report = Report.of(@forest, @followed)
+  update_report()
 }
 
 fn bird_drawn_nearest(among: Forest, point: Vec2) -> Int {

@@ -12,7 +12,13 @@ pub Standing is fields.Fields
 
 pub data InsectCounts { dropped: Int, stolen: Int, on_ground: Int, falling: Int }
 
-pub data Report { standings: List<Standing>, insects: InsectCounts, news: Text, followed: Bird }
+pub data Report {
+  standings: List<Standing>,
+  insects: InsectCounts,
+  news: Text,
+  followed: Bird,
+  drongos_mimic: Bool,
+}
 
 pub fn Report.of(forest: Forest, followed: Int) -> Report {
   ledger = forest.insects.ledger
@@ -26,6 +32,7 @@ pub fn Report.of(forest: Forest, followed: Int) -> Report {
     },
     news: news_of(forest),
     followed: forest.birds[followed],
+    drongos_mimic: forest.drongos_mimic,
   }
 }
 
@@ -60,5 +67,6 @@ fn tell_of(getaway: Getaway) -> Text {
     "stole {getaway.loot.with_noun("insect", "insects")}"
   }
 
-  "A {getaway.thief.name} cried eagle, and {outcome}."
+  disguise = if getaway.voice == getaway.thief { "" } else { " in a {getaway.voice.name}'s voice" }
+  "A {getaway.thief.name} cried eagle{disguise}, and {outcome}."
 }

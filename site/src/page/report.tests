@@ -1,7 +1,10 @@
 expect [0, 4, 5, 704, 995, 1000].map(percent) == [0, 0, 1, 70, 100, 100]
 
-expect tell_of(Getaway { thief: :drongo, loot: 0 })
-  == "A drongo cried eagle, and got nothing for it."
+fn story(thief: Species, voice: Species, loot: Int) -> Text {
+  tell_of(Getaway { thief, voice, loot })
+}
 
-expect tell_of(Getaway { thief: :shrike, loot: 1 }) == "A shrike cried eagle, and stole 1 insect."
-expect tell_of(Getaway { thief: :drongo, loot: 9 }) == "A drongo cried eagle, and stole 9 insects."
+expect story(:drongo, :drongo, 0) == "A drongo cried eagle, and got nothing for it."
+expect story(:shrike, :shrike, 1) == "A shrike cried eagle, and stole 1 insect."
+expect story(:drongo, :drongo, 9) == "A drongo cried eagle, and stole 9 insects."
+expect story(:drongo, :tit, 9) == "A drongo cried eagle in a tit's voice, and stole 9 insects."

@@ -70,6 +70,8 @@ aside .doing { font-size: 0.85rem; color: var(--ink); }
 .tally dt { font-size: 0.7rem; color: var(--faint); }
 .tally dd { margin: 0; font-size: 1rem; line-height: 1.2; color: #cdf27a; font-variant-numeric: tabular-nums; }
 
+.experiment { margin-bottom: 0.45rem; font-size: 0.8rem; }
+
 @media (max-width: 760px) and (orientation: portrait) {
   main { grid-template: 58dvh minmax(0, 1fr) / minmax(0, 1fr); }
   aside { border-left: 0; }

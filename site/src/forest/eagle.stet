@@ -32,6 +32,8 @@ pub fn Eagle.tour(edit self, route: List<Vec2>) { @plan = :tour(route) }
 
 pub fn Eagle.leave(edit self) { @plan = :tour([]) }
 
+pub fn Eagle.is_idle(self) -> Bool { @plan == :tour([]) }
+
 pub fn Eagle.is_present(self) -> Bool { @nearness >= visible_nearness }
 
 pub fn Eagle.distance_if_seen(self, eye: Vec2, sight: F32, wood: Wood) -> F32? {

@@ -87,4 +87,14 @@ pub view Experiments() {
     />
     "Ignored drongos mimic other voices"
   </label>
+  <label class="experiment">
+    <input
+      type="checkbox"
+      role="switch"
+      checked={game.next_hunt is not none}
+      on.change={game.let_eagle_hunt(checked)}
+    />
+    "The eagle hunts by itself"
+  </label>
+  <button class="small" on.click={game.start_over()}>"Start over"</button>
 }

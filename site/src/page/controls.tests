@@ -36,3 +36,16 @@ test "mimicry can be switched on" {
   wait(500ms)
   expect tab.is_checked("Ignored drongos mimic other voices")
 }
+
+test "the eagle hunts by itself when it's let, and starting over undoes everything" {
+  set_time_limit(2m)
+  tab = open_tab("/")
+  tab.click("The eagle hunts by itself")
+  wait(2s)
+  expect tab.has_text(css(".news"), "This time it's real.")
+  tab.click("Start over")
+  wait(400ms)
+  expect tab.has_text(css(".news"), "The sky is empty.") and seconds_charted(tab) == 0
+  expect tab.texts(css(".standings .figure")) == List.filled(5, "70%")
+  expect not tab.is_checked("The eagle hunts by itself")
+}

@@ -7,8 +7,13 @@ import ../rules/ticks { tick_seconds, ticks_per_second }
 import ./history { History, Sample }
 import ./report { Report }
 
+// The wood is always the same one, so the scenery lasts when the forest starts over.
+const seed = 1
+
 // Figures that changed at every tick would be too quick to read.
 const ticks_per_report = 6
+
+const ticks_between_hunts = 50 * ticks_per_second
 
 pub table Pace | rate: F32 {
   paused       | 0
@@ -17,13 +22,16 @@ pub table Pace | rate: F32 {
 }
 
 pub var pace = Pace.normal
-pub var forest = Forest(1)
+pub var forest = Forest(seed)
 
 // The number of the bird whose mind is shown.
 pub var followed = bird_drawn_nearest(@forest, vec2(0, 140))
 
 pub var report = Report.of(@forest, @followed)
 pub var history = History(Sample.of(@forest))
+
+// The tick at which the eagle will next come unasked. It's none if it only comes when it's sent.
+pub var next_hunt: Int? = none
 
 // The time that has passed since the last tick, in seconds.
 var unspent: F32 = 0
@@ -40,9 +48,18 @@ pub fn advance(seconds: F32) {
 }
 
 fn tick() {
+  if @next_hunt is some(due) and due <= @forest.now { hunt() }
+
   @forest.tick()
   if @forest.now % ticks_per_report == 0 { update_report() }
   if @forest.now % ticks_per_second == 0 { @history.add(Sample.of(@forest)) }
+}
+
+// It takes the flocks in turn, and leaves an eagle that the viewer is flying alone.
+fn hunt() {
+  @next_hunt = @forest.now + ticks_between_hunts
+  prey = @forest.flocks[@forest.now / ticks_between_hunts % @forest.flocks.size]
+  if @forest.eagle.is_idle() { @forest.raid(prey.at) }
 }
 
 fn update_report() { @report = Report.of(@forest, @followed) }
@@ -56,6 +73,15 @@ pub fn send_eagle() { @forest.raid(followed_bird().body.at) }
 // Choosing the present pace again goes back to the normal one.
 pub fn toggle_pace(chosen: Pace) {
   @pace = if @pace == chosen { :normal } else { chosen }
+}
+
+pub fn let_eagle_hunt(may_hunt: Bool) { @next_hunt = if may_hunt { @forest.now } else { none } }
+
+pub fn start_over() {
+  @forest = Forest(seed)
+  @history = History(Sample.of(@forest))
+  (@pace, @next_hunt) = (:normal, none)
+  update_report()
 }
 
 pub fn let_drongos_mimic(may_mimic: Bool) {

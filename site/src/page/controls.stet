@@ -3,15 +3,17 @@ import icons { Icon }
 import widgets/shortcuts { Command, Listener }
 import widgets/tooltips { Tooltips }
 import ./game
+import ./sound
 import ./viewpoint
 
-type Order = send_eagle | look_closer | hurry | pause
+type Order = send_eagle | look_closer | hurry | pause | listen
 
 const commands: List<Command<Order>> = [
   Command { id: Order.send_eagle, label: "Send the eagle", keys: "e" },
   Command { id: Order.look_closer, label: "Look closer", keys: "z" },
   Command { id: Order.hurry, label: "Hurry time", keys: "f" },
   Command { id: Order.pause, label: "Pause", keys: "p" },
+  Command { id: Order.listen, label: "Hear the calls", keys: "s" },
 ]
 
 var listener = Listener()
@@ -23,6 +25,7 @@ pub fn press_key(event: KeyEvent) {
     :look_closer => viewpoint.toggle_close_look()
     :hurry => game.toggle_pace(:hurried)
     :pause => game.toggle_pace(:paused)
+    :listen => sound.toggle()
   }
 }
 
@@ -59,6 +62,9 @@ pub view Controls() {
       on.flip={game.toggle_pace(:paused)}
     >
       <Icon name={icons.pause}/>
+    </Toggle>
+    <Toggle label="Hear the calls" shortcut="S" is_on={sound.is_on} on.flip={sound.toggle()}>
+      <Icon name={if sound.is_on { icons.volume_2 } else { icons.volume_x }}/>
     </Toggle>
     <Tooltips/>
   </div>

@@ -1,4 +1,4 @@
-import test_tabs { BrowserTab, css, open_tab, wait }
+import test_tabs { BrowserTab, browser_only, css, open_tab, wait }
 
 with test_tabs
 
@@ -48,4 +48,14 @@ test "the eagle hunts by itself when it's let, and starting over undoes everythi
   expect tab.has_text(css(".news"), "The sky is empty.") and seconds_charted(tab) == 0
   expect tab.texts(css(".standings .figure")) == List.filled(5, "70%")
   expect not tab.is_checked("The eagle hunts by itself")
+}
+
+test "the forest goes on through an uproar with the sound on" {
+  set_time_limit(2m)
+  browser_only()
+  tab = open_tab("/")
+  tab.click("Hear the calls")
+  tab.press("e")
+  wait(2100ms)
+  expect tab.attribute("Hear the calls", "aria-pressed") == "true" and seconds_charted(tab) == 2
 }

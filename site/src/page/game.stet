@@ -6,6 +6,7 @@ import ../picture/stage { to_stage }
 import ../rules/ticks { tick_seconds, ticks_per_second }
 import ./history { History, Sample }
 import ./report { Report }
+import ./sound
 
 // The wood is always the same one, so the scenery lasts when the forest starts over.
 const seed = 1
@@ -51,6 +52,7 @@ fn tick() {
   if @next_hunt is some(due) and due <= @forest.now { hunt() }
 
   @forest.tick()
+  if @forest.calls.last() is some(call) and call.age == 0 { sound.play(call) }
   if @forest.now % ticks_per_report == 0 { update_report() }
   if @forest.now % ticks_per_second == 0 { @history.add(Sample.of(@forest)) }
 }

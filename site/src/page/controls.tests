@@ -1,4 +1,4 @@
-import test_tabs { BrowserTab, browser_only, css, open_tab, wait }
+import test_tabs { BrowserTab, css, open_tab, wait }
 
 with test_tabs
 
@@ -52,8 +52,8 @@ test "the eagle hunts by itself when it's let, and starting over undoes everythi
 
 test "the forest goes on through an uproar with the sound on" {
   set_time_limit(2m)
-  browser_only()
   tab = open_tab("/")
+  tab.point_at(css("canvas"), 1.0, 1.0)  // This moves the test to Chromium, which has real audio.
   tab.click("Hear the calls")
   tab.press("e")
   wait(2100ms)

@@ -18,7 +18,7 @@ main {
 /* The forest, and what floats over it */
 .forest { position: relative; overflow: hidden; }
 .forest canvas { position: absolute; inset: 0; width: 100%; height: 100%; touch-action: none; cursor: crosshair; }
-.forest .alert { position: absolute; inset: 40% 1rem auto; }
+.forest .alert { position: absolute; inset: 40% 1rem auto; pointer-events: none; }
 .forest footer {
   position: absolute; inset: auto 0 0; display: flex; flex-wrap: wrap; gap: 0.4rem 1rem; align-items: center;
   padding: 2rem 1.1rem 0.8rem; background: linear-gradient(transparent, #060c08cc); pointer-events: none;
@@ -38,12 +38,13 @@ aside h1 { margin: 0 0 0.3rem; font: 400 1.75rem/1.1 var(--serif); color: #f4e7b
 aside h2 { margin: 0 0 0.3rem; font-size: 0.68rem; font-weight: 600; letter-spacing: 0.1em; text-transform: uppercase; color: #d3c48d; }
 aside p { margin: 0; font-size: 0.78rem; line-height: 1.4; color: var(--faint); }
 
-.standings { overflow: visible; border: 0; background: none; }
+.standings { border: 0; background: none; }
+.standings tr { background: none; box-shadow: none; }
 .standings table { width: 100%; min-width: 0; }
 .standings :is(th, td) { height: auto; padding: 0.15rem 0 0.15rem 0.5rem; border-color: var(--line); background: none; font-size: 0.8rem; }
 .standings :is(th, td):first-child { padding-left: 0; }
 .standings th { font-size: 0.7rem; color: var(--faint); }
-.name { display: grid; gap: 0; width: 100%; margin-left: -0.35rem; padding: 0.1rem 0.35rem; border-radius: 4px; line-height: 1.15; white-space: nowrap; cursor: pointer; }
+.name { display: grid; gap: 0; justify-content: start; width: 100%; padding: 0.1rem 0.35rem; border-radius: 4px; line-height: 1.15; white-space: nowrap; cursor: pointer; }
 .name:hover { background: var(--line); }
 .name[aria-pressed="true"] { box-shadow: inset 0 0 0 1px var(--species); }
 .name b { color: var(--species); font-weight: 600; }
@@ -76,4 +77,5 @@ aside .doing { font-size: 0.85rem; color: var(--ink); }
   main { grid-template: 58dvh minmax(0, 1fr) / minmax(0, 1fr); }
   aside { border-left: 0; }
   .news { font-size: 0.85rem; }
+  .hint { padding-inline: 0.6rem; font-size: 0.72rem; }
 }

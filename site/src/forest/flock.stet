@@ -7,7 +7,7 @@ import ../rules/ticks { tick_seconds }
 import ./ground { between }
 
 pub const flock_size = 200
-pub const flock_radius: F32 = 32
+pub const flock_radius: F32 = 30
 const drift_speed: F32 = 1.1
 const margin: F32 = 30
 
@@ -34,7 +34,11 @@ pub fn spot_of_member(member: Int) -> Vec2 {
 pub fn gather(count: Size, edit rng: Rng) -> List<Flock> {
   var places = List<Vec2>()
   for _ in 0..count { places.push(ground.roomy_place(edit rng, places, margin)) }
-  places.map(at => Flock { at, heading: between(edit rng, 0, tau) })
+  var flocks = places.map(at => Flock { at, heading: between(edit rng, 0, tau) })
+
+  // They drift for a while first, so that they begin with room between them.
+  for _ in 0..1500 { drift(edit flocks, edit rng) }
+  flocks
 }
 
 // Each flock wanders for a tick, and edges away from the others and from the wood's rim.
@@ -45,7 +49,7 @@ pub fn drift(edit flocks: List<Flock>, edit rng: Rng) {
     var velocity = direction(flock.heading) * drift_speed + inward * 0.06
     for other in places {
       away = flock.at - other
-      velocity += away * (smoothstep(flock_radius * 2.7, flock_radius, away.length()) * 0.05)
+      velocity += away * (smoothstep(flock_radius * 3, flock_radius, away.length()) * 0.05)
     }
 
     flock.at = ground.keep_inside(flock.at + velocity * tick_seconds, margin)

@@ -22,6 +22,7 @@ test "undisturbed birds keep up with their flock as it drifts, and find insects"
 
 test "birds hide in bushes from the eagle, and come out when it has gone" {
   var forest = Forest(1, flock_count: 1)
+  forest.heists.clear()
   forest.eagle.steer(forest.flocks[0].at)
   run_for(edit forest, 8)
   hidden = forest.birds.filter(bird => bird.is_hidden())

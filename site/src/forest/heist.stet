@@ -41,7 +41,10 @@ pub type Heist {
 // This is none for an honest bird.
 pub fn Heist.planned_by(bird: Bird, edit rng: Rng) -> Heist? {
   usual_wait = (try seconds_between_lies(bird.species)) * ticks_per_second
-  Heist { thief: bird.number, voice: bird.species, usual_wait, wait: rng.below(usual_wait) }
+
+  // A few lie at once, so that there's something to watch from the start.
+  wait = if bird.number % 1000 == 0 { bird.number / 30 } else { rng.below(usual_wait) }
+  Heist { thief: bird.number, voice: bird.species, usual_wait, wait }
 }
 
 pub fn Heist.tick(

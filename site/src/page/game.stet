@@ -77,7 +77,9 @@ pub fn toggle_pace(chosen: Pace) {
   @pace = if @pace == chosen { :normal } else { chosen }
 }
 
-pub fn let_eagle_hunt(may_hunt: Bool) { @next_hunt = if may_hunt { @forest.now } else { none } }
+pub fn let_eagle_hunt(may_hunt: Bool) {
+  @next_hunt = if may_hunt { @forest.now } else { none }
+}
 
 pub fn start_over() {
   @forest = Forest(seed)

@@ -10,9 +10,9 @@ const shortest_gap = 0.06
 data Song { from: F64, to: F64, seconds: F64, notes: Int }
 
 table song_of(voice: Species) -> Song {
-  :drongo => Song { from: 1300, to: 2600, seconds: 0.14, notes: 2 }
-  :shrike => Song { from: 2900, to: 1500, seconds: 0.1, notes: 3 }
-  :tit => Song { from: 5200, to: 4400, seconds: 0.06, notes: 4 }
+  :drongo  => Song { from: 1300, to: 2600, seconds: 0.14, notes: 2 }
+  :shrike  => Song { from: 2900, to: 1500, seconds: 0.1, notes: 3 }
+  :tit     => Song { from: 5200, to: 4400, seconds: 0.06, notes: 4 }
   :babbler => Song { from: 1250, to: 950, seconds: 0.045, notes: 5 }
   :warbler => Song { from: 3300, to: 4100, seconds: 0.12, notes: 1 }
 }

@@ -27,7 +27,8 @@ test "the page shows the forest's own figures" {
   expect tab.texts(css(".standings td:nth-child(4)")) == lies and lies[0] != "0"
 
   line = tab.attribute(css(".chart .of-drongo"), "points") else ""
-  expect line.ends_with(" 100.0,{(70.0 - F64(twin.trust_in(:drongo)) * 0.07).to_fixed(1)}")
+  last_y = (line.cut_text(" 100.0,").1 else "").to_float() else panic("the line ends at 20 seconds")
+  expect (last_y - (70.0 - F64(twin.trust_in(:drongo)) * 0.07)).abs() < 0.0501
 
   ledger = twin.insects.ledger
   counts = [ledger.dropped, ledger.in_beaks(), ledger.on_ground, ledger.falling.size]

@@ -52,8 +52,10 @@ fn dye_of(bird: Bird, voice: Species) -> Rgba {
   (color_of(voice) * (0.3 + 1.7 * F32(trust) / F32(full_trust))).opaque()
 }
 
-// Most of the birds in a bush are too deep in it to be seen.
-pub fn Figure.peeks_out(self) -> Bool { @pose == :peeking and @seed < 0.25 }
+// Most of the birds in a bush are too deep in it to be seen, but the followed one never is.
+pub fn Figure.peeks_out(self, followed: Figure) -> Bool {
+  @pose == :peeking and (@seed < 0.25 or @at == followed.at)
+}
 
 fn pose_of(bird: Bird) -> Pose {
   if bird.is_hidden() { return :peeking }

@@ -1,7 +1,7 @@
 // The eagle's shadow, which is wide and faint while it's high, and sharpens as it comes down.
 import gpu
 import graphics { RenderPass }
-import shading { Rgba, Vec2, direction, mix, rgb, sin, vec2 }
+import shading { Rgba, Vec2, direction, exp, mix, rgb, sin, smoothstep, vec2 }
 import ../forest/eagle { Eagle }
 import ./shapes { coverage, taper }
 import ./stage { Scene, quad_on_ground, to_ground }
@@ -51,7 +51,13 @@ fn Shadow.color_at(self, place: Vec2, scene: Scene) -> Rgba {
   distance =
     outline(vec2(offset.dot(@heading), offset.cross(@heading)), sin(scene.time * 4) * 0.35 + 0.3)
   depth = coverage(distance, mix(0.25, 0.025, @nearness)) * @nearness
-  rgb(0.001, 0.002, 0.008).with_alpha(depth * 0.95)
+
+  // A fringe of sunlight keeps its outline clear, even over a dark bush.
+  fringe =
+    (exp(distance.abs() * -60) * 0.5 + smoothstep(0.2, 0, distance).powi(2) * 0.07) * (1 - depth)
+  (rgb(1, 0.8, 0.35) * (fringe * @nearness.powi(4)) + rgb(0.001, 0.002, 0.008) * depth).with_alpha(
+    depth * 0.95
+  )
 }
 
 pub fn draw(edit pass: RenderPass, eagle: Eagle, blend: F32, scene: Scene) {
@@ -64,7 +70,7 @@ pub fn draw(edit pass: RenderPass, eagle: Eagle, blend: F32, scene: Scene) {
 
   pass.draw_quads(
     gpu.Buffer.of([shadow]),
-    :alpha,
+    :premultiplied,
     cast => quad_on_ground(cast.at, cast.size * 1.3),
     (pixel, cast) => cast.color_at(to_ground(pixel.position_2d()), scene),
   )

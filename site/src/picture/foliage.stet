@@ -28,8 +28,19 @@ fn leaf_of(root: Vec2, offset: Vec2, span: Vec2, breadth: F32, color: Rgb) -> Le
 
 pub fn bushes(wood: Wood, edit rng: Rng) -> gpu.Buffer<Leaf> {
   var leaves = List<Leaf>()
-  for bush in wood.bushes.sorted_by(bush => -bush.at.y) { leaves += dome(bush, edit rng) }
+  for bush in wood.bushes.sorted_by(bush => -bush.at.y) {
+    leaves += heart(bush) + dome(bush, edit rng)
+  }
+
   gpu.Buffer.of(leaves)
+}
+
+// A few large, dark leaves keep the ground from showing through a bush.
+fn heart(bush: Bush) -> List<Leaf> {
+  List.filled_by(3, k => {
+    half = direction(F32(k - 1) * 0.5) * (bush.radius * 0.95)
+    leaf_of(bush.at, vec2(0, bush.radius * -0.25) - half, half * 2, 0.7, rgb(0.004, 0.016, 0.006))
+  })
 }
 
 // Later leaves cover earlier ones, so they're lighter, most of all on the side toward the sun.

@@ -38,7 +38,7 @@ pub fn sunbeams(point: Vec2, scene: Scene) -> Rgb {
   slant = (point.x + 230) / (point.y + 260)
   beams =
     noise(vec2(slant * 13, scene.time * 0.05)) * noise(vec2(slant * 37, scene.time * 0.08 + 7))
-  rgb(1, 0.82, 0.42) * (beams * beams * smoothstep(190, -30, point.y) * 0.36)
+  rgb(1, 0.82, 0.42) * (beams * beams * smoothstep(190, -30, point.y) * 0.3)
 }
 
 // Darkens the corners, and lets bright colors ease toward white.

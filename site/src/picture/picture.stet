@@ -70,8 +70,9 @@ fn draw_layers(
   scene: Scene,
 ) {
   figures = forest.birds.map(bird => Figure.of(bird, viewing.blend, viewing.dyed_for))
+  followed = figures[viewing.followed]
   in_the_open = gpu.Buffer.of(figures.filter(figure => figure.pose != :peeking))
-  in_bushes = gpu.Buffer.of(figures.filter(figure => figure.peeks_out()))
+  in_bushes = gpu.Buffer.of(figures.filter(figure => figure.peeks_out(followed)))
 
   draw_ground(edit pass, forest.wood, scenery, scene)
   birds.draw_shadows(edit pass, in_the_open)
@@ -83,7 +84,7 @@ fn draw_layers(
   falling_insects.draw(edit pass, forest.insects.in_sight, scene)
   trunks.draw(edit pass, scenery.trunks, scene)
   foliage.draw(edit pass, scenery.boughs, scene)
-  marker.draw(edit pass, figures[viewing.followed], scene)
+  marker.draw(edit pass, followed, scene)
 }
 
 fn draw_ground(edit pass: RenderPass, wood: Wood, scenery: Scenery, scene: Scene) {

@@ -52,7 +52,7 @@ aside p { margin: 0; font-size: 0.78rem; line-height: 1.4; color: var(--faint); 
 
 .trust { display: flex; align-items: center; gap: 0.3rem; min-width: 6.8rem; }
 .track { position: relative; display: flex; flex: 1; height: 6px; border-radius: 3px; background: var(--line); }
-.fill { border-radius: 3px; background: var(--species); transition: width 0.2s linear; }
+.fill { border-radius: 3px; background: var(--species); }
 .figure { width: 2.3rem; text-align: right; font-variant-numeric: tabular-nums; }
 
 .chart { display: block; width: 100%; margin-top: 0.5rem; border-radius: 4px; background: #142019; }

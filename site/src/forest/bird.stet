@@ -95,7 +95,7 @@ pub fn Bird.act(edit self, flock_at: Vec2, wood: Wood, edit rng: Rng) {
     :foraging => @feed(flock_at, wood, edit rng)
   }
 
-  @body.tick()
+  if not @body.is_still() { @body.tick() }
 }
 
 fn Bird.wait_in_cover(edit self, flock_at: Vec2, wood: Wood, edit rng: Rng) {

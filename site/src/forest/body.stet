@@ -23,6 +23,9 @@ pub fn Body.new(at: Vec2) -> Body { Body { at, was_at: at, goal: at } }
 
 pub fn Body.has_arrived(self) -> Bool { @gait == :standing }
 
+// A tick would change nothing, so it can be skipped.
+pub fn Body.is_still(self) -> Bool { @has_arrived() and @was_at == @at }
+
 pub fn Body.head_for(edit self, goal: Vec2, gait: Gait) {
   (@goal, @gait) = (goal, gait)
   @facing = if goal.x < @at.x { -1 } else { 1 }

@@ -18,7 +18,8 @@ pub fn keep_inside(at: Vec2, margin: F32 = 0) -> Vec2 {
 }
 
 pub fn is_within(a: Vec2, b: Vec2, distance: F32) -> Bool {
-  (a - b).length_squared() <= distance * distance
+  (across, along) = (a.x - b.x, a.y - b.y)
+  across * across + along * along <= distance * distance
 }
 
 pub fn between(edit rng: Rng, low: F32, high: F32) -> F32 { mix(low, high, F32(rng.float())) }

@@ -14,6 +14,9 @@ const seed = 1
 // Figures that changed at every tick would be too quick to read.
 const ticks_per_report = 6
 
+// On a slow machine, hurried time gives way before the frame rate does.
+const most_ticks_per_frame: F32 = 4.5
+
 const ticks_between_hunts = 50 * ticks_per_second
 
 pub table Pace | rate: F32 {
@@ -41,7 +44,7 @@ var unspent: F32 = 0
 pub fn blend() -> F32 { @unspent / tick_seconds }
 
 pub fn advance(seconds: F32) {
-  @unspent += seconds * @pace.rate
+  @unspent = min(@unspent + seconds * @pace.rate, most_ticks_per_frame * tick_seconds)
   while @unspent >= tick_seconds {
     tick()
     @unspent -= tick_seconds

@@ -94,7 +94,10 @@ pub fn Mind.think(edit self, sees_eagle: Bool) -> Bool {
   @eagle_memory = if sees_eagle { memory_ticks } else { max(@eagle_memory - 1, 0) }
 
   knows_of_eagle = @knows_of_eagle()
-  for edit opinion in @opinions { opinion.review(knows_of_eagle) }
+  for k in 0..species_count {
+    // Most species are silent most of the time, and there's then nothing to review.
+    if @opinions[k].din > 0 or @opinions[k].awaits_eagle() { @opinions[k].review(knows_of_eagle) }
+  }
 
   @is_afraid() and not was_afraid
 }

@@ -1,9 +1,11 @@
-import shading { vec2 }
+import math { tau }
+import shading { direction, vec2 }
 import test_tabs { css, open_tab, wait }
+import ./forest/call { Call }
 import ./forest/forest { Forest }
 import ./looking {
-  color_at, colors_near, hold_pointer, is_insect_green, look, open_forest, pixel_of, run_twin,
-  shows_near, shows_ring,
+  color_at, colors_near, crosses_ring, hold_pointer, is_insect_green, look, open_forest, pixel_of,
+  run_twin, shows_near, shows_ring,
 }
 import ./rules/species { Species }
 
@@ -14,13 +16,29 @@ test "a browser with no GPU is told so" {
   expect tab.is_visible("This page needs a browser that has WebGPU.")
 }
 
-test "the floor is dark, and fades into bright mist in the distance" {
+test "the floor fades into bright mist, and trunks and bushes stand on it" {
   set_time_limit(8m)
   tab = open_forest()
   look(tab)
   (near, far) = (color_at(tab, vec2(480, 650)), color_at(tab, vec2(285, 72)))
   expect 30 < near.g < 150 and near.b < near.g
   expect far.r > 150 and far.g > 150
+
+  // The sunny side of the nearest stout trunk is still brown far above its foot, where the floor
+  // behind it is green. Higher still, it has leaned aside.
+  wood = Forest(1).wood
+  oak = wood.trunks.filter(trunk => trunk.radius > 2.1).sorted_by(trunk => trunk.at.y)[0]
+  for height in [15, 30, 45, 60] {
+    bark = color_at(tab, pixel_of(oak.at - vec2(1, 0), F32(height)))
+    expect bark.r > bark.g + 5
+  }
+
+  // A bush is lit from its top left, and is in deep shade at its bottom right.
+  for bush in wood.bushes.sorted_by(bush => bush.at.y)[..3] {
+    lit = colors_near(tab, pixel_of(bush.at - vec2(bush.radius * 0.3, 0), bush.radius * 0.8))
+    shaded = colors_near(tab, pixel_of(bush.at + vec2(bush.radius * 0.6, 0), bush.radius * -0.2))
+    expect lit.sum(color => color.g) * 2 > shaded.sum(color => color.g) * 3
+  }
 }
 
 test "birds are drawn where they stand, in their species' colors" {
@@ -93,4 +111,47 @@ test "picking a voice colors the birds that believe it, and darkens those that d
   doubters = still.filter(bird => bird.mind.trust_in(:drongo) <= bird.mind.doubt)[..8]
   expect believers.count(bird => shows_near(tab, pixel_of(bird.body.at, 1), :drongo)) >= 6
   expect doubters.count(bird => color_at(tab, pixel_of(bird.body.at, 0.9)).g < 50) >= 6
+}
+
+test "a lie's ring is broken, and the birds that believe it peek out of bushes" {
+  set_time_limit(8m)
+  var twin = Forest(1)
+  while not twin.calls.any(is_plain_lie) { twin.tick() }
+  tab = open_forest()
+  wait(Duration.from_ms(twin.now * 1000 / 30))
+  look(tab)
+
+  // There are 26 dashes. A bird or another ring may hide a few, or fill a gap.
+  lie = twin.calls.filter(is_plain_lie)[0]
+  dashes = List.filled_by(26, k => (F32(k) + 0.25) * tau / 26)
+  expect dashes.count(angle => crosses_ring(tab, lie, direction(angle))) >= 17
+  expect dashes.count(angle => crosses_ring(tab, lie, direction(angle + tau / 52))) <= 6
+
+  hidden = twin.birds
+    .filter(bird => bird.is_hidden() and bird.species == :babbler)
+    .sorted_by(bird => bird.body.at.y)[..30]
+  expect hidden.count(bird => shows_near(tab, pixel_of(bird.body.at, 3), :babbler)) >= 5
+}
+
+// Whether a call is a lie whose ring is near enough, and wide enough, to make out.
+fn is_plain_lie(call: Call) -> Bool { call.motive == :lie and call.from.y < 340 and call.age == 20 }
+
+test "looking closer centers the followed bird under its arrow, even after the GPU is lost" {
+  set_time_limit(8m)
+  tab = open_forest()
+  tab.press("p")
+  shrikes = Forest(1).birds.filter(bird => bird.species == :shrike)
+  shrike = shrikes.sorted_by(bird => (bird.body.at - vec2(0, 350)).length())[0]
+  pixel = pixel_of(shrike.body.at, 1)
+  tab.point_at(css("canvas"), F64(pixel.x), F64(pixel.y))
+  tab.pointer_down()
+  tab.pointer_up()
+  tab.click("Look closer")
+  tab.lose_gpu(missing_for: 1s)
+  wait(3s)
+  look(tab)
+
+  breast = vec2(480 + shrike.body.facing * 7, 315)
+  expect shows_near(tab, breast, :shrike)
+  expect List.filled_by(24, k => color_at(tab, vec2(480, F32(278 + k)))).any(color => color.b > 250)
 }

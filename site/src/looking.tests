@@ -72,12 +72,14 @@ pub fn shows_ring(tab: BrowserTab, call: Call, eagle_at: Vec2) -> Bool {
   directions = List
     .filled_by(16, k => direction(F32(k) * 0.393))
     .filter(outward => (call.from + outward * call.radius() - eagle_at).length() > 30)
-  found = directions.count(outward => {
-    places = List.filled_by(11, k => call.from + outward * (call.radius() + F32(k) * 0.4 - 0.5))
-    places.any(place => species_colored(color_at(tab, pixel_of(place))) == call.voice)
-  })
-
+  found = directions.count(outward => crosses_ring(tab, call, outward))
   found >= 4 and found * 8 >= directions.size * 5
+}
+
+// Whether the ring is found by going this way from the caller.
+pub fn crosses_ring(tab: BrowserTab, call: Call, outward: Vec2) -> Bool {
+  places = List.filled_by(11, k => call.from + outward * (call.radius() + F32(k) * 0.4 - 0.5))
+  places.any(place => species_colored(color_at(tab, pixel_of(place))) == call.voice)
 }
 
 pub fn is_insect_green(color: TestColor) -> Bool {

@@ -1,0 +1,52 @@
+import shading { vec2 }
+import test_tabs { css, open_tab, wait }
+import ../forest/forest { Forest }
+import ../looking { pixel_of }
+
+with test_tabs
+
+test "a finger flies the eagle, until its touch is interrupted" {
+  set_time_limit(2m)
+  tab = open_tab("/")
+  tab.finger_down(css("canvas"), 300.0, 500.0)
+  tab.finger_move(css("canvas"), 400.0, 500.0)
+  wait(1s)
+  expect tab.has_text(css(".news"), "This time it's real.")
+  tab.cancel_touch()
+  wait(1s)
+  expect not tab.has_text(css(".news"), "This time it's real.")
+}
+
+test "two fingers zoom in, and don't bring the eagle" {
+  set_time_limit(2m)
+  tab = open_tab("/")
+  tab.resize(1300, 660)
+  wait(17ms)
+  tab.press("p")
+  tab.finger_down(css("canvas"), 480.0, 450.0, finger: 1)
+  tab.finger_down(css("canvas"), 580.0, 450.0, finger: 2)
+  tab.finger_move(css("canvas"), 680.0, 450.0, finger: 2)
+  wait(500ms)
+  tab.finger_up(finger: 2)
+  tab.finger_up(finger: 1)
+
+  // Every bird is now twice as far from the finger that stayed still.
+  bird = Forest(1).birds.sorted_by(one => (pixel_of(one.body.at) - vec2(300, 500)).length())[0]
+  pixel = pixel_of(bird.body.at, 1) * 2 - vec2(480, 450)
+  tab.finger_down(css("canvas"), F64(pixel.x), F64(pixel.y))
+  tab.finger_up()
+  expect tab.texts(css(".doing b")) == ["{bird.species.title} {bird.number + 1}"]
+
+  tab.press("p")
+  tab.finger_down(css("canvas"), 480.0, 450.0, finger: 1)
+  tab.finger_down(css("canvas"), 580.0, 450.0, finger: 2)
+  wait(1s)
+  expect tab.has_text(css(".news"), "The sky is empty.")
+}
+
+test "the page fits a phone" {
+  set_time_limit(2m)
+  tab = open_tab("/")
+  tab.resize(360, 740)
+  for part in ["html", "aside", "footer"] { expect not tab.overflows_horizontally(css(part)) }
+}

@@ -1,6 +1,6 @@
 // What one bird believes, and when that sends it diving for cover. A Mind knows nothing of the
 // world but what its bird is told through `hear`, `see_theft` and `think`.
-import ./opinion { Loudness, Opinion, Trust, first_trust, full_trust, full_voice }
+import ./opinion { Loudness, Opinion, Trust, first_trust, full_trust, full_voice, patience_ticks }
 import ./species { Species, species_count }
 import ./ticks { ticks_per_second }
 
@@ -46,7 +46,8 @@ pub fn Mind.alarm(self) -> Int { @opinions.sum(opinion => opinion.weight()) }
 // Hearing a call changes no trust, and by itself frightens nobody.
 pub fn Mind.hear(edit self, voice: Species, loudness: Loudness) {
   claim @trust_in(voice) == old @trust_in(voice)
-  claim @opinion_of(voice).awaits_eagle() and @opinion_of(voice).din >= loudness
+  claim @opinion_of(voice).patience == patience_ticks
+  claim loudness <= @opinion_of(voice).din <= old @opinion_of(voice).din + loudness
   claim differ_only_about(voice, self, old self)
 
   @opinions[Int(voice)].hear(loudness)
@@ -54,6 +55,8 @@ pub fn Mind.hear(edit self, voice: Species, loudness: Loudness) {
 
 pub fn Mind.see_theft(edit self, thief: Species) {
   claim @trust_in(thief) < old @trust_in(thief) or @trust_in(thief) == 0
+  claim @opinion_of(thief).din == old @opinion_of(thief).din
+  claim @opinion_of(thief).patience == old @opinion_of(thief).patience
   claim differ_only_about(thief, self, old self)
 
   @opinions[Int(thief)].resent_theft()
@@ -89,6 +92,9 @@ pub fn Mind.think(edit self, sees_eagle: Bool) -> Bool {
     is_fair_verdict(old @opinion_of(species), @opinion_of(species), @knows_of_eagle())
   }
 
+  // A bird never imagines a call, and those that it has heard die away.
+  claim every species: Species { is_fading(old @opinion_of(species), @opinion_of(species)) }
+
   was_afraid = @is_afraid()
   @fear = if sees_eagle or @alarm() > @doubt { fear_ticks } else { max(@fear - 1, 0) }
   @eagle_memory = if sees_eagle { memory_ticks } else { max(@eagle_memory - 1, 0) }
@@ -106,4 +112,8 @@ spec fn is_fair_verdict(earlier: Opinion, later: Opinion, saw_eagle: Bool) -> Bo
   should_rise = earlier.awaits_eagle() and saw_eagle and earlier.trust < full_trust
   should_fall = earlier.patience == 1 and not saw_eagle and earlier.trust > 0
   (later.trust > earlier.trust) == should_rise and (later.trust < earlier.trust) == should_fall
+}
+
+spec fn is_fading(earlier: Opinion, later: Opinion) -> Bool {
+  later.din <= max(earlier.din - 1, 0) and later.patience <= max(earlier.patience - 1, 0)
 }

@@ -60,7 +60,11 @@ fn Eagle.next_goal(edit self) -> Vec2? {
   match edit @plan {
     :circle(place) => place
     :tour(route) => {
-      if route.first() is some(stop) and is_within(stop, @at, 18) { _ = route.remove(0) }
+      // While it's above the canopy, `at` is only where it last left, and it has reached nothing.
+      if @nearness > 0 and route.first() is some(stop) and is_within(stop, @at, 18) {
+        _ = route.remove(0)
+      }
+
       route.first()
     }
   }

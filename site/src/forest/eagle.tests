@@ -29,3 +29,11 @@ test "it passes every stop of a tour, hits no trunk, and leaves" (seed: u32) {
 
   expect stops.is_empty() and not eagle.is_present()
 }
+
+test "it comes down for a stop that's just where it last left" {
+  var rng = random.new(1302072420), eagle = Eagle()
+  wood = Wood(edit rng)
+  eagle.tour([vec2(17, 537.7)])
+  for _ in 0..8 { eagle.tick(wood) }
+  expect eagle.is_present()
+}

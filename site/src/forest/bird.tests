@@ -28,3 +28,37 @@ test "a trunk hides the eagle" {
   expect eagle.distance_if_seen(trunk - beyond, 60, one_trunk) is not none
   expect eagle.distance_if_seen(trunk + beyond, 60, one_trunk) is none
 }
+
+// Spreads a call from (0, 400) until its ring has passed the bird.
+fn hear_out(edit bird: Bird, voice: Species, motive: Motive, caller: Int = 0) {
+  var call = Call { caller, voice, motive, from: vec2(0, 400), age: 1 }
+  while not call.has_faded() {
+    bird.listen([call])
+    call.age += 1
+  }
+}
+
+fn dins(bird: Bird) -> List<Int> {
+  Species.all.map(voice => Int(bird.mind.opinion_of(voice).din))
+}
+
+test "a call is fainter the farther off it is, whether or not it's true" {
+  // A drongo's ring passes these places at 1.5, 21.5, 41.4 and 55.2 of the 56 that it carries.
+  (distance, din) = each((1, 98), (20, 77), (40, 55), (55, 40), (57, 0))
+  var bird = feeder_at(vec2(F32(distance), 400))
+  hear_out(edit bird, :drongo, each(Motive.sighting, Motive.hearsay, Motive.lie))
+  expect dins(bird) == [din, 0, 0, 0, 0]
+}
+
+test "a bird doesn't heed its own call" {
+  var bird = feeder_at(vec2(0, 400))
+  hear_out(edit bird, :babbler, :hearsay, caller: 100)
+  expect dins(bird) == [0, 0, 0, 0, 0]
+}
+
+test "a bird listens whatever it's doing, unless it's thieving" {
+  var bird = feeder_at(vec2(0, 400))
+  bird.activity = Activity.all[each(0..4)]
+  hear_out(edit bird, :tit, :sighting)
+  expect dins(bird) == [0, 0, if bird.activity == :thieving { 0 } else { 98 }, 0, 0]
+}

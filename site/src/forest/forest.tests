@@ -1,4 +1,8 @@
+import shading { vec2 }
+import ./body { Body }
+import ./call { Motive }
 import ./ground { is_within }
+import ./wood { Trunk }
 
 fn run_for(edit forest: Forest, seconds: Int) {
   for _ in 0..seconds * 30 { forest.tick() }
@@ -96,4 +100,53 @@ test "mimics spend the honest tits' good name, until they're stopped" {
   trust = forest.trust_in(:tit)
   run_for(edit forest, 200)
   expect forest.trust_in(:tit) == trust
+}
+
+test "a mimic's theft is blamed on the thief, and its false alarm on the voice" {
+  var forest = Forest(1, flock_count: 1)
+  forest.let_drongos_mimic(true)
+  forest.heists.truncate(1)
+  forest.heists[0].use_voice(:tit)
+  while forest.insects.ledger.in_beaks() == 0 { forest.tick() }
+  [victim] = forest.birds.filter(bird => bird.mind.trust_in(:drongo) != 700)
+    else panic("one bird resents drongos")
+  expect Species.all.map(voice => victim.mind.trust_in(voice)) == [466, 700, 700, 700, 700]
+  expect Species.all.map(species => forest.chronicle.conduct_of(species).thefts) == [1, 0, 0, 0, 0]
+
+  run_for(edit forest, 5)
+  mind = forest.birds[victim.number].mind
+  expect (mind.trust_in(:drongo), mind.trust_in(:tit)) == (466, 600)
+}
+
+test "of two birds as near to the eagle, the one behind a trunk goes on feeding" {
+  var forest = Forest(1, flock_count: 1)
+  forest.eagle.steer(vec2(0, 400))
+  while not forest.eagle.is_present() { forest.eagle.tick(forest.wood) }
+  at = forest.eagle.at
+  forest.wood.trunks = [Trunk { at: at + vec2(8, 0), radius: 2 }]
+  forest.birds[100].body = Body(at + vec2(12, 0))
+  forest.birds[101].body = Body(at - vec2(12, 0))
+  forest.tick()
+  expect forest.birds[100..102].map(bird => bird.activity) == [:foraging, :sheltering]
+}
+
+test "birds would do just the same if every call had been made for another reason" {
+  var forest = Forest(2, flock_count: 1)
+  var twin = copy forest
+  motive = each(Motive.sighting, Motive.hearsay, Motive.lie)
+  for tick in 0..450 {
+    if tick == 240 {
+      forest.raid(vec2(0, 400))
+      twin.raid(vec2(0, 400))
+    }
+
+    for edit call in twin.calls { call.motive = motive }
+    forest.tick()
+    twin.tick()
+    expect twin.birds == forest.birds
+  }
+
+  drongos = forest.chronicle.conduct_of(:drongo)
+  expect drongos.lies > 0 and drongos.sightings > 0
+  expect forest.chronicle.conduct_of(:babbler).hearsay > 0
 }

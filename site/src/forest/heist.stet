@@ -83,8 +83,8 @@ fn Heist.chase(edit self, edit thief: Bird, edit insects: Insects) -> Deed? {
   insect = try insects.nearest_falling(thief.body.at, hunting_range)
   thief.body.head_for(insect.at(), :darting)
   if not is_within(thief.body.at, insect.at(), beak_reach) { return none }
+  if not insects.snatch(insect.number, @thief) { return none }
 
-  insects.snatch(insect.number, @thief)
   @loot += 1
   :theft(insect)
 }

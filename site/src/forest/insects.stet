@@ -29,10 +29,30 @@ pub type Insects {
   pub readonly ledger: Ledger = Ledger(),
   pub readonly in_sight: List<Insect> = [],
 }
+  // No insect is in two places.
+  claim every i, a in @in_sight {
+    every j, b in @in_sight { i == j or a.number != b.number }
+  }
+  claim every insect in @in_sight { insect.number < @ledger.dropped }
+  // The insects that are seen in the air are just those that the ledger has there.
+  claim every insect in @in_sight {
+    if insect.age < fall_ticks {
+      @ledger.falling.get(insect.number) == @ledger.now + fall_ticks - insect.age
+    } else {
+      not @ledger.falling.has(insect.number)
+    }
+  }
+  claim every number, _ in @ledger.falling {
+    any insect in @in_sight { insect.number == number }
+  }
 
 pub fn Insects.new() -> Insects { Insects {} }
 
 pub fn Insects.drop_at(edit self, from: Vec2, owner: Int, edit rng: Rng) {
+  claim @ledger.dropped == old @ledger.dropped + 1
+  claim identical(@ledger.snatched, old @ledger.snatched)
+  claim @in_sight.last() is some(insect) and insect.owner == owner and identical(insect.from, from)
+
   to = from + direction(between(edit rng, 0, tau)) * between(edit rng, 1, 5)
   @in_sight.push(Insect { number: @ledger.drop_insect(), owner, from, to })
 }
@@ -43,8 +63,17 @@ pub fn Insects.nearest_falling(self, to: Vec2, range: F32) -> Insect? {
     .min_by(insect => (insect.at() - to).length_squared())
 }
 
-pub fn Insects.snatch(edit self, number: Int, bird: Int) {
-  if @ledger.snatch(number, bird) { @in_sight.retain(insect => insect.number != number) }
+// Returns false if the insect is no longer in the air.
+pub fn Insects.snatch(edit self, number: Int, bird: Int) -> Bool {
+  claim result == (old @ledger).falling.has(number) and not @ledger.falling.has(number)
+  claim if not result { identical(self, old self) }
+  claim if result {
+    every insect in @in_sight { insect.number != number }
+  }
+
+  if not @ledger.snatch(number, bird) { return false }
+  @in_sight.retain(insect => insect.number != number)
+  true
 }
 
 pub fn Insects.tick(edit self) {

@@ -12,7 +12,7 @@ pub type Ledger {
   pub readonly falling: Map<Int, Int> = Map(),
   pub readonly snatched: Map<Int, Int> = Map(),
   pub readonly on_ground: Int = 0,
-  now: Int = 0,
+  pub readonly now: Int = 0,
 }
   claim @dropped == @falling.size + @snatched.values().sum() + @on_ground
   // No number is given out twice, so an insect that has left the air can't come back to it.
@@ -31,7 +31,7 @@ pub fn Ledger.drop_insect(edit self) -> Int {
   claim result == old @dropped and @dropped == old @dropped + 1
   claim @falling.get(result) == @now + fall_ticks
   claim every insect, lands_at in old @falling { @falling.get(insect) == lands_at }
-  claim identical(@snatched, old @snatched) and @on_ground == old @on_ground
+  claim identical(@snatched, old @snatched) and @on_ground == old @on_ground and @now == old @now
 
   @falling[@dropped] = @now + fall_ticks
   @dropped += 1
@@ -51,7 +51,7 @@ pub fn Ledger.snatch(edit self, insect: Int, bird: Int) -> Bool {
     other == insect or @falling.get(other) == (old @falling).get(other)
   }
 
-  claim @dropped == old @dropped and @on_ground == old @on_ground
+  claim @dropped == old @dropped and @on_ground == old @on_ground and @now == old @now
 
   if @falling.swap_remove(insect) is none { return false }
   @snatched.get_or_insert(bird, 0) += 1

@@ -1,87 +1,242 @@
-// The proofs cover what a bird does with what it's told. This checks, from outside, that the forest
-// tells each bird only what it was in a position to witness.
-import shading { Vec2 }
+// Follows every bird with a plain model of what it could hear and see, and of what README.md says
+// that it makes of that. The model has its own numbers, and shares only `is_within` and
+// `has_clear_view` with the code, which wood.tests checks against whole-number geometry.
+import shading { Vec2, vec2 }
 import ../rules/species { Species }
 import ./bird { Bird }
+import ./call { Call }
 import ./forest { Forest }
+import ./ground { is_within }
+import ./insects { Insect }
 
 const long_ago = -1000
 
-// The last ticks at which a ring of each voice was at a bird, and at which the eagle was near it.
-data Whereabouts { ring_at: [Int; 5] = [long_ago; 5], eagle_at: Int = long_ago }
+// `heard_at` is the tick of the voice's latest alarm, until that's judged.
+data Score { trust: Int = 700, din: Int = 0, heard_at: Int? = none }
 
-fn distance(a: Vec2, b: Vec2) -> F32 { (a - b).length() }
-
-fn is_eagle_near(forest: Forest, bird: Bird, range: F32) -> Bool {
-  forest.eagle.nearness > 0 and distance(forest.eagle.at, bird.body.at) < range
+data Witness {
+  scores: [Score; 5] = [Score {}; 5],
+  saw_eagle_at: Int = long_ago,
+  frightened_at: Int = long_ago,
 }
 
-fn note_surroundings(edit seen: Whereabouts, was: Bird, forest: Forest) {
-  if is_eagle_near(forest, was, 116) { seen.eagle_at = forest.now }
-  for call in forest.calls {
-    if call.age == 0 or call.caller == was.number { continue }
-    if (distance(call.from, was.body.at) - call.radius()).abs() < 3 {
-      seen.ring_at[Int(call.voice)] = forest.now
+// `has_passed` says, for each bird, whether the ring has already gone by it.
+data Ring { call: Call, made_at: Int, has_passed: List<Bool> }
+
+// The last three count the rarer things that the audit has met.
+data Audit {
+  forest: Forest,
+  witnesses: List<Witness>,
+  rings: List<Ring> = [],
+  mimicked_calls: Int = 0,
+  ignored_calls: Int = 0,
+  blocked_views: Int = 0,
+}
+
+fn Audit.new(take forest: Forest) -> Audit {
+  Audit { witnesses: List.filled(forest.birds.size, Witness {}), forest }
+}
+
+fn Witness.is_afraid(self, now: Int) -> Bool { now - @frightened_at < 90 }
+
+fn Witness.sight(self, species: Species, now: Int) -> F32 {
+  if @is_afraid(now) { 115 } else if species is :babbler | :warbler { 15 } else { 60 }
+}
+
+fn Score.judge(edit self, knows_of_eagle: Bool, now: Int) {
+  @din = max(@din - 3, 0)
+  heard_at = @heard_at else return
+  if knows_of_eagle {
+    (@trust, @heard_at) = (1000 - (1000 - @trust) * 3 / 4, none)
+  } else if now - heard_at == 89 {
+    (@trust, @heard_at) = (@trust * 6 / 7, none)
+  }
+}
+
+fn Ring.radius(self, now: Int) -> F32 { F32(now - @made_at) * (46 * (F32(1) / 30)) }
+
+fn Ring.range(self) -> F32 { F32([56, 56, 50, 48, 26][Int(@call.voice)]) }
+
+fn Audit.run(edit self, ticks: Int) {
+  for _ in 0..ticks { @tick() }
+}
+
+fn Audit.tick(edit self) {
+  earlier = copy @forest
+  @forest.tick()
+  now = earlier.now + 1
+  @rings.retain(ring => ring.radius(now) <= ring.range())
+
+  var in_air = earlier.insects.in_sight
+    .map(insect => Insect { ..insect, age: insect.age + 1 })
+    .filter(insect => insect.age < 90)
+  var dropped = earlier.insects.ledger.dropped
+  for was in earlier.birds {
+    @sense(was)
+    if was.has_insect and @witnesses[was.number].is_afraid(now) {
+      in_air.push(Insect { number: dropped, owner: was.number, from: was.body.at, to: was.body.at })
+      dropped += 1
+    }
+  }
+
+  @follow_thefts(edit in_air, earlier)
+  ledger = @forest.insects.ledger
+  expect ledger.dropped == dropped
+  expect ledger.falling.keys().sorted() == in_air.map(insect => insect.number)
+  seen_in_air = @forest.insects.in_sight.filter(insect => insect.age < 90)
+  expect seen_in_air.map(origin) == in_air.map(origin)
+
+  for was in earlier.birds { @check_bird(was) }
+  for call in @forest.calls.filter(call => call.age == 0) {
+    @check_call(call, earlier.birds[call.caller])
+    @rings.push(Ring { call, made_at: now, has_passed: List.filled(earlier.birds.size, false) })
+  }
+
+  expect @forest.calls == @rings.map(ring => Call { ..ring.call, age: now - ring.made_at })
+}
+
+fn origin(insect: Insect) -> (Int, Int, Vec2) { (insect.number, insect.owner, insect.from) }
+
+// Has the model listen, look and think, from where the bird was as the tick began.
+fn Audit.sense(edit self, was: Bird) {
+  (now, eye, eagle_at) = (@forest.now, was.body.at, @forest.eagle.at)
+  edit witness = @witnesses[was.number]
+  var has_heard = false
+  for edit ring in @rings {
+    if ring.has_passed[was.number] or not is_within(eye, ring.call.from, ring.radius(now)) {
+      continue
     }
 
-    // Nor may a ring pass a bird unheard.
-    if call.reaches(was.body) and was.activity != :thieving {
-      opinion = forest.birds[was.number].mind.opinion_of(call.voice)
-      expect opinion.din > 0
+    ring.has_passed[was.number] = true
+    if ring.call.caller == was.number or was.activity == :thieving { continue }
+
+    loudness =
+      (100 * (1 - 0.6 * ring.radius(now) / ring.range())).to_int() else panic("it's finite")
+    edit score = witness.scores[Int(ring.call.voice)]
+    (score.din, score.heard_at, has_heard) = (min(score.din + loudness, 200), now, true)
+  }
+
+  sight = witness.sight(was.species, now - 1)
+  if @forest.eagle.nearness >= 0.4 and is_within(eye, eagle_at, sight) {
+    if @forest.wood.has_clear_view(eye, eagle_at) {
+      witness.saw_eagle_at = now
+    } else {
+      @blocked_views += 1
+    }
+  }
+
+  weight = witness.scores.sum(score => score.din * score.trust / 100)
+  if witness.saw_eagle_at == now or weight > was.mind.doubt { witness.frightened_at = now }
+  if has_heard and not witness.is_afraid(now) { @ignored_calls += 1 }
+
+  knows_of_eagle = now - witness.saw_eagle_at < 90
+  for edit score in witness.scores { score.judge(knows_of_eagle, now) }
+}
+
+// A bird that the ledger has given an insect must have had one at its beak.
+fn Audit.follow_thefts(edit self, edit in_air: List<Insect>, earlier: Forest) {
+  ledger = @forest.insects.ledger
+  for number in ledger.snatched.keys().sorted() {
+    loot = ledger.snatched_by(number) - earlier.insects.ledger.snatched_by(number)
+    if loot == 0 { continue }
+
+    thief = @forest.birds[number]
+    stolen = copy in_air.min_by(insect => (insect.at() - thief.body.at).length_squared())
+      else panic("a thief was given an insect when none was in the air")
+    expect loot == 1 and thief.activity == :thieving and is_within(thief.body.at, stolen.at(), 2)
+    in_air.retain(insect => insect.number != stolen.number)
+
+    victim = @forest.birds[stolen.owner]
+    edit witness = @witnesses[stolen.owner]
+    is_near = is_within(victim.body.at, stolen.at(), witness.sight(victim.species, @forest.now))
+    if is_near and @forest.wood.has_clear_view(victim.body.at, stolen.at()) {
+      edit score = witness.scores[Int(thief.species)]
+      score.trust = score.trust * 2 / 3
     }
   }
 }
 
-fn audit_trust(seen: Whereabouts, was: Bird, earlier: Forest, forest: Forest) {
-  for species in Species.all {
-    change = forest.birds[was.number].mind.trust_in(species) - was.mind.trust_in(species)
-    has_heard = forest.now - seen.ring_at[Int(species)] <= 90
-    if change > 0 { expect has_heard and forest.now - seen.eagle_at <= 90 }
-    if change < 0 { expect has_heard or was_robbed(was, earlier, forest) }
+fn Audit.check_bird(self, was: Bird) {
+  (bird, witness) = (@forest.birds[was.number], @witnesses[was.number])
+  for k, score in witness.scores {
+    opinion = bird.mind.opinion_of(Species.all[k])
+    expect opinion.trust == score.trust
+    expect opinion.din == score.din
+  }
+
+  is_afraid = witness.is_afraid(@forest.now)
+  expect bird.mind.is_afraid() == is_afraid and bird.mind.doubt == was.mind.doubt
+  if is_afraid { expect bird.activity == :sheltering and not bird.has_insect }
+  if bird.activity == :sheltering {
+    expect @forest.wood.bushes.any(bush => is_within(bird.body.goal, bush.at, bush.radius))
+    if was.activity != :sheltering { expect is_afraid and not was.mind.is_afraid() }
   }
 }
 
-fn was_robbed(bird: Bird, earlier: Forest, forest: Forest) -> Bool {
-  had_insect =
-    bird.has_insect or earlier.insects.in_sight.any(insect => insect.owner == bird.number)
-  had_insect and forest.insects.ledger.in_beaks() > earlier.insects.ledger.in_beaks()
-}
-
-fn audit_tick(edit forest: Forest, edit whereabouts: List<Whereabouts>) {
-  earlier = copy forest
-  forest.tick()
-
-  var drops = 0
-  for number, was in earlier.birds {
-    bird = forest.birds[number]
-    edit seen = whereabouts[number]
-    note_surroundings(edit seen, was, forest)
-    audit_trust(seen, was, earlier, forest)
-    if bird.mind.is_afraid() { expect bird.activity == :sheltering and not bird.has_insect }
-    if bird.activity == :sheltering and was.activity != :sheltering {
-      expect bird.mind.is_afraid() and not was.mind.is_afraid()
-      sight: F32 = if bird.species.is_sentinel { 61 } else { 16 }
-      expect is_eagle_near(forest, was, sight) or seen.ring_at.any(tick => forest.now - tick < 67)
-      if was.has_insect { drops += 1 }
-    }
+// The viewer is shown why each call was made, and that has to be the truth.
+fn Audit.check_call(edit self, call: Call, was: Bird) {
+  caller = @forest.birds[call.caller]
+  sees_eagle = @witnesses[call.caller].saw_eagle_at == @forest.now
+  has_dived = caller.mind.is_afraid() and not was.mind.is_afraid()
+  expect call.from == if call.motive == :lie { caller.body.at } else { was.body.at }
+  expect sees_eagle == (call.motive == :sighting)
+  if call.motive == :hearsay { expect caller.species == :babbler and has_dived }
+  if call.motive == :lie {
+    expect (caller.species is :drongo | :shrike) and not caller.mind.is_afraid()
   }
 
-  ledger = forest.insects.ledger
-  expect ledger.dropped == earlier.insects.ledger.dropped + drops
-  expect ledger.falling.size == forest.insects.in_sight.count(insect => insect.age < 90)
+  if call.voice != caller.species {
+    expect @forest.drongos_mimic and caller.species == :drongo and call.motive == :lie
+    @mimicked_calls += 1
+  }
 }
 
-test "through lies and an attack, every dive and change of trust has a cause near the bird" {
+test "through lies and an attack, every bird in the page's forest does as the model says" {
   set_time_limit(4m)
-  var forest = Forest(1)
-  var whereabouts = List.filled(forest.birds.size, Whereabouts {})
-  for tick in 0..750 {
-    if tick == 300 { forest.eagle.tour(forest.flocks[..3].map(flock => flock.at)) }
-    audit_tick(edit forest, edit whereabouts)
-  }
+  var audit = Audit(Forest(1))
+  audit.run(300)
+  audit.forest.eagle.tour(audit.forest.flocks[..3].map(flock => flock.at))
+  audit.run(450)
 
   // The audit would show little if nothing had happened.
+  forest = audit.forest
   expect forest.insects.ledger.in_beaks() > 20 and forest.insects.ledger.on_ground > 200
   expect forest.birds.any(bird => bird.mind.trust_in(:drongo) > 700)
   expect forest.birds.any(bird => bird.mind.trust_in(:drongo) < 700)
+  expect audit.ignored_calls > 100 and audit.blocked_views > 100
+}
+
+test "so does every bird while mimics wear out its trust, and an attack restores it" {
+  set_time_limit(4m)
+  var audit = Audit(Forest(each(2, 3, 4), flock_count: 1))
+  audit.forest.let_drongos_mimic(true)
+  audit.run(15000)  // A drongo only mimics once its own voice has stopped paying.
+  worn_trust = audit.forest.trust_in(:drongo)
+  audit.forest.raid(vec2(0, 400))
+  audit.run(300)
+  expect audit.mimicked_calls >= 3 and audit.forest.trust_in(:drongo) > worn_trust
+}
+
+// What a viewer can do to the forest.
+type Move = hold_over(flock: u8) | drag_to(x: i8, y: i8) | let_go | raid | set_mimicry(Bool)
+type Moves = List<(Move, u8)> where it.size <= 8
+
+test "so does every bird in any wood, whatever the viewer does" (seed: u32, moves: Moves) {
+  set_time_limit(4m)
+  var audit = Audit(Forest(seed, flock_count: 2))
+  for (move, ticks) in moves {
+    edit forest = audit.forest
+    match move {
+      :hold_over(flock) => forest.eagle.steer(forest.flocks[flock % 2].at)
+      :drag_to(x, y) => forest.eagle.steer(vec2(F32(x) * 2, 400 + F32(y) * 2))
+      :let_go => forest.eagle.leave()
+      :raid => forest.raid(vec2(0, 400))
+      :set_mimicry(may_mimic) => forest.let_drongos_mimic(may_mimic)
+    }
+
+    audit.run(ticks)
+  }
+
+  // This is long enough for the last alarms to be judged.
+  audit.run(150)
 }

@@ -3,6 +3,7 @@ import math { tau }
 import random { Rng }
 import shading { Vec2, direction, vec2 }
 import ../rules/mind { Mind }
+import ../rules/opinion { loudest, patience_ticks }
 import ../rules/species { Species }
 import ./body { Body }
 import ./call { Call, Motive }
@@ -10,6 +11,7 @@ import ./flock { Flock, flock_size, species_of_member, spot_of_member }
 import ./ground { between, is_within }
 import ./insects { Insects }
 import ./voice { Voice }
+import ./witness { can_see, clamor }
 import ./wood { Wood }
 
 const longest_hop: F32 = 8
@@ -54,10 +56,14 @@ pub fn Bird.sight(self) -> F32 {
 }
 
 pub fn Bird.listen(edit self, calls: [Call]) {
+  claim has_listened(old self, self, calls)
+
   // A thief knows that the uproar is its own doing.
   if @activity == :thieving { return }
 
-  for call in calls {
+  for k, call in calls {
+    invariant has_listened(old self, self, calls[..k])
+
     if call.reaches(@body) and call.caller != @number {
       @mind.hear(call.voice, call.loudness())
       @voice.hear(call.voice)
@@ -65,8 +71,26 @@ pub fn Bird.listen(edit self, calls: [Call]) {
   }
 }
 
+spec fn has_listened(was: Bird, bird: Bird, calls: [Call]) -> Bool {
+  identical(bird, Bird { ..was, mind: bird.mind, voice: bird.voice })
+    and bird.mind.feels_as(was.mind)
+    and every voice: Species {
+      (earlier, later) = (was.mind.opinion_of(voice), bird.mind.opinion_of(voice))
+      heard = clamor(was, voice, calls)
+      later.trust == earlier.trust
+        and later.din == min(earlier.din + heard, loudest)
+        and later.patience == if heard > 0 { patience_ticks } else { earlier.patience }
+    }
+}
+
 // A bird only holds a theft against the thief's species if it sees it happen.
 pub fn Bird.suffer_theft(edit self, thief: Species, at: Vec2, wood: Wood) {
+  claim every species: Species {
+    trust = old @mind.trust_in(species)
+    is_blamed = species == thief and can_see(old self, at, wood)
+    @mind.trust_in(species) == if is_blamed { trust * 2 / 3 } else { trust }
+  }
+
   if is_within(@body.at, at, @sight()) and wood.has_clear_view(@body.at, at) {
     @mind.see_theft(thief)
   }

@@ -13,7 +13,7 @@ pub const ring_growth: F32 = 46 * tick_seconds
 pub type Motive = sighting | hearsay | lie
 
 // `age` is in ticks.
-pub data Call { caller: Int, voice: Species, motive: Motive, from: Vec2, age: Int = 0 }
+pub data Call { caller: Int, voice: Species, motive: Motive, from: Vec2, age: Size = 0 }
 
 pub table range_of(voice: Species) -> F32 {
   :drongo or :shrike => 56
@@ -37,4 +37,11 @@ pub fn Call.reaches(self, body: Body) -> Bool {
 // It falls to 40% of a full voice at the edge of its range.
 pub fn Call.loudness(self) -> Loudness {
   (F32(full_voice) * (1 - 0.6 * @radius() / range_of(@voice))).to_int_clamped(1, full_voice)
+}
+
+// A lie reaches the same birds as a true alarm would, and sounds the same to them.
+pub proof fn motive_is_inaudible(call: Call, motive: Motive, body: Body) {
+  spec other = Call { ..call, motive }
+  claim other.reaches(body) == call.reaches(body) and other.has_faded() == call.has_faded()
+  claim other.loudness() == call.loudness()
 }

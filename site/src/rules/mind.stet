@@ -1,6 +1,8 @@
 // What one bird believes, and when that sends it diving for cover. A Mind knows nothing of the
 // world but what its bird is told through `hear`, `see_theft` and `think`.
-import ./opinion { Loudness, Opinion, Trust, first_trust, full_trust, full_voice, patience_ticks }
+import ./opinion {
+  Loudness, Opinion, Trust, first_trust, full_trust, full_voice, loudest, patience_ticks,
+}
 import ./species { Species, species_count }
 import ./ticks { ticks_per_second }
 
@@ -8,7 +10,7 @@ import ./ticks { ticks_per_second }
 pub const fear_ticks = 3 * ticks_per_second
 
 // An alarm that arrives this soon after the bird saw the eagle still counts as true.
-const memory_ticks = 3 * ticks_per_second
+pub const memory_ticks = 3 * ticks_per_second
 
 // Doubt is on the same scale as trust. A bird whose doubt is 300 dives at one nearby call from any
 // species that it trusts by more than 300.
@@ -19,8 +21,8 @@ type Memory = Int where 0 <= it <= memory_ticks
 pub type Mind {
   opinions: [Opinion; species_count],
   pub readonly doubt: Doubt,
-  fear: Fear = 0,
-  eagle_memory: Memory = 0,
+  pub readonly fear: Fear = 0,
+  pub readonly eagle_memory: Memory = 0,
 }
 
 pub fn Mind.new(doubt: Doubt) -> Mind {
@@ -40,6 +42,11 @@ pub fn Mind.is_afraid(self) -> Bool { @fear > 0 }
 
 pub fn Mind.knows_of_eagle(self) -> Bool { @eagle_memory > 0 }
 
+// Whether two minds are alike in all but their opinions.
+pub spec fn Mind.feels_as(self, other: Mind) -> Bool {
+  identical(self, Mind { ..other, opinions: @opinions })
+}
+
 // The weight of all the calls that the bird hears now.
 pub fn Mind.alarm(self) -> Int { @opinions.sum(opinion => opinion.weight()) }
 
@@ -47,7 +54,7 @@ pub fn Mind.alarm(self) -> Int { @opinions.sum(opinion => opinion.weight()) }
 pub fn Mind.hear(edit self, voice: Species, loudness: Loudness) {
   claim @trust_in(voice) == old @trust_in(voice)
   claim @opinion_of(voice).patience == patience_ticks
-  claim loudness <= @opinion_of(voice).din <= old @opinion_of(voice).din + loudness
+  claim @opinion_of(voice).din == min(old @opinion_of(voice).din + loudness, loudest)
   claim differ_only_about(voice, self, old self)
 
   @opinions[Int(voice)].hear(loudness)
@@ -63,7 +70,7 @@ pub fn Mind.see_theft(edit self, thief: Species) {
 }
 
 spec fn differ_only_about(species: Species, a: Mind, b: Mind) -> Bool {
-  identical(a, Mind { ..b, opinions: a.opinions }) and every other: Species {
+  a.feels_as(b) and every other: Species {
     other == species or a.opinion_of(other) == b.opinion_of(other)
   }
 }

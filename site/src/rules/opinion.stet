@@ -7,7 +7,7 @@ pub const first_trust = 700
 
 // This is one call from right beside the listener. A chorus can be twice as loud.
 pub const full_voice = 100
-const loudest = 2 * full_voice
+pub const loudest = 2 * full_voice
 const fading_per_tick = 3
 
 // A bird gives the eagle this long to appear, before it decides that an alarm was false.
@@ -57,6 +57,10 @@ pub fn Opinion.review(edit self, knows_of_eagle: Bool) {
   claim (@trust > old @trust) == (is_borne_out and old @trust < full_trust)
   claim (@trust < old @trust) == (is_refuted and old @trust > 0)
 
+  // A true alarm earns a quarter of what's missing, and a false one costs a seventh of what's left.
+  claim if is_borne_out { full_trust - @trust == (full_trust - old @trust) * 3 / 4 }
+  claim if is_refuted { @trust == old @trust * 6 / 7 }
+
   // No alarm is judged twice, and every call dies away.
   claim @patience == if knows_of_eagle { 0 } else { max(old @patience - 1, 0) }
   claim @din < old @din or @din == 0
@@ -75,6 +79,7 @@ pub fn Opinion.review(edit self, knows_of_eagle: Bool) {
 
 // Being robbed costs the thief's species more than an empty sky does.
 pub fn Opinion.resent_theft(edit self) {
+  claim @trust == old @trust * 2 / 3
   claim @trust < old @trust or @trust == 0
   claim @din == old @din and @patience == old @patience
 

@@ -7,11 +7,15 @@ import ../rules/opinion { loudest, patience_ticks }
 import ../rules/species { Species }
 import ./body { Body }
 import ./call { Call, Motive }
+import ./eagle { Eagle }
 import ./flock { Flock, flock_size, species_of_member, spot_of_member }
 import ./ground { between, is_within }
 import ./insects { Insects }
 import ./voice { Voice }
-import ./witness { can_see, clamor }
+import ./witness {
+  Surroundings, can_see, clamor, earned_trust, has_reason_to_hide, hides_for_a_reason, is_same_bird,
+  remembers_truly, sees_eagle, weight_of_calls,
+}
 import ./wood { Wood }
 
 const longest_hop: F32 = 8
@@ -21,18 +25,21 @@ pub type Activity = foraging | sheltering | lurking | thieving
 
 // `spot` is its usual place, measured from the middle of its flock. `pause` is how many more ticks
 // it will stay where it is.
-pub data Bird {
-  number: Int,
-  species: Species,
-  flock: Int,
-  mind: Mind,
+pub type Bird {
+  pub readonly number: Int,
+  pub readonly species: Species,
+  pub readonly flock: Int,
+  pub readonly mind: Mind,
   voice: Voice,
-  body: Body,
-  spot: Vec2,
-  activity: Activity = :foraging,
+  pub body: Body,
+  pub readonly spot: Vec2,
+  pub readonly activity: Activity = :foraging,
   pause: Int = 0,
-  has_insect: Bool = false,
+  pub readonly has_insect: Bool = false,
 }
+  // A frightened bird is in cover or making for it, and takes no insect there.
+  claim if @mind.is_afraid() { @activity == :sheltering }
+  claim if @activity == :sheltering { not @has_insect }
 
 // Birds are numbered through the whole forest, a flock at a time.
 pub fn Bird.new(number: Int, flocks: [Flock], edit rng: Rng) -> Bird {
@@ -55,7 +62,51 @@ pub fn Bird.sight(self) -> F32 {
   if @mind.is_afraid() { 115 } else if @species.is_sentinel { 60 } else { 15 }
 }
 
-pub fn Bird.listen(edit self, calls: [Call]) {
+// Lets a tick pass, and returns the bird's alarm if it raises one.
+pub fn Bird.tick(
+  edit self,
+  calls: [Call],
+  eagle: Eagle,
+  wood: Wood,
+  flock_at: Vec2,
+  edit insects: Insects,
+  edit rng: Rng,
+) -> Call? {
+  spec around = Surroundings { calls, eagle, wood }
+  claim is_same_bird(old self, self)
+  claim hides_for_a_reason(old self, self, around)
+  claim every voice: Species {
+    @mind.trust_in(voice) == earned_trust(old self, voice, around)
+  }
+
+  claim remembers_truly(old self, self, around)
+
+  // A bird that dives lets go of its insect, and nothing else drops one.
+  claim if old @has_insect and has_reason_to_hide(old self, around) {
+    insects.ledger.dropped == old insects.ledger.dropped + 1
+      and insects.in_sight.last()?.owner == @number
+  } else {
+    identical(insects, old insects)
+  }
+
+  claim identical(insects.ledger.snatched, old insects.ledger.snatched)
+
+  // Its own alarms are honest. Only a Heist tells lies.
+  claim if result is some(call) {
+    identical(call, (old self).cry(if sees_eagle(old self, around) { :sighting } else { :hearsay }))
+  }
+
+  @listen(calls)
+  eagle_distance = eagle.distance_if_seen(@body.at, @sight(), wood)
+  prove (eagle_distance is not none) == sees_eagle(old self, around)
+  prove @mind.alarm() == weight_of_calls(old self, around)
+  dives = @dive_if_alarmed(eagle_distance is not none, wood, edit insects, edit rng)
+  alarm = @voice.tick(eagle_distance, dives, edit rng).map(motive => @cry(motive))
+  @act(flock_at, wood, edit rng)
+  alarm
+}
+
+fn Bird.listen(edit self, calls: [Call]) {
   claim has_listened(old self, self, calls)
 
   // A thief knows that the uproar is its own doing.
@@ -100,7 +151,15 @@ pub fn Bird.cry(self, motive: Motive) -> Call {
   Call { caller: @number, voice: @species, motive, from: @body.at }
 }
 
-pub fn Bird.dive(edit self, wood: Wood, edit insects: Insects, edit rng: Rng) {
+// Returns true if the bird dives.
+fn Bird.dive_if_alarmed(
+  edit self,
+  is_eagle_seen: Bool,
+  wood: Wood,
+  edit insects: Insects,
+  edit rng: Rng,
+) -> Bool {
+  if not @mind.think(is_eagle_seen) { return false }
   if @has_insect { insects.drop_at(@body.at, @number, edit rng) }
 
   bush = wood.nearest_bush(@body.at)
@@ -108,10 +167,21 @@ pub fn Bird.dive(edit self, wood: Wood, edit insects: Insects, edit rng: Rng) {
     direction(between(edit rng, 0, tau)) * (between(edit rng, 0, 1).sqrt() * bush.radius * 0.85)
   @body.head_for(bush.at + perch, :darting)
   (@activity, @pause, @has_insect) = (:sheltering, rng.between(1, 60), false)
+  true
+}
+
+// Begins or ends a part of a heist. Only the bird itself decides when to enter or leave cover.
+pub fn Bird.take_up(edit self, activity: Activity) {
+  proved require @activity != :sheltering and activity != :sheltering
+
+  (@activity, @pause) = (activity, 0)
 }
 
 // Gets on with whatever it's doing, for a tick.
-pub fn Bird.act(edit self, flock_at: Vec2, wood: Wood, edit rng: Rng) {
+fn Bird.act(edit self, flock_at: Vec2, wood: Wood, edit rng: Rng) {
+  claim is_same_bird(old self, self) and identical(@mind, old @mind)
+  claim if @activity == :sheltering { old @activity == :sheltering }
+
   match @activity {
     :lurking | :thieving => {}
     :sheltering => @wait_in_cover(flock_at, wood, edit rng)
@@ -131,6 +201,8 @@ fn Bird.wait_in_cover(edit self, flock_at: Vec2, wood: Wood, edit rng: Rng) {
 
 // A feeding bird hops, pecks, and sometimes finds an insect, which takes a while to swallow.
 fn Bird.feed(edit self, flock_at: Vec2, wood: Wood, edit rng: Rng) {
+  proved require @activity == :foraging
+
   if not @finish_pause() { return }
 
   @pause = rng.between(25, 75)

@@ -1,4 +1,3 @@
-import ./eagle { Eagle }
 import ./wood { Bush, Trunk }
 
 const one_trunk = Wood {

@@ -58,16 +58,10 @@ pub fn Forest.tick(edit self) {
 fn Forest.move_birds(edit self) {
   calls_by_flock = List.filled_by(@flocks.size, number => @calls_near_flock(number))
   for edit bird in @birds {
-    bird.listen(calls_by_flock[bird.flock])
-    eagle_distance = @eagle.distance_if_seen(bird.body.at, bird.sight(), @wood)
-    dives = bird.mind.think(eagle_distance is not none)
-    if dives { bird.dive(@wood, edit @insects, edit @rng) }
-    if bird.voice.tick(eagle_distance, dives, edit @rng) is some(motive) {
-      @calls.push(bird.cry(motive))
-      @chronicle.note_call(bird.species, motive)
-    }
-
-    bird.act(@flocks[bird.flock].at, @wood, edit @rng)
+    (calls, flock_at) = (calls_by_flock[bird.flock][..], @flocks[bird.flock].at)
+    alarm = bird.tick(calls, @eagle, @wood, flock_at, edit @insects, edit @rng) else continue
+    @calls.push(alarm)
+    @chronicle.note_call(bird.species, alarm.motive)
   }
 }
 

@@ -62,7 +62,7 @@ pub fn Heist.tick(
     :creeping if is_scared_off => (@stage, @wait) = (:biding, 10 * ticks_per_second)
     :creeping if thief.body.has_arrived() => {
       (@stage, @wait, @loot) = (:snatching, snatching_ticks, 0)
-      thief.activity = :thieving
+      thief.take_up(:thieving)
       return :lie(@voice)
     }
     :creeping => {}
@@ -74,8 +74,10 @@ pub fn Heist.tick(
 }
 
 fn Heist.creep_in(edit self, edit thief: Bird, flock_at: Vec2, wood: Wood) {
+  proved require thief.activity != :sheltering
+
   @stage = :creeping
-  thief.activity = :lurking
+  thief.take_up(:lurking)
   thief.body.head_for(wood.in_the_open(flock_at + thief.spot * 0.2), :flying)
 }
 
@@ -91,7 +93,7 @@ fn Heist.chase(edit self, edit thief: Bird, edit insects: Insects) -> Deed? {
 
 fn Heist.get_away(edit self, edit thief: Bird, edit rng: Rng) -> Deed {
   (@stage, @wait) = (:biding, @usual_wait / 2 + rng.below(@usual_wait))
-  if thief.activity == :thieving { (thief.activity, thief.pause) = (:foraging, 0) }
+  if thief.activity == :thieving { thief.take_up(:foraging) }
   :getaway(@voice, @loot)
 }
 

@@ -1,9 +1,12 @@
 // The brief's rules, in terms of what a bird can hear and see from where it is. Nothing here runs.
 // These are the words in which Bird and Forest make their claims.
 import shading { Vec2 }
+import ../rules/mind { fear_ticks, memory_ticks }
+import ../rules/opinion { fading_per_tick, full_trust, full_voice, loudest, patience_ticks }
 import ../rules/species { Species }
 import ./bird { Bird }
 import ./call { Call }
+import ./eagle { Eagle }
 import ./ground { is_within }
 import ./wood { Wood }
 
@@ -18,4 +21,75 @@ pub spec fn can_hear(bird: Bird, call: Call) -> Bool {
 // How loud a voice's calls are, of those that the bird hears in this tick.
 pub spec fn clamor(bird: Bird, voice: Species, calls: [Call]) -> Int {
   calls.sum(call => if call.voice == voice and can_hear(bird, call) { call.loudness() } else { 0 })
+}
+
+// All that there is to hear and see in one tick.
+pub spec data Surroundings { calls: [Call], eagle: Eagle, wood: Wood }
+
+pub spec fn sees_eagle(bird: Bird, around: Surroundings) -> Bool {
+  around.eagle.is_present() and can_see(bird, around.eagle.at, around.wood)
+}
+
+// New calls add to those that still ring in the bird's ears.
+spec fn din(bird: Bird, voice: Species, around: Surroundings) -> Int {
+  min(bird.mind.opinion_of(voice).din + clamor(bird, voice, around.calls), loudest)
+}
+
+pub spec fn weight_of_calls(bird: Bird, around: Surroundings) -> Int {
+  Species.all.sum(voice => din(bird, voice, around) * bird.mind.trust_in(voice) / full_voice)
+}
+
+pub spec fn has_reason_to_hide(bird: Bird, around: Surroundings) -> Bool {
+  sees_eagle(bird, around) or weight_of_calls(bird, around) > bird.mind.doubt
+}
+
+// The first rule. A bird takes cover if it has a reason to, and not otherwise.
+pub spec fn hides_for_a_reason(was: Bird, bird: Bird, around: Surroundings) -> Bool {
+  if has_reason_to_hide(was, around) {
+    bird.activity == :sheltering and bird.mind.fear == fear_ticks
+  } else {
+    (bird.activity != :sheltering or was.activity == :sheltering)
+      and bird.mind.fear == max(was.mind.fear - 1, 0)
+  }
+}
+
+// How many ticks the bird will give the eagle to appear, counting this one. It's 0 if there's no
+// alarm to judge.
+spec fn patience(bird: Bird, voice: Species, around: Surroundings) -> Int {
+  if clamor(bird, voice, around.calls) > 0 {
+    patience_ticks
+  } else {
+    bird.mind.opinion_of(voice).patience
+  }
+}
+
+spec fn eagle_memory(bird: Bird, around: Surroundings) -> Int {
+  if sees_eagle(bird, around) { memory_ticks } else { max(bird.mind.eagle_memory - 1, 0) }
+}
+
+// The second rule, apart from thefts. This is how far a bird should trust a voice after the tick.
+pub spec fn earned_trust(bird: Bird, voice: Species, around: Surroundings) -> Int {
+  trust = bird.mind.trust_in(voice)
+  if patience(bird, voice, around) > 0 and eagle_memory(bird, around) > 0 {
+    full_trust - (full_trust - trust) * 3 / 4
+  } else if patience(bird, voice, around) == 1 {
+    trust * 6 / 7
+  } else {
+    trust
+  }
+}
+
+// Both rules go by the bird's memory, so that has to hold just what it heard and saw.
+pub spec fn remembers_truly(was: Bird, bird: Bird, around: Surroundings) -> Bool {
+  bird.mind.eagle_memory == eagle_memory(was, around) and every voice: Species {
+    kept = bird.mind.opinion_of(voice)
+    kept.din == max(din(was, voice, around) - fading_per_tick, 0)
+      and kept.patience
+        == if bird.mind.knows_of_eagle() { 0 } else { max(patience(was, voice, around) - 1, 0) }
+  }
+}
+
+pub spec fn is_same_bird(was: Bird, bird: Bird) -> Bool {
+  (bird.number, bird.species, bird.flock, bird.mind.doubt)
+    == (was.number, was.species, was.flock, was.mind.doubt)
 }

@@ -1,5 +1,8 @@
+import random
 import test_tabs { css, open_tab, wait }
+import ../forest/call { Call }
 import ../forest/forest { Forest }
+import ../forest/insects { Insects }
 import ../looking { pixel_of, run_twin }
 
 test "a tap shows that bird's mind, and doesn't bring the eagle" with test_tabs {
@@ -24,13 +27,30 @@ test "a tap shows that bird's mind, and doesn't bring the eagle" with test_tabs 
   expect tab.has_text(css("aside"), "its doubt of {(victim.mind.doubt + 5) / 10}%.")
 }
 
+fn tick_alone(edit bird: Bird, calls: [Call], forest: Forest) {
+  var insects = Insects(), rng = random.new(1)
+  _ = bird.tick(calls, forest.eagle, forest.wood, forest.flocks[0].at, edit insects, edit rng)
+}
+
+fn lie_beside(bird: Bird) -> Call {
+  Call { caller: 0, voice: :drongo, motive: :lie, from: bird.body.at, age: 1 }
+}
+
 test "the words follow what the bird has heard and seen" {
-  var bird = copy Forest(1, flock_count: 1).birds[100]
+  var forest = Forest(1, flock_count: 1)
+  var bird = copy forest.birds[100]
   expect doing(bird) == "is feeding"
-  bird.mind.hear(:drongo, 1)
-  expect doing(bird) == "is ignoring an alarm"
-  bird.activity = :sheltering
+  tick_alone(edit bird, [lie_beside(bird)], forest)
   expect doing(bird) == "is hiding, on the word of others"
-  _ = bird.mind.think(true)
+
+  for _ in 0..15 {
+    for _ in 0..300 { tick_alone(edit bird, [], forest) }
+    tick_alone(edit bird, [lie_beside(bird)], forest)
+  }
+
+  expect doing(bird) == "is ignoring an alarm"
+  forest.eagle.steer(bird.body.at)
+  for _ in 0..20 { forest.eagle.tick(forest.wood) }
+  tick_alone(edit bird, [], forest)
   expect doing(bird) == "has seen the eagle"
 }

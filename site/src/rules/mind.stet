@@ -1,7 +1,8 @@
 // What one bird believes, and when that sends it diving for cover. A Mind knows nothing of the
 // world but what its bird is told through `hear`, `see_theft` and `think`.
 import ./opinion {
-  Loudness, Opinion, Trust, first_trust, full_trust, full_voice, loudest, patience_ticks,
+  Loudness, Opinion, Trust, fading_per_tick, first_trust, full_trust, full_voice, loudest,
+  patience_ticks,
 }
 import ./species { Species, species_count }
 import ./ticks { ticks_per_second }
@@ -91,7 +92,7 @@ pub fn Mind.think(edit self, sees_eagle: Bool) -> Bool {
     any heard in old @opinions { heard.din > 0 and heard.trust > 0 }
   }
 
-  claim if not has_reason { @fear == max(old @fear - 1, 0) }
+  claim @fear == if has_reason { fear_ticks } else { max(old @fear - 1, 0) }
 
   // Trust moves only on an alarm that this bird heard, by whether this bird saw the eagle.
   claim @eagle_memory == if sees_eagle { memory_ticks } else { max(old @eagle_memory - 1, 0) }
@@ -100,7 +101,9 @@ pub fn Mind.think(edit self, sees_eagle: Bool) -> Bool {
   }
 
   // A bird never imagines a call, and those that it has heard die away.
-  claim every species: Species { is_fading(old @opinion_of(species), @opinion_of(species)) }
+  claim every species: Species {
+    is_fading(old @opinion_of(species), @opinion_of(species), @knows_of_eagle())
+  }
 
   was_afraid = @is_afraid()
   @fear = if sees_eagle or @alarm() > @doubt { fear_ticks } else { max(@fear - 1, 0) }
@@ -118,9 +121,13 @@ pub fn Mind.think(edit self, sees_eagle: Bool) -> Bool {
 spec fn is_fair_verdict(earlier: Opinion, later: Opinion, saw_eagle: Bool) -> Bool {
   should_rise = earlier.awaits_eagle() and saw_eagle and earlier.trust < full_trust
   should_fall = earlier.patience == 1 and not saw_eagle and earlier.trust > 0
-  (later.trust > earlier.trust) == should_rise and (later.trust < earlier.trust) == should_fall
+  (later.trust > earlier.trust) == should_rise
+    and (later.trust < earlier.trust) == should_fall
+    and (not should_rise or full_trust - later.trust == (full_trust - earlier.trust) * 3 / 4)
+    and (not should_fall or later.trust == earlier.trust * 6 / 7)
 }
 
-spec fn is_fading(earlier: Opinion, later: Opinion) -> Bool {
-  later.din <= max(earlier.din - 1, 0) and later.patience <= max(earlier.patience - 1, 0)
+spec fn is_fading(earlier: Opinion, later: Opinion, saw_eagle: Bool) -> Bool {
+  later.din == max(earlier.din - fading_per_tick, 0)
+    and later.patience == if saw_eagle { 0 } else { max(earlier.patience - 1, 0) }
 }

@@ -8,7 +8,7 @@ pub const first_trust = 700
 // This is one call from right beside the listener. A chorus can be twice as loud.
 pub const full_voice = 100
 pub const loudest = 2 * full_voice
-const fading_per_tick = 3
+pub const fading_per_tick = 3
 
 // A bird gives the eagle this long to appear, before it decides that an alarm was false.
 pub const patience_ticks = 3 * ticks_per_second

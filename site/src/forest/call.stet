@@ -4,7 +4,7 @@ import ../rules/opinion { Loudness, full_voice }
 import ../rules/species { Species }
 import ../rules/ticks { tick_seconds }
 import ./body { Body }
-import ./ground { is_within }
+import ./ground { Bounds, is_within }
 
 // This is faster than any bird, so none can get back outside a ring.
 pub const ring_growth: F32 = 46 * tick_seconds
@@ -32,6 +32,24 @@ pub fn Call.has_faded(self) -> Bool { @radius() > range_of(@voice) }
 pub fn Call.reaches(self, body: Body) -> Bool {
   is_within(body.at, @from, @radius())
     and (@age == 1 or not is_within(body.was_at, @from, radius_at(@age - 1)))
+}
+
+// A quick test for a whole flock. It has a unit to spare, so that rounding can't lose a listener.
+pub fn Call.may_reach(self, bounds: Bounds) -> Bool {
+  claim if not result and not @has_faded() {
+    every body: Body { not (bounds.has(body.at) and @reaches(body)) }
+  }
+
+  prove if not @has_faded() { 0 <= @radius() <= 100 }
+  prove every body: Body {
+    if not @has_faded() and bounds.has(body.at) and bounds.is_beyond(@from, @radius() + 1) {
+      not is_within(body.at, @from, @radius())
+    }
+  } by {
+    ground.beyond_is_not_within(bounds, body.at, @from, @radius())
+  }
+
+  not bounds.is_beyond(@from, @radius() + 1)
 }
 
 // It falls to 40% of a full voice at the edge of its range.

@@ -7,9 +7,10 @@ import ./call { Call }
 import ./chronicle { Chronicle, Getaway }
 import ./eagle { Eagle }
 import ./flock { Flock, flock_size }
-import ./ground { is_within }
+import ./ground { Bounds }
 import ./heist { Deed, Heist }
 import ./insects { Insects }
+import ./witness { clamor }
 import ./wood { Wood }
 
 pub type Forest {
@@ -25,6 +26,9 @@ pub type Forest {
   heists: List<Heist>,
   rng: Rng,
 }
+  claim @birds.size == @flocks.size * flock_size
+  claim every number, bird in @birds { bird.number == number and bird.flock == number / flock_size }
+  claim every call in @calls { not call.has_faded() }
 
 pub fn Forest.new(seed: Int, flock_count: Size = 14) -> Forest {
   var rng = random.new(seed)
@@ -67,13 +71,27 @@ fn Forest.move_birds(edit self) {
 
 // The calls that could reach any of a flock's birds, which saves trying every call on every bird.
 fn Forest.calls_near_flock(self, number: Int) -> List<Call> {
-  middle = @flocks[number].at
-  var widest: F32 = 0
-  for bird in @birds[number * flock_size..(number + 1) * flock_size] {
-    widest = max(widest, (bird.body.at - middle).length_squared())
+  proved require 0 <= number < @flocks.size
+
+  claim every bird in @birds {
+    every voice: Species {
+      if bird.flock == number { clamor(bird, voice, result) == clamor(bird, voice, @calls) }
+    }
   }
 
-  @calls.filter(call => is_within(call.from, middle, call.radius() + widest.sqrt() + 1))
+  members = @birds[number * flock_size..(number + 1) * flock_size]
+  var bounds = Bounds.around(@flocks[number].at)
+  for k, bird in members {
+    invariant every done in members[..k] { bounds.has(done.body.at) }
+
+    bounds.stretch_to(bird.body.at)
+  }
+
+  prove every bird in @birds {
+    if bird.flock == number { bounds.has(bird.body.at) }
+  }
+
+  @calls.filter(call => call.may_reach(bounds))
 }
 
 fn Forest.run_heists(edit self) {

@@ -90,6 +90,7 @@ pub fn Bird.tick(
   }
 
   claim identical(insects.ledger.snatched, old insects.ledger.snatched)
+  claim insects.ledger.follows(old insects.ledger) and insects.ledger.now == old insects.ledger.now
 
   // Its own alarms are honest. Only a Heist tells lies.
   claim if result is some(call) {

@@ -29,6 +29,33 @@ pub type Forest {
   claim @birds.size == @flocks.size * flock_size
   claim every number, bird in @birds { bird.number == number and bird.flock == number / flock_size }
   claim every call in @calls { not call.has_faded() }
+  // Only drongos and shrikes lie or steal, and only a lying drongo uses another's voice.
+  claim every call in @calls {
+    @birds.get(call.caller) is some(caller) and is_in_character(call, caller.species)
+  }
+  claim every heist in @heists {
+    @birds.get(heist.thief) is some(thief)
+      and is_liar(thief.species)
+      and (heist.voice == thief.species or (@drongos_mimic and thief.species == :drongo))
+  }
+  claim every number: Int {
+    if @insects.ledger.snatched_by(number) != 0 {
+      @birds.get(number) is some(thief) and is_liar(thief.species)
+    }
+  }
+  // The third rule. The ledger keeps the forest's time, and is never swapped or turned back.
+  claim @insects.ledger.now == @now
+  claim every method { @insects.ledger.follows(old @insects.ledger) }
+
+spec fn is_liar(species: Species) -> Bool { species is :drongo | :shrike }
+
+spec fn is_in_character(call: Call, caller: Species) -> Bool {
+  if call.motive == :lie {
+    is_liar(caller) and (call.voice == caller or caller == :drongo)
+  } else {
+    call.voice == caller
+  }
+}
 
 pub fn Forest.new(seed: Int, flock_count: Size = 14) -> Forest {
   var rng = random.new(seed)
@@ -108,6 +135,11 @@ fn Forest.run_heists(edit self) {
 }
 
 fn Forest.carry_out(edit self, deed: Deed, thief: Int) {
+  proved require 0 <= thief < @birds.size
+  proved require if deed is :lie(voice) {
+    is_in_character(Call { ..@birds[thief].cry(:lie), voice }, @birds[thief].species)
+  }
+
   species = @birds[thief].species
   match deed {
     :lie(voice) => {

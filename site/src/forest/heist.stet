@@ -6,11 +6,12 @@ import ../rules/ticks { ticks_per_second }
 import ./bird { Bird }
 import ./ground { is_within }
 import ./insects { Insect, Insects }
+import ./witness { is_unmoved }
 import ./wood { Wood }
 
 const snatching_ticks = 4 * ticks_per_second
 const hunting_range: F32 = 45
-const beak_reach: F32 = 2
+pub const beak_reach: F32 = 2
 
 // A mimic gives up on a voice that has won it fewer insects than this.
 const poor_loot = 4
@@ -31,7 +32,7 @@ pub type Deed = lie(voice: Species) | theft(Insect) | getaway(voice: Species, lo
 // is the one that its next lie will be in.
 pub type Heist {
   pub readonly thief: Int,
-  voice: Species,
+  pub readonly voice: Species,
   usual_wait: Int,
   wait: Int,
   stage: Stage = :biding,
@@ -40,6 +41,9 @@ pub type Heist {
 
 // This is none for an honest bird.
 pub fn Heist.planned_by(bird: Bird, edit rng: Rng) -> Heist? {
+  claim (result is not none) == (bird.species is :drongo | :shrike)
+  claim if result is some(heist) { heist.thief == bird.number and heist.voice == bird.species }
+
   usual_wait = (try seconds_between_lies(bird.species)) * ticks_per_second
 
   // A few lie at once, so that there's something to watch from the start.
@@ -55,6 +59,31 @@ pub fn Heist.tick(
   edit insects: Insects,
   edit rng: Rng,
 ) -> Deed? {
+  claim @thief == old @thief and @voice == old @voice
+  claim is_unmoved(old thief, thief) and identical(thief.mind, old thief.mind)
+  claim if old thief.activity == :sheltering { identical(thief, old thief) }
+  claim if result is some(:lie(voice)) { voice == @voice and @loot == 0 }
+  claim if result is some(:getaway(_, loot)) { loot == old @loot }
+
+  // A theft is reported, and counted as loot, just when an insect goes from the air to this beak.
+  claim if result is some(:theft(insect)) {
+    (any seen in old insects.in_sight { identical(seen, insect) })
+      and is_within(thief.body.at, insect.at(), beak_reach)
+      and (old insects.ledger).falling.has(insect.number)
+      and not insects.ledger.falling.has(insect.number)
+      and insects.ledger.snatched_by(@thief) == old insects.ledger.snatched_by(@thief) + 1
+      and @loot == old @loot + 1
+  } else {
+    identical(insects, old insects) and (@loot == old @loot or result is some(:lie(_)))
+  }
+
+  claim every other: Int {
+    other == @thief or insects.ledger.snatched_by(other) == old insects.ledger.snatched_by(other)
+  }
+
+  claim insects.ledger.follows(old insects.ledger) and insects.ledger.now == old insects.ledger.now
+  claim insects.ledger.dropped == old insects.ledger.dropped
+
   @wait -= 1
   is_scared_off = thief.activity == :sheltering
   match @stage {

@@ -45,6 +45,7 @@ pub type Insects {
   claim every number, _ in @ledger.falling {
     any insect in @in_sight { insect.number == number }
   }
+  claim every method { @ledger.follows(old @ledger) }
 
 pub fn Insects.new() -> Insects { Insects {} }
 

@@ -93,3 +93,16 @@ pub spec fn is_same_bird(was: Bird, bird: Bird) -> Bool {
   (bird.number, bird.species, bird.flock, bird.mind.doubt)
     == (was.number, was.species, was.flock, was.mind.doubt)
 }
+
+// Whether a bird is just where it was, in or out of cover, with the same fear and memories. Only
+// its trust may differ.
+pub spec fn is_unmoved(was: Bird, bird: Bird) -> Bool {
+  is_same_bird(was, bird)
+    and identical(bird.body.at, was.body.at)
+    and (bird.activity == :sheltering) == (was.activity == :sheltering)
+    and bird.mind.feels_as(was.mind)
+    and every voice: Species {
+      (earlier, later) = (was.mind.opinion_of(voice), bird.mind.opinion_of(voice))
+      later.din == earlier.din and later.patience == earlier.patience
+    }
+}

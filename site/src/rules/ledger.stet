@@ -19,6 +19,17 @@ pub type Ledger {
   claim every insect, _ in @falling { insect < @dropped }
   // None stays in the air for longer than its fall.
   claim every _, lands_at in @falling { @now < lands_at <= @now + fall_ticks }
+  claim every method { @follows(old self) }
+
+// What has become of an insect is final, and none is given longer to fall.
+pub spec fn Ledger.follows(self, earlier: Ledger) -> Bool {
+  @dropped >= earlier.dropped
+    and @on_ground >= earlier.on_ground
+    and (every bird: Int { @snatched_by(bird) >= earlier.snatched_by(bird) })
+    and every insect, lands_at in @falling {
+      insect >= earlier.dropped or earlier.falling.get(insect) == lands_at
+    }
+}
 
 pub fn Ledger.new() -> Ledger { Ledger {} }
 

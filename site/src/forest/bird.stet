@@ -13,8 +13,8 @@ import ./ground { between, is_within }
 import ./insects { Insects }
 import ./voice { Voice }
 import ./witness {
-  Surroundings, can_see, clamor, earned_trust, has_reason_to_hide, hides_for_a_reason, is_same_bird,
-  remembers_truly, sees_eagle, weight_of_calls,
+  Surroundings, can_see, clamor, drops_insect, earned_trust, hides_for_a_reason, is_same_bird,
+  is_unmoved, remembers_truly, sees_eagle, weight_of_calls,
 }
 import ./wood { Wood }
 
@@ -82,7 +82,7 @@ pub fn Bird.tick(
   claim remembers_truly(old self, self, around)
 
   // A bird that dives lets go of its insect, and nothing else drops one.
-  claim if old @has_insect and has_reason_to_hide(old self, around) {
+  claim if drops_insect(old self, around) {
     insects.ledger.dropped == old insects.ledger.dropped + 1
       and insects.in_sight.last()?.owner == @number
   } else {
@@ -137,6 +137,7 @@ spec fn has_listened(was: Bird, bird: Bird, calls: [Call]) -> Bool {
 
 // A bird only holds a theft against the thief's species if it sees it happen.
 pub fn Bird.suffer_theft(edit self, thief: Species, at: Vec2, wood: Wood) {
+  claim is_unmoved(old self, self)
   claim every species: Species {
     trust = old @mind.trust_in(species)
     is_blamed = species == thief and can_see(old self, at, wood)

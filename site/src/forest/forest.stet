@@ -7,11 +7,16 @@ import ./call { Call }
 import ./chronicle { Chronicle, Getaway }
 import ./eagle { Eagle }
 import ./flock { Flock, flock_size }
-import ./ground { Bounds }
-import ./heist { Deed, Heist }
+import ./ground { Bounds, is_within }
+import ./heist { Deed, Heist, beak_reach }
 import ./insects { Insects }
-import ./witness { clamor }
+import ./witness {
+  Surroundings, can_see, clamor, drops_insect, earned_trust, hides_for_a_reason, is_same_bird,
+  is_unmoved, remembers_truly, sees_eagle,
+}
 import ./wood { Wood }
+
+part proofs/forest
 
 pub type Forest {
   pub readonly wood: Wood,
@@ -75,24 +80,80 @@ pub fn Forest.let_drongos_mimic(edit self, may_mimic: Bool) {
   for edit heist in @heists { heist.use_voice(@birds[heist.thief].species) }
 }
 
+// What there was to hear and see in the latest tick. A call that was made in it has no ring yet.
+pub spec fn Forest.surroundings(self) -> Surroundings {
+  Surroundings { calls: @calls.filter(call => call.age > 0), eagle: @eagle, wood: @wood }
+}
+
+// Whether one of a species has snatched an insect since `earlier`, where the bird can see it.
+pub spec fn Forest.shows_theft(self, earlier: Forest, bird: Bird, species: Species) -> Bool {
+  any thief in @birds {
+    thief.species == species
+      and @insects.ledger.snatched_by(thief.number)
+        > earlier.insects.ledger.snatched_by(thief.number)
+      and any place: Vec2 {
+        is_within(thief.body.at, place, beak_reach) and can_see(bird, place, @wood)
+      }
+  }
+}
+
 pub fn Forest.tick(edit self) {
+  claim @now == old @now + 1 and @birds.size == old @birds.size and identical(@wood, old @wood)
+  claim every k, was in old @birds { is_same_bird(was, @birds[k]) }
+
+  // A bird dives only when it sees the eagle, or the calls that it hears outweigh its doubt.
+  claim every k, was in old @birds { hides_for_a_reason(was, @birds[k], @surroundings()) }
+
+  // Trust changes only through events that the bird witnessed.
+  claim every k, was in old @birds { remembers_truly(was, @birds[k], @surroundings()) }
+  claim every k, was in old @birds {
+    every species: Species {
+      (trust, earned) =
+        (@birds[k].mind.trust_in(species), earned_trust(was, species, @surroundings()))
+      trust == earned or (trust < earned and @shows_theft(old self, @birds[k], species))
+    }
+  }
+
+  // Every insect that a diving bird held goes into the ledger, and no other does.
+  claim @insects.ledger.dropped
+    == old @insects.ledger.dropped + (old @birds).count(was => drops_insect(was, @surroundings()))
+
   @now += 1
   flock.drift(edit @flocks, edit @rng)
   @eagle.tick(@wood)
   @insects.tick()
   for edit call in @calls { call.age += 1 }
+  prove every call in @calls { call.age > 0 }
   @calls.retain(call => not call.has_faded())
   @move_birds()
   @run_heists()
 }
 
 fn Forest.move_birds(edit self) {
+  proved require every call in @calls { call.age > 0 }
+
+  spec around = Surroundings { calls: old @calls, eagle: old @eagle, wood: old @wood }
+  claim identical(@surroundings(), around) and @now == old @now and @birds.size == old @birds.size
+  claim every k, was in old @birds { has_reacted(was, @birds[k], around) }
+  claim identical(@insects.ledger.snatched, old @insects.ledger.snatched)
+  claim @insects.ledger.dropped
+    == old @insects.ledger.dropped + (old @birds).count(was => drops_insect(was, around))
+
   calls_by_flock = List.filled_by(@flocks.size, number => @calls_near_flock(number))
-  for edit bird in @birds {
+  for number, edit bird in @birds {
+    invariant every k in 0..number { has_reacted(old @birds[k], @birds[k], around) }
+    invariant identical(@calls.filter(call => call.age > 0), old @calls)
+    invariant @insects.ledger.dropped
+      == old @insects.ledger.dropped
+        + (old @birds)[..number].count(was => drops_insect(was, around))
+
     (calls, flock_at) = (calls_by_flock[bird.flock][..], @flocks[bird.flock].at)
-    alarm = bird.tick(calls, @eagle, @wood, flock_at, edit @insects, edit @rng) else continue
-    @calls.push(alarm)
-    @chronicle.note_call(bird.species, alarm.motive)
+    alarm = bird.tick(calls, @eagle, @wood, flock_at, edit @insects, edit @rng)
+    proof unheard_calls_do_nothing(old @birds[number], bird, calls, around)
+    if alarm is some(call) {
+      @calls.push(call)
+      @chronicle.note_call(bird.species, call.motive)
+    }
   }
 }
 
@@ -122,15 +183,26 @@ fn Forest.calls_near_flock(self, number: Int) -> List<Call> {
 }
 
 fn Forest.run_heists(edit self) {
+  claim @is_only_robbed(old self)
+
   for k in 0..@heists.size {
-    thief = @heists[k].thief
-    flock_at = @flocks[@birds[thief].flock].at
-    deed =
-      @heists[k].tick(edit @birds[thief], flock_at, @wood, edit @insects, edit @rng) else continue
-    @carry_out(deed, thief)
-    if deed is :getaway(_, _) and @drongos_mimic and @birds[thief].species == :drongo {
-      @heists[k].rethink_voice(edit @rng)
-    }
+    invariant @is_only_robbed(old self)
+
+    spec before = self
+    @run_heist(k)
+    proof thefts_add_up(old self, before, self)
+  }
+}
+
+fn Forest.run_heist(edit self, k: Int) {
+  claim @is_only_robbed(old self)
+
+  thief = @heists[k].thief
+  flock_at = @flocks[@birds[thief].flock].at
+  deed = @heists[k].tick(edit @birds[thief], flock_at, @wood, edit @insects, edit @rng) else return
+  @carry_out(deed, thief)
+  if deed is :getaway(_, _) and @drongos_mimic and @birds[thief].species == :drongo {
+    @heists[k].rethink_voice(edit @rng)
   }
 }
 
@@ -139,6 +211,22 @@ fn Forest.carry_out(edit self, deed: Deed, thief: Int) {
   proved require if deed is :lie(voice) {
     is_in_character(Call { ..@birds[thief].cry(:lie), voice }, @birds[thief].species)
   }
+
+  // Only the insect's owner resents a theft, if it sees it, and it blames the thief's own species.
+  claim @birds.size == old @birds.size
+  claim every k, was in old @birds {
+    is_unmoved(was, @birds[k]) and every kind: Species {
+      is_blamed = deed is :theft(insect)
+        and insect.owner == k
+        and kind == old @birds[thief].species
+        and can_see(was, insect.at(), @wood)
+      trust = was.mind.trust_in(kind)
+      @birds[k].mind.trust_in(kind) == if is_blamed { trust * 2 / 3 } else { trust }
+    }
+  }
+
+  claim identical(@surroundings(), old @surroundings()) and identical(@insects, old @insects)
+  claim identical(@heists, old @heists)
 
   species = @birds[thief].species
   match deed {

@@ -53,6 +53,10 @@ pub spec fn hides_for_a_reason(was: Bird, bird: Bird, around: Surroundings) -> B
   }
 }
 
+pub spec fn drops_insect(bird: Bird, around: Surroundings) -> Bool {
+  bird.has_insect and has_reason_to_hide(bird, around)
+}
+
 // How many ticks the bird will give the eagle to appear, counting this one. It's 0 if there's no
 // alarm to judge.
 spec fn patience(bird: Bird, voice: Species, around: Surroundings) -> Int {

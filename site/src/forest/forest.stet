@@ -1,6 +1,7 @@
 // The whole living forest. It has no pictures in it, so it runs the same in a test as on the page.
 import random { Rng }
 import shading { Vec2 }
+import ../rules/mind { Mind }
 import ../rules/species { Species }
 import ./bird { Bird }
 import ./call { Call }
@@ -51,6 +52,10 @@ pub type Forest {
   // The third rule. The ledger keeps the forest's time, and is never swapped or turned back.
   claim @insects.ledger.now == @now
   claim every method { @insects.ledger.follows(old @insects.ledger) }
+  // Nothing that the viewer does reaches a bird, except through a tick.
+  claim every pub method except [tick] {
+    identical((@birds, @calls, @insects), old (@birds, @calls, @insects))
+  }
 
 spec fn is_liar(species: Species) -> Bool { species is :drongo | :shrike }
 
@@ -63,6 +68,11 @@ spec fn is_in_character(call: Call, caller: Species) -> Bool {
 }
 
 pub fn Forest.new(seed: Int, flock_count: Size = 14) -> Forest {
+  claim result.calls.is_empty() and result.insects.ledger.dropped == 0
+  claim every bird in result.birds {
+    bird.activity == :foraging and bird.mind == Mind(bird.mind.doubt)
+  }
+
   var rng = random.new(seed)
   wood = Wood(edit rng)
   flocks = flock.gather(flock_count, edit rng)
@@ -101,6 +111,11 @@ pub fn Forest.tick(edit self) {
   claim @now == old @now + 1 and @birds.size == old @birds.size and identical(@wood, old @wood)
   claim every k, was in old @birds { is_same_bird(was, @birds[k]) }
 
+  // Every ring comes from a call that was made, and is a tick older than it was.
+  claim every call in @surroundings().calls {
+    any was in old @calls { identical(was, Call { ..call, age: call.age - 1 }) }
+  }
+
   // A bird dives only when it sees the eagle, or the calls that it hears outweigh its doubt.
   claim every k, was in old @birds { hides_for_a_reason(was, @birds[k], @surroundings()) }
 
@@ -117,6 +132,22 @@ pub fn Forest.tick(edit self) {
   // Every insect that a diving bird held goes into the ledger, and no other does.
   claim @insects.ledger.dropped
     == old @insects.ledger.dropped + (old @birds).count(was => drops_insect(was, @surroundings()))
+
+  // No bird is left in the open with the eagle in sight.
+  claim every k, was in old @birds {
+    if sees_eagle(was, @surroundings()) { @birds[k].activity == :sheltering }
+  }
+
+  // An honest species can't lose its name with a bird that hasn't heard its voice, whoever steals.
+  claim every k, was in old @birds {
+    every species: Species {
+      has_heard = was.mind.opinion_of(species).awaits_eagle()
+        or clamor(was, species, @surroundings().calls) > 0
+      if not is_liar(species) and not has_heard {
+        @birds[k].mind.trust_in(species) == was.mind.trust_in(species)
+      }
+    }
+  }
 
   @now += 1
   flock.drift(edit @flocks, edit @rng)

@@ -150,3 +150,16 @@ test "birds would do just the same if every call had been made for another reaso
   expect drongos.lies > 0 and drongos.sightings > 0
   expect forest.chronicle.conduct_of(:babbler).hearsay > 0
 }
+
+test "a getaway is reported in the voice of its lie, even if mimicry has been stopped since" {
+  var forest = Forest(1, flock_count: 1)
+  forest.let_drongos_mimic(true)
+  forest.heists.truncate(1)
+  forest.heists[0].use_voice(:tit)
+  while forest.calls.is_empty() { forest.tick() }
+  forest.let_drongos_mimic(false)
+  run_for(edit forest, 5)
+  loot = forest.insects.ledger.snatched_by(0)
+  expect loot > 0
+  expect forest.chronicle.last_getaway == Getaway { thief: :drongo, voice: :tit, loot }
+}

@@ -23,7 +23,7 @@ table seconds_between_lies(species: Species) -> Int? {
   else    => none
 }
 
-type Stage = biding | creeping | snatching
+type Stage = biding | creeping | snatching(lied_as: Species)
 
 // What a liar has just done, for the forest to act on.
 pub type Deed = lie(voice: Species) | theft(Insect) | getaway(voice: Species, loot: Int)
@@ -90,13 +90,14 @@ pub fn Heist.tick(
     :biding => if @wait <= 0 and not is_scared_off { @creep_in(edit thief, flock_at, wood) }
     :creeping if is_scared_off => (@stage, @wait) = (:biding, 10 * ticks_per_second)
     :creeping if thief.body.has_arrived() => {
-      (@stage, @wait, @loot) = (:snatching, snatching_ticks, 0)
+      (@stage, @wait, @loot) = (:snatching(@voice), snatching_ticks, 0)
       thief.take_up(:thieving)
       return :lie(@voice)
     }
     :creeping => {}
-    :snatching if @wait <= 0 or is_scared_off => return @get_away(edit thief, edit rng)
-    :snatching => return @chase(edit thief, edit insects)
+    :snatching(lied_as) if @wait <= 0 or is_scared_off =>
+      return @get_away(edit thief, lied_as, edit rng)
+    :snatching(_) => return @chase(edit thief, edit insects)
   }
 
   none
@@ -120,10 +121,10 @@ fn Heist.chase(edit self, edit thief: Bird, edit insects: Insects) -> Deed? {
   :theft(insect)
 }
 
-fn Heist.get_away(edit self, edit thief: Bird, edit rng: Rng) -> Deed {
+fn Heist.get_away(edit self, edit thief: Bird, lied_as: Species, edit rng: Rng) -> Deed {
   (@stage, @wait) = (:biding, @usual_wait / 2 + rng.below(@usual_wait))
   if thief.activity == :thieving { thief.take_up(:foraging) }
-  :getaway(@voice, @loot)
+  :getaway(lied_as, @loot)
 }
 
 // Real drongos do this: when one alarm stops working, they copy another species'.

@@ -8,7 +8,8 @@ import ./standings { TrustBar }
 fn doing(bird: Bird) -> Str {
   match bird.activity {
     :sheltering if bird.mind.knows_of_eagle() => "has seen the eagle"
-    :sheltering => "is hiding, on the word of others"
+    :sheltering if bird.mind.is_afraid() => "is hiding, on the word of others"
+    :sheltering => "is about to come out"
     :lurking => "is about to lie"
     :thieving => "is after dropped insects"
     :foraging if Species.all.any(voice => bird.mind.opinion_of(voice).awaits_eagle()) =>

@@ -54,3 +54,20 @@ test "the words follow what the bird has heard and seen" {
   tick_alone(edit bird, [], forest)
   expect doing(bird) == "has seen the eagle"
 }
+
+test "a bird that saw the eagle, and heard nothing, is never said to have taken another's word" {
+  var forest = Forest(1, flock_count: 1)
+  quiet_forest = copy forest
+  var bird = copy forest.birds[100]
+  forest.eagle.steer(bird.body.at)
+  for _ in 0..20 { forest.eagle.tick(forest.wood) }
+  tick_alone(edit bird, [], forest)
+
+  var words = List<Text>()
+  while bird.activity == :sheltering {
+    if not words.has(doing(bird)) { words.push(doing(bird)) }
+    tick_alone(edit bird, [], quiet_forest)
+  }
+
+  expect words == ["has seen the eagle", "is about to come out"]
+}

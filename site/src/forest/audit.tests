@@ -18,6 +18,7 @@ data Witness {
   scores: [Score; 5] = [Score {}; 5],
   saw_eagle_at: Int = long_ago,
   frightened_at: Int = long_ago,
+  lied_at: Int = long_ago,
 }
 
 // `has_passed` says, for each bird, whether the ring has already gone by it.
@@ -86,13 +87,14 @@ fn Audit.tick(edit self) {
   seen_in_air = @forest.insects.in_sight.filter(insect => insect.age < 90)
   expect seen_in_air.map(origin) == in_air.map(origin)
 
-  for was in earlier.birds { @check_bird(was) }
   for call in @forest.calls.filter(call => call.age == 0) {
     @check_call(call, earlier.birds[call.caller])
     @rings.push(Ring { call, made_at: now, has_passed: List.filled(earlier.birds.size, false) })
   }
 
   expect @forest.calls == @rings.map(ring => Call { ..ring.call, age: now - ring.made_at })
+  for was in earlier.birds { @check_bird(was) }
+  for species in Species.all { @check_chronicle(species, earlier) }
 }
 
 fn origin(insect: Insect) -> (Int, Int, Vec2) { (insect.number, insect.owner, insect.from) }
@@ -171,6 +173,15 @@ fn Audit.check_bird(self, was: Bird) {
     expect @forest.wood.bushes.any(bush => is_within(bird.body.goal, bush.at, bush.radius))
     if was.activity != :sheltering { expect is_afraid and not was.mind.is_afraid() }
   }
+
+  if is_afraid and not was.mind.is_afraid() {
+    bush = @forest.wood.bushes.sorted_by(other => (other.at - was.body.at).length_squared())[0]
+    expect is_within(bird.body.goal, bush.at, bush.radius)
+    expect bird.body.gait == :darting or bird.body.at == bird.body.goal
+  }
+
+  // A thief is deaf to alarms, so it mustn't stay one for more than four seconds.
+  if bird.activity == :thieving { expect @forest.now - witness.lied_at < 120 }
 }
 
 // The viewer is shown why each call was made, and that has to be the truth.
@@ -183,12 +194,23 @@ fn Audit.check_call(edit self, call: Call, was: Bird) {
   if call.motive == :hearsay { expect caller.species == :babbler and has_dived }
   if call.motive == :lie {
     expect (caller.species is :drongo | :shrike) and not caller.mind.is_afraid()
+    @witnesses[call.caller].lied_at = @forest.now
   }
 
   if call.voice != caller.species {
     expect @forest.drongos_mimic and caller.species == :drongo and call.motive == :lie
     @mimicked_calls += 1
   }
+}
+
+// The page's table counts each call against its caller, whatever voice it was in.
+fn Audit.check_chronicle(self, species: Species, earlier: Forest) {
+  calls =
+    @forest.calls.filter(call => call.age == 0 and @forest.birds[call.caller].species == species)
+  (was, conduct) = (earlier.chronicle.conduct_of(species), @forest.chronicle.conduct_of(species))
+  expect conduct.sightings - was.sightings == calls.count(call => call.motive == :sighting)
+  expect conduct.hearsay - was.hearsay == calls.count(call => call.motive == :hearsay)
+  expect conduct.lies - was.lies == calls.count(call => call.motive == :lie)
 }
 
 test "through lies and an attack, every bird in the page's forest does as the model says" {

@@ -16,15 +16,16 @@ It needs a browser that has WebGPU.
 
 ## Its rules
 
-These are proved, of the whole-number state in site/src/rules.
+These are proved of every bird at every tick of the forest that the page runs, whatever the seed, wherever the eagle flies, and with or without mimics.
 
-1. **A bird dives only when it sees the eagle, or the calls that it hears outweigh its doubt,** and it always does then, unless it's already frightened. A call weighs its loudness times the bird's trust in that voice. So silence never frightens a bird, and nor do species that it doesn't trust at all.
-2. **Trust changes only through what that bird witnessed.** It rises only when the bird has both heard that voice's alarm and seen the eagle. It falls only when the bird heard the alarm and saw no eagle, or saw that species steal.
-3. **Each dropped insect ends up in one beak or on the ground.** Those dropped always equal those falling, snatched and landed. None can be snatched twice or after it lands, and none falls for more than three seconds.
+1. **A bird dives only when it sees the eagle, or the calls that it hears outweigh its doubt,** and it always takes cover then. A call weighs its loudness times the bird's trust in that voice. So silence never frightens a bird, and nor do species that it doesn't trust at all. A bird hears just the rings that reach it, unless the call is its own or it's busy thieving, and a lie sounds exactly like a true alarm.
+2. **Trust changes only through what that bird witnessed.** It rises only when the bird has both heard that voice's alarm and seen the eagle. It falls only when the bird heard the alarm and saw no eagle, or saw one of that species snatch an insect. The amounts are those given below.
+3. **Each dropped insect ends up in one beak or on the ground.** A diving bird drops what it holds, and those dropped always equal those falling, snatched and landed. None can be snatched twice or after it lands, and none falls for more than three seconds. A thief counts an insect as loot just when it goes to that thief's own beak.
+4. **Only drongos and shrikes lie or steal,** and only drongos mimic.
 
-The proofs cover what a bird does with what it's told, and the insects' account. The rest is only tested:
+The proofs stop at the geometry. They take the code's word for whether a ring reaches a bird, how loud it is there and when it fades, how far a bird sees or a beak reaches, whether a trunk is in the way, and whether the eagle is low enough to see. They also take the first trust, the loudest chorus and the three-second limits from the code's constants. They don't rule out a panic, and they say nothing of the page. So these are only tested:
 
-- **What each bird is told,** which depends on distance, on where it's looking and on trunks, and that a frightened bird really drops its insect and flies to a bush. forest/audit.tests watches every bird through 25 seconds of lies and an attack, and checks that each dive and change of trust had a cause.
+- **That geometry, those constants, and the birds' movements.** That includes that a ring is heard just once, that a frightened bird darts to the nearest bush, that a thief listens again after four seconds, and that every theft is passed on to its victim just once. forest/audit.tests has a plain model that works out each bird's trust and fear, which the forest has to match exactly at every tick. It follows the page's forest through lies and an attack, three small ones through eight minutes of mimicry, and generated woods with generated viewers.
 - **The story:** that liars wear out their trust, that an attack restores it, and that mimics spoil the tits' name.
 - **The picture and the page.** Tests look in the picture for the floor, trunks, bushes, each species, hiding birds, whole and broken rings, insects, the shadow and the arrow. They read the page's figures, and try the mouse, touch, keys and a lost GPU.
 
@@ -34,12 +35,12 @@ It has only been seen on a software GPU. The sound has been run, but nobody has 
 
 - Trust starts at 70%, and doesn't heal with time. A true alarm earns a quarter of what's missing. A false one costs a seventh of what's left, and being robbed costs a third.
 - A bird gives the eagle three seconds to appear. If it doesn't see it, it counts the alarm as false, even if it was true.
-- Feeding birds see very little, sentinels see far, and frightened birds see farthest. A thief doesn't listen to the uproar that it has started.
-- A mimic's false alarm is blamed on the voice, and its theft on the thief.
+- Feeding birds see very little, sentinels see far, and frightened birds see farthest. A thief hears no alarms for the four seconds after its lie, unless the sight of the eagle scares it off.
+- A mimic's false alarm is blamed on the voice, and its theft on the thief. Only the bird that dropped the insect resents a theft.
 - The eagle is only a shadow, and catches nothing.
 
 ## The code
 
-In site/src, rules/ has what's proved, forest/ moves the birds and the eagle, picture/ has the shaders, and page/ has the controls and figures. Start with rules/mind.stet and forest/forest.stet.
+In site/src, rules/ has one bird's mind and the insects' account, forest/ moves the birds and the eagle, picture/ has the shaders, and page/ has the controls and figures. Start with rules/mind.stet, and then `Forest.tick` in forest/forest.stet, whose claims use the words that forest/witness.stet defines.
 
 The page uses Stet's look, data_table, gestures, icons, shortcuts and tooltips. It leaves out extra/zoomable, which would enlarge the canvas's pixels and take over the drag that flies the eagle. It also leaves out toasts, since the news changes every second or two and would pile up.

@@ -40,7 +40,6 @@ pub fn Call.may_reach(self, bounds: Bounds) -> Bool {
     every body: Body { not (bounds.has(body.at) and @reaches(body)) }
   }
 
-  prove if not @has_faded() { 0 <= @radius() <= 100 }
   prove every body: Body {
     if not @has_faded() and bounds.has(body.at) and bounds.is_beyond(@from, @radius() + 1) {
       not is_within(body.at, @from, @radius())

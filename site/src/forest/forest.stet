@@ -206,10 +206,6 @@ fn Forest.calls_near_flock(self, number: Int) -> List<Call> {
     bounds.stretch_to(bird.body.at)
   }
 
-  prove every bird in @birds {
-    if bird.flock == number { bounds.has(bird.body.at) }
-  }
-
   @calls.filter(call => call.may_reach(bounds))
 }
 
@@ -217,6 +213,7 @@ fn Forest.run_heists(edit self) {
   claim @is_only_robbed(old self)
 
   for k in 0..@heists.size {
+    // One bird may be robbed by several thieves in a tick.
     invariant @is_only_robbed(old self)
 
     spec before = self

@@ -72,14 +72,6 @@ proof fn span_is_near(low: F32, at: F32, high: F32, from: F32, distance: F32) {
   require 0 <= distance, at - from <= distance, -(at - from) <= distance
   claim not (low - from > distance)
   claim not (high - from < -distance)
-
-  prove at - from >= -distance
-
-  if high - from < -distance {
-    prove high < from
-    prove at <= high
-    prove at - from <= high - from
-  }
 }
 
 pub fn between(edit rng: Rng, low: F32, high: F32) -> F32 { mix(low, high, F32(rng.float())) }

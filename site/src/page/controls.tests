@@ -59,3 +59,11 @@ test "the forest goes on through an uproar with the sound on" {
   wait(2100ms)
   expect tab.attribute("Hear the calls", "aria-pressed") == "true" and seconds_charted(tab) == 2
 }
+
+test "holding P down pauses the forest" {
+  tab = open_tab("/")
+  tab.key_down("p")
+  tab.key_repeat("p")
+  tab.key_up("p")
+  expect tab.attribute("Pause", "aria-pressed") == "true"
+}

@@ -67,3 +67,19 @@ test "holding P down pauses the forest" {
   tab.key_up("p")
   expect tab.attribute("Pause", "aria-pressed") == "true"
 }
+
+test "a key that's held down does just what one press does" {
+  set_time_limit(2m)
+  key = commands[each(0..commands.size)].keys
+  (pressed, held) = (open_tab("/"), open_tab("/"))
+  pressed.press(key)
+  held.key_down(key)
+  for _ in 0..3 {
+    wait(500ms)
+    held.key_repeat(key)
+    expect held.count(css("[aria-pressed=true]")) == pressed.count(css("[aria-pressed=true]"))
+  }
+
+  wait(500ms)
+  expect held.screen() == pressed.screen()
+}

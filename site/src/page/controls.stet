@@ -20,6 +20,8 @@ var listener = Listener()
 
 pub fn press_key(event: KeyEvent) {
   order = @listener.press(event, commands) else return
+  if event.repeat { return }
+
   match order {
     :send_eagle => game.send_eagle()
     :look_closer => viewpoint.toggle_close_look()

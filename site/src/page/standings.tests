@@ -36,3 +36,13 @@ test "the page shows the forest's own figures" {
   expect tab.texts(css(".tally dd")) == counts.map(count => count.with_commas())
   expect tab.has_text(css(".news"), "cried eagle, and stole")
 }
+
+test "a paused page counts the insects that are in its picture" {
+  set_time_limit(2m)
+  tab = open_tab("/")
+  wait(2995ms)
+  tab.press("p")
+  var twin = Forest(1)
+  run_twin(edit twin, 2995ms)
+  expect tab.texts(css(".tally dd"))[0] == twin.insects.ledger.dropped.with_commas()
+}

@@ -40,6 +40,9 @@ pub var next_hunt: Int? = none
 // The time that has passed since the last tick, in seconds.
 var unspent: F32 = 0
 
+// While time stands still, the page's words and figures are of the moment that's in the picture.
+tested claim if @pace == :paused { @report == Report.of(@forest, @followed) }
+
 // How far it is to the next tick, from 0 to 1.
 pub fn blend() -> F32 { @unspent / tick_seconds }
 

@@ -81,6 +81,7 @@ pub fn send_eagle() { @forest.raid(followed_bird().body.at) }
 // Choosing the present pace again goes back to the normal one.
 pub fn toggle_pace(chosen: Pace) {
   @pace = if @pace == chosen { :normal } else { chosen }
+  update_report()
 }
 
 pub fn let_eagle_hunt(may_hunt: Bool) {

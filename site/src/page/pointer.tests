@@ -1,5 +1,5 @@
 import shading { vec2 }
-import test_tabs { css, open_tab, wait }
+import test_tabs { BrowserTab, css, open_tab, wait }
 import ../forest/forest { Forest }
 import ../looking { pixel_of }
 
@@ -15,6 +15,26 @@ test "a finger flies the eagle, until its touch is interrupted" {
   tab.cancel_touch()
   wait(1s)
   expect not tab.has_text(css(".news"), "This time it's real.")
+}
+
+// Flies the eagle for a third of a second, midway between two of the chart's samples.
+fn swoop() -> BrowserTab {
+  tab = open_tab("/")
+  tab.resize(1300, 660)
+  wait(1850ms)
+  tab.point_at(css("canvas"), 480.0, 500.0)
+  tab.pointer_down()
+  wait(500ms)
+  tab.pointer_up()
+  tab
+}
+
+test "the chart shades a visit that lasts less than a second" {
+  set_time_limit(2m)
+  tab = swoop()
+  wait(2s)
+  expect tab.texts(css(".standings td:nth-child(3)"))[2] != "0"
+  expect tab.count(css(".chart rect")) == 1
 }
 
 test "two fingers zoom in, and don't bring the eagle" {

@@ -17,3 +17,21 @@ test "after six minutes the oldest samples go, and the line ends at the right ed
   expect line.starts_with("0.0,35.0 ") and line.ends_with(" 300.0,35.0")
   expect history.eagle_marks().is_empty()
 }
+
+// Each step holds the eagle, or leaves it, for a few ticks.
+type Steps = List<(Bool, u8)> where it.size <= 8
+
+test "a second is shaded just if the eagle was there at any tick of it" (steps: Steps) {
+  var forest = Forest(1, flock_count: 1), has_come = false
+  expect not Sample.of(forest).has_eagle
+  for (is_held, ticks) in steps {
+    if is_held { forest.eagle.steer(forest.flocks[0].at) } else { forest.eagle.leave() }
+    for _ in 0..ticks % 40 {
+      forest.tick()
+      has_come = has_come or forest.eagle.is_present()
+      if forest.now % 30 == 0 {
+        expect Sample.of(forest).has_eagle == replace(edit has_come, false)
+      }
+    }
+  }
+}

@@ -8,9 +8,11 @@ pub data Conduct { sightings: Int = 0, hearsay: Int = 0, lies: Int = 0, thefts: 
 // How a lie turned out.
 pub data Getaway { thief: Species, voice: Species, loot: Int }
 
+// `last_visit` is the latest tick in which the eagle was low enough to be seen.
 pub type Chronicle {
   conduct: [Conduct; species_count] = [Conduct {}; species_count],
   pub last_getaway: Getaway? = none,
+  pub last_visit: Int? = none,
 }
 
 pub fn Chronicle.new() -> Chronicle { Chronicle {} }

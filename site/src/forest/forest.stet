@@ -152,6 +152,7 @@ pub fn Forest.tick(edit self) {
   @now += 1
   flock.drift(edit @flocks, edit @rng)
   @eagle.tick(@wood)
+  if @eagle.is_present() { @chronicle.last_visit = @now }
   @insects.tick()
   for edit call in @calls { call.age += 1 }
   prove every call in @calls { call.age > 0 }

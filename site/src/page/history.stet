@@ -2,6 +2,7 @@
 import ../forest/forest { Forest }
 import ../rules/opinion { full_trust }
 import ../rules/species { Species }
+import ../rules/ticks { ticks_per_second }
 
 pub const chart_width = 300.0
 pub const chart_height = 70.0
@@ -15,7 +16,8 @@ pub data Sample { trust: List<F64>, has_eagle: Bool }
 
 pub fn Sample.of(forest: Forest) -> Sample {
   trust = Species.all.map(species => F64(forest.trust_in(species)) / F64(full_trust))
-  Sample { trust, has_eagle: forest.eagle.is_present() }
+  has_eagle = forest.chronicle.last_visit is some(tick) and forest.now - tick < ticks_per_second
+  Sample { trust, has_eagle }
 }
 
 pub type History { samples: List<Sample> }
@@ -42,7 +44,7 @@ pub fn History.line_of(self, species: Species) -> Text {
     .join(" ")
 }
 
-// The left edge of each second at whose end the eagle was there.
+// The left edge of each second in which the eagle was there.
 pub fn History.eagle_marks(self) -> List<F64> {
   var marks = List<F64>()
   for second, sample in @samples {

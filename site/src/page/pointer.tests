@@ -37,6 +37,14 @@ test "the chart shades a visit that lasts less than a second" {
   expect tab.count(css(".chart rect")) == 1
 }
 
+test "the true alarms that a swoop leaves behind aren't called false" {
+  set_time_limit(2m)
+  tab = swoop()
+  wait(650ms)
+  expect tab.texts(css(".standings td:nth-child(3)"))[2] != "0"
+  expect tab.texts(css(".news")) == ["The eagle has gone, but true alarms are still spreading."]
+}
+
 test "two fingers zoom in, and don't bring the eagle" {
   set_time_limit(2m)
   tab = open_tab("/")

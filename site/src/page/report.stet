@@ -6,6 +6,8 @@ import ../forest/forest { Forest }
 import ../rules/opinion { full_trust }
 import ../rules/species { Species }
 
+const empty_sky = "The sky is empty. Any alarm that you see now is false."
+
 // `trust` is a percentage. `sightings` and `lies` count the species' true and false alarms.
 pub data Standing { species: Species, trust: Int, sightings: Int, lies: Int }
 pub Standing is fields.Fields
@@ -50,13 +52,17 @@ fn standing_of(species: Species, forest: Forest) -> Standing {
 }
 
 fn news_of(forest: Forest) -> Text {
+  // The viewer is never told to disbelieve a bird that saw the eagle.
+  claim if result == empty_sky {
+    not forest.eagle.is_present() and every call in forest.calls { call.motive != :sighting }
+  }
+
   if forest.eagle.is_present() {
     hiding = forest.birds.count(bird => bird.activity == :sheltering)
     return "This time it's real. In cover: {hiding.with_commas()} of {forest.birds.size.with_commas()} birds."
   }
 
-  getaway = forest.chronicle.last_getaway
-    else return "The sky is empty. Any alarm that you see now is false."
+  getaway = forest.chronicle.last_getaway else return empty_sky
   tell_of(getaway)
 }
 

@@ -62,6 +62,10 @@ fn news_of(forest: Forest) -> Text {
     return "This time it's real. In cover: {hiding.with_commas()} of {forest.birds.size.with_commas()} birds."
   }
 
+  if forest.calls.any(call => call.motive == :sighting) {
+    return "The eagle has gone, but true alarms are still spreading."
+  }
+
   getaway = forest.chronicle.last_getaway else return empty_sky
   tell_of(getaway)
 }

@@ -1,4 +1,5 @@
 import random
+import shading { vec2 }
 import test_tabs { css, open_tab, wait }
 import ../forest/call { Call }
 import ../forest/forest { Forest }
@@ -70,4 +71,26 @@ test "a bird that saw the eagle, and heard nothing, is never said to have taken 
   }
 
   expect words == ["has seen the eagle", "is about to come out"]
+}
+
+test "a tap on a head that peeks out of a bush shows that bird's mind" with test_tabs {
+  set_time_limit(2m)
+  var twin = Forest(1)
+  run_twin(edit twin, 2995ms)
+  tab = open_tab("/")
+  tab.resize(1300, 660)
+  wait(2995ms)
+  tab.press("p")
+
+  // A babbler's head is this far above the ground when it's in a bush, and a quarter of them show.
+  peeking = twin.birds.filter(
+    bird => bird.is_hidden() and bird.species == :babbler and bird.number * 37 % 101 < 25
+  )
+  for bird in peeking[..6] {
+    pixel = pixel_of(bird.body.at + vec2(bird.body.facing * 0.6, 0), 2.9)
+    tab.point_at(css("canvas"), F64(pixel.x), F64(pixel.y))
+    tab.pointer_down()
+    tab.pointer_up()
+    expect tab.texts(css(".doing b")) == ["Babbler {bird.number + 1}"]
+  }
 }

@@ -1,0 +1,21 @@
+import ../picture/birds { Figure }
+import ../picture/plumage { plumages }
+
+// Where the middle of a bird is drawn, or its head if that's all that shows.
+fn middle_of(figure: Figure) -> Vec2 {
+  size = plumages[figure.species].size * (0.92 + figure.seed * 0.16)
+  ahead: F32 = if figure.pose == :peeking { 0.37 } else { 0 }
+  up: F32 = if figure.pose == :peeking { 0.73 } else { 0.48 }
+  to_stage(figure.at + vec2(ahead * size * figure.facing, 0), figure.height + up * size)
+}
+
+test "a tap picks the bird that's drawn there, whatever it's doing" (seed: u32, ticks: u8) {
+  set_time_limit(2m)
+  var wild = Forest(seed, flock_count: 1)
+  for _ in 0..ticks { wild.tick() }
+  figures = wild.birds.map(bird => Figure.of(bird, 0.5, none))
+  for number, figure in figures {
+    is_drawn = figure.pose != :peeking or figure.peeks_out(figures[100])
+    expect (bird_drawn_nearest(wild, middle_of(figure)) == number) == is_drawn
+  }
+}

@@ -2,9 +2,9 @@
 import shading { Vec2, vec2 }
 import ../forest/bird { Bird }
 import ../forest/forest { Forest }
-import ../picture/stage { to_stage }
 import ../rules/ticks { tick_seconds, ticks_per_second }
 import ./history { History, Sample }
+import ./picking
 import ./report { Report }
 import ./sound
 
@@ -29,7 +29,7 @@ pub var pace = Pace.normal
 pub var forest = Forest(seed)
 
 // The number of the bird whose mind is shown.
-pub var followed = bird_drawn_nearest(@forest, vec2(0, 140))
+pub var followed = picking.nearest(picking.targets_in(@forest, 0, 0), vec2(0, 140))
 
 pub var report = Report.of(@forest, @followed)
 pub var history = History(Sample.of(@forest))
@@ -103,12 +103,6 @@ pub fn let_drongos_mimic(may_mimic: Bool) {
 pub fn followed_bird() -> Bird { @forest.birds[@followed] }
 
 pub fn follow_bird_at(point: Vec2) {
-  @followed = bird_drawn_nearest(@forest, point)
+  @followed = picking.nearest(picking.targets_in(@forest, blend(), @followed), point)
   update_report()
-}
-
-fn bird_drawn_nearest(among: Forest, point: Vec2) -> Int {
-  nearest =
-    among.birds.min_by(bird => (to_stage(bird.body.at, bird.body.height + 1) - point).length())
-  nearest?.number else panic("a forest has birds")
 }

@@ -15,6 +15,9 @@ import ./stage { Scene, quad_on_ground, scale_at, to_stage }
 const feet: F32 = 0.48
 const perch_height: F32 = 1.6
 
+// The middle of what shows of a bird in a bush.
+const face = vec2(0.37, -0.25)
+
 pub type Pose = pecking | upright | hopping | flying | peeking
 
 // `seed` is from 0 to 1, and keeps the birds from moving in step. `dye` is painted over its
@@ -67,8 +70,16 @@ fn pose_of(bird: Bird) -> Pose {
   }
 }
 
+fn Figure.size(self) -> F32 { plumages[@species].size * (0.92 + @seed * 0.16) }
+
+// The middle of what shows of it, on the stage.
+pub fn Figure.middle(self) -> Vec2 {
+  part = if @pose == :peeking { face } else { Vec2.zero() }
+  to_stage(@at + vec2(part.x * @facing * @size(), 0), @height + (feet - part.y) * @size())
+}
+
 fn Figure.quad(self, scene: Scene) -> Quad {
-  size = plumages[@species].size * (0.92 + @seed * 0.16)
+  size = @size()
   bounce: F32 = if @pose == :hopping { sin(scene.time * 16 + @seed * 40).abs() * 0.6 } else { 0 }
   half = size * scale_at(@at)
   Quad {
@@ -112,7 +123,7 @@ fn Figure.color_at(self, point: Vec2, scene: Scene) -> Rgba {
 
   // The leaves hide all of a bird in a bush but its head.
   if @pose == :peeking {
-    color *= smoothstep(0.5, 0.25, (point - head - vec2(0.1, 0)).length())
+    color *= smoothstep(0.5, 0.25, (point - face).length())
   }
 
   veil = light.mist(to_stage(@at), @at.y)

@@ -1,5 +1,6 @@
-import ../picture/birds { Figure }
+import shading { vec2 }
 import ../picture/plumage { plumages }
+import ../picture/stage { to_stage }
 
 // Where the middle of a bird is drawn, or its head if that's all that shows.
 fn middle_of(figure: Figure) -> Vec2 {
@@ -11,11 +12,12 @@ fn middle_of(figure: Figure) -> Vec2 {
 
 test "a tap picks the bird that's drawn there, whatever it's doing" (seed: u32, ticks: u8) {
   set_time_limit(2m)
-  var wild = Forest(seed, flock_count: 1)
-  for _ in 0..ticks { wild.tick() }
-  figures = wild.birds.map(bird => Figure.of(bird, 0.5, none))
+  var forest = Forest(seed, flock_count: 1)
+  for _ in 0..ticks { forest.tick() }
+  figures = forest.birds.map(bird => Figure.of(bird, 0.5, none))
+  targets = targets_in(forest, 0.5, 100)
   for number, figure in figures {
     is_drawn = figure.pose != :peeking or figure.peeks_out(figures[100])
-    expect (bird_drawn_nearest(wild, middle_of(figure)) == number) == is_drawn
+    expect (nearest(targets, middle_of(figure)) == number) == is_drawn
   }
 }

@@ -1,0 +1,25 @@
+// Which bird the viewer means. That goes by the picture, and not by where the birds stand.
+import shading { Vec2 }
+import ../forest/forest { Forest }
+import ../picture/birds { Figure }
+
+// A bird's number, and the point on the stage where it's seen.
+pub data Target { number: Int, point: Vec2 }
+
+// The birds that are drawn. `blend` and `followed` are as in a picture's Viewing.
+pub fn targets_in(forest: Forest, blend: F32, followed: Int) -> List<Target> {
+  figures = forest.birds.map(bird => Figure.of(bird, blend, none))
+  var targets = List<Target>()
+  for number, figure in figures {
+    if figure.pose != :peeking or figure.peeks_out(figures[followed]) {
+      targets.push(Target { number, point: figure.middle() })
+    }
+  }
+
+  targets
+}
+
+pub fn nearest(targets: [Target], point: Vec2) -> Int {
+  target = targets.min_by(other => (other.point - point).length())
+  target?.number else panic("the followed bird is always drawn")
+}

@@ -1,4 +1,8 @@
+import shading { Vec2, vec2 }
 import test_tabs { BrowserTab, css, open_tab, wait }
+import ../forest/forest { Forest }
+import ../looking { pixel_of, run_twin }
+import ./picking
 
 with test_tabs
 
@@ -24,4 +28,70 @@ test "the eagle is held by the space bar, until that's let go or the focus leave
   if each(true, false) { tab.key_up("space") } else { tab.focus("Pause") }
   wait(1s)
   expect not tab.has_text(css(".news"), "This time it's real.")
+}
+
+fn arrow_along(way: Vec2) -> Str {
+  if way.x.abs() >= way.y.abs() {
+    if way.x < 0 { "left" } else { "right" }
+  } else {
+    if way.y < 0 { "up" } else { "down" }
+  }
+}
+
+test "the arrows lead to any bird that a tap could pick" {
+  set_time_limit(4m)
+  targets = picking.targets_in(Forest(1), 0, 0)
+  goal = targets[each(0, 777, 1999)]
+  tab = open_tab("/")
+  tab.press("p")
+  for _ in 0..150 {
+    here = targets[followed_in(tab)]
+    if here != goal {
+      tab.press_in(css("canvas"), arrow_along(goal.point - here.point))
+    }
+  }
+
+  expect followed_in(tab) == goal.number
+}
+
+test "the arrows take a held eagle wherever a drag could" {
+  set_time_limit(2m)
+  (arrow, offset) = each(
+    ("left", vec2(-60, 0)),
+    ("right", vec2(60, 0)),
+    ("up", vec2(0, 60)),
+    ("down", vec2(0, -60)),
+  )
+  tab = open_tab("/")
+  tab.press("p")
+  bird = followed_in(tab)
+  tab.focus(css("canvas"))
+  tab.key_down("space")
+  tab.key_down(arrow)
+  for _ in 0..5 { tab.key_repeat(arrow) }
+  tab.key_up(arrow)
+  tab.press("p")
+  wait(1050ms)
+
+  var twin = Forest(1)
+  twin.eagle.steer(twin.birds[bird].body.at + offset)
+  run_twin(edit twin, 1s)
+  expect tab.texts(css(".tally dd"))[0] == twin.insects.ledger.dropped.with_commas()
+  expect followed_in(tab) == bird
+}
+
+test "plus zooms in on the middle of the picture, and minus zooms out again" {
+  set_time_limit(2m)
+  tab = open_tab("/")
+  tab.resize(1300, 660)
+  tab.press("p")
+  bird = Forest(1).birds.sorted_by(one => (pixel_of(one.body.at) - vec2(300, 500)).length())[0]
+  pixel = pixel_of(bird.body.at, 1)
+  for (key, picks_it) in [("+", false), ("-", true)] {
+    tab.press_in(css("canvas"), key)
+    tab.point_at(css("canvas"), F64(pixel.x), F64(pixel.y))
+    tab.pointer_down()
+    tab.pointer_up()
+    expect (followed_in(tab) == bird.number) == picks_it
+  }
 }

@@ -5,6 +5,7 @@
 - **Hold and drag** to fly the eagle's shadow between the trunks, or press E to send it on a raid. Real attacks build trust, which makes lying pay.
 - **Stay away** for a few minutes, and the liars wear theirs out. F hurries time, and P pauses it.
 - **Tap a bird** to see its scores, and the calls that it's weighing against its doubt. Z follows it closely, and the wheel or a pinch zooms.
+- **With just a keyboard,** tab to the forest. The arrows pick a bird, or fly the eagle while you hold the space bar, and + and - zoom.
 - **Pick a voice** in the table to see which birds still believe it.
 - Switches let ignored drongos mimic other voices, and let the eagle hunt by itself. S turns on the sound.
 

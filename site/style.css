@@ -27,6 +27,8 @@ main {
   position: absolute; inset: 0.8rem 0.8rem auto; width: fit-content; margin: 0 auto; padding: 0.3rem 0.9rem;
   border-radius: 1rem; background: #0e1712d0; text-align: center; pointer-events: none;
 }
+canvas:focus-visible { outline-offset: -3px; }
+canvas:focus-visible ~ .hint .for-pointer, canvas:not(:focus-visible) ~ .hint .for-keys { display: none; }
 .news { flex: 1 1 20rem; margin: 0; font: italic 1.1rem/1.3 var(--serif); text-shadow: 0 1px 4px black; }
 
 .controls { display: flex; gap: 0.4rem; pointer-events: auto; }

@@ -22,7 +22,18 @@ view Hint() {
     if viewpoint.dyed_for is some(species) {
       "Bright birds still believe {species.name}s. Dark ones have stopped."
     } else {
-      <b>"Hold and drag"</b>" to fly the eagle. "<b>"Tap a bird"</b>" to read its mind."
+      <span class="for-pointer">
+        <b>"Hold and drag"</b>" to fly the eagle. "<b>"Tap a bird"</b>" to read its mind."
+      </span>
+      <span class="for-keys">
+        <b>"Arrows"</b>
+        " pick a bird, or fly the eagle while you hold "
+        <b>"Space"</b>". "
+        <b>"+"</b>
+        " and "
+        <b>"−"</b>
+        " zoom."
+      </span>
     }
   </p>
 }

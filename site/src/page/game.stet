@@ -4,7 +4,7 @@ import ../forest/bird { Bird }
 import ../forest/forest { Forest }
 import ../rules/ticks { tick_seconds, ticks_per_second }
 import ./history { History, Sample }
-import ./picking
+import ./picking { Target }
 import ./report { Report }
 import ./sound
 
@@ -102,7 +102,15 @@ pub fn let_drongos_mimic(may_mimic: Bool) {
 
 pub fn followed_bird() -> Bird { @forest.birds[@followed] }
 
-pub fn follow_bird_at(point: Vec2) {
-  @followed = picking.nearest(picking.targets_in(@forest, blend(), @followed), point)
+pub fn follow_bird_at(point: Vec2) { follow(picking.nearest(targets(), point)) }
+
+pub fn follow_next_bird(way: Vec2) {
+  if picking.next_along(targets(), @followed, way) is some(number) { follow(number) }
+}
+
+fn targets() -> List<Target> { picking.targets_in(@forest, blend(), @followed) }
+
+fn follow(number: Int) {
+  @followed = number
   update_report()
 }

@@ -1,4 +1,3 @@
-import shading { Vec2, vec2 }
 import test_tabs { BrowserTab, css, open_tab, wait }
 import ../forest/forest { Forest }
 import ../looking { pixel_of, run_twin }

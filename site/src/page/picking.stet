@@ -23,3 +23,18 @@ pub fn nearest(targets: [Target], point: Vec2) -> Int {
   target = targets.min_by(other => (other.point - point).length())
   target?.number else panic("the followed bird is always drawn")
 }
+
+// The nearest other bird within 45 degrees of `way`, which is along an axis. Distance is measured
+// as on a street grid, since steps toward a bird then never lead away from it.
+pub fn next_along(targets: [Target], from: Int, way: Vec2) -> Int? {
+  start = targets.first_where(target => target.number == from)?.point
+    else panic("the followed bird is always drawn")
+  ahead = targets.filter(target => {
+    offset = target.point - start
+    target.number != from and offset.dot(way) >= offset.cross(way).abs()
+  })
+
+  ahead.min_by(target => street_length(target.point - start))?.number
+}
+
+fn street_length(offset: Vec2) -> F32 { offset.x.abs() + offset.y.abs() }

@@ -5,6 +5,7 @@ import graphics
 
 import ../picture/picture { Scenery, Viewing }
 import ./game
+import ./keyboard
 import ./pointer
 import ./viewpoint
 
@@ -57,13 +58,17 @@ fn draw() {
 
 pub view Screen() {
   <canvas
-    role="img"
-    aria-label="Flocks of birds feeding on a forest floor. Hold and drag to fly the eagle over them."
+    role="application"
+    tabindex="0"
+    aria-label="Flocks of birds feeding on a forest floor. The arrows pick a bird, or fly the eagle while you hold the space bar."
     on.mount={@surface = element}
     on.pointerdown={pointer.press(event)}
     on.pointermove={pointer.move(event)}
     on.pointerup={pointer.lift(event)}
     on.pointercancel={pointer.cancel(event)}
+    on.keydown={keyboard.press(event)}
+    on.keyup={keyboard.lift(event)}
+    on.blur={keyboard.let_go()}
     on.wheel.prevent={pointer.turn_wheel(event)}
   ></canvas>
   if @lacks_gpu {

@@ -122,9 +122,7 @@ fn Figure.color_at(self, point: Vec2, scene: Scene) -> Rgba {
   }
 
   // The leaves hide all of a bird in a bush but its head.
-  if @pose == :peeking {
-    color *= smoothstep(0.5, 0.25, (point - face).length())
-  }
+  if @pose == :peeking { color *= smoothstep(0.5, 0.25, (point - face).length()) }
 
   veil = light.mist(to_stage(@at), @at.y)
   color.mix(veil.rgb().opaque() * color.a, min(veil.a * 2.5, 0.5))

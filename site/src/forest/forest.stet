@@ -116,6 +116,12 @@ pub fn Forest.tick(edit self) {
     any was in old @calls { identical(was, Call { ..call, age: call.age - 1 }) }
   }
 
+  // No ring stops short of its range, whether or not it's a lie's.
+  claim every was in old @calls {
+    call = Call { ..was, age: was.age + 1 }
+    call.has_faded() or any ring in @surroundings().calls { identical(ring, call) }
+  }
+
   // A bird dives only when it sees the eagle, or the calls that it hears outweigh its doubt.
   claim every k, was in old @birds { hides_for_a_reason(was, @birds[k], @surroundings()) }
 

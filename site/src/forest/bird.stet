@@ -13,8 +13,8 @@ import ./ground { between, is_within }
 import ./insects { Insects }
 import ./voice { Voice }
 import ./witness {
-  Surroundings, can_see, clamor, drops_insect, earned_trust, hides_for_a_reason, is_same_bird,
-  is_unmoved, remembers_truly, sees_eagle, weight_of_calls,
+  Surroundings, can_see, clamor, drops_insect, earned_trust, has_true_motive, hides_for_a_reason,
+  is_same_bird, is_unmoved, remembers_truly, sees_eagle, weight_of_calls,
 }
 import ./wood { Wood }
 
@@ -37,6 +37,7 @@ pub type Bird {
   pause: Int = 0,
   pub readonly has_insect: Bool = false,
 }
+  claim @voice.species == @species
   // A frightened bird is in cover or making for it, and takes no insect there.
   claim if @mind.is_afraid() { @activity == :sheltering }
   claim if @activity == :sheltering { not @has_insect }
@@ -95,6 +96,7 @@ pub fn Bird.tick(
   // Its own alarms are honest. Only a Heist tells lies.
   claim if result is some(call) {
     identical(call, (old self).cry(if sees_eagle(old self, around) { :sighting } else { :hearsay }))
+      and has_true_motive(call, old self, around)
   }
 
   @listen(calls)

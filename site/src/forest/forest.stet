@@ -12,8 +12,8 @@ import ./ground { Bounds, is_within }
 import ./heist { Deed, Heist, beak_reach }
 import ./insects { Insects }
 import ./witness {
-  Surroundings, can_see, clamor, drops_insect, earned_trust, hides_for_a_reason, is_same_bird,
-  is_unmoved, remembers_truly, sees_eagle,
+  Surroundings, can_see, clamor, drops_insect, earned_trust, has_true_motive, hides_for_a_reason,
+  is_same_bird, is_unmoved, remembers_truly, sees_eagle,
 }
 import ./wood { Wood }
 
@@ -65,6 +65,10 @@ spec fn is_in_character(call: Call, caller: Species) -> Bool {
   } else {
     call.voice == caller
   }
+}
+
+spec fn is_explained(call: Call, birds: [Bird], around: Surroundings) -> Bool {
+  birds.get(call.caller) is some(caller) and has_true_motive(call, caller, around)
 }
 
 pub fn Forest.new(seed: Int, flock_count: Size = 14) -> Forest {
@@ -122,6 +126,11 @@ pub fn Forest.tick(edit self) {
     call.has_faded() or any ring in @surroundings().calls { identical(ring, call) }
   }
 
+  // No alarm is raised without cause, unless it's counted as a lie.
+  claim every call in @calls {
+    call.age > 0 or is_explained(call, old @birds, @surroundings())
+  }
+
   // A bird dives only when it sees the eagle, or the calls that it hears outweigh its doubt.
   claim every k, was in old @birds { hides_for_a_reason(was, @birds[k], @surroundings()) }
 
@@ -173,6 +182,7 @@ fn Forest.move_birds(edit self) {
   spec around = Surroundings { calls: old @calls, eagle: old @eagle, wood: old @wood }
   claim identical(@surroundings(), around) and @now == old @now and @birds.size == old @birds.size
   claim every k, was in old @birds { has_reacted(was, @birds[k], around) }
+  claim every call in @calls { call.age > 0 or is_explained(call, old @birds, around) }
   claim identical(@insects.ledger.snatched, old @insects.ledger.snatched)
   claim @insects.ledger.dropped
     == old @insects.ledger.dropped + (old @birds).count(was => drops_insect(was, around))
@@ -180,6 +190,7 @@ fn Forest.move_birds(edit self) {
   calls_by_flock = List.filled_by(@flocks.size, number => @calls_near_flock(number))
   for number, edit bird in @birds {
     invariant every k in 0..number { has_reacted(old @birds[k], @birds[k], around) }
+    invariant every call in @calls { call.age > 0 or is_explained(call, old @birds, around) }
     invariant identical(@calls.filter(call => call.age > 0), old @calls)
     invariant @insects.ledger.dropped
       == old @insects.ledger.dropped
@@ -218,10 +229,12 @@ fn Forest.calls_near_flock(self, number: Int) -> List<Call> {
 
 fn Forest.run_heists(edit self) {
   claim @is_only_robbed(old self)
+  claim @adds_only_lies(old self)
 
   for k in 0..@heists.size {
     // One bird may be robbed by several thieves in a tick.
     invariant @is_only_robbed(old self)
+    invariant @adds_only_lies(old self)
 
     spec before = self
     @run_heist(k)
@@ -231,6 +244,7 @@ fn Forest.run_heists(edit self) {
 
 fn Forest.run_heist(edit self, k: Int) {
   claim @is_only_robbed(old self)
+  claim @adds_only_lies(old self)
 
   thief = @heists[k].thief
   flock_at = @flocks[@birds[thief].flock].at
@@ -262,6 +276,10 @@ fn Forest.carry_out(edit self, deed: Deed, thief: Int) {
 
   claim identical(@surroundings(), old @surroundings()) and identical(@insects, old @insects)
   claim identical(@heists, old @heists)
+  claim every call in @calls {
+    (any was in old @calls { identical(was, call) })
+      or (deed is :lie(_) and call.motive == :lie and call.caller == thief)
+  }
 
   species = @birds[thief].species
   match deed {

@@ -61,7 +61,10 @@ pub fn Heist.tick(
 ) -> Deed? {
   claim @thief == old @thief and @voice == old @voice
   claim is_unmoved(old thief, thief) and identical(thief.mind, old thief.mind)
-  claim if old thief.activity == :sheltering { identical(thief, old thief) }
+  claim if old thief.activity == :sheltering {
+    identical(thief, old thief) and result is not some(:lie(_))
+  }
+
   claim if result is some(:lie(voice)) { voice == @voice and @loot == 0 }
   claim if result is some(:getaway(_, loot)) { loot == old @loot }
 

@@ -16,7 +16,7 @@ table wariness(species: Species) -> (F32, F64) {
   :babbler or :warbler => (22, 0.003)
 }
 
-pub type Voice { species: Species, hush: Int = 0 }
+pub type Voice { pub readonly species: Species, hush: Int = 0 }
 
 pub fn Voice.new(species: Species) -> Voice { Voice { species } }
 

@@ -53,6 +53,18 @@ pub spec fn hides_for_a_reason(was: Bird, bird: Bird, around: Surroundings) -> B
   }
 }
 
+// Whether a call's motive is the truth about its caller. Only a babbler passes on what it has
+// heard, and a liar has neither seen the eagle nor believed in it.
+pub spec fn has_true_motive(call: Call, caller: Bird, around: Surroundings) -> Bool {
+  match call.motive {
+    :sighting => sees_eagle(caller, around)
+    :hearsay => caller.species == :babbler
+      and not sees_eagle(caller, around)
+      and has_reason_to_hide(caller, around)
+    :lie => not has_reason_to_hide(caller, around)
+  }
+}
+
 pub spec fn drops_insect(bird: Bird, around: Surroundings) -> Bool {
   bird.has_insect and has_reason_to_hide(bird, around)
 }

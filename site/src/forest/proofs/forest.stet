@@ -15,10 +15,22 @@ proof fn unheard_calls_do_nothing(was: Bird, bird: Bird, near: [Call], around: S
   require every voice: Species { clamor(was, voice, near) == clamor(was, voice, around.calls) }
   require has_reacted(was, bird, Surroundings { ..around, calls: near })
   claim has_reacted(was, bird, around)
+  claim witness.has_reason_to_hide(was, around)
+    == witness.has_reason_to_hide(was, Surroundings { ..around, calls: near })
   claim drops_insect(was, around) == drops_insect(was, Surroundings { ..around, calls: near })
 
   prove witness.weight_of_calls(was, around)
     == witness.weight_of_calls(was, Surroundings { ..around, calls: near })
+}
+
+// Whether the only calls since `earlier` are lies, by birds that were in the open.
+spec fn Forest.adds_only_lies(self, earlier: Forest) -> Bool {
+  every call in @calls {
+    (any was in earlier.calls { identical(was, call) })
+      or (call.motive == :lie
+        and earlier.birds.get(call.caller) is some(liar)
+        and liar.activity != :sheltering)
+  }
 }
 
 // Whether all that has happened to the birds since `earlier` is that some have seen a theft.

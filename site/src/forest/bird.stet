@@ -14,7 +14,7 @@ import ./insects { Insects }
 import ./voice { Voice }
 import ./witness {
   Surroundings, can_see, clamor, drops_insect, earned_trust, has_true_motive, hides_for_a_reason,
-  is_same_bird, is_unmoved, remembers_truly, sees_eagle, weight_of_calls,
+  is_liar, is_same_bird, is_unmoved, remembers_truly, sees_eagle, weight_of_calls,
 }
 import ./wood { Wood }
 
@@ -41,6 +41,8 @@ pub type Bird {
   // A frightened bird is in cover or making for it, and takes no insect there.
   claim if @mind.is_afraid() { @activity == :sheltering }
   claim if @activity == :sheltering { not @has_insect }
+  // A thieving bird hears no alarms, and an honest one is never left deaf like that.
+  claim if @activity is :lurking | :thieving { is_liar(@species) }
 
 // Birds are numbered through the whole forest, a flock at a time.
 pub fn Bird.new(number: Int, flocks: [Flock], edit rng: Rng) -> Bird {
@@ -176,7 +178,7 @@ fn Bird.dive_if_alarmed(
 
 // Begins or ends a part of a heist. Only the bird itself decides when to enter or leave cover.
 pub fn Bird.take_up(edit self, activity: Activity) {
-  proved require @activity != :sheltering and activity != :sheltering
+  proved require @activity != :sheltering and activity != :sheltering and is_liar(@species)
 
   (@activity, @pause) = (activity, 0)
 }

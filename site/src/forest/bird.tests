@@ -56,8 +56,9 @@ test "a bird doesn't heed its own call" {
 }
 
 test "a bird listens whatever it's doing, unless it's thieving" {
-  var bird = feeder_at(vec2(0, 400))
-  bird.activity = Activity.all[each(0..4)]
+  var rng = random.new(1)
+  drongo = Bird(1, [Flock { at: vec2(0, 400), heading: 0 }], edit rng)
+  var bird = Bird { ..drongo, body: Body(vec2(0, 400)), activity: Activity.all[each(0..4)] }
   hear_out(edit bird, :tit, :sighting)
   expect dins(bird) == [0, 0, if bird.activity == :thieving { 0 } else { 98 }, 0, 0]
 }

@@ -13,7 +13,7 @@ import ./heist { Deed, Heist, beak_reach }
 import ./insects { Insects }
 import ./witness {
   Surroundings, can_see, clamor, drops_insect, earned_trust, has_true_motive, hides_for_a_reason,
-  is_same_bird, is_unmoved, remembers_truly, sees_eagle,
+  is_liar, is_same_bird, is_unmoved, remembers_truly, sees_eagle,
 }
 import ./wood { Wood }
 
@@ -56,8 +56,6 @@ pub type Forest {
   claim every pub method except [tick] {
     identical((@birds, @calls, @insects), old (@birds, @calls, @insects))
   }
-
-spec fn is_liar(species: Species) -> Bool { species is :drongo | :shrike }
 
 spec fn is_in_character(call: Call, caller: Species) -> Bool {
   if call.motive == :lie {

@@ -6,7 +6,7 @@ import ../rules/ticks { ticks_per_second }
 import ./bird { Bird }
 import ./ground { is_within }
 import ./insects { Insect, Insects }
-import ./witness { is_unmoved }
+import ./witness { is_liar, is_unmoved }
 import ./wood { Wood }
 
 const snatching_ticks = 4 * ticks_per_second
@@ -41,7 +41,7 @@ pub type Heist {
 
 // This is none for an honest bird.
 pub fn Heist.planned_by(bird: Bird, edit rng: Rng) -> Heist? {
-  claim (result is not none) == (bird.species is :drongo | :shrike)
+  claim (result is not none) == is_liar(bird.species)
   claim if result is some(heist) { heist.thief == bird.number and heist.voice == bird.species }
 
   usual_wait = (try seconds_between_lies(bird.species)) * ticks_per_second
@@ -59,6 +59,8 @@ pub fn Heist.tick(
   edit insects: Insects,
   edit rng: Rng,
 ) -> Deed? {
+  proved require thief.number == @thief and is_liar(thief.species)
+
   claim @thief == old @thief and @voice == old @voice
   claim is_unmoved(old thief, thief) and identical(thief.mind, old thief.mind)
   claim if old thief.activity == :sheltering {
@@ -107,7 +109,7 @@ pub fn Heist.tick(
 }
 
 fn Heist.creep_in(edit self, edit thief: Bird, flock_at: Vec2, wood: Wood) {
-  proved require thief.activity != :sheltering
+  proved require thief.activity != :sheltering and is_liar(thief.species)
 
   @stage = :creeping
   thief.take_up(:lurking)

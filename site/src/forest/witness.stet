@@ -10,6 +10,8 @@ import ./eagle { Eagle }
 import ./ground { is_within }
 import ./wood { Wood }
 
+pub spec fn is_liar(species: Species) -> Bool { species is :drongo | :shrike }
+
 pub spec fn can_see(bird: Bird, place: Vec2, wood: Wood) -> Bool {
   is_within(bird.body.at, place, bird.sight()) and wood.has_clear_view(bird.body.at, place)
 }

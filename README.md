@@ -15,27 +15,37 @@ It needs a browser that has WebGPU.
     stet prove
     stet test     # takes a few minutes, as it draws on a software GPU
 
+## Questions for the owner
+
+The brief doesn't settle these, and each would change the story. The figures are from the page's own forest.
+
+1. **Should a true alarm ever cost trust?** It does when the listener never sees the eagle, so a raid that raises 500 to 1,700 birds' trust in the honest tits also lowers that of up to 230. Sparing them would tell a bird something that it didn't witness, unless an empty sky cost nothing and only thefts counted.
+2. **Should a thief be deaf?** It hears no alarm for four seconds after its lie, so thieves miss up to ten true calls in a raid, though they still flee an eagle that they see. If they listened, the rumors of their own lies would scare them off, and the first minute's thefts would fall from 823 to 236.
+3. **Should onlookers resent a theft?** Only the insect's owner does. If every bird that saw one did, trust in drongos would be gone in a minute, where it now lasts about five.
+
 ## Its rules
 
 These are proved of every bird at every tick of the forest that the page runs, whatever the seed, wherever the eagle flies, and with or without mimics.
 
-1. **A bird dives only when it sees the eagle, or the calls that it hears outweigh its doubt,** and it always takes cover then. A call weighs its loudness times the bird's trust in that voice. So silence never frightens a bird, and nor do species that it doesn't trust at all. A bird hears just the rings that reach it, unless the call is its own or it's busy thieving, and a lie sounds exactly like a true alarm.
-2. **Trust changes only through what that bird witnessed.** It rises only when the bird has both heard that voice's alarm and seen the eagle. It falls only when the bird heard the alarm and saw no eagle, or saw one of that species snatch an insect. The amounts are those given below.
+1. **A bird dives only when it sees the eagle, or the calls that it hears outweigh its doubt,** and it always takes cover then. A call weighs its loudness times the bird's trust in that voice. So silence never frightens a bird, and nor do species that it doesn't trust at all. A bird hears just the rings that reach it, unless the call is its own or it's a liar that's busy thieving. A lie carries as far as a true alarm, and sounds exactly like one.
+2. **Trust changes only through what that bird witnessed.** It rises only when the bird has both heard that voice's alarm and seen the eagle. It falls only when the bird heard the alarm and saw no eagle, or saw one of that species snatch an insect. An alarm earns or costs the amount that's given below.
 3. **Each dropped insect ends up in one beak or on the ground.** A diving bird drops what it holds, and those dropped always equal those falling, snatched and landed. None can be snatched twice or after it lands, and none falls for more than three seconds. A thief counts an insect as loot just when it goes to that thief's own beak.
-4. **Only drongos and shrikes lie or steal,** and only drongos mimic.
+4. **Only drongos and shrikes lie or steal,** and only drongos mimic. Any other alarm comes from a bird that sees the eagle, or from a babbler that believes the calls that it hears.
 
-The proofs stop at the geometry. They take the code's word for whether a ring reaches a bird, how loud it is there and when it fades, how far a bird sees or a beak reaches, whether a trunk is in the way, and whether the eagle is low enough to see. They also take the first trust, the loudest chorus and the three-second limits from the code's constants. They don't rule out a panic, and they say nothing of the page. So these are only tested:
+Of the page, it's proved that the news never calls every alarm false while the eagle or the ring of a sighting is there, as of the moment that it's written.
 
-- **That geometry, those constants, and the birds' movements.** That includes that a ring is heard just once, that a frightened bird darts to the nearest bush, that a thief listens again after four seconds, and that every theft is passed on to its victim just once. forest/audit.tests has a plain model that works out each bird's trust and fear, which the forest has to match exactly at every tick. It follows the page's forest through lies and an attack, three small ones through eight minutes of mimicry, and generated woods with generated viewers.
+The proofs stop at the geometry. They take the code's word for whether a ring reaches a bird, how loud it is there and when it fades, how far a bird sees or a beak reaches, whether a trunk is in the way, and whether the eagle is low enough to see. They also take the first trust, the loudest chorus and the three-second limits from the code's constants. They don't rule out a crash, they don't say that any bird ever calls, steals or comes out of cover, and they say nothing else of the page. So these are only tested:
+
+- **That geometry, those constants, and the birds' movements.** That includes that a ring is heard just once, that a frightened bird darts to the nearest bush, that a thief listens again after four seconds, and that a theft costs just a third, and only with its victim. forest/audit.tests has a plain model that works out each bird's trust and fear, which the forest has to match exactly at every tick. It follows the page's forest through lies and an attack, three small ones through eight minutes of mimicry, and generated woods with generated viewers.
 - **The story:** that liars wear out their trust, that an attack restores it, and that mimics spoil the tits' name.
-- **The picture and the page.** Tests look in the picture for the floor, trunks, bushes, each species, hiding birds, whole and broken rings, insects, the shadow and the arrow. They read the page's figures, and try the mouse, touch, keys and a lost GPU.
+- **The picture and the page.** Tests look in the picture for the floor, trunks, bushes, each species, hiding birds, whole and broken rings, insects, the shadow and the arrow. They read the page's figures, which have to be exact whenever it's paused, and try the mouse, touch, keys and a lost GPU.
 
 It has only been seen on a software GPU. The sound has been run, but nobody has listened to it.
 
 ## Where the brief was silent
 
 - Trust starts at 70%, and doesn't heal with time. A true alarm earns a quarter of what's missing. A false one costs a seventh of what's left, and being robbed costs a third.
-- A bird gives the eagle three seconds to appear. If it doesn't see it, it counts the alarm as false, even if it was true.
+- A bird gives the eagle three seconds to appear. If it doesn't see it, it counts the alarm as false, even if it was true. Another call in that voice starts the wait again, so a run of them costs just once. An alarm that comes within three seconds after it saw the eagle counts as true, even if it was a lie.
 - Feeding birds see very little, sentinels see far, and frightened birds see farthest. A thief hears no alarms for the four seconds after its lie, unless the sight of the eagle scares it off.
 - A mimic's false alarm is blamed on the voice, and its theft on the thief. Only the bird that dropped the insect resents a theft.
 - The eagle is only a shadow, and catches nothing.

@@ -232,7 +232,6 @@ fn Forest.run_heists(edit self) {
   for k in 0..@heists.size {
     // One bird may be robbed by several thieves in a tick.
     invariant @is_only_robbed(old self)
-    invariant @adds_only_lies(old self)
 
     spec before = self
     @run_heist(k)

@@ -19,7 +19,7 @@ It needs a browser that has WebGPU.
 
 The brief doesn't settle these, and each would change the story. The figures are from the page's own forest.
 
-1. **Should a true alarm ever cost trust?** It does when the listener never sees the eagle, so a raid that raises 500 to 1,700 birds' trust in the honest tits also lowers that of up to 230. Sparing them would tell a bird something that it didn't witness, unless an empty sky cost nothing and only thefts counted.
+1. **Should a true alarm ever cost trust?** It does when the listener never sees the eagle, so each of twenty trial raids raised 400 to 1,700 birds' trust in the honest tits, but also lowered that of up to 230. Sparing them would tell a bird something that it didn't witness, unless an empty sky cost nothing and only thefts counted.
 2. **Should a thief be deaf?** It hears no alarm for four seconds after its lie, so thieves miss up to ten true calls in a raid, though they still flee an eagle that they see. If they listened, the rumors of their own lies would scare them off, and the first minute's thefts would fall from 823 to 236.
 3. **Should onlookers resent a theft?** Only the insect's owner does. If every bird that saw one did, trust in drongos would be gone in a minute, where it now lasts about five.
 

@@ -167,6 +167,7 @@ pub fn Forest.tick(edit self) {
   @eagle.tick(@wood)
   if @eagle.is_present() { @chronicle.last_visit = @now }
   @insects.tick()
+  prove @insects.ledger.now == @now  // This spares the prover a long search.
   for edit call in @calls { call.age += 1 }
   prove every call in @calls { call.age > 0 }
   @calls.retain(call => not call.has_faded())

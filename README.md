@@ -15,13 +15,16 @@ It needs a browser that has WebGPU.
     stet prove
     stet test     # takes a few minutes, as it draws on a software GPU
 
-## Questions for the owner
+## When the eagle strikes
 
-The brief doesn't settle these, and each would change the story. The figures are from the page's own forest.
+All of these times are the forest's, so a pause holds them up and hurrying shortens them.
 
-1. **Should a true alarm ever cost trust?** It does when the listener never sees the eagle, so each of twenty trial raids raised 400 to 1,700 birds' trust in the honest tits, but also lowered that of up to 230. Sparing them would tell a bird something that it didn't witness, unless an empty sky cost nothing and only thefts counted.
-2. **Should a thief be deaf?** It hears no alarm for four seconds after its lie, so thieves miss up to ten true calls in a raid, though they still flee an eagle that they see. If they listened, the rumors of their own lies would scare them off, and the first minute's thefts would fall from 823 to 236.
-3. **Should onlookers resent a theft?** Only the insect's owner does. If every bird that saw one did, trust in drongos would be gone in a minute, where it now lasts about five.
+- **The strike.** While the eagle is low enough to be seen, whoever flies it, it takes the nearest bird that's within 4 units of its shadow's center, not under a bush, and not behind a trunk. A tie goes to the lower number, as the page shows it. It then takes none for half a second. It strikes as a tick begins, before the birds listen, look or move. A burst of feathers in that species' color marks the place.
+- **A taken bird is gone.** It isn't drawn or picked, and never again hears, calls, steals or changes its trust. The forest's trust is the mean of the living. Its rings spread on, its loot stays counted as stolen, and any insect that it still holds is dropped.
+- **Each has one reason.** It was *too slow* if calls had sent it diving before it saw the eagle. It *ignored an alarm* if it was staying out, with an alarm from an earlier tick still unjudged, when it saw the eagle or was taken. Any other was *unwarned*. A bird that has come out of cover starts afresh.
+- **Newcomers.** Sixty seconds after each catch, a bird of the same species joins that flock, from the bush that's nearest to the flock's middle. It trusts every voice 70%, has heard nothing, and has its own doubt and its own number, from 2801 up. A new drongo or shrike lies as the others do.
+- **The news** gives a visit's toll so far, and counts as in cover only the hiding birds that are under a bush. A visit lasts for as long as the eagle is low enough to be seen. For ten seconds after it, the news gives the toll and how many had ignored an alarm, and tells of no lie.
+- **If the bird that you're following is taken,** its panel says why, and keeps its last scores until you pick another. The arrow goes, the camera stays, and E and the keys work from where it was taken.
 
 ## Its rules
 
@@ -45,10 +48,10 @@ It has only been seen on a software GPU. The sound has been run, but nobody has 
 ## Where the brief was silent
 
 - Trust starts at 70%, and doesn't heal with time. A true alarm earns a quarter of what's missing. A false one costs a seventh of what's left, and being robbed costs a third.
-- A bird gives the eagle three seconds to appear. If it doesn't see it, it counts the alarm as false, even if it was true. Another call in that voice starts the wait again, so a run of them costs just once. An alarm that comes within three seconds after it saw the eagle counts as true, even if it was a lie.
-- Feeding birds see very little, sentinels see far, and frightened birds see farthest. A thief hears no alarms for the four seconds after its lie, unless the sight of the eagle scares it off.
+- A bird gives the eagle three seconds to appear. If it doesn't see it, it counts the alarm as false, so a true alarm can cost trust. Another call in that voice starts the wait again, so a run of them costs just once. An alarm that comes within three seconds after it saw the eagle counts as true, even if it was a lie.
+- Feeding birds see very little, sentinels see far, and frightened birds see farthest. A thief is deaf to alarms for the four seconds after its lie, unless the sight of the eagle scares it off.
 - A mimic's false alarm is blamed on the voice, and its theft on the thief. Only the bird that dropped the insect resents a theft.
-- The eagle is only a shadow, and catches nothing.
+- Letting go of the eagle calls off a raid, even one that was sent while you held it.
 
 ## The code
 

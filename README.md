@@ -1,6 +1,6 @@
 # Who Cried Eagle
 
-2,800 birds feed on a forest floor, in fourteen mixed flocks. Alarms spread through them as colored rings, and every bird keeps its own score of how far to believe each species. Tits are honest, and babblers repeat what they hear. Drongos and shrikes warn of real danger too, but they also cry eagle at an empty sky, and snatch the insects that are dropped in the panic. Their lies are the broken rings.
+2,800 birds feed on a forest floor, in fourteen mixed flocks. Alarms spread through them as colored rings, and every bird keeps its own score of how far to believe each species. Tits are honest, and babblers repeat what they hear. Drongos and shrikes warn of real danger too, but they also cry eagle at an empty sky, and snatch the insects that are dropped in the panic. Their lies are the broken rings, and the babblers' rumors are the thin amber ones.
 
 - **Hold and drag** to fly the eagle's shadow between the trunks, or press E to send it on a raid. Real attacks build trust, which makes lying pay.
 - **Stay away** for a few minutes, and the liars wear theirs out. F hurries time, and P pauses it.

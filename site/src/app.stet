@@ -43,7 +43,7 @@ view Notebook() {
     <header>
       <h1>"Who Cried Eagle"</h1>
       <p>
-        "Each ring is an alarm. Broken rings are lies, told to make birds drop their food. You can tell them apart, but the birds have to learn."
+        "Each ring is an alarm. Broken rings are lies, told to make birds drop their food, and thin amber ones are rumors. You can tell them apart, but the birds have to learn."
       </p>
     </header>
     <section>

@@ -8,8 +8,8 @@ import ../rules/species { Species }
 
 const empty_sky = "The sky is empty. Any alarm that you see now is false."
 
-// `trust` is a percentage. `sightings` and `lies` count the species' true and false alarms.
-pub data Standing { species: Species, trust: Int, sightings: Int, lies: Int }
+// `trust` is a percentage. The rest count the species' alarms, by why they were raised.
+pub data Standing { species: Species, trust: Int, sightings: Int, lies: Int, rumors: Int }
 pub Standing is fields.Fields
 
 pub data InsectCounts { dropped: Int, stolen: Int, on_ground: Int, falling: Int }
@@ -48,6 +48,7 @@ fn standing_of(species: Species, forest: Forest) -> Standing {
     trust: percent(forest.trust_in(species)),
     sightings: conduct.sightings,
     lies: conduct.lies,
+    rumors: conduct.hearsay,
   }
 }
 

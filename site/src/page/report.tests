@@ -8,3 +8,13 @@ expect story(:drongo, :drongo, 0) == "A drongo cried eagle, and got nothing for 
 expect story(:shrike, :shrike, 1) == "A shrike cried eagle, and stole 1 insect."
 expect story(:drongo, :drongo, 9) == "A drongo cried eagle, and stole 9 insects."
 expect story(:drongo, :tit, 9) == "A drongo cried eagle in a tit's voice, and stole 9 insects."
+
+test "left alone for ten minutes, the page's forest runs as it always has" {
+  set_time_limit(4m)
+  var forest = Forest(1)
+  for _ in 0..18000 { forest.tick() }
+  report = Report.of(forest, 0)
+  expect report.insects == InsectCounts { dropped: 5076, stolen: 2808, on_ground: 2268, falling: 0 }
+  expect (report.standings[0].trust, report.standings[2].trust) == (1, 70)
+  expect report.standings.map(row => row.rumors) == [0, 0, 0, 247, 0]
+}

@@ -19,6 +19,7 @@ pub view Standings() {
     column("trust", "Trust", sortable: false),
     column("sightings", "True", sortable: false, numeric: true),
     column("lies", "Lies", sortable: false, numeric: true),
+    column("rumors", "Rumors", sortable: false, numeric: true),
   ]
   live table = data_table.table(game.report.standings, row => row.species.name, @columns)
 

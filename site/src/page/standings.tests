@@ -25,6 +25,9 @@ test "the page shows the forest's own figures" {
   lies = Species.all.map(species => "{twin.chronicle.conduct_of(species).lies}")
   expect tab.texts(css(".standings td:nth-child(3)")) == List.filled(5, "0")
   expect tab.texts(css(".standings td:nth-child(4)")) == lies and lies[0] != "0"
+  rumors = twin.chronicle.conduct_of(:babbler).hearsay
+  expect tab.texts(css(".standings td:nth-child(5)")) == ["0", "0", "0", "{rumors}", "0"]
+  expect tab.texts(css(".standings th"))[4] == "Rumors" and rumors > 0
 
   line = tab.attribute(css(".chart .of-drongo"), "points") else ""
   last_y = (line.cut_text(" 100.0,").1 else "").to_float() else panic("the line ends at 20 seconds")

@@ -19,6 +19,7 @@ data Witness {
   saw_eagle_at: Int = long_ago,
   frightened_at: Int = long_ago,
   lied_at: Int = long_ago,
+  taken_at: Int? = none,
 }
 
 // `has_passed` says, for each bird, whether the ring has already gone by it.
@@ -29,6 +30,7 @@ data Audit {
   forest: Forest,
   witnesses: List<Witness>,
   rings: List<Ring> = [],
+  last_catch: Int = long_ago,
   mimicked_calls: Int = 0,
   ignored_calls: Int = 0,
   blocked_views: Int = 0,
@@ -72,12 +74,22 @@ fn Audit.tick(edit self) {
     .map(insect => Insect { ..insect, age: insect.age + 1 })
     .filter(insect => insect.age < 90)
   var dropped = earlier.insects.ledger.dropped
+  var droppers = List<Bird>()
+  if @prey_among(earlier.birds) is some(prey) {
+    (@witnesses[prey.number].taken_at, @last_catch) = (now, now)
+    if prey.has_insect { droppers.push(prey) }
+  }
+
   for was in earlier.birds {
+    if @witnesses[was.number].taken_at is not none { continue }
+
     @sense(was)
-    if was.has_insect and @witnesses[was.number].is_afraid(now) {
-      in_air.push(Insect { number: dropped, owner: was.number, from: was.body.at, to: was.body.at })
-      dropped += 1
-    }
+    if was.has_insect and @witnesses[was.number].is_afraid(now) { droppers.push(was) }
+  }
+
+  for was in droppers {
+    in_air.push(Insect { number: dropped, owner: was.number, from: was.body.at, to: was.body.at })
+    dropped += 1
   }
 
   @follow_thefts(edit in_air, earlier)
@@ -98,6 +110,24 @@ fn Audit.tick(edit self) {
 }
 
 fn origin(insect: Insect) -> (Int, Int, Vec2) { (insect.number, insect.owner, insect.from) }
+
+fn Audit.prey_among(self, birds: [Bird]) -> Bird? {
+  (eagle, wood) = (@forest.eagle, @forest.wood)
+  if eagle.nearness < 0.4 or @forest.now - @last_catch <= 14 { return none }
+
+  var nearest: Bird? = none, least: F32 = 1000
+  for bird in birds {
+    at = bird.body.at
+    if @witnesses[bird.number].taken_at is not none or not is_within(at, eagle.at, 4) { continue }
+    if wood.bushes.any(bush => is_within(at, bush.at, bush.radius)) { continue }
+    if not wood.has_clear_view(at, eagle.at) { continue }
+
+    distance = (at - eagle.at).length_squared()
+    if distance < least { (nearest, least) = (bird, distance) }
+  }
+
+  nearest
+}
 
 // Has the model listen, look and think, from where the bird was as the tick began.
 fn Audit.sense(edit self, was: Bird) {
@@ -143,6 +173,7 @@ fn Audit.follow_thefts(edit self, edit in_air: List<Insect>, earlier: Forest) {
     if loot == 0 { continue }
 
     thief = @forest.birds[number]
+    expect @witnesses[number].taken_at is none
     stolen = copy in_air.min_by(insect => (insect.at() - thief.body.at).length_squared())
       else panic("a thief was given an insect when none was in the air")
     expect loot == 1 and thief.activity == :thieving and is_within(thief.body.at, stolen.at(), 2)
@@ -150,6 +181,8 @@ fn Audit.follow_thefts(edit self, edit in_air: List<Insect>, earlier: Forest) {
 
     victim = @forest.birds[stolen.owner]
     edit witness = @witnesses[stolen.owner]
+    if witness.taken_at is not none { continue }
+
     is_near = is_within(victim.body.at, stolen.at(), witness.sight(victim.species, @forest.now))
     if is_near and @forest.wood.has_clear_view(victim.body.at, stolen.at()) {
       edit score = witness.scores[Int(thief.species)]
@@ -164,6 +197,12 @@ fn Audit.check_bird(self, was: Bird) {
     opinion = bird.mind.opinion_of(Species.all[k])
     expect opinion.trust == score.trust
     expect opinion.din == score.din
+  }
+
+  expect bird.fate?.tick == witness.taken_at
+  if witness.taken_at is not none {
+    expect bird.body == was.body and bird.mind == was.mind and not bird.has_insect
+    return
   }
 
   is_afraid = witness.is_afraid(@forest.now)
@@ -190,6 +229,7 @@ fn Audit.check_call(edit self, call: Call, was: Bird) {
   sees_eagle = @witnesses[call.caller].saw_eagle_at == @forest.now
   has_dived = caller.mind.is_afraid() and not was.mind.is_afraid()
   expect call.from == if call.motive == :lie { caller.body.at } else { was.body.at }
+  expect @witnesses[call.caller].taken_at is none
   expect sees_eagle == (call.motive == :sighting)
   if call.motive == :hearsay { expect caller.species == :babbler and has_dived }
   if call.motive == :lie {
@@ -226,6 +266,7 @@ test "through lies and an attack, every bird in the page's forest does as the mo
   expect forest.birds.any(bird => bird.mind.trust_in(:drongo) > 700)
   expect forest.birds.any(bird => bird.mind.trust_in(:drongo) < 700)
   expect audit.ignored_calls > 100 and audit.blocked_views > 100
+  expect forest.living() < 2800
 }
 
 test "so does every bird while mimics wear out its trust, and an attack restores it" {

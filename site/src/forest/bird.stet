@@ -23,8 +23,11 @@ const longest_hop: F32 = 8
 // A bird that's lurking or thieving is steered by its Heist.
 pub type Activity = foraging | sheltering | lurking | thieving
 
+// When the eagle took a bird.
+pub data Fate { tick: Int }
+
 // `spot` is its usual place, measured from the middle of its flock. `pause` is how many more ticks
-// it will stay where it is.
+// it will stay where it is. Once it has a `fate`, the rest stays as it was when the bird was taken.
 pub type Bird {
   pub readonly number: Int,
   pub readonly species: Species,
@@ -36,6 +39,7 @@ pub type Bird {
   pub readonly activity: Activity = :foraging,
   pause: Int = 0,
   pub readonly has_insect: Bool = false,
+  pub readonly fate: Fate? = none,
 }
   claim @voice.species == @species
   // A frightened bird is in cover or making for it, and takes no insect there.
@@ -56,6 +60,8 @@ pub fn Bird.new(number: Int, flocks: [Flock], edit rng: Rng) -> Bird {
 }
 
 fn small_step(edit rng: Rng) -> Vec2 { vec2(between(edit rng, -2, 2), between(edit rng, -2, 2)) }
+
+pub fn Bird.is_alive(self) -> Bool { @fate is none }
 
 pub fn Bird.is_hidden(self) -> Bool { @activity == :sheltering and @body.has_arrived() }
 
@@ -148,9 +154,14 @@ pub fn Bird.suffer_theft(edit self, thief: Species, at: Vec2, wood: Wood) {
     @mind.trust_in(species) == if is_blamed { trust * 2 / 3 } else { trust }
   }
 
-  if is_within(@body.at, at, @sight()) and wood.has_clear_view(@body.at, at) {
+  if @is_alive() and is_within(@body.at, at, @sight()) and wood.has_clear_view(@body.at, at) {
     @mind.see_theft(thief)
   }
+}
+
+pub fn Bird.fall_prey(edit self, now: Int, edit insects: Insects, edit rng: Rng) {
+  if @has_insect { insects.drop_at(@body.at, @number, edit rng) }
+  (@fate, @has_insect) = (Fate { tick: now }, false)
 }
 
 pub fn Bird.cry(self, motive: Motive) -> Call {

@@ -11,6 +11,7 @@ import ./flock { Flock, flock_size }
 import ./ground { Bounds, is_within }
 import ./heist { Deed, Heist, beak_reach }
 import ./insects { Insects }
+import ./strike { prey_of, ticks_between_catches }
 import ./witness {
   Surroundings, can_see, clamor, drops_insect, earned_trust, has_true_motive, hides_for_a_reason,
   is_liar, is_same_bird, is_unmoved, remembers_truly, sees_eagle,
@@ -19,6 +20,7 @@ import ./wood { Wood }
 
 part proofs/forest
 
+// `birds` has the taken ones too. `next_strike` is the first tick in which another can be taken.
 pub type Forest {
   pub readonly wood: Wood,
   pub readonly flocks: List<Flock>,
@@ -29,6 +31,7 @@ pub type Forest {
   pub readonly now: Int = 0,
   pub readonly chronicle: Chronicle = Chronicle(),
   pub readonly drongos_mimic: Bool = false,
+  next_strike: Int = 0,
   heists: List<Heist>,
   rng: Rng,
 }
@@ -171,8 +174,17 @@ pub fn Forest.tick(edit self) {
   for edit call in @calls { call.age += 1 }
   prove every call in @calls { call.age > 0 }
   @calls.retain(call => not call.has_faded())
+  @let_eagle_strike()
   @move_birds()
   @run_heists()
+}
+
+fn Forest.let_eagle_strike(edit self) {
+  if @now < @next_strike { return }
+
+  number = prey_of(@eagle, @birds, @wood) else return
+  @birds[number].fall_prey(@now, edit @insects, edit @rng)
+  @next_strike = @now + ticks_between_catches
 }
 
 fn Forest.move_birds(edit self) {
@@ -194,6 +206,8 @@ fn Forest.move_birds(edit self) {
     invariant @insects.ledger.dropped
       == old @insects.ledger.dropped
         + (old @birds)[..number].count(was => drops_insect(was, around))
+
+    if not bird.is_alive() { continue }
 
     (calls, flock_at) = (calls_by_flock[bird.flock][..], @flocks[bird.flock].at)
     alarm = bird.tick(calls, @eagle, @wood, flock_at, edit @insects, edit @rng)
@@ -245,6 +259,8 @@ fn Forest.run_heist(edit self, k: Int) {
   claim @adds_only_lies(old self)
 
   thief = @heists[k].thief
+  if not @birds[thief].is_alive() { return }
+
   flock_at = @flocks[@birds[thief].flock].at
   deed = @heists[k].tick(edit @birds[thief], flock_at, @wood, edit @insects, edit @rng) else return
   @carry_out(deed, thief)
@@ -293,7 +309,9 @@ fn Forest.carry_out(edit self, deed: Deed, thief: Int) {
   }
 }
 
-// The mean of every bird's trust in a species.
+pub fn Forest.living(self) -> Int { @birds.count(bird => bird.is_alive()) }
+
+// The mean of the living birds' trust in a species.
 pub fn Forest.trust_in(self, species: Species) -> Int {
-  @birds.sum(bird => bird.mind.trust_in(species)) / @birds.size
+  @birds.sum(bird => if bird.is_alive() { bird.mind.trust_in(species) } else { 0 }) / @living()
 }

@@ -2,7 +2,7 @@ import shading { vec2 }
 import ./body { Body }
 import ./call { Motive }
 import ./ground { is_within }
-import ./wood { Trunk }
+import ./wood { Bush, Trunk }
 
 fn run_for(edit forest: Forest, seconds: Int) {
   for _ in 0..seconds * 30 { forest.tick() }
@@ -162,4 +162,118 @@ test "a getaway is reported in the voice of its lie, even if mimicry has been st
   loot = forest.insects.ledger.snatched_by(0)
   expect loot > 0
   expect forest.chronicle.last_getaway == Getaway { thief: :drongo, voice: :tit, loot }
+}
+
+// One flock with no liars, in a wood whose only bush is far from it.
+fn bare_forest() -> Forest {
+  var forest = Forest(1, flock_count: 1)
+  forest.heists.clear()
+  forest.wood = Wood { trunks: [], bushes: [Bush { at: vec2(-300, 400), radius: 8 }] }
+  forest
+}
+
+// Brings the eagle down far from the flock, and returns where its shadow will be in the next tick.
+fn lower_eagle(edit forest: Forest) -> Vec2 {
+  forest.eagle.steer(vec2(if forest.flocks[0].at.x > 0 { -150 } else { 150 }, 500))
+  while not forest.eagle.is_present() { forest.eagle.tick(forest.wood) }
+  var eagle = copy forest.eagle
+  eagle.tick(forest.wood)
+  eagle.at
+}
+
+// Puts a bird under the eagle for a tick.
+fn offer(edit forest: Forest, number: Int) {
+  forest.birds[number].body = Body(lower_eagle(edit forest))
+  forest.tick()
+}
+
+fn taken_in(forest: Forest) -> List<Int> {
+  forest.birds.filter(bird => not bird.is_alive()).map(bird => bird.number)
+}
+
+test "the eagle takes the nearest bird in the open, and no other for half a second" {
+  var forest = bare_forest()
+  at = lower_eagle(edit forest)
+  forest.wood.bushes.push(Bush { at: at - vec2(6, 0), radius: 6 })
+  for (number, x) in [(100, -1), (101, 3), (102, 2)] {
+    forest.birds[number].body = Body(at + vec2(F32(x), 0))
+  }
+
+  forest.tick()
+  expect taken_in(forest) == [102]
+
+  // Letting go of the eagle and calling it back doesn't shorten the wait.
+  forest.wood.bushes.truncate(1)
+  for tick in 1..=14 {
+    if tick == 7 { forest.eagle = Eagle() }
+    offer(edit forest, 101)
+    expect taken_in(forest) == [102]
+  }
+
+  offer(edit forest, 101)
+  expect taken_in(forest) == [101, 102]
+}
+
+test "it reaches four units, and no farther" {
+  (distance, taken) = each((F32(3.99), 1), (4.01, 0), (4.5, 0))
+  var forest = bare_forest()
+  forest.birds[100].body = Body(lower_eagle(edit forest) + vec2(distance, 0))
+  forest.tick()
+  expect taken_in(forest).size == taken
+}
+
+test "it takes nothing while it's too high to be seen" {
+  var forest = bare_forest()
+  _ = lower_eagle(edit forest)
+  forest.eagle.leave()
+  var eagle = copy forest.eagle
+  eagle.tick(forest.wood)
+  forest.birds[100].body = Body(eagle.at)
+  forest.tick()
+  expect 0.3 < forest.eagle.nearness < 0.4 and taken_in(forest).is_empty()
+}
+
+test "a trunk shields a bird, and a tie goes to the lower number" {
+  var forest = bare_forest()
+  at = lower_eagle(edit forest)
+  forest.eagle.tick(forest.wood)
+  forest.wood.trunks = [Trunk { at: at + vec2(1, 0), radius: 0.5 }]
+  forest.birds[100].body = Body(at + vec2(2, 0))
+  for number in [102, 101, 103] { forest.birds[number].body = Body(at - vec2(3, 0)) }
+  expect prey_of(forest.eagle, forest.birds, forest.wood) == 101
+}
+
+test "a taken bird drops its insect, and neither resents its theft nor counts in the mean" {
+  var forest = bare_forest()
+  run_for(edit forest, 3)
+  number = forest.birds.find_where(bird => bird.has_insect) else panic("one has found an insect")
+  offer(edit forest, number)
+  [insect] = copy forest.insects.in_sight else panic("just its insect is dropped")
+  expect insect.owner == number and not forest.birds[number].has_insect
+
+  forest.carry_out(:theft(insect), 0)
+  expect forest.birds[number].mind.trust_in(:drongo) == 700
+  expect forest.living() == 199 and forest.trust_in(:drongo) == 700
+}
+
+test "a taken thief's ring spreads on, its loot stays stolen, and the other insects land" {
+  var forest = Forest(1, flock_count: 1)
+  forest.heists.truncate(1)
+  while forest.insects.ledger.in_beaks() < 2 { forest.tick() }
+  lie = copy forest.calls[0]
+  expect lie.motive == :lie and forest.birds[0].activity == :thieving
+  expect forest.insects.ledger.falling.size > 5
+
+  offer(edit forest, 0)
+  forest.eagle.leave()
+  expect taken_in(forest) == [0]
+  for age in lie.age + 1..=36 {
+    expect forest.calls.has(Call { ..lie, age })
+    forest.tick()
+  }
+
+  run_for(edit forest, 50)
+  ledger = forest.insects.ledger
+  expect ledger.in_beaks() == 2 and ledger.falling.is_empty()
+  expect ledger.dropped == 2 + ledger.on_ground
 }

@@ -25,6 +25,10 @@ pub fn Wood.nearest_bush(self, to: Vec2) -> Bush {
   @bushes.min_by(bush => (bush.at - to).length_squared()) else panic("a wood has bushes")
 }
 
+pub fn Wood.is_under_bush(self, at: Vec2) -> Bool {
+  @bushes.any(bush => is_within(at, bush.at, bush.radius))
+}
+
 pub fn Wood.has_clear_view(self, from: Vec2, to: Vec2) -> Bool {
   line = to - from
   length_squared = max(line.length_squared(), 0.001)

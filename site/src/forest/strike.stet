@@ -1,0 +1,27 @@
+// Which bird the eagle takes.
+import ../rules/ticks { ticks_per_second }
+import ./bird { Bird }
+import ./eagle { Eagle }
+import ./ground { is_within }
+import ./wood { Wood }
+
+// This is measured from the center of the eagle's shadow.
+const reach: F32 = 4
+
+// The eagle's catches are at least this far apart.
+pub const ticks_between_catches = ticks_per_second / 2
+
+// The number of the nearest bird that the eagle can get at, if there is one.
+pub fn prey_of(eagle: Eagle, birds: [Bird], wood: Wood) -> Int? {
+  if not eagle.is_present() { return none }
+
+  exposed = birds.filter(bird => {
+    at = bird.body.at
+    bird.is_alive()
+      and is_within(at, eagle.at, reach)
+      and not wood.is_under_bush(at)
+      and wood.has_clear_view(at, eagle.at)
+  })
+
+  exposed.min_by(bird => (bird.body.at - eagle.at).length_squared())?.number
+}

@@ -2,6 +2,7 @@
 import shading { Vec2, vec2 }
 import ../forest/bird { Bird }
 import ../forest/forest { Forest }
+import ../picture/birds { Figure }
 import ../rules/ticks { tick_seconds, ticks_per_second }
 import ./history { History, Sample }
 import ./picking { Target }
@@ -102,13 +103,19 @@ pub fn let_drongos_mimic(may_mimic: Bool) {
 
 pub fn followed_bird() -> Bird { @forest.birds[@followed] }
 
+// The number of the followed bird, unless it has been taken.
+pub fn marked() -> Int? {
+  if followed_bird().is_alive() { @followed } else { none }
+}
+
 pub fn follow_bird_at(point: Vec2) { follow(picking.nearest(targets(), point)) }
 
 pub fn follow_next_bird(way: Vec2) {
-  if picking.next_along(targets(), @followed, way) is some(number) { follow(number) }
+  start = Figure.of(followed_bird(), blend(), none).middle()
+  if picking.next_along(targets(), start, marked(), way) is some(number) { follow(number) }
 }
 
-fn targets() -> List<Target> { picking.targets_in(@forest, blend(), @followed) }
+fn targets() -> List<Target> { picking.targets_in(@forest, blend(), marked()) }
 
 fn follow(number: Int) {
   @followed = number

@@ -21,3 +21,13 @@ test "a tap picks the bird that's drawn there, whatever it's doing" (seed: u32, 
     expect (nearest(targets, middle_of(figure)) == number) == is_drawn
   }
 }
+
+test "a taken bird can't be picked, and a tap on its place picks a living one" {
+  var forest = Forest(1, flock_count: 1)
+  forest.raid(vec2(0, 400))
+  while forest.living() == 200 { forest.tick() }
+  taken = forest.birds.first_where(bird => not bird.is_alive()) else panic("one is taken")
+  targets = targets_in(forest, 0, none)
+  expect targets.all(target => target.number != taken.number)
+  expect forest.birds[nearest(targets, middle_of(Figure.of(taken, 0, none)))].is_alive()
+}

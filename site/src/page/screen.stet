@@ -51,7 +51,7 @@ fn draw() {
   picture.draw(canvas, game.forest, still_things, Viewing {
     camera: viewpoint.camera.shown(),
     blend: game.blend(),
-    followed: game.followed,
+    followed: game.marked(),
     dyed_for: viewpoint.dyed_for,
   })
 }

@@ -56,8 +56,8 @@ fn dye_of(bird: Bird, voice: Species) -> Rgba {
 }
 
 // Most of the birds in a bush are too deep in it to be seen, but the followed one never is.
-pub fn Figure.peeks_out(self, followed: Figure) -> Bool {
-  @pose == :peeking and (@seed < 0.25 or @at == followed.at)
+pub fn Figure.peeks_out(self, followed: Figure?) -> Bool {
+  @pose == :peeking and (@seed < 0.25 or @at == followed?.at)
 }
 
 fn pose_of(bird: Bird) -> Pose {

@@ -40,8 +40,8 @@ pub fn Scenery.new(wood: Wood) -> Scenery {
 }
 
 // Frames fall between ticks, and `blend` says where, from 0 to 1. `followed` is the number of the
-// bird to mark. With `dyed_for`, each bird is colored by its trust in that species.
-pub data Viewing { camera: Camera2d, blend: F32, followed: Int, dyed_for: Species? }
+// living bird to mark. With `dyed_for`, each bird is colored by its trust in that species.
+pub data Viewing { camera: Camera2d, blend: F32, followed: Int?, dyed_for: Species? }
 
 pub fn draw(canvas: HTMLCanvasElement, forest: Forest, scenery: Scenery, viewing: Viewing) {
   var frame = Frame.new(canvas)
@@ -69,8 +69,10 @@ fn draw_layers(
   viewing: Viewing,
   scene: Scene,
 ) {
-  figures = forest.birds.map(bird => Figure.of(bird, viewing.blend, viewing.dyed_for))
-  followed = figures[viewing.followed]
+  figures = forest.birds.filter_map(
+    bird => if bird.is_alive() { Figure.of(bird, viewing.blend, viewing.dyed_for) } else { none }
+  )
+  followed = viewing.followed.map(number => Figure.of(forest.birds[number], viewing.blend, none))
   in_the_open = gpu.Buffer.of(figures.filter(figure => figure.pose != :peeking))
   in_bushes = gpu.Buffer.of(figures.filter(figure => figure.peeks_out(followed)))
 
@@ -84,7 +86,7 @@ fn draw_layers(
   falling_insects.draw(edit pass, forest.insects.in_sight, scene)
   trunks.draw(edit pass, scenery.trunks, scene)
   foliage.draw(edit pass, scenery.boughs, scene)
-  marker.draw(edit pass, followed, scene)
+  if followed is some(figure) { marker.draw(edit pass, figure, scene) }
 }
 
 fn draw_ground(edit pass: RenderPass, wood: Wood, scenery: Scenery, scene: Scene) {

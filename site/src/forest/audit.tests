@@ -5,6 +5,7 @@ import shading { Vec2, vec2 }
 import ../rules/species { Species }
 import ./bird { Bird }
 import ./call { Call }
+import ./fate { Fate, Reason }
 import ./forest { Forest }
 import ./ground { is_within }
 import ./insects { Insect }
@@ -14,12 +15,15 @@ const long_ago = -1000
 // `heard_at` is the tick of the voice's latest alarm, until that's judged.
 data Score { trust: Int = 700, din: Int = 0, heard_at: Int? = none }
 
+// `dove_unseeing` and `ignored_until_it_saw` are about its latest dive from the open.
 data Witness {
   scores: [Score; 5] = [Score {}; 5],
   saw_eagle_at: Int = long_ago,
   frightened_at: Int = long_ago,
   lied_at: Int = long_ago,
-  taken_at: Int? = none,
+  dove_unseeing: Bool = false,
+  ignored_until_it_saw: Bool = false,
+  fate: Fate? = none,
 }
 
 // `has_passed` says, for each bird, whether the ring has already gone by it.
@@ -31,6 +35,7 @@ data Audit {
   witnesses: List<Witness>,
   rings: List<Ring> = [],
   last_catch: Int = long_ago,
+  reasons: List<Reason> = [],
   mimicked_calls: Int = 0,
   ignored_calls: Int = 0,
   blocked_views: Int = 0,
@@ -44,6 +49,14 @@ fn Witness.is_afraid(self, now: Int) -> Bool { now - @frightened_at < 90 }
 
 fn Witness.sight(self, species: Species, now: Int) -> F32 {
   if @is_afraid(now) { 115 } else if species is :babbler | :warbler { 15 } else { 60 }
+}
+
+fn Witness.has_unjudged_alarm(self) -> Bool { @scores.any(score => score.heard_at is not none) }
+
+fn Witness.reason(self, is_out: Bool) -> Reason {
+  if not is_out and @dove_unseeing { return :too_slow }
+  has_ignored = if is_out { @has_unjudged_alarm() } else { @ignored_until_it_saw }
+  if has_ignored { :ignored_alarm } else { :unwarned }
 }
 
 fn Score.judge(edit self, knows_of_eagle: Bool, now: Int) {
@@ -76,12 +89,14 @@ fn Audit.tick(edit self) {
   var dropped = earlier.insects.ledger.dropped
   var droppers = List<Bird>()
   if @prey_among(earlier.birds) is some(prey) {
-    (@witnesses[prey.number].taken_at, @last_catch) = (now, now)
+    reason = @witnesses[prey.number].reason(prey.activity != :sheltering)
+    (@witnesses[prey.number].fate, @last_catch) = (Fate { tick: now, reason }, now)
+    @reasons.push(reason)
     if prey.has_insect { droppers.push(prey) }
   }
 
   for was in earlier.birds {
-    if @witnesses[was.number].taken_at is not none { continue }
+    if @witnesses[was.number].fate is not none { continue }
 
     @sense(was)
     if was.has_insect and @witnesses[was.number].is_afraid(now) { droppers.push(was) }
@@ -107,6 +122,9 @@ fn Audit.tick(edit self) {
   expect @forest.calls == @rings.map(ring => Call { ..ring.call, age: now - ring.made_at })
   for was in earlier.birds { @check_bird(was) }
   for species in Species.all { @check_chronicle(species, earlier) }
+  toll = @forest.chronicle.toll
+  expect Reason.all.map(reason => @reasons.count(other => other == reason))
+    == [toll.too_slow, toll.ignored_alarm, toll.unwarned]
 }
 
 fn origin(insect: Insect) -> (Int, Int, Vec2) { (insect.number, insect.owner, insect.from) }
@@ -118,7 +136,7 @@ fn Audit.prey_among(self, birds: [Bird]) -> Bird? {
   var nearest: Bird? = none, least: F32 = 1000
   for bird in birds {
     at = bird.body.at
-    if @witnesses[bird.number].taken_at is not none or not is_within(at, eagle.at, 4) { continue }
+    if @witnesses[bird.number].fate is not none or not is_within(at, eagle.at, 4) { continue }
     if wood.bushes.any(bush => is_within(at, bush.at, bush.radius)) { continue }
     if not wood.has_clear_view(at, eagle.at) { continue }
 
@@ -133,6 +151,7 @@ fn Audit.prey_among(self, birds: [Bird]) -> Bird? {
 fn Audit.sense(edit self, was: Bird) {
   (now, eye, eagle_at) = (@forest.now, was.body.at, @forest.eagle.at)
   edit witness = @witnesses[was.number]
+  had_unjudged_alarm = witness.has_unjudged_alarm()
   var has_heard = false
   for edit ring in @rings {
     if ring.has_passed[was.number] or not is_within(eye, ring.call.from, ring.radius(now)) {
@@ -159,6 +178,11 @@ fn Audit.sense(edit self, was: Bird) {
 
   weight = witness.scores.sum(score => score.din * score.trust / 100)
   if witness.saw_eagle_at == now or weight > was.mind.doubt { witness.frightened_at = now }
+  if witness.frightened_at == now and was.activity != :sheltering {
+    witness.dove_unseeing = witness.saw_eagle_at != now
+    witness.ignored_until_it_saw = witness.saw_eagle_at == now and had_unjudged_alarm
+  }
+
   if has_heard and not witness.is_afraid(now) { @ignored_calls += 1 }
 
   knows_of_eagle = now - witness.saw_eagle_at < 90
@@ -173,7 +197,7 @@ fn Audit.follow_thefts(edit self, edit in_air: List<Insect>, earlier: Forest) {
     if loot == 0 { continue }
 
     thief = @forest.birds[number]
-    expect @witnesses[number].taken_at is none
+    expect @witnesses[number].fate is none
     stolen = copy in_air.min_by(insect => (insect.at() - thief.body.at).length_squared())
       else panic("a thief was given an insect when none was in the air")
     expect loot == 1 and thief.activity == :thieving and is_within(thief.body.at, stolen.at(), 2)
@@ -181,7 +205,7 @@ fn Audit.follow_thefts(edit self, edit in_air: List<Insect>, earlier: Forest) {
 
     victim = @forest.birds[stolen.owner]
     edit witness = @witnesses[stolen.owner]
-    if witness.taken_at is not none { continue }
+    if witness.fate is not none { continue }
 
     is_near = is_within(victim.body.at, stolen.at(), witness.sight(victim.species, @forest.now))
     if is_near and @forest.wood.has_clear_view(victim.body.at, stolen.at()) {
@@ -199,8 +223,8 @@ fn Audit.check_bird(self, was: Bird) {
     expect opinion.din == score.din
   }
 
-  expect bird.fate?.tick == witness.taken_at
-  if witness.taken_at is not none {
+  expect bird.fate == witness.fate
+  if witness.fate is not none {
     expect bird.body == was.body and bird.mind == was.mind and not bird.has_insect
     return
   }
@@ -229,7 +253,7 @@ fn Audit.check_call(edit self, call: Call, was: Bird) {
   sees_eagle = @witnesses[call.caller].saw_eagle_at == @forest.now
   has_dived = caller.mind.is_afraid() and not was.mind.is_afraid()
   expect call.from == if call.motive == :lie { caller.body.at } else { was.body.at }
-  expect @witnesses[call.caller].taken_at is none
+  expect @witnesses[call.caller].fate is none
   expect sees_eagle == (call.motive == :sighting)
   if call.motive == :hearsay { expect caller.species == :babbler and has_dived }
   if call.motive == :lie {

@@ -8,6 +8,7 @@ import ../rules/species { Species }
 import ./body { Body }
 import ./call { Call, Motive }
 import ./eagle { Eagle }
+import ./fate { Fate, Reason }
 import ./flock { Flock, flock_size, species_of_member, spot_of_member }
 import ./ground { between, is_within }
 import ./insects { Insects }
@@ -23,11 +24,9 @@ const longest_hop: F32 = 8
 // A bird that's lurking or thieving is steered by its Heist.
 pub type Activity = foraging | sheltering | lurking | thieving
 
-// When the eagle took a bird.
-pub data Fate { tick: Int }
-
 // `spot` is its usual place, measured from the middle of its flock. `pause` is how many more ticks
-// it will stay where it is. Once it has a `fate`, the rest stays as it was when the bird was taken.
+// it will stay where it is. `dive_reason` is what will be said if it's taken before it next comes
+// out of cover. Once it has a `fate`, the rest stays as it was when the bird was taken.
 pub type Bird {
   pub readonly number: Int,
   pub readonly species: Species,
@@ -39,6 +38,7 @@ pub type Bird {
   pub readonly activity: Activity = :foraging,
   pause: Int = 0,
   pub readonly has_insect: Bool = false,
+  dive_reason: Reason = :unwarned,
   pub readonly fate: Fate? = none,
 }
   claim @voice.species == @species
@@ -107,11 +107,16 @@ pub fn Bird.tick(
       and has_true_motive(call, old self, around)
   }
 
-  @listen(calls)
   eagle_distance = eagle.distance_if_seen(@body.at, @sight(), wood)
+
+  // This comes before it listens, since a call that arrives along with the eagle is no warning.
+  reason = if eagle_distance is none { Reason.too_slow } else { @reason_if_taken() }
+  was_out = @activity != :sheltering
+  @listen(calls)
   prove (eagle_distance is not none) == sees_eagle(old self, around)
   prove @mind.alarm() == weight_of_calls(old self, around)
   dives = @dive_if_alarmed(eagle_distance is not none, wood, edit insects, edit rng)
+  if dives and was_out { @dive_reason = reason }
   alarm = @voice.tick(eagle_distance, dives, edit rng).map(motive => @cry(motive))
   @act(flock_at, wood, edit rng)
   alarm
@@ -159,9 +164,14 @@ pub fn Bird.suffer_theft(edit self, thief: Species, at: Vec2, wood: Wood) {
   }
 }
 
+pub fn Bird.reason_if_taken(self) -> Reason {
+  if @activity == :sheltering { return @dive_reason }
+  if @mind.awaits_eagle() { :ignored_alarm } else { :unwarned }
+}
+
 pub fn Bird.fall_prey(edit self, now: Int, edit insects: Insects, edit rng: Rng) {
   if @has_insect { insects.drop_at(@body.at, @number, edit rng) }
-  (@fate, @has_insect) = (Fate { tick: now }, false)
+  (@fate, @has_insect) = (Fate { tick: now, reason: @reason_if_taken() }, false)
 }
 
 pub fn Bird.cry(self, motive: Motive) -> Call {

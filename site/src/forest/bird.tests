@@ -62,3 +62,73 @@ test "a bird listens whatever it's doing, unless it's thieving" {
   hear_out(edit bird, :tit, :sighting)
   expect dins(bird) == [0, 0, if bird.activity == :thieving { 0 } else { 98 }, 0, 0]
 }
+
+const far_bush = Wood { trunks: [], bushes: [Bush { at: vec2(-150, 400), radius: 6 }] }
+
+// A warbler with a doubt of 30%, which trusts drongos 5% and every other voice 70%.
+fn warbler() -> Bird {
+  var mind = Mind(300)
+  while mind.trust_in(:drongo) > 54 {
+    mind.hear(:drongo, 1)
+    for _ in 0..90 { _ = mind.think(false) }
+  }
+
+  var rng = random.new(1)
+  Bird { ..Bird(102, [Flock { at: vec2(0, 400), heading: 0 }], edit rng), mind }
+}
+
+// What happens to a bird in one tick, or in several quiet ones.
+type Event = hears(Species) | sees_eagle | hears_and_sees(Species) | waits(ticks: Int)
+
+fn live_through(edit bird: Bird, event: Event) {
+  var eagle = Eagle(), calls = List<Call>(), insects = Insects(), rng = random.new(1)
+  if event is :hears(voice) | :hears_and_sees(voice) {
+    calls.push(Call { caller: 0, voice, motive: :sighting, from: bird.body.at, age: 1 })
+  }
+
+  if event is :sees_eagle | :hears_and_sees(_) {
+    eagle.steer(bird.body.at)
+    while not eagle.is_present() or not is_within(eagle.at, bird.body.at, 15) {
+      eagle.tick(far_bush)
+    }
+  }
+
+  ticks = if event is :waits(count) { count } else { 1 }
+  for _ in 0..ticks {
+    _ = bird.tick(calls, eagle, far_bush, vec2(0, 400), edit insects, edit rng)
+  }
+}
+
+fn reason_after(events: [Event]) -> Reason? {
+  var bird = warbler(), insects = Insects(), rng = random.new(1)
+  for event in events { live_through(edit bird, event) }
+  bird.fall_prey(0, edit insects, edit rng)
+  bird.fate?.reason
+}
+
+test "a bird is too slow if calls sent it diving before it saw the eagle" {
+  expect reason_after([:hears(:tit), :waits(5), :sees_eagle]) == :too_slow
+  expect reason_after([:hears(:tit)]) == :too_slow
+  expect reason_after([:hears(:drongo), :waits(5), :hears(:tit), :sees_eagle]) == :too_slow
+}
+
+test "it has ignored an alarm if it stayed out with one unjudged" {
+  expect reason_after([:hears(:drongo), :waits(29), :sees_eagle, :waits(5)]) == :ignored_alarm
+  expect reason_after([:hears(:drongo), :waits(88), :sees_eagle]) == :ignored_alarm
+  expect reason_after([:hears(:drongo), :hears_and_sees(:drongo)]) == :ignored_alarm
+  expect reason_after([:hears(:drongo), :hears_and_sees(:tit)]) == :ignored_alarm
+  expect reason_after([:hears(:drongo)]) == :ignored_alarm
+}
+
+test "it's unwarned if its last alarm was judged, or came no sooner than the eagle" {
+  expect reason_after([]) == :unwarned
+  expect reason_after([:hears(:drongo), :waits(149), :sees_eagle]) == :unwarned
+  expect reason_after([:hears(:drongo), :waits(89), :sees_eagle]) == :unwarned
+  expect reason_after([:hears_and_sees(each(Species.drongo, Species.tit))]) == :unwarned
+  expect reason_after([:sees_eagle, :hears(:tit), :waits(5)]) == :unwarned
+}
+
+test "a dive that it has come back from has no part in its reason" {
+  expect reason_after([:hears(:tit), :waits(300), :sees_eagle]) == :unwarned
+  expect reason_after([:sees_eagle, :waits(300), :hears(:tit), :sees_eagle]) == :too_slow
+}

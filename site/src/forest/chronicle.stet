@@ -1,6 +1,7 @@
-// The truth about every alarm, which is kept for the viewer. No bird ever reads it.
+// The truth about every alarm and catch, which is kept for the viewer. No bird ever reads it.
 import ../rules/species { Species, species_count }
 import ./call { Motive }
+import ./fate { Reason, Toll }
 
 // What the birds of one species have done.
 pub data Conduct { sightings: Int = 0, hearsay: Int = 0, lies: Int = 0, thefts: Int = 0 }
@@ -13,6 +14,7 @@ pub type Chronicle {
   conduct: [Conduct; species_count] = [Conduct {}; species_count],
   pub last_getaway: Getaway? = none,
   pub last_visit: Int? = none,
+  pub readonly toll: Toll = Toll {},
 }
 
 pub fn Chronicle.new() -> Chronicle { Chronicle {} }
@@ -29,3 +31,5 @@ pub fn Chronicle.note_call(edit self, caller: Species, motive: Motive) {
 }
 
 pub fn Chronicle.note_theft(edit self, thief: Species) { @conduct[Int(thief)].thefts += 1 }
+
+pub fn Chronicle.note_catch(edit self, reason: Reason) { @toll.add(reason) }

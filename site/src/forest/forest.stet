@@ -183,6 +183,7 @@ fn Forest.let_eagle_strike(edit self) {
   if @now < @next_strike { return }
 
   number = prey_of(@eagle, @birds, @wood) else return
+  @chronicle.note_catch(@birds[number].reason_if_taken())
   @birds[number].fall_prey(@now, edit @insects, edit @rng)
   @next_strike = @now + ticks_between_catches
 }

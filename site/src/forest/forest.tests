@@ -1,6 +1,7 @@
 import shading { vec2 }
 import ./body { Body }
 import ./call { Motive }
+import ./fate { Toll }
 import ./ground { is_within }
 import ./wood { Bush, Trunk }
 
@@ -276,4 +277,29 @@ test "a taken thief's ring spreads on, its loot stays stolen, and the other inse
   ledger = forest.insects.ledger
   expect ledger.in_beaks() == 2 and ledger.falling.is_empty()
   expect ledger.dropped == 2 + ledger.on_ground
+}
+
+// The toll of one raid from each flock, each on a fresh copy of the forest.
+fn toll_of_raids(start: Forest) -> Toll {
+  var toll = Toll {}
+  for flock in start.flocks {
+    var forest = copy start
+    forest.raid(flock.at)
+    while not forest.eagle.is_idle() or forest.eagle.is_present() { forest.tick() }
+    for fate in forest.birds.filter_map(bird => bird.fate) { toll.add(fate.reason) }
+  }
+
+  toll
+}
+
+test "the less the forest believes, the more are taken, and the more of them ignored an alarm" {
+  set_time_limit(4m)
+  fresh = Forest(1)
+  var worn = copy fresh, mimicked = copy fresh
+  mimicked.let_drongos_mimic(true)
+  run_for(edit worn, 600)
+  run_for(edit mimicked, 600)
+  (first, second, third) = (toll_of_raids(fresh), toll_of_raids(worn), toll_of_raids(mimicked))
+  expect 0 < first.total() < second.total() < third.total()
+  expect first.ignored_alarm < second.ignored_alarm < third.ignored_alarm
 }

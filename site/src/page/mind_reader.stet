@@ -12,8 +12,7 @@ fn doing(bird: Bird) -> Str {
     :sheltering => "is about to come out"
     :lurking => "is about to lie"
     :thieving => "is after dropped insects"
-    :foraging if Species.all.any(voice => bird.mind.opinion_of(voice).awaits_eagle()) =>
-      "is ignoring an alarm"
+    :foraging if bird.mind.awaits_eagle() => "is ignoring an alarm"
     :foraging if bird.species.is_sentinel => "is keeping watch"
     :foraging if bird.has_insect => "has found an insect"
     :foraging => "is feeding"

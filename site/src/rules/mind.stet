@@ -43,6 +43,9 @@ pub fn Mind.is_afraid(self) -> Bool { @fear > 0 }
 
 pub fn Mind.knows_of_eagle(self) -> Bool { @eagle_memory > 0 }
 
+// Whether it has heard any alarm that it hasn't judged yet.
+pub fn Mind.awaits_eagle(self) -> Bool { @opinions.any(opinion => opinion.awaits_eagle()) }
+
 // Whether two minds are alike in all but their opinions.
 pub spec fn Mind.feels_as(self, other: Mind) -> Bool {
   identical(self, Mind { ..other, opinions: @opinions })

@@ -17,6 +17,7 @@ data Score { trust: Int = 700, din: Int = 0, heard_at: Int? = none }
 
 // `dove_unseeing` and `ignored_until_it_saw` are about its latest dive from the open.
 data Witness {
+  serial: Int,
   scores: [Score; 5] = [Score {}; 5],
   saw_eagle_at: Int = long_ago,
   frightened_at: Int = long_ago,
@@ -36,13 +37,14 @@ data Audit {
   rings: List<Ring> = [],
   last_catch: Int = long_ago,
   reasons: List<Reason> = [],
+  newcomers: Int = 0,
   mimicked_calls: Int = 0,
   ignored_calls: Int = 0,
   blocked_views: Int = 0,
 }
 
 fn Audit.new(take forest: Forest) -> Audit {
-  Audit { witnesses: List.filled(forest.birds.size, Witness {}), forest }
+  Audit { witnesses: List.filled_by(forest.birds.size, serial => Witness { serial }), forest }
 }
 
 fn Witness.is_afraid(self, now: Int) -> Bool { now - @frightened_at < 90 }
@@ -120,7 +122,12 @@ fn Audit.tick(edit self) {
   }
 
   expect @forest.calls == @rings.map(ring => Call { ..ring.call, age: now - ring.made_at })
-  for was in earlier.birds { @check_bird(was) }
+  for was in earlier.birds {
+    if @witnesses[was.number].fate?.tick == now - 1800 { @welcome(was) } else { @check_bird(was) }
+  }
+
+  expect @forest.newcomers == @newcomers
+  expect @forest.living() == earlier.birds.size - @reasons.size + @newcomers
   for species in Species.all { @check_chronicle(species, earlier) }
   toll = @forest.chronicle.toll
   expect Reason.all.map(reason => @reasons.count(other => other == reason))
@@ -141,7 +148,9 @@ fn Audit.prey_among(self, birds: [Bird]) -> Bird? {
     if not wood.has_clear_view(at, eagle.at) { continue }
 
     distance = (at - eagle.at).length_squared()
-    if distance < least { (nearest, least) = (bird, distance) }
+    if distance < least or (distance == least and bird.serial < (nearest?.serial else 0)) {
+      (nearest, least) = (bird, distance)
+    }
   }
 
   nearest
@@ -192,11 +201,14 @@ fn Audit.sense(edit self, was: Bird) {
 // A bird that the ledger has given an insect must have had one at its beak.
 fn Audit.follow_thefts(edit self, edit in_air: List<Insect>, earlier: Forest) {
   ledger = @forest.insects.ledger
-  for number in ledger.snatched.keys().sorted() {
-    loot = ledger.snatched_by(number) - earlier.insects.ledger.snatched_by(number)
+  if ledger.snatched == earlier.insects.ledger.snatched { return }
+
+  var thefts = 0
+  for number, thief in @forest.birds {
+    loot = ledger.snatched_by(thief.serial) - earlier.insects.ledger.snatched_by(thief.serial)
     if loot == 0 { continue }
 
-    thief = @forest.birds[number]
+    thefts += loot
     expect @witnesses[number].fate is none
     stolen = copy in_air.min_by(insect => (insect.at() - thief.body.at).length_squared())
       else panic("a thief was given an insect when none was in the air")
@@ -213,6 +225,24 @@ fn Audit.follow_thefts(edit self, edit in_air: List<Insect>, earlier: Forest) {
       score.trust = score.trust * 2 / 3
     }
   }
+
+  expect ledger.in_beaks() - earlier.insects.ledger.in_beaks() == thefts
+}
+
+// The model forgets the bird that was taken. Its newcomer never hears a ring that has gone by.
+fn Audit.welcome(edit self, was: Bird) {
+  bird = copy @forest.birds[was.number]
+  @witnesses[was.number] = Witness { serial: @witnesses.size + @newcomers }
+  @newcomers += 1
+  for edit ring in @rings {
+    ring.has_passed[was.number] = is_within(bird.body.at, ring.call.from, ring.radius(@forest.now))
+  }
+
+  flock_at = @forest.flocks[was.flock].at
+  bush = @forest.wood.bushes.sorted_by(other => (other.at - flock_at).length_squared())[0]
+  expect (bird.species, bird.flock, bird.body.at) == (was.species, was.flock, bush.at)
+  expect @forest.insects.ledger.snatched_by(bird.serial) == 0
+  @check_bird(bird)
 }
 
 fn Audit.check_bird(self, was: Bird) {
@@ -223,7 +253,7 @@ fn Audit.check_bird(self, was: Bird) {
     expect opinion.din == score.din
   }
 
-  expect bird.fate == witness.fate
+  expect bird.fate == witness.fate and bird.serial == witness.serial
   if witness.fate is not none {
     expect bird.body == was.body and bird.mind == was.mind and not bird.has_insect
     return
@@ -302,6 +332,19 @@ test "so does every bird while mimics wear out its trust, and an attack restores
   audit.forest.raid(vec2(0, 400))
   audit.run(300)
   expect audit.mimicked_calls >= 3 and audit.forest.trust_in(:drongo) > worn_trust
+}
+
+test "so does every newcomer, while the eagle keeps coming back" {
+  set_time_limit(4m)
+  var audit = Audit(Forest(each(5, 6), flock_count: 2))
+  audit.forest.let_drongos_mimic(true)
+  for raid in 0..30 {
+    audit.forest.raid(audit.forest.flocks[raid % 2].at)
+    audit.run(450)
+  }
+
+  expect audit.newcomers > 20 and audit.reasons.has(:too_slow) and audit.reasons.has(:unwarned)
+  expect audit.forest.birds.any(bird => bird.serial >= 400 and bird.mind.trust_in(:tit) > 700)
 }
 
 // What a viewer can do to the forest.

@@ -24,11 +24,15 @@ const longest_hop: F32 = 8
 // A bird that's lurking or thieving is steered by its Heist.
 pub type Activity = foraging | sheltering | lurking | thieving
 
+// A newcomer takes over the `number` of the bird that it replaces, but no two birds ever have the
+// same `serial`, which is what the page calls it by. For the first birds, the two are equal.
+//
 // `spot` is its usual place, measured from the middle of its flock. `pause` is how many more ticks
 // it will stay where it is. `dive_reason` is what will be said if it's taken before it next comes
 // out of cover. Once it has a `fate`, the rest stays as it was when the bird was taken.
 pub type Bird {
   pub readonly number: Int,
+  pub readonly serial: Int,
   pub readonly species: Species,
   pub readonly flock: Int,
   pub readonly mind: Mind,
@@ -56,7 +60,17 @@ pub fn Bird.new(number: Int, flocks: [Flock], edit rng: Rng) -> Bird {
   var body = Body(ground.keep_inside(flocks[flock].at + spot))
   body.head_for(ground.keep_inside(body.at + small_step(edit rng)), :hopping)
   mind = Mind(rng.between(110, 380))
-  Bird { number, species, flock, mind, voice: Voice(species), body, spot, pause: rng.below(40) }
+  voice = Voice(species)
+  Bird { number, serial: number, species, flock, mind, voice, body, spot, pause: rng.below(40) }
+}
+
+// It flies to its spot from the bush that's nearest to its flock.
+pub fn Bird.newcomer(number: Int, serial: Int, flocks: [Flock], wood: Wood, edit rng: Rng) -> Bird {
+  var bird = Bird { ..Bird(number, flocks, edit rng), serial }
+  flock_at = flocks[bird.flock].at
+  bird.body = Body(wood.nearest_bush(flock_at).at)
+  bird.go_to_spot(flock_at, wood, edit rng)
+  bird
 }
 
 fn small_step(edit rng: Rng) -> Vec2 { vec2(between(edit rng, -2, 2), between(edit rng, -2, 2)) }

@@ -1,4 +1,8 @@
 // Why birds are taken, and how many have been.
+import ../rules/ticks { ticks_per_second }
+
+// A newcomer joins the flock this long after a catch.
+pub const vacant_ticks = 60 * ticks_per_second
 
 pub type Reason = too_slow | ignored_alarm | unwarned
 

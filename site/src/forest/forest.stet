@@ -7,6 +7,7 @@ import ./bird { Bird }
 import ./call { Call }
 import ./chronicle { Chronicle, Getaway }
 import ./eagle { Eagle }
+import ./fate { vacant_ticks }
 import ./flock { Flock, flock_size }
 import ./ground { Bounds, is_within }
 import ./heist { Deed, Heist, beak_reach }
@@ -20,7 +21,8 @@ import ./wood { Wood }
 
 part proofs/forest
 
-// `birds` has the taken ones too. `next_strike` is the first tick in which another can be taken.
+// A taken bird stays in `birds` until a newcomer replaces it. `next_strike` is the first tick in
+// which another can be taken.
 pub type Forest {
   pub readonly wood: Wood,
   pub readonly flocks: List<Flock>,
@@ -31,6 +33,7 @@ pub type Forest {
   pub readonly now: Int = 0,
   pub readonly chronicle: Chronicle = Chronicle(),
   pub readonly drongos_mimic: Bool = false,
+  pub readonly newcomers: Int = 0,
   next_strike: Int = 0,
   heists: List<Heist>,
   rng: Rng,
@@ -104,8 +107,8 @@ pub spec fn Forest.surroundings(self) -> Surroundings {
 pub spec fn Forest.shows_theft(self, earlier: Forest, bird: Bird, species: Species) -> Bool {
   any thief in @birds {
     thief.species == species
-      and @insects.ledger.snatched_by(thief.number)
-        > earlier.insects.ledger.snatched_by(thief.number)
+      and @insects.ledger.snatched_by(thief.serial)
+        > earlier.insects.ledger.snatched_by(thief.serial)
       and any place: Vec2 {
         is_within(thief.body.at, place, beak_reach) and can_see(bird, place, @wood)
       }
@@ -177,6 +180,7 @@ pub fn Forest.tick(edit self) {
   @let_eagle_strike()
   @move_birds()
   @run_heists()
+  @welcome_newcomers()
 }
 
 fn Forest.let_eagle_strike(edit self) {
@@ -307,6 +311,21 @@ fn Forest.carry_out(edit self, deed: Deed, thief: Int) {
       @chronicle.note_theft(species)
     }
     :getaway(voice, loot) => @chronicle.last_getaway = Getaway { thief: species, voice, loot }
+  }
+}
+
+fn Forest.welcome_newcomers(edit self) {
+  for number in 0..@birds.size {
+    if @birds[number].fate is some(fate) and @now - fate.tick == vacant_ticks { @welcome(number) }
+  }
+}
+
+fn Forest.welcome(edit self, number: Int) {
+  @birds[number] = Bird.newcomer(number, @birds.size + @newcomers, @flocks, @wood, edit @rng)
+  @newcomers += 1
+  heist = Heist.planned_by(@birds[number], edit @rng) else return
+  for edit other in @heists {
+    if other.thief == number { other = heist }
   }
 }
 

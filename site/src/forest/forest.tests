@@ -303,3 +303,58 @@ test "the less the forest believes, the more are taken, and the more of them ign
   expect 0 < first.total() < second.total() < third.total()
   expect first.ignored_alarm < second.ignored_alarm < third.ignored_alarm
 }
+
+test "a new tit joins the flock 1,800 ticks after one is taken, and knows nothing that it knew" {
+  var forest = bare_forest()
+  for _ in 0..7 {
+    forest.birds[6].suffer_theft(:drongo, forest.birds[6].body.at, forest.wood)
+  }
+
+  offer(edit forest, 6)
+  forest.eagle = Eagle()
+  expect forest.birds[6].species == :tit and forest.birds[6].mind.trust_in(:drongo) < 50
+  for _ in 0..1799 {
+    forest.tick()
+    expect forest.living() == 199 and forest.newcomers == 0
+  }
+
+  forest.tick()
+  expect (forest.living(), forest.chronicle.toll.total(), forest.newcomers) == (200, 1, 1)
+  expect forest.birds.count(bird => bird.is_alive() and bird.species == :tit) == 12
+  newcomer = copy forest.birds[6]
+  expect newcomer.serial == 200 and newcomer.mind == Mind(newcomer.mind.doubt)
+  expect newcomer.mind.trust_in(:drongo) == 700 and newcomer.body.at == vec2(-300, 400)
+
+  run_for(edit forest, 30)
+  expect is_within(forest.birds[6].body.at, forest.flocks[0].at, 45)
+}
+
+test "in a tie a newcomer is spared, since the page gives it the higher number" {
+  var forest = bare_forest()
+  offer(edit forest, 100)
+  forest.eagle = Eagle()
+  run_for(edit forest, 60)
+  forest.birds[100].body = Body(lower_eagle(edit forest))
+  offer(edit forest, 101)
+  expect taken_in(forest) == [101]
+}
+
+test "a new liar lies in its own voice, and steals for its own beak" {
+  number = each(0, 3)
+  var forest = Forest(1, flock_count: 1)
+  forest.let_drongos_mimic(true)
+  forest.heists.retain(heist => heist.thief == number)
+  if number == 0 { forest.heists[0].use_voice(:tit) }
+  while forest.insects.ledger.in_beaks() == 0 { forest.tick() }
+  offer(edit forest, number)
+  forest.eagle = Eagle()
+  run_for(edit forest, 60)
+  expect forest.newcomers == 1 and forest.insects.ledger.snatched_by(200) == 0
+
+  while forest.calls.is_empty() { forest.tick() }
+  lie = copy forest.calls[0]
+  expect (lie.caller, lie.motive, lie.voice) == (number, :lie, forest.birds[number].species)
+  run_for(edit forest, 5)
+  expect forest.insects.ledger.snatched_by(number) == 1
+  expect forest.insects.ledger.snatched_by(200) > 0
+}

@@ -47,7 +47,8 @@ pub fn Heist.planned_by(bird: Bird, edit rng: Rng) -> Heist? {
   usual_wait = (try seconds_between_lies(bird.species)) * ticks_per_second
 
   // A few lie at once, so that there's something to watch from the start.
-  wait = if bird.number % 1000 == 0 { bird.number / 30 } else { rng.below(usual_wait) }
+  is_first = bird.serial == bird.number and bird.number % 1000 == 0
+  wait = if is_first { bird.number / 30 } else { rng.below(usual_wait) }
   Heist { thief: bird.number, voice: bird.species, usual_wait, wait }
 }
 
@@ -76,14 +77,14 @@ pub fn Heist.tick(
       and is_within(thief.body.at, insect.at(), beak_reach)
       and (old insects.ledger).falling.has(insect.number)
       and not insects.ledger.falling.has(insect.number)
-      and insects.ledger.snatched_by(@thief) == old insects.ledger.snatched_by(@thief) + 1
+      and insects.ledger.snatched_by(thief.serial) == old insects.ledger.snatched_by(thief.serial) + 1
       and @loot == old @loot + 1
   } else {
     identical(insects, old insects) and (@loot == old @loot or result is some(:lie(_)))
   }
 
   claim every other: Int {
-    other == @thief or insects.ledger.snatched_by(other) == old insects.ledger.snatched_by(other)
+    other == thief.serial or insects.ledger.snatched_by(other) == old insects.ledger.snatched_by(other)
   }
 
   claim insects.ledger.follows(old insects.ledger) and insects.ledger.now == old insects.ledger.now
@@ -120,7 +121,7 @@ fn Heist.chase(edit self, edit thief: Bird, edit insects: Insects) -> Deed? {
   insect = try insects.nearest_falling(thief.body.at, hunting_range)
   thief.body.head_for(insect.at(), :darting)
   if not is_within(thief.body.at, insect.at(), beak_reach) { return none }
-  if not insects.snatch(insect.number, @thief) { return none }
+  if not insects.snatch(insect.number, thief.serial) { return none }
 
   @loot += 1
   :theft(insect)

@@ -23,5 +23,5 @@ pub fn prey_of(eagle: Eagle, birds: [Bird], wood: Wood) -> Int? {
       and wood.has_clear_view(at, eagle.at)
   })
 
-  exposed.min_by(bird => (bird.body.at - eagle.at).length_squared())?.number
+  exposed.min_by(bird => ((bird.body.at - eagle.at).length_squared(), bird.serial))?.number
 }

@@ -6,7 +6,7 @@ import ./ticks { ticks_per_second }
 pub const fall_ticks = 3 * ticks_per_second
 
 // `falling` has the tick at which each insect in the air will land, by the insect's number.
-// `snatched` has how many each bird has caught, by the bird's.
+// `snatched` has how many each bird has caught, by the bird's serial.
 pub type Ledger {
   pub readonly dropped: Int = 0,
   pub readonly falling: Map<Int, Int> = Map(),

@@ -5,6 +5,9 @@ import ./forest/call { Call }
 import ./forest/forest { Forest }
 import ./rules/species { Species }
 
+// The number of the bird that `follow_doomed_bird` follows.
+pub const doomed = 2676
+
 // The canvas shows the whole stage, at three pixels to a unit. Drawing is slow in a test, so it's
 // only on while the test looks.
 pub fn open_forest() -> BrowserTab {
@@ -29,6 +32,25 @@ pub fn hold_pointer(tab: BrowserTab, x: F64, y: F64) {
   tab.pointer_down()
   wait(250ms)
   tab.press("p")
+}
+
+pub fn tap_at(tab: BrowserTab, pixel: Vec2) {
+  tab.point_at(css("canvas"), F64(pixel.x), F64(pixel.y))
+  tab.pointer_down()
+  tab.pointer_up()
+}
+
+// Follows the first bird that a raid on the nearest flock will take, and starts that raid. Returns
+// a twin of the forest, in the same state.
+pub fn follow_doomed_bird(tab: BrowserTab) -> Forest {
+  var twin = Forest(1)
+  start = twin.birds[doomed].body.at
+  tab.press("p")
+  tap_at(tab, pixel_of(start, 0.9))
+  tab.press("e")
+  tab.press("p")
+  twin.raid(start)
+  twin
 }
 
 // Where a place should be drawn. This is worked out by hand, and shares nothing with the page.

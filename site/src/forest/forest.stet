@@ -329,6 +329,14 @@ fn Forest.welcome(edit self, number: Int) {
   }
 }
 
+// What has become of a bird. It stays as it was last seen, once a newcomer has its place.
+pub fn Forest.latest_of(self, bird: Bird) -> Bird {
+  claim result.serial == bird.serial
+
+  latest = @birds[bird.number]
+  if latest.serial == bird.serial { latest } else { bird }
+}
+
 pub fn Forest.living(self) -> Int { @birds.count(bird => bird.is_alive()) }
 
 // The mean of the living birds' trust in a species.

@@ -312,7 +312,8 @@ test "a new tit joins the flock 1,800 ticks after one is taken, and knows nothin
 
   offer(edit forest, 6)
   forest.eagle = Eagle()
-  expect forest.birds[6].species == :tit and forest.birds[6].mind.trust_in(:drongo) < 50
+  taken = copy forest.birds[6]
+  expect taken.species == :tit and taken.mind.trust_in(:drongo) < 50
   for _ in 0..1799 {
     forest.tick()
     expect forest.living() == 199 and forest.newcomers == 0
@@ -324,8 +325,10 @@ test "a new tit joins the flock 1,800 ticks after one is taken, and knows nothin
   newcomer = copy forest.birds[6]
   expect newcomer.serial == 200 and newcomer.mind == Mind(newcomer.mind.doubt)
   expect newcomer.mind.trust_in(:drongo) == 700 and newcomer.body.at == vec2(-300, 400)
+  expect forest.latest_of(taken) == taken
 
   run_for(edit forest, 30)
+  expect forest.latest_of(newcomer) == forest.birds[6]
   expect is_within(forest.birds[6].body.at, forest.flocks[0].at, 45)
 }
 

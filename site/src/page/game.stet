@@ -29,8 +29,8 @@ pub table Pace | rate: F32 {
 pub var pace = Pace.normal
 pub var forest = Forest(seed)
 
-// The number of the bird whose mind is shown.
-pub var followed = picking.nearest(picking.targets_in(@forest, 0, 0), vec2(0, 140))
+// The bird whose mind is shown. It's a copy, since the forest forgets one that was taken.
+pub var followed = @forest.birds[picking.nearest(picking.targets_in(@forest, 0, 0), vec2(0, 140))]
 
 pub var report = Report.of(@forest, @followed)
 pub var history = History(Sample.of(@forest))
@@ -59,6 +59,7 @@ fn tick() {
   if @next_hunt is some(due) and due <= @forest.now { hunt() }
 
   @forest.tick()
+  @followed = @forest.latest_of(@followed)
   if @forest.calls.last() is some(call) and call.age == 0 { sound.play(call) }
   if @forest.now % ticks_per_report == 0 { update_report() }
   if @forest.now % ticks_per_second == 0 { @history.add(Sample.of(@forest)) }
@@ -77,7 +78,7 @@ pub fn steer_eagle(to: Vec2) { @forest.eagle.steer(to) }
 
 pub fn release_eagle() { @forest.eagle.leave() }
 
-pub fn send_eagle() { @forest.raid(followed_bird().body.at) }
+pub fn send_eagle() { @forest.raid(@followed.body.at) }
 
 // Choosing the present pace again goes back to the normal one.
 pub fn toggle_pace(chosen: Pace) {
@@ -91,6 +92,7 @@ pub fn let_eagle_hunt(may_hunt: Bool) {
 
 pub fn start_over() {
   @forest = Forest(seed)
+  @followed = @forest.birds[@followed.number]
   @history = History(Sample.of(@forest))
   (@pace, @next_hunt) = (:normal, none)
   update_report()
@@ -101,23 +103,21 @@ pub fn let_drongos_mimic(may_mimic: Bool) {
   update_report()
 }
 
-pub fn followed_bird() -> Bird { @forest.birds[@followed] }
-
 // The number of the followed bird, unless it has been taken.
 pub fn marked() -> Int? {
-  if followed_bird().is_alive() { @followed } else { none }
+  if @followed.is_alive() { @followed.number } else { none }
 }
 
 pub fn follow_bird_at(point: Vec2) { follow(picking.nearest(targets(), point)) }
 
 pub fn follow_next_bird(way: Vec2) {
-  start = Figure.of(followed_bird(), blend(), none).middle()
+  start = Figure.of(@followed, blend(), none).middle()
   if picking.next_along(targets(), start, marked(), way) is some(number) { follow(number) }
 }
 
 fn targets() -> List<Target> { picking.targets_in(@forest, blend(), marked()) }
 
 fn follow(number: Int) {
-  @followed = number
+  @followed = @forest.birds[number]
   update_report()
 }

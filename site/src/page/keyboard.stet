@@ -26,7 +26,7 @@ pub fn press(event: KeyEvent) {
   if way_of(event.key) is some(way) {
     go(way)
   } else if event.key == " " {
-    hold_eagle(@held_at else game.followed_bird().body.at)
+    hold_eagle(@held_at else game.followed.body.at)
   } else {
     motion = gestures.key(event, 1.0, 1.0) else return
     viewpoint.drag_and_zoom(vec2(0.5, 0.5), Vec2.zero(), F32(motion.scale))

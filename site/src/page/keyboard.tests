@@ -1,6 +1,7 @@
 import test_tabs { BrowserTab, css, open_tab, wait }
 import ../forest/forest { Forest }
-import ../looking { pixel_of, run_twin }
+import ../looking { doomed, follow_doomed_bird, pixel_of, run_twin }
+import ../picture/stage { to_stage }
 import ./picking
 
 with test_tabs
@@ -93,4 +94,27 @@ test "plus zooms in on the middle of the picture, and minus zooms out again" {
     tab.pointer_up()
     expect (followed_in(tab) == bird.number) == picks_it
   }
+}
+
+test "the arrows and E work from where the followed bird was taken" {
+  set_time_limit(2m)
+  tab = open_tab("/")
+  tab.resize(1300, 660)
+  var twin = follow_doomed_bird(tab)
+  wait(10010ms)
+  run_twin(edit twin, 10s)
+  place = twin.birds[doomed].body.at
+  expect tab.has_text(css(".doing"), "was taken")
+
+  tab.press("e")
+  twin.raid(place)
+  wait(2s)
+  tab.press("p")
+  run_twin(edit twin, 2s)
+  expect tab.texts(css(".tally dd"))[0] == twin.insects.ledger.dropped.with_commas()
+
+  tab.press_in(css("canvas"), "left")
+  picked = twin.birds[followed_in(tab)]
+  step = to_stage(picked.body.at) - to_stage(place)
+  expect picked.is_alive() and step.x < 0 and step.length() < 30
 }

@@ -1,11 +1,20 @@
 // One bird's own scores, and the calls that it's weighing against its doubt.
 import ../forest/bird { Bird }
+import ../forest/fate { Reason }
 import ../rules/species { Species }
 import ./game
 import ./report { percent }
 import ./standings { TrustBar }
 
+table epitaph(reason: Reason) -> Str {
+  :too_slow      => "was taken: it was too slow"
+  :ignored_alarm => "was taken: it ignored an alarm"
+  :unwarned      => "was taken: it was unwarned"
+}
+
 fn doing(bird: Bird) -> Str {
+  if bird.fate is some(fate) { return epitaph(fate.reason) }
+
   match bird.activity {
     :sheltering if bird.mind.knows_of_eagle() => "has seen the eagle"
     :sheltering if bird.mind.is_afraid() => "is hiding, on the word of others"
@@ -24,7 +33,7 @@ pub view MindReader() {
   live doubt = percent(@bird.mind.doubt)
 
   <p class="doing of-{@bird.species.name}">
-    <b>"{@bird.species.title} {@bird.number + 1}"</b>" {doing(@bird)}."
+    <b>"{@bird.species.title} {@bird.serial + 1}"</b>" {doing(@bird)}."
   </p>
   <dl class="mind">
     for voice in Species.all {
@@ -36,7 +45,11 @@ pub view MindReader() {
     <dt>"Calls weigh"</dt>
     <dd><Scales bird={@bird}/></dd>
   </dl>
-  <p>"Calls send it diving when they pass the mark, its doubt of {@doubt}%."</p>
+  if @bird.is_alive() {
+    <p>"It dives when calls pass the mark, its doubt of {@doubt}%."</p>
+  } else {
+    <p>"These are its last scores, and its doubt of {@doubt}%."</p>
+  }
 }
 
 view Scales(bird: Bird) {

@@ -4,7 +4,7 @@ import test_tabs { css, open_tab, wait }
 import ../forest/call { Call }
 import ../forest/forest { Forest }
 import ../forest/insects { Insects }
-import ../looking { pixel_of, run_twin }
+import ../looking { doomed, follow_doomed_bird, pixel_of, run_twin, tap_at }
 
 test "a tap shows that bird's mind, and doesn't bring the eagle" with test_tabs {
   set_time_limit(2m)
@@ -93,4 +93,35 @@ test "a tap on a head that peeks out of a bush shows that bird's mind" with test
     tab.pointer_up()
     expect tab.texts(css(".doing b")) == ["Babbler {bird.number + 1}"]
   }
+}
+
+expect Reason.all.map(reason => Text(epitaph(reason)))
+  == ["was taken: it was too slow", "was taken: it ignored an alarm", "was taken: it was unwarned"]
+
+test "a taken bird's panel stays as it was, even when its newcomer has come" with test_tabs {
+  set_time_limit(4m)
+  tab = open_tab("/")
+  tab.resize(1300, 660)
+  var twin = follow_doomed_bird(tab)
+  expect tab.texts(css(".doing")) == ["Babbler 2677 is feeding."]
+  wait(1s)
+  expect tab.texts(css(".doing")) == ["Babbler 2677 was taken: it was unwarned."]
+
+  tab.press("f")
+  wait(14s)
+  tab.press("p")
+  run_twin(edit twin, 1s)
+  place = twin.birds[doomed].body.at
+  run_twin(edit twin, 70s)
+  expect twin.birds[doomed].serial == 2800
+  expect tab.texts(css(".doing")) == ["Babbler 2677 was taken: it was unwarned."]
+  expect tab.texts(css(".mind .figure")) == ["70%", "70%", "70%", "70%", "70%", "0%"]
+  expect tab.has_text(css("aside"), "These are its last scores")
+
+  tap_at(tab, pixel_of(place, 0.9))
+  expect not tab.has_text(css(".doing"), "was taken")
+  tap_at(tab, pixel_of(twin.birds[doomed].body.at, 0.9))
+  expect tab.texts(css(".doing b")) == ["Babbler 2801"]
+  tab.click("Start over")
+  expect tab.texts(css(".doing")) == ["Babbler 2677 is feeding."]
 }

@@ -22,7 +22,7 @@ pub data Report {
   drongos_mimic: Bool,
 }
 
-pub fn Report.of(forest: Forest, followed: Int) -> Report {
+pub fn Report.of(forest: Forest, followed: Bird) -> Report {
   ledger = forest.insects.ledger
   Report {
     standings: Species.all.map(species => standing_of(species, forest)),
@@ -33,7 +33,7 @@ pub fn Report.of(forest: Forest, followed: Int) -> Report {
       falling: ledger.falling.size,
     },
     news: news_of(forest),
-    followed: forest.birds[followed],
+    followed,
     drongos_mimic: forest.drongos_mimic,
   }
 }

@@ -13,7 +13,7 @@ test "left alone for ten minutes, the page's forest runs as it always has" {
   set_time_limit(4m)
   var forest = Forest(1)
   for _ in 0..18000 { forest.tick() }
-  report = Report.of(forest, 0)
+  report = Report.of(forest, forest.birds[0])
   expect report.insects == InsectCounts { dropped: 5076, stolen: 2808, on_ground: 2268, falling: 0 }
   expect (report.standings[0].trust, report.standings[2].trust) == (1, 70)
   expect report.standings.map(row => row.rumors) == [0, 0, 0, 247, 0]

@@ -35,7 +35,7 @@ pub fn resize(aspect: F32) { @camera.resize(aspect) }
 pub fn advance(seconds: F32) {
   match @aim {
     :whole_forest => @camera.glide_home(seconds)
-    :followed_bird => @camera.glide(to_stage(game.followed_bird().body.at), close_zoom, seconds)
+    :followed_bird => @camera.glide(to_stage(game.followed.body.at), close_zoom, seconds)
     :by_hand => {}
   }
 }

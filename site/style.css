@@ -4,7 +4,7 @@
 :root { --font-size: 14px; --serif: "Iowan Old Style", "Palatino Linotype", Palatino, Georgia, serif; }
 html, body { margin: 0; background: #0e1712; }
 main {
-  --ink: #ecefdf; --faint: #9cae9b; --line: #26352b;
+  --ink: #ecefdf; --faint: #9cae9b; --line: #26352b; --taken: #ff9ec4;
   display: grid; grid-template-columns: 1fr 340px; height: 100dvh; color: var(--ink); background: #0e1712;
 }
 
@@ -69,9 +69,12 @@ aside .doing { font-size: 0.85rem; color: var(--ink); }
 .doubt { position: absolute; inset-block: -4px; width: 2px; background: white; box-shadow: 0 0 0 1px #0e1712; }
 
 .tally { display: grid; grid-template-columns: repeat(4, 1fr); gap: 0; margin: 0; }
-.tally div { display: flex; flex-direction: column-reverse; }
-.tally dt { font-size: 0.7rem; color: var(--faint); }
-.tally dd { margin: 0; font-size: 1rem; line-height: 1.2; color: #cdf27a; font-variant-numeric: tabular-nums; }
+.census { display: flex; justify-content: space-between; gap: 0.4rem; margin: 0; white-space: nowrap; }
+:is(.tally, .census) div { display: flex; flex-direction: column-reverse; }
+:is(.tally, .census) dt { font-size: 0.7rem; color: var(--faint); }
+:is(.tally, .census) dd { margin: 0; font-size: 1rem; line-height: 1.2; font-variant-numeric: tabular-nums; }
+.tally dd { color: #cdf27a; }
+.census .taken dd { color: var(--taken); }
 
 .experiment { margin-bottom: 0.45rem; font-size: 0.8rem; }
 

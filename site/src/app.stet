@@ -3,7 +3,7 @@ import ./page/controls { Controls, Experiments, press_key }
 import ./page/game
 import ./page/mind_reader { MindReader }
 import ./page/screen { Screen }
-import ./page/standings { InsectTally, Standings, TrustChart }
+import ./page/standings { Census, InsectTally, Standings, TrustChart }
 import ./page/viewpoint
 
 view Page() {
@@ -52,6 +52,7 @@ view Notebook() {
       <Standings/>
       <TrustChart/>
     </section>
+    <section><h2>"Birds alive, taken and new"</h2><Census/></section>
     <section><h2>"One bird's mind"</h2><MindReader/></section>
     <section><h2>"Insects"</h2><InsectTally/></section>
     <section><h2>"What if"</h2><Experiments/></section>

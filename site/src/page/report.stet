@@ -2,6 +2,7 @@
 import fields
 import ../forest/bird { Bird }
 import ../forest/chronicle { Getaway }
+import ../forest/fate { Toll }
 import ../forest/forest { Forest }
 import ../rules/opinion { full_trust }
 import ../rules/species { Species }
@@ -14,8 +15,11 @@ pub Standing is fields.Fields
 
 pub data InsectCounts { dropped: Int, stolen: Int, on_ground: Int, falling: Int }
 
+pub data BirdCounts { alive: Int, taken: Toll, newcomers: Int }
+
 pub data Report {
   standings: List<Standing>,
+  birds: BirdCounts,
   insects: InsectCounts,
   news: Text,
   followed: Bird,
@@ -26,6 +30,11 @@ pub fn Report.of(forest: Forest, followed: Bird) -> Report {
   ledger = forest.insects.ledger
   Report {
     standings: Species.all.map(species => standing_of(species, forest)),
+    birds: BirdCounts {
+      alive: forest.living(),
+      taken: forest.chronicle.toll,
+      newcomers: forest.newcomers,
+    },
     insects: InsectCounts {
       dropped: ledger.dropped,
       stolen: ledger.in_beaks(),

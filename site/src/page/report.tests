@@ -14,6 +14,7 @@ test "left alone for ten minutes, the page's forest runs as it always has" {
   var forest = Forest(1)
   for _ in 0..18000 { forest.tick() }
   report = Report.of(forest, forest.birds[0])
+  expect report.birds == BirdCounts { alive: 2800, taken: Toll {}, newcomers: 0 }
   expect report.insects == InsectCounts { dropped: 5076, stolen: 2808, on_ground: 2268, falling: 0 }
   expect (report.standings[0].trust, report.standings[2].trust) == (1, 70)
   expect report.standings.map(row => row.rumors) == [0, 0, 0, 247, 0]

@@ -1,4 +1,4 @@
-// How far the forest trusts each species, and what has become of the insects.
+// How far the forest trusts each species, and what has become of the birds and the insects.
 import extra/data_table { column }
 import ../rules/species { Species }
 import ./game
@@ -70,6 +70,20 @@ pub view TrustChart() {
       <polyline class="of-{species.name}" points={game.history.line_of(species)}/>
     }
   </svg>
+}
+
+pub view Census() {
+  live birds = game.report.birds
+
+  <dl class="census">
+    <div><dt>"alive"</dt><dd>{@birds.alive.with_commas()}</dd></div>
+    <div class="taken"><dt>"too slow"</dt><dd>{@birds.taken.too_slow.with_commas()}</dd></div>
+    <div class="taken">
+      <dt>"ignored an alarm"</dt><dd>{@birds.taken.ignored_alarm.with_commas()}</dd>
+    </div>
+    <div class="taken"><dt>"unwarned"</dt><dd>{@birds.taken.unwarned.with_commas()}</dd></div>
+    <div><dt>"newcomers"</dt><dd>{@birds.newcomers.with_commas()}</dd></div>
+  </dl>
 }
 
 pub view InsectTally() {

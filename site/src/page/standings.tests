@@ -49,3 +49,29 @@ test "a paused page counts the insects that are in its picture" {
   run_twin(edit twin, 2995ms)
   expect tab.texts(css(".tally dd"))[0] == twin.insects.ledger.dropped.with_commas()
 }
+
+test "the page counts the birds alive, taken and new, until it starts over" {
+  set_time_limit(8m)
+  tab = open_tab("/")
+  expect tab.texts(css(".census dt"))
+    == ["alive", "too slow", "ignored an alarm", "unwarned", "newcomers"]
+  expect tab.texts(css(".census dd")) == ["2,800", "0", "0", "0", "0"]
+
+  // This raid takes birds at its ticks 5, 20, 52, 67, 99 and 138.
+  wait(70020ms)
+  tab.press("e")
+  wait(7s)
+  expect tab.texts(css(".census dd")) == ["2,794", "3", "1", "2", "0"]
+  tab.press("p")
+  wait(70s)
+  expect tab.texts(css(".census dd")) == ["2,794", "3", "1", "2", "0"]
+  tab.press("p")
+  wait(54200ms)
+  expect tab.texts(css(".census dd")) == ["2,796", "3", "1", "2", "2"]
+
+  tab.click("Start over")
+  expect tab.texts(css(".census dd")) == ["2,800", "0", "0", "0", "0"]
+  tab.press("f")
+  wait(13s)
+  expect tab.texts(css(".census dd")) == ["2,800", "0", "0", "0", "0"]
+}

@@ -9,11 +9,13 @@ pub data Conduct { sightings: Int = 0, hearsay: Int = 0, lies: Int = 0, thefts: 
 // How a lie turned out.
 pub data Getaway { thief: Species, voice: Species, loot: Int }
 
-// `last_visit` is the latest tick in which the eagle was low enough to be seen.
+// `last_visit` is the latest tick in which the eagle was low enough to be seen, and `visit_toll` is
+// what it has taken since it came down for that visit.
 pub type Chronicle {
   conduct: [Conduct; species_count] = [Conduct {}; species_count],
   pub last_getaway: Getaway? = none,
-  pub last_visit: Int? = none,
+  pub readonly last_visit: Int? = none,
+  pub readonly visit_toll: Toll = Toll {},
   pub readonly toll: Toll = Toll {},
 }
 
@@ -32,4 +34,12 @@ pub fn Chronicle.note_call(edit self, caller: Species, motive: Motive) {
 
 pub fn Chronicle.note_theft(edit self, thief: Species) { @conduct[Int(thief)].thefts += 1 }
 
-pub fn Chronicle.note_catch(edit self, reason: Reason) { @toll.add(reason) }
+pub fn Chronicle.note_eagle(edit self, now: Int) {
+  if @last_visit != now - 1 { @visit_toll = Toll {} }
+  @last_visit = now
+}
+
+pub fn Chronicle.note_catch(edit self, reason: Reason) {
+  @toll.add(reason)
+  @visit_toll.add(reason)
+}

@@ -171,7 +171,7 @@ pub fn Forest.tick(edit self) {
   @now += 1
   flock.drift(edit @flocks, edit @rng)
   @eagle.tick(@wood)
-  if @eagle.is_present() { @chronicle.last_visit = @now }
+  if @eagle.is_present() { @chronicle.note_eagle(@now) }
   @insects.tick()
   prove @insects.ledger.now == @now  // This spares the prover a long search.
   for edit call in @calls { call.age += 1 }

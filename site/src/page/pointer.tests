@@ -42,7 +42,9 @@ test "the true alarms that a swoop leaves behind aren't called false" {
   tab = swoop()
   wait(650ms)
   expect tab.texts(css(".standings td:nth-child(3)"))[2] != "0"
-  expect tab.texts(css(".news")) == ["The eagle has gone, but true alarms are still spreading."]
+  expect tab.texts(css(".news")) == [
+    "The eagle has gone, but true alarms are still spreading. It took 1 bird, which hadn't ignored an alarm.",
+  ]
 }
 
 test "two fingers zoom in, and don't bring the eagle" {

@@ -6,8 +6,12 @@ import ../forest/fate { Toll }
 import ../forest/forest { Forest }
 import ../rules/opinion { full_trust }
 import ../rules/species { Species }
+import ../rules/ticks { ticks_per_second }
 
 const empty_sky = "The sky is empty. Any alarm that you see now is false."
+
+// A visit's toll stays in the news for this long after the eagle leaves.
+const toll_ticks = 10 * ticks_per_second
 
 // `trust` is a percentage. The rest count the species' alarms, by why they were raised.
 pub data Standing { species: Species, trust: Int, sightings: Int, lies: Int, rumors: Int }
@@ -67,17 +71,41 @@ fn news_of(forest: Forest) -> Text {
     not forest.eagle.is_present() and every call in forest.calls { call.motive != :sighting }
   }
 
+  toll = forest.chronicle.visit_toll
   if forest.eagle.is_present() {
-    hiding = forest.birds.count(bird => bird.activity == :sheltering)
-    return "This time it's real. In cover: {hiding.with_commas()} of {forest.birds.size.with_commas()} birds."
+    cover = "{in_cover(forest).with_commas()} of {forest.living().with_commas()}"
+    return "This time it's real. In cover: {cover} birds. Taken so far: {toll.total().with_commas()}."
   }
 
   if forest.calls.any(call => call.motive == :sighting) {
-    return "The eagle has gone, but true alarms are still spreading."
+    return "The eagle has gone, but true alarms are still spreading. {tell_of_toll(toll)}"
+  }
+
+  if forest.chronicle.last_visit is some(tick) and forest.now - tick <= toll_ticks {
+    return "The eagle has gone. {tell_of_toll(toll)}"
   }
 
   getaway = forest.chronicle.last_getaway else return empty_sky
   tell_of(getaway)
+}
+
+fn in_cover(forest: Forest) -> Int {
+  forest.birds.count(
+    bird => bird.is_alive()
+      and bird.activity == :sheltering
+      and forest.wood.is_under_bush(bird.body.at)
+  )
+}
+
+fn tell_of_toll(toll: Toll) -> Text {
+  match (toll.total(), toll.ignored_alarm) {
+    (0, _) => "No bird was caught."
+    (1, 0) => "It took 1 bird, which hadn't ignored an alarm."
+    (1, _) => "It took 1 bird, which had ignored an alarm."
+    (taken, 0) => "It took {taken.with_commas()} birds, and none had ignored an alarm."
+    (taken, ignored) =>
+      "It took {taken.with_commas()} birds, and {ignored.with_commas()} had ignored an alarm."
+  }
 }
 
 fn tell_of(getaway: Getaway) -> Text {

@@ -19,3 +19,54 @@ test "left alone for ten minutes, the page's forest runs as it always has" {
   expect (report.standings[0].trust, report.standings[2].trust) == (1, 70)
   expect report.standings.map(row => row.rumors) == [0, 0, 0, 247, 0]
 }
+
+test tell_of_toll {
+  Toll {}                                => "No bird was caught."
+  Toll { unwarned: 1 }                   => "It took 1 bird, which hadn't ignored an alarm."
+  Toll { ignored_alarm: 1 }              => "It took 1 bird, which had ignored an alarm."
+  Toll { too_slow: 2, unwarned: 1 }      => "It took 3 birds, and none had ignored an alarm."
+  Toll { too_slow: 3, ignored_alarm: 2 } => "It took 5 birds, and 2 had ignored an alarm."
+}
+
+test "the news gives each visit's own toll while it lasts, and for ten seconds after" {
+  var forest = Forest(1)
+  for _ in 0..2 {
+    start = forest.now
+    forest.raid(forest.birds[2645].body.at)
+    while not forest.eagle.is_present() { forest.tick() }
+    var toll = Toll {}
+    while forest.eagle.is_present() {
+      toll = Toll {}
+      for fate in forest.birds.filter_map(bird => bird.fate) {
+        if fate.tick > start { toll.add(fate.reason) }
+      }
+
+      expect news_of(forest).ends_with(" birds. Taken so far: {toll.total()}.")
+      forest.tick()
+    }
+
+    expect toll.total() > 0
+    getaway = copy forest.chronicle.last_getaway
+    for _ in 0..300 {
+      is_spreading = forest.calls.any(call => call.motive == :sighting)
+      alarms = if is_spreading { ", but true alarms are still spreading" } else { "" }
+      expect news_of(forest) == "The eagle has gone{alarms}. {tell_of_toll(toll)}"
+      forest.tick()
+    }
+
+    expect forest.chronicle.last_getaway != getaway and news_of(forest).contains(" cried eagle")
+  }
+}
+
+test "a bird is in cover only once it's hiding under a bush, and is counted out of the living" {
+  var forest = Forest(1)
+  forest.raid(forest.birds[2645].body.at)
+  for _ in 0..24 { forest.tick() }
+  hiding = forest.birds.filter(bird => bird.is_alive() and bird.activity == :sheltering)
+  covered = hiding.count(
+    bird => forest.wood.bushes.any(bush => (bush.at - bird.body.at).length() <= bush.radius)
+  )
+  expect 0 < covered < hiding.size
+  expect news_of(forest)
+    == "This time it's real. In cover: {covered} of 2,798 birds. Taken so far: 2."
+}

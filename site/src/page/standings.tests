@@ -62,6 +62,7 @@ test "the page counts the birds alive, taken and new, until it starts over" {
   tab.press("e")
   wait(7s)
   expect tab.texts(css(".census dd")) == ["2,794", "3", "1", "2", "0"]
+  expect tab.has_text(css(".news"), "It took 6 birds, and 1 had ignored an alarm.")
   tab.press("p")
   wait(70s)
   expect tab.texts(css(".census dd")) == ["2,794", "3", "1", "2", "0"]

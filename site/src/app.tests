@@ -1,11 +1,11 @@
 import math { tau }
-import shading { direction, vec2 }
-import test_tabs { css, open_tab, wait }
+import shading { Vec2, direction, vec2 }
+import test_tabs { BrowserTab, css, open_tab, wait }
 import ./forest/call { Call }
 import ./forest/forest { Forest }
 import ./looking {
-  color_at, colors_near, crosses_ring, hold_pointer, is_insect_green, look, open_forest, pixel_of,
-  run_twin, shows_near, shows_ring,
+  color_at, colors_near, crosses_ring, doomed, follow_doomed_bird, hold_pointer, is_insect_green,
+  look, open_forest, pixel_of, run_twin, shows_near, shows_ring, species_colored,
 }
 import ./rules/species { Species }
 
@@ -154,4 +154,40 @@ test "looking closer centers the followed bird under its arrow, even after the G
   breast = vec2(480 + shrike.body.facing * 7, 315)
   expect shows_near(tab, breast, :shrike)
   expect List.filled_by(24, k => color_at(tab, vec2(480, F32(278 + k)))).any(color => color.b > 250)
+}
+
+// How many of the 441 pixels, three apart, around a point have a species' color.
+fn patch_of(tab: BrowserTab, pixel: Vec2, species: Species) -> Int {
+  List
+    .filled_by(441, k => pixel + vec2(F32(k % 21 - 10), F32(k / 21 - 10)) * 3)
+    .count(point => species_colored(color_at(tab, point)) == species)
+}
+
+fn shows_arrow_over(tab: BrowserTab, place: Vec2) -> Bool {
+  tip = pixel_of(place, 3)
+  List.filled_by(24, k => color_at(tab, tip - vec2(0, F32(k)))).any(color => color.b > 250)
+}
+
+test "feathers in its color mark where a bird was taken, and then neither it nor its arrow shows" {
+  set_time_limit(8m)
+  tab = open_forest()
+  var twin = follow_doomed_bird(tab)
+  look(tab)
+  expect shows_arrow_over(tab, twin.birds[doomed].body.at)
+
+  // By now the rest of the flock is in the bushes.
+  wait(1700ms)
+  look(tab)
+  run_twin(edit twin, 1700ms)
+  [babbler, warbler] = twin.birds.filter(bird => not bird.is_alive()) else panic("two are taken")
+  expect (babbler.number, babbler.species, warbler.species) == (doomed, :babbler, :warbler)
+  (amber, white) = (pixel_of(babbler.body.at), pixel_of(warbler.body.at))
+  expect patch_of(tab, amber, :babbler) > 50 and patch_of(tab, amber, :warbler) < 10
+  expect patch_of(tab, white, :warbler) > 50 and patch_of(tab, white, :babbler) < 10
+
+  wait(2s)
+  look(tab)
+  expect patch_of(tab, amber, :babbler) < 10 and patch_of(tab, white, :warbler) < 10
+  expect not shows_near(tab, pixel_of(babbler.body.at, 1), :babbler)
+  expect not shows_arrow_over(tab, babbler.body.at)
 }

@@ -77,14 +77,16 @@ pub fn Heist.tick(
       and is_within(thief.body.at, insect.at(), beak_reach)
       and (old insects.ledger).falling.has(insect.number)
       and not insects.ledger.falling.has(insect.number)
-      and insects.ledger.snatched_by(thief.serial) == old insects.ledger.snatched_by(thief.serial) + 1
+      and insects.ledger.snatched_by(thief.serial)
+        == old insects.ledger.snatched_by(thief.serial) + 1
       and @loot == old @loot + 1
   } else {
     identical(insects, old insects) and (@loot == old @loot or result is some(:lie(_)))
   }
 
   claim every other: Int {
-    other == thief.serial or insects.ledger.snatched_by(other) == old insects.ledger.snatched_by(other)
+    other == thief.serial
+      or insects.ledger.snatched_by(other) == old insects.ledger.snatched_by(other)
   }
 
   claim insects.ledger.follows(old insects.ledger) and insects.ledger.now == old insects.ledger.now

@@ -11,6 +11,7 @@ import ../rules/ticks { tick_seconds }
 import ./birds { Figure }
 import ./eagle_shadow
 import ./falling_insects
+import ./feathers
 import ./floor
 import ./foliage { Leaf }
 import ./light
@@ -69,9 +70,12 @@ fn draw_layers(
   viewing: Viewing,
   scene: Scene,
 ) {
-  figures = forest.birds.filter_map(
-    bird => if bird.is_alive() { Figure.of(bird, viewing.blend, viewing.dyed_for) } else { none }
-  )
+  figures = forest.birds.filter_map(bird => if bird.is_alive() {
+    Figure.of(bird, viewing.blend, viewing.dyed_for)
+  } else {
+    none
+  })
+
   followed = viewing.followed.map(number => Figure.of(forest.birds[number], viewing.blend, none))
   in_the_open = gpu.Buffer.of(figures.filter(figure => figure.pose != :peeking))
   in_bushes = gpu.Buffer.of(figures.filter(figure => figure.peeks_out(followed)))
@@ -86,6 +90,7 @@ fn draw_layers(
   falling_insects.draw(edit pass, forest.insects.in_sight, scene)
   trunks.draw(edit pass, scenery.trunks, scene)
   foliage.draw(edit pass, scenery.boughs, scene)
+  feathers.draw(edit pass, forest.birds, forest.now, viewing.blend, scene)
   if followed is some(figure) { marker.draw(edit pass, figure, scene) }
 }
 

@@ -57,7 +57,10 @@ aside p { margin: 0; font-size: 0.78rem; line-height: 1.4; color: var(--faint); 
 .fill { border-radius: 3px; background: var(--species); }
 .figure { width: 2.3rem; text-align: right; font-variant-numeric: tabular-nums; }
 
-.chart { display: block; width: 100%; margin-top: 0.5rem; border-radius: 4px; background: #142019; }
+.chart { display: block; width: 100%; margin-top: 0.3rem; }
+.chart polygon { fill: #142019; }
+.chart text { font-size: 10.5px; fill: var(--faint); }
+.chart :is(circle, .key) { fill: var(--taken); }
 .chart rect { fill: #364338; shape-rendering: crispEdges; }
 .chart polyline { fill: none; stroke: var(--species); stroke-width: 1.6; stroke-linejoin: round; }
 

@@ -8,6 +8,7 @@ test "time runs to the right, and more trust is higher" {
   history.add(sample_of(0.5, has_eagle: true))
   expect history.line_of(:shrike) == "0.0,0.0 5.0,70.0 10.0,35.0"
   expect history.eagle_marks() == [5.0]
+  expect (history.start_time(), history.end_time()) == ("0:00", "1:00")
 }
 
 test "after six minutes the oldest samples go, and the line ends at the right edge" {
@@ -16,6 +17,7 @@ test "after six minutes the oldest samples go, and the line ends at the right ed
   line = history.line_of(:shrike)
   expect line.starts_with("0.0,35.0 ") and line.ends_with(" 300.0,35.0")
   expect history.eagle_marks().is_empty()
+  expect (history.start_time(), history.end_time()) == ("0:01", "6:01")
 }
 
 // Each step holds the eagle, or leaves it, for a few ticks.
@@ -34,4 +36,18 @@ test "a second is shaded just if the eagle was there at any tick of it" (steps: 
       }
     }
   }
+}
+
+test "each catch has one dot, in its own second" {
+  var forest = Forest(1)
+  var history = History(Sample.of(forest))
+
+  // This raid takes birds at ticks 5, 20, 59 and 92.
+  forest.raid(forest.birds[2645].body.at)
+  for _ in 0..8 {
+    for _ in 0..30 { forest.tick() }
+    history.add(Sample.of(forest))
+  }
+
+  expect history.catch_marks() == [(2.5, 65.0), (2.5, 60.0), (7.5, 65.0), (17.5, 65.0)]
 }

@@ -59,17 +59,39 @@ pub view TrustBar(species: Species, percent: Int, doubt: Int? = none) {
 pub view TrustChart() {
   <svg
     class="chart"
-    viewBox="0 0 {chart_width} {chart_height}"
+    viewBox="-30 -5 {chart_width + 30.0} {chart_height + 18.0}"
     role="img"
-    aria-label="Trust in each species over the last few minutes, with the eagle's visits shaded"
+    aria-label="Trust in each species over the last few minutes, with the eagle's visits shaded and its catches marked"
   >
+    <polygon points="0,0 {chart_width},0 {chart_width},{chart_height} 0,{chart_height}"/>
     for k, x in game.history.eagle_marks() key k {
       <rect x={x} width={game.history.second_width()} height={chart_height}/>
     }
     for species in Species.all.reversed() {
       <polyline class="of-{species.name}" points={game.history.line_of(species)}/>
     }
+    for k, (x, y) in game.history.catch_marks() key k {
+      <circle cx={x} cy={y} r="2"/>
+    }
+    <ChartScales/>
   </svg>
+}
+
+view ChartScales() {
+  <g class="trust-scale" text-anchor="end">
+    for percent in [100, 50, 0] {
+      <text x="-4" y={chart_height * F64(100 - percent) / 100.0 + 3.0}>"{percent}%"</text>
+    }
+  </g>
+  <g class="time-scale">
+    <text x="0" y={chart_height + 12.0}>{game.history.start_time()}</text>
+    <text x={chart_width} y={chart_height + 12.0} text-anchor="end">
+      "{game.history.end_time()} min"
+    </text>
+  </g>
+  <text class="key" x={chart_width / 2.0} y={chart_height + 12.0} text-anchor="middle">
+    "● a bird taken"
+  </text>
 }
 
 pub view Census() {

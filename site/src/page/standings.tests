@@ -9,6 +9,7 @@ test "every species starts out equally trusted" {
   expect tab.texts(css(".standings b")) == ["Drongo", "Shrike", "Tit", "Babbler", "Warbler"]
   expect tab.texts(css(".standings .figure")) == List.filled(5, "70%")
   expect tab.texts(css(".tally dd")) == ["0", "0", "0", "0"]
+  expect tab.texts(css(".trust-scale text")) == ["100%", "50%", "0%"]
   expect tab.is_visible("The sky is empty. Any alarm that you see now is false.")
 }
 
@@ -62,6 +63,8 @@ test "the page counts the birds alive, taken and new, until it starts over" {
   tab.press("e")
   wait(7s)
   expect tab.texts(css(".census dd")) == ["2,794", "3", "1", "2", "0"]
+  expect tab.count(css(".chart circle")) == 6
+  expect tab.texts(css(".time-scale text")) == ["0:00", "1:17 min"]
   expect tab.has_text(css(".news"), "It took 6 birds, and 1 had ignored an alarm.")
   tab.press("p")
   wait(70s)
@@ -72,6 +75,7 @@ test "the page counts the birds alive, taken and new, until it starts over" {
 
   tab.click("Start over")
   expect tab.texts(css(".census dd")) == ["2,800", "0", "0", "0", "0"]
+  expect tab.count(css(".chart circle")) == 0
   tab.press("f")
   wait(13s)
   expect tab.texts(css(".census dd")) == ["2,800", "0", "0", "0", "0"]

@@ -35,24 +35,25 @@ canvas:focus-visible ~ .hint .for-pointer, canvas:not(:focus-visible) ~ .hint .f
 .controls [aria-pressed="true"] { color: #0e1712; background: var(--ink); }
 
 /* The notebook */
-aside { display: flex; flex-direction: column; gap: 0.9rem; padding: 0.9rem 1.1rem; overflow-y: auto; border-left: 1px solid var(--line); }
-aside h1 { margin: 0 0 0.3rem; font: 400 1.75rem/1.1 var(--serif); color: #f4e7b8; }
-aside h2 { margin: 0 0 0.3rem; font-size: 0.68rem; font-weight: 600; letter-spacing: 0.1em; text-transform: uppercase; color: #d3c48d; }
-aside p { margin: 0; font-size: 0.78rem; line-height: 1.4; color: var(--faint); }
+aside { display: flex; flex-direction: column; gap: 0.5rem; padding: 0.5rem 0.9rem; overflow-y: auto; border-left: 1px solid var(--line); }
+aside h1 { margin: 0 0 0.15rem; font: 400 1.45rem/1.1 var(--serif); color: #f4e7b8; }
+aside h2 { margin: 0 0 0.1rem; font-size: 0.68rem; font-weight: 600; letter-spacing: 0.1em; text-transform: uppercase; color: #d3c48d; }
+aside p { margin: 0; font-size: 0.74rem; line-height: 1.3; color: var(--faint); }
 
 .standings { border: 0; background: none; }
 .standings tr { background: none; box-shadow: none; }
 .standings table { width: 100%; min-width: 0; }
-.standings :is(th, td) { height: auto; padding: 0.15rem 0 0.15rem 0.5rem; border-color: var(--line); background: none; font-size: 0.8rem; }
+.standings :is(th, td) { height: auto; padding: 0 0 0 0.4rem; border-color: var(--line); background: none; font-size: 0.8rem; }
 .standings :is(th, td):first-child { padding-left: 0; }
+.standings td:nth-child(2) { width: 40%; }
 .standings th { font-size: 0.7rem; color: var(--faint); }
-.name { display: grid; gap: 0; justify-content: start; width: 100%; padding: 0.1rem 0.35rem; border-radius: 4px; line-height: 1.15; white-space: nowrap; cursor: pointer; }
+.name { display: grid; gap: 0; justify-content: start; width: 100%; padding: 0.05rem 0.3rem; border-radius: 4px; line-height: 1.05; white-space: nowrap; cursor: pointer; }
 .name:hover { background: var(--line); }
 .name[aria-pressed="true"] { box-shadow: inset 0 0 0 1px var(--species); }
 .name b { color: var(--species); font-weight: 600; }
 .name small { font-size: 0.68rem; color: var(--faint); }
 
-.trust { display: flex; align-items: center; gap: 0.3rem; min-width: 6.8rem; }
+.trust { display: flex; align-items: center; gap: 0.3rem; min-width: 4.6rem; }
 .track { position: relative; display: flex; flex: 1; height: 6px; border-radius: 3px; background: var(--line); }
 .fill { border-radius: 3px; background: var(--species); }
 .figure { width: 2.3rem; text-align: right; font-variant-numeric: tabular-nums; }
@@ -66,24 +67,33 @@ aside p { margin: 0; font-size: 0.78rem; line-height: 1.4; color: var(--faint); 
 
 aside .doing { font-size: 0.85rem; color: var(--ink); }
 .doing b { color: var(--species); }
-.mind { display: grid; grid-template-columns: auto 1fr; gap: 0 0.7rem; margin: 0.2rem 0; font-size: 0.75rem; line-height: 1.45; }
+.mind { display: grid; grid-template-columns: auto 1fr; gap: 0 0.7rem; margin: 0.1rem 0; font-size: 0.75rem; line-height: 1.25; }
 .mind dt { font-size: inherit; color: var(--faint); }
 .mind dd { margin: 0; }
 .doubt { position: absolute; inset-block: -4px; width: 2px; background: white; box-shadow: 0 0 0 1px #0e1712; }
 
 .tally { display: grid; grid-template-columns: repeat(4, 1fr); gap: 0; margin: 0; }
-.census { display: flex; justify-content: space-between; gap: 0.4rem; margin: 0; white-space: nowrap; }
+.census { display: flex; flex-wrap: wrap; justify-content: space-between; gap: 0 0.3rem; margin: 0; white-space: nowrap; }
 :is(.tally, .census) div { display: flex; flex-direction: column-reverse; }
 :is(.tally, .census) dt { font-size: 0.7rem; color: var(--faint); }
 :is(.tally, .census) dd { margin: 0; font-size: 1rem; line-height: 1.2; font-variant-numeric: tabular-nums; }
 .tally dd { color: #cdf27a; }
 .census .taken dd { color: var(--taken); }
 
-.experiment { margin-bottom: 0.45rem; font-size: 0.8rem; }
+.what-if { display: grid; grid-template-columns: 1fr auto; gap: 0.2rem 0; align-items: center; }
+.what-if :is(h2, .experiment:first-of-type) { grid-column: 1 / -1; }
+.experiment { margin: 0; font-size: 0.8rem; }
+
+/* The notebook fits in 720 pixels. If a wider font or a shorter window makes it scroll, the switches stay. */
+@media (min-width: 761px) and (min-height: 560px) {
+  .what-if { position: sticky; bottom: 0; background: #0e1712; box-shadow: 0 0.5rem #0e1712; }
+}
 
 @media (max-width: 760px) and (orientation: portrait) {
   main { grid-template: 58dvh minmax(0, 1fr) / minmax(0, 1fr); }
-  aside { border-left: 0; }
+  aside { gap: 0.9rem; border-left: 0; }
+  .name { padding-block: 0.3rem; }
+  .what-if { row-gap: 0.45rem; }
   .news { font-size: 0.85rem; }
   .hint { padding-inline: 0.6rem; font-size: 0.72rem; }
 }

@@ -55,6 +55,6 @@ view Notebook() {
     <section><h2>"Birds alive, taken and new"</h2><Census/></section>
     <section><h2>"One bird's mind"</h2><MindReader/></section>
     <section><h2>"Insects"</h2><InsectTally/></section>
-    <section><h2>"What if"</h2><Experiments/></section>
+    <section class="what-if"><h2>"What if"</h2><Experiments/></section>
   </aside>
 }

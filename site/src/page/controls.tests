@@ -83,3 +83,22 @@ test "a key that's held down does just what one press does" {
   wait(500ms)
   expect held.screen() == pressed.screen()
 }
+
+test "at 1280 by 720, the switches and all the figures show without scrolling" {
+  set_time_limit(2m)
+  tab = open_tab("/")
+  tab.resize(1280, 720)
+  tab.press("e")
+  wait(3s)
+
+  // Each part begins below the one before, so the switches cover nothing.
+  var bottom = 0.0
+  for part in [".standings", ".chart", ".census", ".mind", ".tally", ".what-if"] {
+    box = tab.bounding_box(css(part))
+    expect box.y >= bottom and box.x + box.width <= 1280.0
+    bottom = box.y + box.height
+  }
+
+  expect bottom <= 720.0
+  for part in ["aside", ".standings"] { expect not tab.overflows_horizontally(css(part)) }
+}

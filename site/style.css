@@ -89,11 +89,16 @@ aside .doing { font-size: 0.85rem; color: var(--ink); }
   .what-if { position: sticky; bottom: 0; background: #0e1712; box-shadow: 0 0.5rem #0e1712; }
 }
 
+/* On a phone, held either way, the birds are right behind the news. */
+@media (max-width: 760px), (max-height: 500px) {
+  .forest footer { padding: 0 0.6rem 0.6rem; }
+  .news { padding: 0.3rem 0.6rem; border-radius: 0.5rem; background: #0e1712; font-size: 0.85rem; text-shadow: none; }
+}
+
 @media (max-width: 760px) and (orientation: portrait) {
   main { grid-template: 58dvh minmax(0, 1fr) / minmax(0, 1fr); }
   aside { gap: 0.9rem; border-left: 0; }
   .name { padding-block: 0.3rem; }
   .what-if { row-gap: 0.45rem; }
-  .news { font-size: 0.85rem; }
   .hint { padding-inline: 0.6rem; font-size: 0.72rem; }
 }

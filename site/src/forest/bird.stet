@@ -15,7 +15,7 @@ import ./insects { Insects }
 import ./voice { Voice }
 import ./witness {
   Surroundings, can_see, clamor, drops_insect, earned_trust, has_true_motive, hides_for_a_reason,
-  is_liar, is_same_bird, is_unmoved, remembers_truly, sees_eagle, weight_of_calls,
+  is_liar, is_same_bird, is_taken, is_unmoved, remembers_truly, sees_eagle, weight_of_calls,
 }
 import ./wood { Wood }
 
@@ -45,7 +45,8 @@ pub type Bird {
   dive_reason: Reason = :unwarned,
   pub readonly fate: Fate? = none,
 }
-  claim @voice.species == @species
+  claim @voice.species == @species and @species == species_of_member(@number % flock_size)
+  claim @fate is none or not @has_insect
   // A frightened bird is in cover or making for it, and takes no insect there.
   claim if @mind.is_afraid() { @activity == :sheltering }
   claim if @activity == :sheltering { not @has_insect }
@@ -66,6 +67,10 @@ pub fn Bird.new(number: Int, flocks: [Flock], edit rng: Rng) -> Bird {
 
 // It flies to its spot from the bush that's nearest to its flock.
 pub fn Bird.newcomer(number: Int, serial: Int, flocks: [Flock], wood: Wood, edit rng: Rng) -> Bird {
+  claim result.number == number and result.flock == number / flock_size and result.serial == serial
+  claim result.is_alive() and result.activity == :foraging and not result.has_insect
+  claim result.mind == Mind(result.mind.doubt)
+
   var bird = Bird { ..Bird(number, flocks, edit rng), serial }
   flock_at = flocks[bird.flock].at
   bird.body = Body(wood.nearest_bush(flock_at).at)
@@ -95,8 +100,10 @@ pub fn Bird.tick(
   edit insects: Insects,
   edit rng: Rng,
 ) -> Call? {
+  proved require @is_alive()
+
   spec around = Surroundings { calls, eagle, wood }
-  claim is_same_bird(old self, self)
+  claim is_same_bird(old self, self) and @is_alive()
   claim hides_for_a_reason(old self, self, around)
   claim every voice: Species {
     @mind.trust_in(voice) == earned_trust(old self, voice, around)
@@ -167,9 +174,10 @@ spec fn has_listened(was: Bird, bird: Bird, calls: [Call]) -> Bool {
 // A bird only holds a theft against the thief's species if it sees it happen.
 pub fn Bird.suffer_theft(edit self, thief: Species, at: Vec2, wood: Wood) {
   claim is_unmoved(old self, self)
+  claim @is_alive() or identical(self, old self)
   claim every species: Species {
     trust = old @mind.trust_in(species)
-    is_blamed = species == thief and can_see(old self, at, wood)
+    is_blamed = species == thief and @is_alive() and can_see(old self, at, wood)
     @mind.trust_in(species) == if is_blamed { trust * 2 / 3 } else { trust }
   }
 
@@ -184,6 +192,16 @@ pub fn Bird.reason_if_taken(self) -> Reason {
 }
 
 pub fn Bird.fall_prey(edit self, now: Int, edit insects: Insects, edit rng: Rng) {
+  proved require @is_alive()
+
+  claim is_taken(old self, self, now)
+  claim if old @has_insect {
+    insects.ledger.dropped == old insects.ledger.dropped + 1
+      and insects.in_sight.last()?.owner == @number
+  } else {
+    identical(insects, old insects)
+  }
+
   if @has_insect { insects.drop_at(@body.at, @number, edit rng) }
   (@fate, @has_insect) = (Fate { tick: now, reason: @reason_if_taken() }, false)
 }
@@ -220,7 +238,9 @@ pub fn Bird.take_up(edit self, activity: Activity) {
 
 // Gets on with whatever it's doing, for a tick.
 fn Bird.act(edit self, flock_at: Vec2, wood: Wood, edit rng: Rng) {
-  claim is_same_bird(old self, self) and identical(@mind, old @mind)
+  proved require @is_alive()
+
+  claim is_same_bird(old self, self) and identical(@mind, old @mind) and @is_alive()
   claim if @activity == :sheltering { old @activity == :sheltering }
 
   match @activity {
@@ -242,7 +262,7 @@ fn Bird.wait_in_cover(edit self, flock_at: Vec2, wood: Wood, edit rng: Rng) {
 
 // A feeding bird hops, pecks, and sometimes finds an insect, which takes a while to swallow.
 fn Bird.feed(edit self, flock_at: Vec2, wood: Wood, edit rng: Rng) {
-  proved require @activity == :foraging
+  proved require @activity == :foraging and @is_alive()
 
   if not @finish_pause() { return }
 

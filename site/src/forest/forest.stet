@@ -14,8 +14,9 @@ import ./heist { Deed, Heist, beak_reach }
 import ./insects { Insects }
 import ./strike { prey_of, ticks_between_catches }
 import ./witness {
-  Surroundings, can_see, clamor, drops_insect, earned_trust, has_true_motive, hides_for_a_reason,
-  is_liar, is_same_bird, is_unmoved, remembers_truly, sees_eagle,
+  Surroundings, birds_taken, can_see, clamor, drops_insect, earned_trust, has_true_motive,
+  hides_for_a_reason, is_due_a_newcomer, is_exposed, is_liar, is_newcomer, is_same_bird, is_taken,
+  is_unmoved, remembers_truly, sees_eagle, survives,
 }
 import ./wood { Wood }
 
@@ -40,6 +41,14 @@ pub type Forest {
 }
   claim @birds.size == @flocks.size * flock_size
   claim every number, bird in @birds { bird.number == number and bird.flock == number / flock_size }
+  // The living are those that there were at first, less those taken, plus the newcomers.
+  claim @birds.count(bird => bird.is_alive())
+    == @birds.size - birds_taken(@chronicle.toll) + @newcomers
+  // No serial is given out twice.
+  claim @newcomers >= 0 and every bird in @birds { 0 <= bird.serial < @birds.size + @newcomers }
+  claim every i, a in @birds {
+    every j, b in @birds { i == j or a.serial != b.serial }
+  }
   claim every call in @calls { not call.has_faded() }
   // Only drongos and shrikes lie or steal, and only a lying drongo uses another's voice.
   claim every call in @calls {
@@ -50,9 +59,10 @@ pub type Forest {
       and is_liar(thief.species)
       and (heist.voice == thief.species or (@drongos_mimic and thief.species == :drongo))
   }
-  claim every number: Int {
-    if @insects.ledger.snatched_by(number) != 0 {
-      @birds.get(number) is some(thief) and is_liar(thief.species)
+  claim every serial: Int {
+    if @insects.ledger.snatched_by(serial) != 0 {
+      0 <= serial < @birds.size + @newcomers
+        and every bird in @birds { bird.serial != serial or is_liar(bird.species) }
     }
   }
   // The third rule. The ledger keeps the forest's time, and is never swapped or turned back.
@@ -61,6 +71,7 @@ pub type Forest {
   // Nothing that the viewer does reaches a bird, except through a tick.
   claim every pub method except [tick] {
     identical((@birds, @calls, @insects), old (@birds, @calls, @insects))
+      and (@next_strike, @newcomers) == old (@next_strike, @newcomers)
   }
 
 spec fn is_in_character(call: Call, caller: Species) -> Bool {
@@ -72,11 +83,15 @@ spec fn is_in_character(call: Call, caller: Species) -> Bool {
 }
 
 spec fn is_explained(call: Call, birds: [Bird], around: Surroundings) -> Bool {
-  birds.get(call.caller) is some(caller) and has_true_motive(call, caller, around)
+  birds.get(call.caller) is some(caller)
+    and caller.is_alive()
+    and has_true_motive(call, caller, around)
 }
 
 pub fn Forest.new(seed: Int, flock_count: Size = 14) -> Forest {
   claim result.calls.is_empty() and result.insects.ledger.dropped == 0
+  claim result.living() == flock_count * 200 and result.newcomers == 0
+  claim result.insects.ledger.snatched.is_empty()
   claim every bird in result.birds {
     bird.activity == :foraging and bird.mind == Mind(bird.mind.doubt)
   }
@@ -107,6 +122,7 @@ pub spec fn Forest.surroundings(self) -> Surroundings {
 pub spec fn Forest.shows_theft(self, earlier: Forest, bird: Bird, species: Species) -> Bool {
   any thief in @birds {
     thief.species == species
+      and thief.is_alive()
       and @insects.ledger.snatched_by(thief.serial)
         > earlier.insects.ledger.snatched_by(thief.serial)
       and any place: Vec2 {
@@ -115,9 +131,55 @@ pub spec fn Forest.shows_theft(self, earlier: Forest, bird: Bird, species: Speci
   }
 }
 
+pub spec fn Forest.has_struck_if_able(self, earlier: Forest, around: Surroundings) -> Bool {
+  toll = birds_taken(@chronicle.toll) - birds_taken(earlier.chronicle.toll)
+  if @now >= earlier.next_strike and any bird in earlier.birds { is_exposed(bird, around) } {
+    toll == 1 and @next_strike == @now + 15
+  } else {
+    toll == 0 and @next_strike == earlier.next_strike
+  }
+}
+
 pub fn Forest.tick(edit self) {
   claim @now == old @now + 1 and @birds.size == old @birds.size and identical(@wood, old @wood)
-  claim every k, was in old @birds { is_same_bird(was, @birds[k]) }
+  claim every k, was in old @birds {
+    if was.is_alive() { is_same_bird(was, @birds[k]) }
+  }
+
+  // A bird is taken only by an eagle that's there and within reach, and never under a bush.
+  claim every k, was in old @birds {
+    if was.is_alive() and not @birds[k].is_alive() {
+      is_exposed(was, @surroundings()) and is_taken(was, @birds[k], @now)
+    }
+  }
+
+  // The eagle takes one bird whenever it can, and then none for half a second.
+  claim @has_struck_if_able(old self, @surroundings())
+
+  // Nothing more happens to a taken bird, until a bird that has never been seen takes its place.
+  claim every k, was in old @birds {
+    if is_due_a_newcomer(was, @now) {
+      is_newcomer(was, @birds[k]) and @birds[k].serial >= @birds.size + old @newcomers
+    } else {
+      was.is_alive() or identical(@birds[k], was)
+    }
+  }
+
+  claim @newcomers == old @newcomers + (old @birds).count(was => is_due_a_newcomer(was, @now))
+
+  // Only the living call or steal, and a taken thief's loot stays in the ledger as it was.
+  claim every call in @calls {
+    call.age > 0 or survives((old @birds)[call.caller], @birds[call.caller])
+  }
+
+  claim every serial: Int {
+    @insects.ledger.snatched_by(serial) == old @insects.ledger.snatched_by(serial)
+      or any thief in @birds {
+        thief.serial == serial
+          and is_liar(thief.species)
+          and survives((old @birds)[thief.number], thief)
+      }
+  }
 
   // Every ring comes from a call that was made, and is a tick older than it was.
   claim every call in @surroundings().calls {
@@ -136,25 +198,38 @@ pub fn Forest.tick(edit self) {
   }
 
   // A bird dives only when it sees the eagle, or the calls that it hears outweigh its doubt.
-  claim every k, was in old @birds { hides_for_a_reason(was, @birds[k], @surroundings()) }
+  claim every k, was in old @birds {
+    if survives(was, @birds[k]) { hides_for_a_reason(was, @birds[k], @surroundings()) }
+  }
 
   // Trust changes only through events that the bird witnessed.
-  claim every k, was in old @birds { remembers_truly(was, @birds[k], @surroundings()) }
+  claim every k, was in old @birds {
+    if survives(was, @birds[k]) { remembers_truly(was, @birds[k], @surroundings()) }
+  }
+
   claim every k, was in old @birds {
     every species: Species {
       (trust, earned) =
         (@birds[k].mind.trust_in(species), earned_trust(was, species, @surroundings()))
-      trust == earned or (trust < earned and @shows_theft(old self, @birds[k], species))
+      if survives(was, @birds[k]) {
+        trust == earned or (trust < earned and @shows_theft(old self, @birds[k], species))
+      }
     }
   }
 
-  // Every insect that a diving bird held goes into the ledger, and no other does.
+  // Every insect that a diving or taken bird held goes into the ledger, and no other does.
+  claim every k, was in old @birds {
+    if was.has_insect and not @birds[k].is_alive() { drops_insect(was, @surroundings()) }
+  }
+
   claim @insects.ledger.dropped
     == old @insects.ledger.dropped + (old @birds).count(was => drops_insect(was, @surroundings()))
 
   // No bird is left in the open with the eagle in sight.
   claim every k, was in old @birds {
-    if sees_eagle(was, @surroundings()) { @birds[k].activity == :sheltering }
+    if survives(was, @birds[k]) and sees_eagle(was, @surroundings()) {
+      @birds[k].activity == :sheltering
+    }
   }
 
   // An honest species can't lose its name with a bird that hasn't heard its voice, whoever steals.
@@ -162,7 +237,7 @@ pub fn Forest.tick(edit self) {
     every species: Species {
       has_heard = was.mind.opinion_of(species).awaits_eagle()
         or clamor(was, species, @surroundings().calls) > 0
-      if not is_liar(species) and not has_heard {
+      if was.is_alive() and not is_liar(species) and not has_heard {
         @birds[k].mind.trust_in(species) == was.mind.trust_in(species)
       }
     }
@@ -178,15 +253,36 @@ pub fn Forest.tick(edit self) {
   prove every call in @calls { call.age > 0 }
   @calls.retain(call => not call.has_faded())
   @let_eagle_strike()
+  spec struck = self
   @move_birds()
+  spec moved = self
   @run_heists()
+  spec robbed = self
   @welcome_newcomers()
+  proof thefts_still_show(old self, moved, robbed, self)
+  proof parts_add_up(old self, struck, moved, robbed, self, @surroundings())
 }
 
 fn Forest.let_eagle_strike(edit self) {
+  proved require every call in @calls { call.age > 0 }
+
+  spec around = Surroundings { calls: old @calls, eagle: old @eagle, wood: old @wood }
+  claim identical(
+    (@calls, @eagle, @wood, @now, @newcomers),
+    old (@calls, @eagle, @wood, @now, @newcomers),
+  )
+  claim identical(@insects.ledger.snatched, old @insects.ledger.snatched)
+  claim @birds.size == old @birds.size
+  claim every k, was in old @birds { is_spared_or_taken(was, @birds[k], around, @now) }
+
+  claim @has_struck_if_able(old self, around)
+  claim @insects.ledger.dropped + @birds.count(bird => drops_insect(bird, around))
+    == old @insects.ledger.dropped + (old @birds).count(was => drops_insect(was, around))
+
   if @now < @next_strike { return }
 
   number = prey_of(@eagle, @birds, @wood) else return
+  proof witness.exposed_bird_sees_eagle(@birds[number], around)
   @chronicle.note_catch(@birds[number].reason_if_taken())
   @birds[number].fall_prey(@now, edit @insects, edit @rng)
   @next_strike = @now + ticks_between_catches
@@ -199,6 +295,7 @@ fn Forest.move_birds(edit self) {
   claim identical(@surroundings(), around) and @now == old @now and @birds.size == old @birds.size
   claim every k, was in old @birds { has_reacted(was, @birds[k], around) }
   claim every call in @calls { call.age > 0 or is_explained(call, old @birds, around) }
+  claim @keeps_count_as(old self)
   claim identical(@insects.ledger.snatched, old @insects.ledger.snatched)
   claim @insects.ledger.dropped
     == old @insects.ledger.dropped + (old @birds).count(was => drops_insect(was, around))
@@ -286,6 +383,7 @@ fn Forest.carry_out(edit self, deed: Deed, thief: Int) {
     is_unmoved(was, @birds[k]) and every kind: Species {
       is_blamed = deed is :theft(insect)
         and insect.owner == k
+        and was.is_alive()
         and kind == old @birds[thief].species
         and can_see(was, insect.at(), @wood)
       trust = was.mind.trust_in(kind)
@@ -294,7 +392,8 @@ fn Forest.carry_out(edit self, deed: Deed, thief: Int) {
   }
 
   claim identical(@surroundings(), old @surroundings()) and identical(@insects, old @insects)
-  claim identical(@heists, old @heists)
+  claim identical(@heists, old @heists) and @keeps_count_as(old self)
+  claim every k, was in old @birds { was.is_alive() or identical(@birds[k], was) }
   claim every call in @calls {
     (any was in old @calls { identical(was, call) })
       or (deed is :lie(_) and call.motive == :lie and call.caller == thief)
@@ -315,12 +414,34 @@ fn Forest.carry_out(edit self, deed: Deed, thief: Int) {
 }
 
 fn Forest.welcome_newcomers(edit self) {
+  claim identical(
+    (@calls, @eagle, @wood, @insects, @now),
+    old (@calls, @eagle, @wood, @insects, @now),
+  )
+  claim identical(@chronicle, old @chronicle) and @next_strike == old @next_strike
+  claim @birds.size == old @birds.size
+  claim every k, was in old @birds { @has_welcomed(old self, was, @birds[k]) }
+  claim @newcomers == old @newcomers + (old @birds).count(was => is_due_a_newcomer(was, @now))
+
   for number in 0..@birds.size {
+    invariant identical(
+      (@calls, @eagle, @wood, @insects, @now),
+      old (@calls, @eagle, @wood, @insects, @now),
+    )
+    invariant identical(@chronicle, old @chronicle) and @next_strike == old @next_strike
+    invariant @birds.size == old @birds.size
+    invariant every k in 0..number { @has_welcomed(old self, old @birds[k], @birds[k]) }
+    invariant every k in number..@birds.size { identical(@birds[k], old @birds[k]) }
+    invariant @newcomers
+      == old @newcomers + (old @birds)[..number].count(was => is_due_a_newcomer(was, @now))
+
     if @birds[number].fate is some(fate) and @now - fate.tick == vacant_ticks { @welcome(number) }
   }
 }
 
 fn Forest.welcome(edit self, number: Int) {
+  proved require 0 <= number < @birds.size and not @birds[number].is_alive()
+
   @birds[number] = Bird.newcomer(number, @birds.size + @newcomers, @flocks, @wood, edit @rng)
   @newcomers += 1
   heist = Heist.planned_by(@birds[number], edit @rng) else return

@@ -60,7 +60,7 @@ pub fn Heist.tick(
   edit insects: Insects,
   edit rng: Rng,
 ) -> Deed? {
-  proved require thief.number == @thief and is_liar(thief.species)
+  proved require thief.number == @thief and is_liar(thief.species) and thief.is_alive()
 
   claim @thief == old @thief and @voice == old @voice
   claim is_unmoved(old thief, thief) and identical(thief.mind, old thief.mind)

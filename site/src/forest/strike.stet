@@ -3,6 +3,7 @@ import ../rules/ticks { ticks_per_second }
 import ./bird { Bird }
 import ./eagle { Eagle }
 import ./ground { is_within }
+import ./witness { Surroundings, is_exposed }
 import ./wood { Wood }
 
 // This is measured from the center of the eagle's shadow.
@@ -13,6 +14,12 @@ pub const ticks_between_catches = ticks_per_second / 2
 
 // The number of the nearest bird that the eagle can get at, if there is one.
 pub fn prey_of(eagle: Eagle, birds: [Bird], wood: Wood) -> Int? {
+  spec around = Surroundings { calls: [], eagle, wood }
+  claim (result is none) == every bird in birds { not is_exposed(bird, around) }
+  claim if result is some(number) {
+    any prey in birds { prey.number == number and is_exposed(prey, around) }
+  }
+
   if not eagle.is_present() { return none }
 
   exposed = birds.filter(bird => {

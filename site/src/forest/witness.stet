@@ -1,12 +1,13 @@
-// The brief's rules, in terms of what a bird can hear and see from where it is. Nothing here runs.
+// The forest's rules, in terms of what a bird can hear and see from where it is. Nothing here runs.
 // These are the words in which Bird and Forest make their claims.
 import shading { Vec2 }
-import ../rules/mind { fear_ticks, memory_ticks }
+import ../rules/mind { Mind, fear_ticks, memory_ticks }
 import ../rules/opinion { fading_per_tick, full_trust, full_voice, loudest, patience_ticks }
 import ../rules/species { Species }
 import ./bird { Bird }
 import ./call { Call }
 import ./eagle { Eagle }
+import ./fate { Toll }
 import ./ground { is_within }
 import ./wood { Wood }
 
@@ -108,14 +109,15 @@ pub spec fn remembers_truly(was: Bird, bird: Bird, around: Surroundings) -> Bool
 }
 
 pub spec fn is_same_bird(was: Bird, bird: Bird) -> Bool {
-  (bird.number, bird.species, bird.flock, bird.mind.doubt)
-    == (was.number, was.species, was.flock, was.mind.doubt)
+  (bird.number, bird.serial, bird.species, bird.flock, bird.mind.doubt)
+    == (was.number, was.serial, was.species, was.flock, was.mind.doubt)
 }
 
 // Whether a bird is just where it was, in or out of cover, with the same fear and memories. Only
 // its trust may differ.
 pub spec fn is_unmoved(was: Bird, bird: Bird) -> Bool {
   is_same_bird(was, bird)
+    and bird.fate == was.fate
     and identical(bird.body.at, was.body.at)
     and (bird.activity == :sheltering) == (was.activity == :sheltering)
     and bird.mind.feels_as(was.mind)
@@ -123,4 +125,45 @@ pub spec fn is_unmoved(was: Bird, bird: Bird) -> Bool {
       (earlier, later) = (was.mind.opinion_of(voice), bird.mind.opinion_of(voice))
       later.din == earlier.din and later.patience == earlier.patience
     }
+}
+
+// Whether a bird is alive both before and after a tick.
+pub spec fn survives(was: Bird, bird: Bird) -> Bool { was.is_alive() and bird.is_alive() }
+
+// Whether the eagle is there, and can get at the bird.
+pub spec fn is_exposed(bird: Bird, around: Surroundings) -> Bool {
+  bird.is_alive()
+    and around.eagle.is_present()
+    and is_within(bird.body.at, around.eagle.at, 4)
+    and (every bush in around.wood.bushes { not is_within(bird.body.at, bush.at, bush.radius) })
+    and around.wood.has_clear_view(bird.body.at, around.eagle.at)
+}
+
+// Whether a bird has just been taken, where it stood and with its mind as it was.
+pub spec fn is_taken(was: Bird, bird: Bird, now: Int) -> Bool {
+  is_same_bird(was, bird)
+    and bird.fate?.tick == now
+    and identical((bird.body, bird.mind), (was.body, was.mind))
+}
+
+pub spec fn birds_taken(toll: Toll) -> Int { toll.too_slow + toll.ignored_alarm + toll.unwarned }
+
+// Whether it's sixty seconds since a bird was taken.
+pub spec fn is_due_a_newcomer(bird: Bird, now: Int) -> Bool {
+  bird.fate is some(fate) and now == fate.tick + 1800
+}
+
+// A newcomer is of the same kind and flock as the bird that it replaces, and has an untouched mind.
+pub spec fn is_newcomer(was: Bird, bird: Bird) -> Bool {
+  (bird.number, bird.species, bird.flock) == (was.number, was.species, was.flock)
+    and bird.is_alive()
+    and bird.activity == :foraging
+    and not bird.has_insect
+    and bird.mind == Mind(bird.mind.doubt)
+}
+
+// Even a feeding bird sees as far as the eagle reaches.
+pub proof fn exposed_bird_sees_eagle(bird: Bird, around: Surroundings) {
+  require is_exposed(bird, around)
+  claim sees_eagle(bird, around)
 }

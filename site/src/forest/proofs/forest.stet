@@ -1,8 +1,16 @@
-// What each half of Forest.tick does, and the lemmas that join those into its claims.
+// What each part of Forest.tick does, and the lemmas that join those into its claims.
 part of forest
 
+spec fn is_spared_or_taken(was: Bird, bird: Bird, around: Surroundings, now: Int) -> Bool {
+  identical(bird, was)
+    or (is_exposed(was, around) and sees_eagle(was, around) and is_taken(was, bird, now))
+}
+
 spec fn has_reacted(was: Bird, bird: Bird, around: Surroundings) -> Bool {
+  if not was.is_alive() { return identical(bird, was) }
+
   is_same_bird(was, bird)
+    and bird.is_alive()
     and hides_for_a_reason(was, bird, around)
     and remembers_truly(was, bird, around)
     and every voice: Species {
@@ -29,6 +37,7 @@ spec fn Forest.adds_only_lies(self, earlier: Forest) -> Bool {
     (any was in earlier.calls { identical(was, call) })
       or (call.motive == :lie
         and earlier.birds.get(call.caller) is some(liar)
+        and liar.is_alive()
         and liar.activity != :sheltering)
   }
 }
@@ -39,6 +48,14 @@ spec fn Forest.is_only_robbed(self, earlier: Forest) -> Bool {
     and @now == earlier.now
     and @insects.ledger.dropped == earlier.insects.ledger.dropped
     and @birds.size == earlier.birds.size
+    and @keeps_count_as(earlier)
+    and (every k, was in earlier.birds { was.is_alive() or identical(@birds[k], was) })
+    and (every serial: Int {
+      @insects.ledger.snatched_by(serial) == earlier.insects.ledger.snatched_by(serial)
+        or any thief in earlier.birds {
+          thief.serial == serial and is_liar(thief.species) and thief.is_alive()
+        }
+    })
     and every k, was in earlier.birds {
       is_unmoved(was, @birds[k]) and every species: Species {
         loss = was.mind.trust_in(species) - @birds[k].mind.trust_in(species)
@@ -63,6 +80,84 @@ proof fn thefts_add_up(first: Forest, middle: Forest, last: Forest) {
   prove every bird in last.birds {
     every species: Species {
       if last.shows_theft(middle, bird, species) { last.shows_theft(first, bird, species) }
+    }
+  }
+}
+
+// Whether no catch and no newcomer has been counted since `earlier`.
+spec fn Forest.keeps_count_as(self, earlier: Forest) -> Bool {
+  (@chronicle.toll, @next_strike, @newcomers)
+    == (earlier.chronicle.toll, earlier.next_strike, earlier.newcomers)
+}
+
+spec fn Forest.has_welcomed(self, earlier: Forest, was: Bird, bird: Bird) -> Bool {
+  if is_due_a_newcomer(was, @now) {
+    is_newcomer(was, bird) and bird.serial >= @birds.size + earlier.newcomers
+  } else {
+    identical(bird, was)
+  }
+}
+
+// A theft is one of the whole tick's, since nothing else in it snatches or replaces a living bird.
+proof fn thefts_still_show(first: Forest, before: Forest, after: Forest, last: Forest) {
+  require identical(before.insects.ledger.snatched, first.insects.ledger.snatched)
+  require identical((last.insects, last.wood), (after.insects, after.wood))
+  require last.birds.size == after.birds.size
+  require every k, bird in after.birds {
+    if bird.is_alive() { identical(last.birds[k], bird) }
+  }
+
+  claim every bird in after.birds {
+    every species: Species {
+      if after.shows_theft(before, bird, species) { last.shows_theft(first, bird, species) }
+    }
+  }
+}
+
+// The forests are those at the start of a tick, and after each of its four parts.
+proof fn parts_add_up(
+  first: Forest,
+  struck: Forest,
+  moved: Forest,
+  robbed: Forest,
+  last: Forest,
+  around: Surroundings,
+) {
+  require first.birds.size == struck.birds.size == moved.birds.size == last.birds.size
+  require every k, was in first.birds { is_spared_or_taken(was, struck.birds[k], around, last.now) }
+  require every k, was in struck.birds { has_reacted(was, moved.birds[k], around) }
+  require robbed.is_only_robbed(moved)
+  require every k, was in robbed.birds { last.has_welcomed(robbed, was, last.birds[k]) }
+  require every bird in robbed.birds {
+    every species: Species {
+      if robbed.shows_theft(moved, bird, species) { last.shows_theft(first, bird, species) }
+    }
+  }
+
+  claim every k, was in first.birds {
+    if was.is_alive() and not last.birds[k].is_alive() {
+      sees_eagle(was, around) and is_taken(was, last.birds[k], last.now)
+    }
+  }
+
+  claim every k, was in first.birds {
+    if survives(was, last.birds[k]) {
+      hides_for_a_reason(was, last.birds[k], around) and remembers_truly(was, last.birds[k], around)
+    }
+  }
+
+  claim every k, was in first.birds {
+    every species: Species {
+      (trust, earned) = (last.birds[k].mind.trust_in(species), earned_trust(was, species, around))
+      if survives(was, last.birds[k]) {
+        trust == earned or (trust < earned and last.shows_theft(first, last.birds[k], species))
+      }
+    }
+  }
+
+  prove every k, was in first.birds {
+    if survives(was, last.birds[k]) {
+      identical(struck.birds[k], was) and identical(last.birds[k], robbed.birds[k])
     }
   }
 }

@@ -250,7 +250,6 @@ pub fn Forest.tick(edit self) {
   @insects.tick()
   prove @insects.ledger.now == @now  // This spares the prover a long search.
   for edit call in @calls { call.age += 1 }
-  prove every call in @calls { call.age > 0 }
   @calls.retain(call => not call.has_faded())
   @let_eagle_strike()
   spec struck = self

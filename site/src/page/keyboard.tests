@@ -1,6 +1,6 @@
 import test_tabs { BrowserTab, css, open_tab, wait }
 import ../forest/forest { Forest }
-import ../looking { doomed, follow_doomed_bird, pixel_of, run_twin }
+import ../looking { doomed, follow_doomed_bird, pixel_of, run_twin, tap_at }
 import ../picture/stage { to_stage }
 import ./picking
 
@@ -117,4 +117,24 @@ test "the arrows and E work from where the followed bird was taken" {
   picked = twin.birds[followed_in(tab)]
   step = to_stage(picked.body.at) - to_stage(place)
   expect picked.is_alive() and step.x < 0 and step.length() < 30
+}
+
+test "a close camera stays where the followed bird was taken, even when its newcomer has come" {
+  set_time_limit(4m)
+  tab = open_tab("/")
+  tab.resize(1300, 660)
+  var twin = follow_doomed_bird(tab)
+  tab.press("z")
+  tab.press("f")
+  wait(12070ms)
+  tab.press("p")
+  wait(2s)
+  run_twin(edit twin, 1s)
+  place = twin.birds[doomed].body.at
+  run_twin(edit twin, 59350ms)
+  expect twin.birds[doomed].serial == 2800 and (twin.birds[doomed].body.at - place).length() > 12
+
+  expect tab.texts(css(".census dd"))[4] == "1"
+  tap_at(tab, vec2(480, 330))
+  expect (twin.birds[followed_in(tab)].body.at - place).length() < 6
 }

@@ -2,8 +2,8 @@
 
 2,800 birds feed on a forest floor, in fourteen mixed flocks. Alarms spread through them as colored rings, and every bird keeps its own score of how far to believe each species. Tits are honest, and babblers repeat what they hear. Drongos and shrikes warn of real danger too, but they also cry eagle at an empty sky, and snatch the insects that are dropped in the panic. Their lies are the broken rings, and the babblers' rumors are the thin amber ones.
 
-- **Hold and drag** to fly the eagle's shadow between the trunks, or press E to send it on a raid. Real attacks build trust, which makes lying pay.
-- **Stay away** for a few minutes, and the liars wear theirs out. F hurries time, and P pauses it.
+- **Hold and drag** to fly the eagle's shadow between the trunks, or press E to send it on a raid. It takes the birds that it finds in the open. Real attacks build trust, which makes lying pay.
+- **Stay away** for a few minutes, and the liars wear theirs out. Then send the eagle, and see how many ignore the alarm. F hurries time, and P pauses it.
 - **Tap a bird** to see its scores, and the calls that it's weighing against its doubt. Z follows it closely, and the wheel or a pinch zooms.
 - **With just a keyboard,** tab to the forest. The arrows pick a bird, or fly the eagle while you hold the space bar, and + and - zoom.
 - **Pick a voice** in the table to see which birds still believe it.
@@ -24,24 +24,29 @@ All of these times are the forest's, so a pause holds them up and hurrying short
 - **Each has one reason.** It was *too slow* if calls had sent it diving before it saw the eagle. It *ignored an alarm* if it was staying out, with an alarm from an earlier tick still unjudged, when it saw the eagle or was taken. Any other was *unwarned*. A bird that has come out of cover starts afresh.
 - **Newcomers.** Sixty seconds after each catch, a bird of the same species joins that flock, from the bush that's nearest to the flock's middle. It trusts every voice 70%, has heard nothing, and has its own doubt and its own number, from 2801 up. A new drongo or shrike lies as the others do.
 - **The news** gives a visit's toll so far, and counts as in cover only the hiding birds that are under a bush. A visit lasts for as long as the eagle is low enough to be seen. For ten seconds after it, the news gives the toll and how many had ignored an alarm, and tells of no lie.
+- **The chart** shades the eagle's visits, and has a dot for each catch.
 - **If the bird that you're following is taken,** its panel says why, and keeps its last scores until you pick another. The arrow goes, the camera stays, and E and the keys work from where it was taken.
 
 ## Its rules
 
-These are proved of every bird at every tick of the forest that the page runs, whatever the seed, wherever the eagle flies, and with or without mimics.
+These are proved at every tick of the forest that the page runs, whatever the seed, wherever the eagle flies, and with or without mimics. They hold of newcomers too. The first two are about the birds that live through the tick, and the sixth covers the rest.
 
 1. **A bird dives only when it sees the eagle, or the calls that it hears outweigh its doubt,** and it always takes cover then. A call weighs its loudness times the bird's trust in that voice. So silence never frightens a bird, and nor do species that it doesn't trust at all. A bird hears just the rings that reach it, unless the call is its own or it's a liar that's busy thieving. A lie carries as far as a true alarm, and sounds exactly like one.
 2. **Trust changes only through what that bird witnessed.** It rises only when the bird has both heard that voice's alarm and seen the eagle. It falls only when the bird heard the alarm and saw no eagle, or saw one of that species snatch an insect. An alarm earns or costs the amount that's given below.
-3. **Each dropped insect ends up in one beak or on the ground.** A diving bird drops what it holds, and those dropped always equal those falling, snatched and landed. None can be snatched twice or after it lands, and none falls for more than three seconds. A thief counts an insect as loot just when it goes to that thief's own beak.
+3. **Each dropped insect ends up in one beak or on the ground.** A diving or taken bird drops what it holds, and those dropped always equal those falling, snatched and landed. None can be snatched twice or after it lands, and none falls for more than three seconds. A thief counts an insect as loot just when it goes to that thief's own beak.
 4. **Only drongos and shrikes lie or steal,** and only drongos mimic. Any other alarm comes from a bird that sees the eagle, or from a babbler that believes the calls that it hears.
+5. **A bird is taken only by an eagle that's there and within 4 units,** and never under a bush or behind a trunk. The eagle takes one whenever there's such a bird, unless it has taken one in the last 14 ticks.
+6. **No bird is taken twice.** Once it's taken, nothing about it changes, it doesn't call or steal, and its loot stays counted. Just 1,800 ticks later, a bird of its species and flock replaces it, with the first trust, nothing heard, and a number that no bird has had.
+7. **The living always number 2,800, less those taken, plus the newcomers.**
 
 Of the page, it's proved that the news never calls every alarm false while the eagle or the ring of a sighting is there, as of the moment that it's written.
 
-The proofs stop at the geometry. They take the code's word for whether a ring reaches a bird, how loud it is there and when it fades, how far a bird sees or a beak reaches, whether a trunk is in the way, and whether the eagle is low enough to see. They also take the first trust, the loudest chorus and the three-second limits from the code's constants. They don't rule out a crash, they don't say that any bird ever calls, steals or comes out of cover, and they say nothing else of the page. So these are only tested:
+The proofs stop at the geometry. They take the code's word for whether a ring reaches a bird, how loud it is there and when it fades, how far a bird sees or a beak reaches, what's within a distance, whether a trunk is in the way, and whether the eagle is low enough to see. They also take the first trust, the loudest chorus and the three-second limits from the code's constants. They don't rule out a crash, they don't say that any bird ever calls, steals or comes out of cover, or which bird in reach is taken, or why, and they say nothing else of the page. So these are only tested:
 
-- **That geometry, those constants, and the birds' movements.** That includes that a ring is heard just once, that a frightened bird darts to the nearest bush, that a thief listens again after four seconds, and that a theft costs just a third, and only with its victim. forest/audit.tests has a plain model that works out each bird's trust and fear, which the forest has to match exactly at every tick. It follows the page's forest through lies and an attack, three small ones through eight minutes of mimicry, and generated woods with generated viewers.
-- **The story:** that liars wear out their trust, that an attack restores it, and that mimics spoil the tits' name.
-- **The picture and the page.** Tests look in the picture for the floor, trunks, bushes, each species, hiding birds, whole and broken rings, insects, the shadow and the arrow. They read the page's figures, which have to be exact whenever it's paused, and try the mouse, touch, keys and a lost GPU.
+- **That geometry, those constants, and the birds' movements.** That includes that a ring is heard just once, that a frightened bird darts to the nearest bush, that a thief listens again after four seconds, and that a theft costs just a third, and only with its victim. forest/audit.tests has a plain model that works out each bird's trust and fear, and each catch, which the forest has to match exactly at every tick. It follows the page's forest through lies and an attack, three small ones through eight minutes of mimicry, two through thirty raids, and generated woods with generated viewers.
+- **That the nearest bird is the one taken, and the reason that it's given.** Also that a newcomer comes from the nearest bush, that a new liar lies, and that the forest's trust leaves out the taken.
+- **The story:** that liars wear out their trust, that an attack restores it, that mimics spoil the tits' name, and that a forest which believes less loses more birds. One raid from each of the page's fourteen flocks takes 46 birds at the start, 71 after ten minutes alone, and 107 after ten with mimics. Of those, 0, 24 and 65 had ignored an alarm.
+- **The picture and the page.** Tests look in the picture for the floor, trunks, bushes, each species, hiding birds, whole and broken rings, insects, the shadow, feathers and the arrow. They read the page's figures, which have to be exact whenever it's paused, try the mouse, touch, keys and a lost GPU, and check that the figures and switches fit in 1280 by 720. The news on a phone has only been looked at.
 
 It has only been seen on a software GPU. The sound has been run, but nobody has listened to it.
 
@@ -55,6 +60,6 @@ It has only been seen on a software GPU. The sound has been run, but nobody has 
 
 ## The code
 
-In site/src, rules/ has one bird's mind and the insects' account, forest/ moves the birds and the eagle, picture/ has the shaders, and page/ has the controls and figures. Start with rules/mind.stet, and then `Forest.tick` in forest/forest.stet, whose claims use the words that forest/witness.stet defines.
+In site/src, rules/ has one bird's mind and the insects' account, forest/ moves the birds and the eagle, picture/ has the shaders, and page/ has the controls and figures. Start with rules/mind.stet, and then `Forest.tick` in forest/forest.stet, whose claims use the words that forest/witness.stet defines. In the code, a bird's `number` is its place in the forest's list, which its newcomer takes over. The number that the page shows is its `serial`, plus one.
 
 The page uses Stet's look, data_table, gestures, icons, shortcuts and tooltips. It leaves out extra/zoomable, which would enlarge the canvas's pixels and take over the drag that flies the eagle. It also leaves out toasts, since the news changes every second or two and would pile up.

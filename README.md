@@ -5,6 +5,7 @@
 - **Hold and drag** to fly the eagle's shadow between the trunks, or press E to send it on a raid. It takes the birds that it finds in the open. Real attacks build trust, which makes lying pay.
 - **Stay away** for a few minutes, and the liars wear theirs out. Then send the eagle, and see how many ignore the alarm. F hurries time, and P pauses it.
 - **Tap a bird** to see its scores, and the calls that it's weighing against its doubt. Z follows it closely, and the wheel or a pinch zooms.
+- **Cry eagle,** or press C, to have the drongo or shrike that's nearest to that bird lie at once, and watch the panic and the theft from close up.
 - **With just a keyboard,** tab to the forest. The arrows pick a bird, or fly the eagle while you hold the space bar, and + and - zoom.
 - **Pick a voice** in the table to see which birds still believe it.
 - Switches let ignored drongos mimic other voices, and let the eagle hunt by itself. S turns on the sound.
@@ -26,6 +27,15 @@ All of these times are the forest's, so a pause holds them up and hurrying short
 - **The news** gives a visit's toll so far, and counts as in cover only the hiding birds that are under a bush. A visit lasts for as long as the eagle is low enough to be seen. For ten seconds after it, the news gives the toll and how many had ignored an alarm, and tells of no lie.
 - **The chart** shades the eagle's visits, and has a dot for each catch.
 - **If the bird that you're following is taken,** its panel says why, and keeps its last scores until you pick another. The arrow goes, the camera stays, and E and the keys work from where it was taken.
+
+## When you cry eagle
+
+- **Who calls.** In the next tick, once the birds have moved, the sentinel of your bird's flock that's nearest to it raises a false alarm from where it stands. That may be your bird itself. A tie goes to the lower number, as the page shows it.
+- **Who is passed over.** One that has been taken, is in cover or making for it, or is still after the insects of its last lie. So is every tit, although tits keep watch too, since only drongos and shrikes ever lie. One that's already slipping in among the feeders can be asked, and then tells its lie early.
+- **While none can,** the button is dimmed and C does nothing. A request that can't be met in its tick lapses.
+- **From there on it's a lie like any other,** in a mimic's voice if the caller has one. So the news tells of it only until the next lie ends, and not during an eagle's visit or the ten seconds after. The caller then waits as usual before it lies unasked, but can be asked again at once.
+- **While the forest is paused,** the request waits, and several presses count as one. It's for the bird that you were following at the last of them, even if you pick another. Start over forgets it.
+- **If your bird has been taken,** the caller is the one of its flock that's nearest to where that happened.
 
 ## Its rules
 

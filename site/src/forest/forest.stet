@@ -23,7 +23,8 @@ import ./wood { Wood }
 part proofs/forest
 
 // A taken bird stays in `birds` until a newcomer replaces it. `next_strike` is the first tick in
-// which another can be taken.
+// which another can be taken. `request` is the bird beside which the viewer wants a lie in the next
+// tick.
 pub type Forest {
   pub readonly wood: Wood,
   pub readonly flocks: List<Flock>,
@@ -35,6 +36,7 @@ pub type Forest {
   pub readonly chronicle: Chronicle = Chronicle(),
   pub readonly drongos_mimic: Bool = false,
   pub readonly newcomers: Int = 0,
+  pub readonly request: Bird? = none,
   next_strike: Int = 0,
   heists: List<Heist>,
   rng: Rng,
@@ -111,6 +113,27 @@ pub fn Forest.raid(edit self, start: Vec2) { @eagle.tour(flock.route(@flocks, st
 pub fn Forest.let_drongos_mimic(edit self, may_mimic: Bool) {
   @drongos_mimic = may_mimic
   for edit heist in @heists { heist.use_voice(@birds[heist.thief].species) }
+}
+
+// Asks for a lie beside a bird in the next tick. It does nothing while none of its flock can lie.
+pub fn Forest.cry_eagle(edit self, beside: Bird) {
+  if @can_cry_eagle(beside) { @request = beside }
+}
+
+pub fn Forest.can_cry_eagle(self, beside: Bird) -> Bool { @heist_nearest(beside) is not none }
+
+// Which of `heists` has the nearest thief to a bird, of those in its flock that can lie now.
+fn Forest.heist_nearest(self, bird: Bird) -> Int? {
+  at = @latest_of(bird).body.at
+  able = List.filled_by(@heists.size, k => k).filter(k => {
+    thief = @birds[@heists[k].thief]
+    thief.flock == bird.flock and @heists[k].can_lie(thief)
+  })
+
+  able.min_by(k => {
+    thief = @birds[@heists[k].thief]
+    ((thief.body.at - at).length_squared(), thief.serial)
+  })
 }
 
 // What there was to hear and see in the latest tick. A call that was made in it has no ring yet.
@@ -345,17 +368,18 @@ fn Forest.run_heists(edit self) {
   claim @is_only_robbed(old self)
   claim @adds_only_lies(old self)
 
+  asked = if @request.take() is some(bird) { @heist_nearest(bird) } else { none }
   for k in 0..@heists.size {
     // One bird may be robbed by several thieves in a tick.
     invariant @is_only_robbed(old self)
 
     spec before = self
-    @run_heist(k)
+    @run_heist(k, asked == k)
     proof thefts_add_up(old self, before, self)
   }
 }
 
-fn Forest.run_heist(edit self, k: Int) {
+fn Forest.run_heist(edit self, k: Int, is_asked: Bool) {
   claim @is_only_robbed(old self)
   claim @adds_only_lies(old self)
 
@@ -363,7 +387,8 @@ fn Forest.run_heist(edit self, k: Int) {
   if not @birds[thief].is_alive() { return }
 
   flock_at = @flocks[@birds[thief].flock].at
-  deed = @heists[k].tick(edit @birds[thief], flock_at, @wood, edit @insects, edit @rng) else return
+  deed = @heists[k].tick(edit @birds[thief], is_asked, flock_at, @wood, edit @insects, edit @rng)
+    else return
   @carry_out(deed, thief)
   if deed is :getaway(_, _) and @drongos_mimic and @birds[thief].species == :drongo {
     @heists[k].rethink_voice(edit @rng)

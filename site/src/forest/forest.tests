@@ -361,3 +361,186 @@ test "a new liar lies in its own voice, and steals for its own beak" {
   expect forest.insects.ledger.snatched_by(number) == 1
   expect forest.insects.ledger.snatched_by(200) > 0
 }
+
+// The page's forest, in which no bird lies unasked.
+pub fn quiet_forest(drongos_voice: Species = :drongo) -> Forest {
+  var forest = Forest(1)
+  forest.let_drongos_mimic(drongos_voice != :drongo)
+  for edit planned in forest.heists {
+    heist.put_off(edit planned)
+    if planned.voice == :drongo { planned.use_voice(drongos_voice) }
+  }
+
+  forest
+}
+
+// Cries eagle beside a bird, and returns the lies of the next tick.
+fn ask_beside(edit forest: Forest, bird: Bird) -> List<Call> {
+  forest.cry_eagle(bird)
+  forest.tick()
+  forest.calls.filter(call => call.age == 0 and call.motive == :lie)
+}
+
+fn callers_beside(edit forest: Forest, number: Int) -> List<Int> {
+  ask_beside(edit forest, copy forest.birds[number]).map(call => call.caller)
+}
+
+// Stands a bird in the middle of its flock, and others at these distances from it.
+fn arrange(edit forest: Forest, number: Int, others: [(Int, Int)]) {
+  middle = forest.flocks[number / 200].at
+  at = vec2(middle.x.round(), middle.y.round())
+  forest.birds[number].body = Body(at)
+  for (other, x) in others { forest.birds[other].body = Body(at + vec2(F32(x), 0)) }
+}
+
+// This is long enough for a lie to be judged, and for a hiding bird to come out.
+fn expect_same_future(take forest: Forest, take twin: Forest) {
+  for _ in 0..300 {
+    expect forest.birds == twin.birds and forest.calls == twin.calls
+    forest.tick()
+    twin.tick()
+  }
+}
+
+test "a drongo that's asked lies from where it stands, steals for four seconds, and then waits" {
+  var forest = quiet_forest()
+  run_for(edit forest, 3)
+  drongo = copy forest.birds[1]
+  expect drongo.activity == :foraging and drongo.body.has_arrived()
+  expect ask_beside(edit forest, drongo)
+    == [Call { caller: 1, voice: :drongo, motive: :lie, from: drongo.body.at }]
+
+  for _ in 0..120 {
+    expect forest.birds[1].activity == :thieving and forest.chronicle.last_getaway is none
+    forest.tick()
+  }
+
+  loot = forest.insects.ledger.snatched_by(1)
+  expect loot > 0 and forest.birds[1].activity == :foraging
+  expect forest.chronicle.last_getaway == Getaway { thief: :drongo, voice: :drongo, loot }
+
+  // A drongo leaves from 40 to 120 seconds between lies.
+  got_away_at = forest.now
+  while forest.birds[1].activity == :foraging { forest.tick() }
+  expect forest.birds[1].activity == :lurking and 1200 <= forest.now - got_away_at < 3600
+  expect forest.chronicle.conduct_of(:drongo).lies == 1
+}
+
+test "a shrike at 5 units calls before a drongo at 9, and loses a seventh of the warbler's trust" {
+  var forest = quiet_forest()
+  warbler = forest.birds.find_where(bird => bird.species == :warbler and bird.mind.doubt == 300)
+    else panic("one has a doubt of 30%")
+  (drongo, shrike) = (warbler / 200 * 200, warbler / 200 * 200 + 3)
+  arrange(edit forest, warbler, [(shrike, 5), (drongo, -9)])
+  expect callers_beside(edit forest, warbler) == [shrike]
+
+  // The ring spreads by 1.53 units in a tick.
+  for _ in 0..4 {
+    expect forest.birds[warbler].activity == :foraging and not forest.birds[warbler].has_insect
+    forest.tick()
+  }
+
+  expect forest.birds[warbler].activity == :sheltering
+  run_for(edit forest, 3)
+  mind = forest.birds[warbler].mind
+  expect (mind.trust_in(:shrike), mind.trust_in(:drongo)) == (600, 700)
+  expect forest.chronicle.conduct_of(:drongo).lies == 0
+}
+
+test "of two sentinels as near, the one with the lower number calls, and a newcomer's is higher" {
+  (is_new, caller) = each((false, 1), (true, 3))
+  var forest = quiet_forest()
+  if is_new {
+    forest.birds[1].fall_prey(0, edit forest.insects, edit forest.rng)
+    forest.welcome(1)
+  }
+
+  arrange(edit forest, 102, [(3, 5), (1, -5)])
+  expect callers_beside(edit forest, 102) == [caller]
+  expect [1, 3].map(k => (forest.birds[k].body.at - forest.birds[102].body.at).length()) == [5, 5]
+}
+
+test "a tit is passed over, even if it's the bird itself, and so is a liar of another flock" {
+  var forest = quiet_forest()
+  arrange(edit forest, 6, [(7, 1), (200, 2), (4, 12)])
+  expect callers_beside(edit forest, 6) == [4]
+}
+
+test "a second request passes over the thief, whose four seconds end when they would have" {
+  var forest = quiet_forest()
+  expect callers_beside(edit forest, 1) == [1]
+  for _ in 0..29 { forest.tick() }
+  callers = callers_beside(edit forest, 1)
+  expect callers.size <= 1 and not callers.has(1)
+
+  for _ in 0..90 {
+    expect forest.birds[1].activity == :thieving
+    forest.tick()
+  }
+
+  expect forest.birds[1].activity == :foraging and forest.chronicle.last_getaway is not none
+}
+
+test "each request in turn goes to the next nearest, until none is left" {
+  var forest = quiet_forest()
+  arrange(edit forest, 102, [(4, 20), (2, -25), (0, 60), (5, -65), (1, 100), (3, -105)])
+  for caller in [4, 2, 0, 5, 1, 3] { expect callers_beside(edit forest, 102) == [caller] }
+  expect not forest.can_cry_eagle(forest.birds[102]) and forest.can_cry_eagle(forest.birds[302])
+  expect callers_beside(edit forest, 102).is_empty()
+}
+
+test "a request lapses if the last that could lie dives in that tick, and leaves no trace" {
+  var forest = quiet_forest()
+  forest.heists.truncate(1)
+  forest.birds[0].body = Body(lower_eagle(edit forest) + vec2(10, 0))
+  var twin = copy forest
+  expect forest.can_cry_eagle(forest.birds[102]) and callers_beside(edit forest, 102).is_empty()
+  twin.tick()
+  expect forest.birds[0].activity == :sheltering
+  (forest.eagle, twin.eagle) = (Eagle(), Eagle())
+  expect_same_future(forest, twin)
+}
+
+test "a request that's made while none can lie isn't kept, even if one could in the next tick" {
+  var forest = quiet_forest()
+  forest.heists.truncate(1)
+  forest.birds[0].body = Body(lower_eagle(edit forest) + vec2(10, 0))
+  forest.tick()
+  forest.eagle = Eagle()
+  while not forest.can_cry_eagle(forest.birds[102]) {
+    expect callers_beside(edit forest, 102).is_empty()
+  }
+
+  expect callers_beside(edit forest, 102) == [0]
+}
+
+test "a taken liar is passed over, and a request goes by where it was taken, not by its newcomer" {
+  var forest = quiet_forest()
+  offer(edit forest, 0)
+  forest.eagle = Eagle()
+  taken = copy forest.birds[0]
+  run_for(edit forest, each(10, 65))
+  forest.birds[4].body = Body(taken.body.at + vec2(3, 0))
+  expect not taken.is_alive() and ask_beside(edit forest, taken).map(call => call.caller) == [4]
+}
+
+test "one that's slipping in among the feeders tells its lie early, and only once" {
+  var forest = Forest(1, flock_count: 1)
+  forest.heists.truncate(1)
+  forest.tick()
+  expect forest.birds[0].activity == :lurking and callers_beside(edit forest, 0) == [0]
+  run_for(edit forest, 40)
+  expect forest.chronicle.conduct_of(:drongo).lies == 1
+}
+
+test "asking for a lie that was coming in that tick anyway changes nothing at all" {
+  var forest = Forest(1, flock_count: 1)
+  var twin = copy forest
+  while forest.calls.is_empty() {
+    twin = forest
+    forest.tick()
+  }
+
+  expect callers_beside(edit twin, 0) == [0]
+  expect_same_future(forest, twin)
+}

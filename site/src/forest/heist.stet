@@ -52,9 +52,16 @@ pub fn Heist.planned_by(bird: Bird, edit rng: Rng) -> Heist? {
   Heist { thief: bird.number, voice: bird.species, usual_wait, wait }
 }
 
+// Whether the thief could cry eagle now, if it were asked to.
+pub fn Heist.can_lie(self, thief: Bird) -> Bool {
+  thief.is_alive() and thief.activity != :sheltering and @stage is not :snatching(_)
+}
+
+// A thief that `is_asked` lies from where it stands, if it can.
 pub fn Heist.tick(
   edit self,
   edit thief: Bird,
+  is_asked: Bool,
   flock_at: Vec2,
   wood: Wood,
   edit insects: Insects,
@@ -92,16 +99,14 @@ pub fn Heist.tick(
   claim insects.ledger.follows(old insects.ledger) and insects.ledger.now == old insects.ledger.now
   claim insects.ledger.dropped == old insects.ledger.dropped
 
+  if is_asked and @can_lie(thief) { return @cry_eagle(edit thief) }
+
   @wait -= 1
   is_scared_off = thief.activity == :sheltering
   match @stage {
     :biding => if @wait <= 0 and not is_scared_off { @creep_in(edit thief, flock_at, wood) }
     :creeping if is_scared_off => (@stage, @wait) = (:biding, 10 * ticks_per_second)
-    :creeping if thief.body.has_arrived() => {
-      (@stage, @wait, @loot) = (:snatching(@voice), snatching_ticks, 0)
-      thief.take_up(:thieving)
-      return :lie(@voice)
-    }
+    :creeping if thief.body.has_arrived() => return @cry_eagle(edit thief)
     :creeping => {}
     :snatching(lied_as) if @wait <= 0 or is_scared_off =>
       return @get_away(edit thief, lied_as, edit rng)
@@ -117,6 +122,14 @@ fn Heist.creep_in(edit self, edit thief: Bird, flock_at: Vec2, wood: Wood) {
   @stage = :creeping
   thief.take_up(:lurking)
   thief.body.head_for(wood.in_the_open(flock_at + thief.spot * 0.2), :flying)
+}
+
+fn Heist.cry_eagle(edit self, edit thief: Bird) -> Deed {
+  proved require thief.activity != :sheltering and is_liar(thief.species)
+
+  (@stage, @wait, @loot) = (:snatching(@voice), snatching_ticks, 0)
+  thief.take_up(:thieving)
+  :lie(@voice)
 }
 
 fn Heist.chase(edit self, edit thief: Bird, edit insects: Insects) -> Deed? {

@@ -1,3 +1,5 @@
+import ../forest/forest { quiet_forest }
+
 expect [0, 4, 5, 704, 995, 1000].map(percent) == [0, 0, 1, 70, 100, 100]
 
 fn story(thief: Species, voice: Species, loot: Int) -> Text {
@@ -18,6 +20,7 @@ test "left alone for ten minutes, the page's forest runs as it always has" {
   expect report.insects == InsectCounts { dropped: 5076, stolen: 2808, on_ground: 2268, falling: 0 }
   expect (report.standings[0].trust, report.standings[2].trust) == (1, 70)
   expect report.standings.map(row => row.rumors) == [0, 0, 0, 247, 0]
+  expect report.standings.map(row => row.lies) == [296, 120, 0, 0, 0]
 }
 
 test tell_of_toll {
@@ -69,4 +72,21 @@ test "a bird is in cover only once it's hiding under a bush, and is counted out 
   expect 0 < covered < hiding.size
   expect news_of(forest)
     == "This time it's real. In cover: {covered} of 2,798 birds. Taken so far: 2."
+}
+
+test "a lie that was asked for is counted against its caller, and the news tells of it" {
+  (voice, disguise) = each((Species.drongo, ""), (:tit, " in a tit's voice"))
+  var forest = quiet_forest(drongos_voice: voice)
+  forest.cry_eagle(copy forest.birds[1])
+  forest.tick()
+  expect forest.calls.map(call => (call.caller, call.voice, call.motive)) == [(1, voice, :lie)]
+  expect Report.of(forest, forest.birds[1]).standings.map(row => row.lies) == [1, 0, 0, 0, 0]
+
+  for _ in 0..120 {
+    expect news_of(forest) == empty_sky
+    forest.tick()
+  }
+
+  loot = forest.insects.ledger.snatched_by(1)
+  expect news_of(forest) == "A drongo cried eagle{disguise}, and stole {loot} insects."
 }

@@ -30,7 +30,8 @@ data Witness {
 // `has_passed` says, for each bird, whether the ring has already gone by it.
 data Ring { call: Call, made_at: Int, has_passed: List<Bool> }
 
-// The last three count the rarer things that the audit has met.
+// `request` is the bird that the viewer has just cried eagle beside. The last four count the rarer
+// things that the audit has met.
 data Audit {
   forest: Forest,
   witnesses: List<Witness>,
@@ -38,6 +39,8 @@ data Audit {
   last_catch: Int = long_ago,
   reasons: List<Reason> = [],
   newcomers: Int = 0,
+  request: Bird? = none,
+  asked_lies: Int = 0,
   mimicked_calls: Int = 0,
   ignored_calls: Int = 0,
   blocked_views: Int = 0,
@@ -116,6 +119,7 @@ fn Audit.tick(edit self) {
   seen_in_air = @forest.insects.in_sight.filter(insect => insect.age < 90)
   expect seen_in_air.map(origin) == in_air.map(origin)
 
+  @check_liars(earlier)
   for call in @forest.calls.filter(call => call.age == 0) {
     @check_call(call, earlier.birds[call.caller])
     @rings.push(Ring { call, made_at: now, has_passed: List.filled(earlier.birds.size, false) })
@@ -277,6 +281,44 @@ fn Audit.check_bird(self, was: Bird) {
   if bird.activity == :thieving { expect @forest.now - witness.lied_at < 120 }
 }
 
+// `was` and `bird` are one bird, as a tick begins and as it ends.
+fn Audit.can_lie(self, was: Bird, bird: Bird) -> Bool {
+  (was.species is :drongo | :shrike)
+    and @witnesses[was.number].fate is none
+    and was.activity != :thieving
+    and bird.activity != :sheltering
+}
+
+fn Audit.cry_eagle(edit self, followed: Bird) {
+  is_possible = @forest.birds.any(bird => bird.flock == followed.flock and @can_lie(bird, bird))
+  expect @forest.can_cry_eagle(followed) == is_possible
+  if is_possible { @request = followed }
+  @forest.cry_eagle(followed)
+}
+
+// The birds that lie in a tick are those that have finished slipping in, and the one that's asked.
+fn Audit.check_liars(edit self, earlier: Forest) {
+  birds = @forest.birds
+  able = earlier.birds.filter(was => @can_lie(was, birds[was.number]))
+  var liars = able
+    .filter(was => was.activity == :lurking and birds[was.number].body.has_arrived())
+    .map(was => was.number)
+  if @request.take() is some(followed) {
+    place = if followed.is_alive() { birds[followed.number].body.at } else { followed.body.at }
+    in_turn = able
+      .filter(was => was.flock == followed.flock)
+      .sorted_by(was => was.serial)
+      .sorted_by(was => (birds[was.number].body.at - place).length_squared())
+    if in_turn.first() is some(nearest) and not liars.has(nearest.number) {
+      liars.push(nearest.number)
+      @asked_lies += 1
+    }
+  }
+
+  lies = @forest.calls.filter(call => call.age == 0 and call.motive == :lie)
+  expect lies.map(call => call.caller) == liars.sorted()
+}
+
 // The viewer is shown why each call was made, and that has to be the truth.
 fn Audit.check_call(edit self, call: Call, was: Bird) {
   caller = @forest.birds[call.caller]
@@ -347,8 +389,37 @@ test "so does every newcomer, while the eagle keeps coming back" {
   expect audit.forest.birds.any(bird => bird.serial >= 400 and bird.mind.trust_in(:tit) > 700)
 }
 
+test "so does every bird while the viewer keeps crying eagle, beside the living and the taken" {
+  set_time_limit(4m)
+  var audit = Audit(Forest(each(7, 8), flock_count: 2))
+  audit.forest.let_drongos_mimic(true)
+  var taken = List<Bird>()
+  for press in 0..1000 {
+    if press % 60 == 20 { audit.forest.raid(audit.forest.flocks[press / 60 % 2].at) }
+    taken.append(audit.forest.birds.filter(bird => not bird.is_alive()))
+    is_beside_taken = press % 3 == 0 and not taken.is_empty()
+    audit.cry_eagle(
+      copy if is_beside_taken {
+        taken[press * 7 % taken.size]
+      } else {
+        audit.forest.birds[press * 37 % 400]
+      }
+    )
+    audit.run(1 + press % 19)
+  }
+
+  expect 100 < audit.asked_lies < 900 and audit.mimicked_calls > 10 and audit.newcomers > 5
+}
+
 // What a viewer can do to the forest.
-type Move = hold_over(flock: u8) | drag_to(x: i8, y: i8) | let_go | raid | set_mimicry(Bool)
+type Move =
+  | hold_over(flock: u8)
+  | drag_to(x: i8, y: i8)
+  | let_go
+  | raid
+  | set_mimicry(Bool)
+  | cry_eagle(bird: u16)
+
 type Moves = List<(Move, u8)> where it.size <= 8
 
 test "so does every bird in any wood, whatever the viewer does" (seed: u32, moves: Moves) {
@@ -362,6 +433,7 @@ test "so does every bird in any wood, whatever the viewer does" (seed: u32, move
       :let_go => forest.eagle.leave()
       :raid => forest.raid(vec2(0, 400))
       :set_mimicry(may_mimic) => forest.let_drongos_mimic(may_mimic)
+      :cry_eagle(bird) => audit.cry_eagle(copy forest.birds[bird % 400])
     }
 
     audit.run(ticks)

@@ -8,6 +8,9 @@ import ./rules/species { Species }
 // The number of the bird that `follow_doomed_bird` follows.
 pub const doomed = 2676
 
+// The number of the bird that `follow_watchful_drongo` follows.
+pub const watchful = 2601
+
 // The canvas shows the whole stage, at three pixels to a unit. Drawing is slow in a test, so it's
 // only on while the test looks.
 pub fn open_forest() -> BrowserTab {
@@ -51,6 +54,14 @@ pub fn follow_doomed_bird(tab: BrowserTab) -> Forest {
   tab.press("p")
   twin.raid(start)
   twin
+}
+
+// Pauses the forest before its first tick, and follows a drongo of the nearest flock.
+pub fn follow_watchful_drongo(tab: BrowserTab) {
+  tab.resize(1300, 660)
+  tab.press("p")
+  tap_at(tab, pixel_of(Forest(1).birds[watchful].body.at, 1.4))
+  expect tab.texts(css(".doing")) == ["Drongo 2602 is keeping watch."]
 }
 
 // Where a place should be drawn. This is worked out by hand, and shares nothing with the page.

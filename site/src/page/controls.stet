@@ -6,10 +6,11 @@ import ./game
 import ./sound
 import ./viewpoint
 
-type Order = send_eagle | look_closer | hurry | pause | listen
+type Order = send_eagle | cry_eagle | look_closer | hurry | pause | listen
 
 const commands: List<Command<Order>> = [
   Command { id: Order.send_eagle, label: "Send the eagle", keys: "e" },
+  Command { id: Order.cry_eagle, label: "Cry eagle", keys: "c" },
   Command { id: Order.look_closer, label: "Look closer", keys: "z" },
   Command { id: Order.hurry, label: "Hurry time", keys: "f" },
   Command { id: Order.pause, label: "Pause", keys: "p" },
@@ -24,6 +25,7 @@ pub fn press_key(event: KeyEvent) {
 
   match order {
     :send_eagle => game.send_eagle()
+    :cry_eagle => game.cry_eagle()
     :look_closer => viewpoint.toggle_close_look()
     :hurry => game.toggle_pace(:hurried)
     :pause => game.toggle_pace(:paused)
@@ -40,6 +42,14 @@ pub view Controls() {
       on.click={game.send_eagle()}
     >
       <Icon name={icons.feather}/>"Send the eagle"
+    </button>
+    <button
+      disabled={not game.can_cry_eagle}
+      data-tip="A false alarm beside your bird"
+      data-tip-keys="C"
+      on.click={game.cry_eagle()}
+    >
+      <Icon name={icons.megaphone}/>"Cry eagle"
     </button>
     <Toggle
       label="Look closer"

@@ -1,4 +1,6 @@
 import test_tabs { BrowserTab, css, open_tab, wait }
+import ../forest/forest { Forest }
+import ../looking { follow_watchful_drongo, pixel_of, tap_at }
 
 with test_tabs
 
@@ -101,4 +103,117 @@ test "at 1280 by 720, the switches and all the figures show without scrolling" {
 
   expect bottom <= 720.0
   for part in ["aside", ".standings"] { expect not tab.overflows_horizontally(css(part)) }
+}
+
+// The drongos' and the shrikes'. In a fresh forest, none lies unasked in the first second.
+fn lies_in(tab: BrowserTab) -> List<Text> { tab.texts(css(".standings td:nth-child(4)"))[..2] }
+
+test "the followed drongo cries eagle in the next tick, by the button or its key" {
+  set_time_limit(2m)
+  tab = open_tab("/")
+  follow_watchful_drongo(tab)
+  tab.press("p")
+  if each(true, false) { tab.click("Cry eagle") } else { tab.press("c") }
+  wait(60ms)
+  expect lies_in(tab) == ["1", "0"]
+  expect tab.texts(css(".doing")) == ["Drongo 2602 is after dropped insects."]
+
+  // Another press doesn't put off the end of its four seconds.
+  wait(1s)
+  tab.press("c")
+  wait(2950ms)
+  expect tab.texts(css(".doing")) == ["Drongo 2602 is after dropped insects."]
+  wait(250ms)
+  expect tab.texts(css(".doing")) == ["Drongo 2602 is keeping watch."]
+  expect tab.has_text(css(".news"), "A drongo cried eagle, and stole")
+}
+
+test "the panel stays with a bird that a shrike cries eagle beside" {
+  set_time_limit(2m)
+  tab = open_tab("/")
+  tab.click("Cry eagle")
+  wait(650ms)
+  expect lies_in(tab) == ["0", "1"]
+  expect tab.texts(css(".doing")) == ["Babbler 2646 is hiding, on the word of others."]
+  wait(3s)
+  expect tab.texts(css(".mind .figure"))[..2] == ["70%", "60%"]
+}
+
+test "presses wait for the end of a pause, count as one, and stay with the bird they were for" {
+  set_time_limit(2m)
+  tab = open_tab("/")
+  follow_watchful_drongo(tab)
+  paused = tab.texts(css("aside, .news"))
+  for _ in 0..3 {
+    tab.press("c")
+    wait(200ms)
+  }
+
+  expect tab.texts(css("aside, .news")) == paused
+
+  // The nearest liar to this one is a shrike.
+  if each(false, true) { tap_at(tab, pixel_of(Forest(1).birds[2645].body.at, 0.9)) }
+  tab.press("p")
+  for time in [60ms, 800ms] {
+    wait(time)
+    expect lies_in(tab) == ["1", "0"]
+  }
+}
+
+test "starting over forgets a request" {
+  set_time_limit(2m)
+  (asked, unasked) = (open_tab("/"), open_tab("/"))
+  for tab in [asked, unasked] { tab.press("p") }
+  for _ in 0..3 { asked.press("c") }
+  for tab in [asked, unasked] { tab.click("Start over") }
+  wait(5s)
+  expect asked.screen() == unasked.screen() and seconds_charted(asked) >= 4
+}
+
+test "holding C, or Enter on the button, raises one lie" {
+  set_time_limit(2m)
+  key = each("c", "enter")
+  tab = open_tab("/")
+  tab.focus("Cry eagle")
+  tab.key_down(key)
+  for _ in 0..5 {
+    wait(50ms)
+    expect tab.is_enabled("Cry eagle")
+    tab.key_repeat(key)
+  }
+
+  wait(400ms)
+  expect lies_in(tab) == ["0", "1"]
+}
+
+test "while none can lie, the button is dimmed and C does nothing, and the other keys still work" {
+  set_time_limit(2m)
+  tab = open_tab("/")
+  tab.point_at(css("canvas"), 1.0, 1.0)  // This moves the test to Chromium, which has a real focus.
+  for _ in 0..6 {
+    tab.click("Cry eagle")
+    wait(34ms)
+  }
+
+  expect tab.is_disabled("Cry eagle") and lies_in(tab) == ["3", "3"]
+  tab.press("c")
+  wait(400ms)
+  expect lies_in(tab) == ["3", "3"]
+
+  // The button still had the focus when it was dimmed.
+  tab.press("p")
+  expect tab.attribute("Pause", "aria-pressed") == "true"
+  expect tab.is_disabled("Cry eagle")
+
+  // It comes back with a bird of another flock, a new forest, or the end of a thief's four seconds.
+  match each(0..3) {
+    0 => for _ in 0..60 { tab.press_in(css("canvas"), "up") }
+    1 => tab.click("Start over")
+    else => {
+      tab.press("p")
+      wait(3500ms)
+    }
+  }
+
+  expect tab.is_enabled("Cry eagle")
 }

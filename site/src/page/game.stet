@@ -32,6 +32,8 @@ pub var forest = Forest(seed)
 // The bird whose mind is shown. It's a copy, since the forest forgets one that was taken.
 pub var followed = @forest.birds[picking.nearest(picking.targets_in(@forest, 0, 0), vec2(0, 140))]
 
+pub live can_cry_eagle = @forest.can_cry_eagle(@followed)
+
 pub var report = Report.of(@forest, @followed)
 pub var history = History(Sample.of(@forest))
 
@@ -58,10 +60,12 @@ pub fn advance(seconds: F32) {
 fn tick() {
   if @next_hunt is some(due) and due <= @forest.now { hunt() }
 
+  // The viewer who has cried eagle sees the figures change along with the ring.
+  is_asked = @forest.request is not none
   @forest.tick()
   @followed = @forest.latest_of(@followed)
   if @forest.calls.last() is some(call) and call.age == 0 { sound.play(call) }
-  if @forest.now % ticks_per_report == 0 { update_report() }
+  if is_asked or @forest.now % ticks_per_report == 0 { update_report() }
   if @forest.now % ticks_per_second == 0 { @history.add(Sample.of(@forest)) }
 }
 
@@ -79,6 +83,8 @@ pub fn steer_eagle(to: Vec2) { @forest.eagle.steer(to) }
 pub fn release_eagle() { @forest.eagle.leave() }
 
 pub fn send_eagle() { @forest.raid(@followed.body.at) }
+
+pub fn cry_eagle() { @forest.cry_eagle(@followed) }
 
 // Choosing the present pace again goes back to the normal one.
 pub fn toggle_pace(chosen: Pace) {

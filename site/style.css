@@ -34,6 +34,14 @@ canvas:focus-visible ~ .hint .for-pointer, canvas:not(:focus-visible) ~ .hint .f
 .controls { display: flex; gap: 0.4rem; pointer-events: auto; }
 .controls [aria-pressed="true"] { color: #0e1712; background: var(--ink); }
 
+/* Where the forest is narrow, the six buttons still share one row. */
+@media (max-width: 870px) {
+  .controls { gap: 0.25rem; }
+  .controls .icon { flex: none; }
+  .controls button:not(.icon) { flex: 0 1 auto; padding: 0 0.4rem; font-size: 0.8rem; line-height: 1.1; white-space: normal; }
+  .controls button:not(.icon) svg { display: none; }
+}
+
 /* The notebook */
 aside { display: flex; flex-direction: column; gap: 0.5rem; padding: 0.5rem 0.9rem; overflow-y: auto; border-left: 1px solid var(--line); }
 aside h1 { margin: 0 0 0.15rem; font: 400 1.45rem/1.1 var(--serif); color: #f4e7b8; }

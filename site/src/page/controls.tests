@@ -1,4 +1,4 @@
-import test_tabs { BrowserTab, css, open_tab, wait }
+import test_tabs { BrowserTab, css, open_blank_tab, open_tab, wait }
 import ../forest/forest { Forest }
 import ../looking { follow_watchful_drongo, pixel_of, tap_at }
 
@@ -216,4 +216,30 @@ test "while none can lie, the button is dimmed and C does nothing, and the other
   }
 
   expect tab.is_enabled("Cry eagle")
+}
+
+test "all six buttons show without scrolling, and none covers another or the news" {
+  set_time_limit(2m)
+  (width, height, is_touched) =
+    each((1280, 720, false), (390, 780, false), (390, 780, true), (780, 390, true))
+  tab = open_blank_tab()
+  if is_touched { tab.add_touch_screen() }
+  tab.resize(width, height)
+  tab.visit("/")
+
+  // The news is at its longest during a raid.
+  tab.press("e")
+  wait(500ms)
+  expect tab.has_text(css(".news"), "This time it's real.")
+
+  // The forest cuts off whatever goes past its edge.
+  forest = tab.bounding_box(css(".forest"))
+  expect forest.x + forest.width <= F64(width) and forest.y + forest.height <= F64(height)
+  boxes = tab.bounding_boxes(css(".controls button, .news"))
+  expect boxes.size == 7 and not tab.overflows_horizontally(css("html"))
+  for k, box in boxes {
+    expect 0.0 <= box.x and box.x + box.width <= forest.width
+    expect 0.0 <= box.y and box.y + box.height <= forest.height
+    expect not boxes[..k].any(other => other.overlaps(box))
+  }
 }

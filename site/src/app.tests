@@ -4,8 +4,9 @@ import test_tabs { BrowserTab, css, open_tab, wait }
 import ./forest/call { Call }
 import ./forest/forest { Forest }
 import ./looking {
-  color_at, colors_near, crosses_ring, doomed, follow_doomed_bird, hold_pointer, is_insect_green,
-  look, open_forest, pixel_of, run_twin, shows_near, shows_ring, species_colored,
+  color_at, colors_near, crosses_ring, doomed, follow_doomed_bird, follow_watchful_drongo,
+  hold_pointer, is_insect_green, look, open_forest, pixel_of, run_twin, shows_near, shows_ring,
+  species_colored, watchful,
 }
 import ./rules/species { Species }
 
@@ -135,6 +136,30 @@ test "a lie's ring is broken, and the birds that believe it peek out of bushes" 
 
 // Whether a call is a lie whose ring is near enough, and wide enough, to make out.
 fn is_plain_lie(call: Call) -> Bool { call.motive == :lie and call.from.y < 340 and call.age == 20 }
+
+test "crying eagle starts a broken ring in the drongo's color, from where it stands" {
+  set_time_limit(8m)
+  tab = open_forest()
+  follow_watchful_drongo(tab)
+  tab.press("c")
+  tab.press("p")
+  wait(666ms)
+  look(tab)
+
+  var twin = Forest(1)
+  twin.tick()
+  from = twin.birds[watchful].body.at
+
+  // These are the middles of the 26 dashes and of the gaps, in turn, 20 ticks after the call. The
+  // wash in a gap has the drongo's color too, but is much dimmer.
+  is_lit = List.filled_by(52, k => {
+    color = color_at(tab, pixel_of(from + direction((F32(k) + 0.5) * tau / 52) * 30.6))
+    species_colored(color) == :drongo and color.b > 200
+  })
+
+  expect is_lit.chunks(2).list().count(pair => pair[0]) >= 17
+  expect is_lit.chunks(2).list().count(pair => pair[1]) == 0
+}
 
 test "looking closer centers the followed bird under its arrow, even after the GPU is lost" {
   set_time_limit(8m)

@@ -117,6 +117,9 @@ pub fn Forest.let_drongos_mimic(edit self, may_mimic: Bool) {
 
 // Asks for a lie beside a bird in the next tick. It does nothing while none of its flock can lie.
 pub fn Forest.cry_eagle(edit self, beside: Bird) {
+  spec is_possible = any heist in old @heists { (old self).can_lie_in(heist, beside.flock) }
+  claim identical(self, if is_possible { Forest { ..old self, request: beside } } else { old self })
+
   if @can_cry_eagle(beside) { @request = beside }
 }
 
@@ -124,6 +127,11 @@ pub fn Forest.can_cry_eagle(self, beside: Bird) -> Bool { @heist_nearest(beside)
 
 // Which of `heists` has the nearest thief to a bird, of those in its flock that can lie now.
 fn Forest.heist_nearest(self, bird: Bird) -> Int? {
+  claim (result is none) == every heist in @heists { not @can_lie_in(heist, bird.flock) }
+  claim if result is some(k) {
+    @heists.get(k) is some(heist) and @can_lie_in(heist, bird.flock)
+  }
+
   at = @latest_of(bird).body.at
   able = List.filled_by(@heists.size, k => k).filter(k => {
     thief = @birds[@heists[k].thief]
@@ -160,6 +168,26 @@ pub spec fn Forest.has_struck_if_able(self, earlier: Forest, around: Surrounding
     toll == 1 and @next_strike == @now + 15
   } else {
     toll == 0 and @next_strike == earlier.next_strike
+  }
+}
+
+// How many of the latest tick's lies were told by birds that weren't slipping in to tell one.
+pub spec fn Forest.asked_lies(self, earlier: Forest) -> Int {
+  @calls.count(
+    call => call.age == 0
+      and call.motive == :lie
+      and not any heist in earlier.heists { heist.thief == call.caller and heist.is_creeping() }
+  )
+}
+
+pub spec fn Forest.can_lie_in(self, heist: Heist, flock: Int) -> Bool {
+  @birds.get(heist.thief) is some(thief) and thief.flock == flock and heist.can_lie(thief)
+}
+
+// Whether one of a flock's birds lied in the latest tick.
+pub spec fn Forest.has_lie_in(self, flock: Int) -> Bool {
+  any call in @calls {
+    call.age == 0 and call.motive == :lie and call.caller / flock_size == flock
   }
 }
 
@@ -218,6 +246,18 @@ pub fn Forest.tick(edit self) {
   // No alarm is raised without cause, unless it's counted as a lie.
   claim every call in @calls {
     call.age > 0 or is_explained(call, old @birds, @surroundings())
+  }
+
+  // A request raises one lie at most, and never outlasts its tick. Without one, only a bird that
+  // has slipped in among the feeders lies.
+  claim @request is none
+  claim @asked_lies(old self) <= if old @request is none { 0 } else { 1 }
+
+  // It's met whenever one of that flock's liars is alive, in the open, and done with its last lie.
+  claim if old @request is some(bird) {
+    @has_lie_in(bird.flock) or every heist in old @heists {
+      not ((old @birds)[heist.thief].is_alive() and @can_lie_in(heist, bird.flock))
+    }
   }
 
   // A bird dives only when it sees the eagle, or the calls that it hears outweigh its doubt.
@@ -298,6 +338,7 @@ fn Forest.let_eagle_strike(edit self) {
   claim every k, was in old @birds { is_spared_or_taken(was, @birds[k], around, @now) }
 
   claim @has_struck_if_able(old self, around)
+  claim identical((@heists, @request), old (@heists, @request))
   claim @insects.ledger.dropped + @birds.count(bird => drops_insect(bird, around))
     == old @insects.ledger.dropped + (old @birds).count(was => drops_insect(was, around))
 
@@ -317,7 +358,8 @@ fn Forest.move_birds(edit self) {
   claim identical(@surroundings(), around) and @now == old @now and @birds.size == old @birds.size
   claim every k, was in old @birds { has_reacted(was, @birds[k], around) }
   claim every call in @calls { call.age > 0 or is_explained(call, old @birds, around) }
-  claim @keeps_count_as(old self)
+  claim every call in @calls { call.age > 0 or call.motive != :lie }
+  claim @keeps_count_as(old self) and identical((@heists, @request), old (@heists, @request))
   claim identical(@insects.ledger.snatched, old @insects.ledger.snatched)
   claim @insects.ledger.dropped
     == old @insects.ledger.dropped + (old @birds).count(was => drops_insect(was, around))
@@ -326,6 +368,7 @@ fn Forest.move_birds(edit self) {
   for number, edit bird in @birds {
     invariant every k in 0..number { has_reacted(old @birds[k], @birds[k], around) }
     invariant every call in @calls { call.age > 0 or is_explained(call, old @birds, around) }
+    invariant every call in @calls { call.age > 0 or call.motive != :lie }
     invariant identical(@calls.filter(call => call.age > 0), old @calls)
     invariant @insects.ledger.dropped
       == old @insects.ledger.dropped
@@ -367,11 +410,25 @@ fn Forest.calls_near_flock(self, number: Int) -> List<Call> {
 fn Forest.run_heists(edit self) {
   claim @is_only_robbed(old self)
   claim @adds_only_lies(old self)
+  claim @request is none
+  claim @asked_lies(old self)
+    <= (old self).asked_lies(old self) + if old @request is none { 0 } else { 1 }
+  claim if old @request is some(bird) {
+    @has_lie_in(bird.flock)
+      or every heist in old @heists { not (old self).can_lie_in(heist, bird.flock) }
+  }
 
   asked = if @request.take() is some(bird) { @heist_nearest(bird) } else { none }
   for k in 0..@heists.size {
     // One bird may be robbed by several thieves in a tick.
     invariant @is_only_robbed(old self)
+    invariant @request is none and @heists.size == old @heists.size
+    invariant every later in k..@heists.size { identical(@heists[later], old @heists[later]) }
+    invariant @asked_lies(old self)
+      <= (old self).asked_lies(old self) + if asked is some(done) and done < k { 1 } else { 0 }
+    invariant if asked is some(done) and done < k {
+      @has_lie_in(old @heists[done].thief / flock_size)
+    }
 
     spec before = self
     @run_heist(k, asked == k)
@@ -382,6 +439,15 @@ fn Forest.run_heists(edit self) {
 fn Forest.run_heist(edit self, k: Int, is_asked: Bool) {
   claim @is_only_robbed(old self)
   claim @adds_only_lies(old self)
+  claim identical(@request, old @request) and @heists.size == old @heists.size
+  claim every other, heist in old @heists { other == k or identical(@heists[other], heist) }
+
+  spec was = old @heists[k]
+  claim if identical(@calls, old @calls) {
+    not (is_asked and was.can_lie(old @birds[was.thief]))
+  } else {
+    @adds_one_lie(old self, was.thief) and (is_asked or was.is_creeping())
+  }
 
   thief = @heists[k].thief
   if not @birds[thief].is_alive() { return }
@@ -416,7 +482,8 @@ fn Forest.carry_out(edit self, deed: Deed, thief: Int) {
   }
 
   claim identical(@surroundings(), old @surroundings()) and identical(@insects, old @insects)
-  claim identical(@heists, old @heists) and @keeps_count_as(old self)
+  claim if deed is :lie(_) { @adds_one_lie(old self, thief) } else { identical(@calls, old @calls) }
+  claim identical((@heists, @request), old (@heists, @request)) and @keeps_count_as(old self)
   claim every k, was in old @birds { was.is_alive() or identical(@birds[k], was) }
   claim every call in @calls {
     (any was in old @calls { identical(was, call) })
@@ -442,7 +509,8 @@ fn Forest.welcome_newcomers(edit self) {
     (@calls, @eagle, @wood, @insects, @now),
     old (@calls, @eagle, @wood, @insects, @now),
   )
-  claim identical(@chronicle, old @chronicle) and @next_strike == old @next_strike
+  claim identical((@chronicle, @request), old (@chronicle, @request))
+    and @next_strike == old @next_strike
   claim @birds.size == old @birds.size
   claim every k, was in old @birds { @has_welcomed(old self, was, @birds[k]) }
   claim @newcomers == old @newcomers + (old @birds).count(was => is_due_a_newcomer(was, @now))
@@ -452,7 +520,8 @@ fn Forest.welcome_newcomers(edit self) {
       (@calls, @eagle, @wood, @insects, @now),
       old (@calls, @eagle, @wood, @insects, @now),
     )
-    invariant identical(@chronicle, old @chronicle) and @next_strike == old @next_strike
+    invariant identical((@chronicle, @request), old (@chronicle, @request))
+      and @next_strike == old @next_strike
     invariant @birds.size == old @birds.size
     invariant every k in 0..number { @has_welcomed(old self, old @birds[k], @birds[k]) }
     invariant every k in number..@birds.size { identical(@birds[k], old @birds[k]) }

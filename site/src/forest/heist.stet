@@ -52,6 +52,8 @@ pub fn Heist.planned_by(bird: Bird, edit rng: Rng) -> Heist? {
   Heist { thief: bird.number, voice: bird.species, usual_wait, wait }
 }
 
+pub spec fn Heist.is_creeping(self) -> Bool { @stage == :creeping }
+
 // Whether the thief could cry eagle now, if it were asked to.
 pub fn Heist.can_lie(self, thief: Bird) -> Bool {
   thief.is_alive() and thief.activity != :sheltering and @stage is not :snatching(_)
@@ -76,6 +78,15 @@ pub fn Heist.tick(
   }
 
   claim if result is some(:lie(voice)) { voice == @voice and @loot == 0 }
+  claim if result is some(:lie(_)) { is_asked or (old self).is_creeping() }
+  claim if is_asked and (old self).can_lie(old thief) { result is some(:lie(_)) }
+
+  // Whoever asks, a lie gives its thief four seconds, and nothing gives it more.
+  claim if result is some(:lie(_)) { @stage is :snatching(_) and @wait == 120 }
+  claim if old @stage is :snatching(_) {
+    result is some(:getaway(_, _)) or (result is not some(:lie(_)) and @wait == old @wait - 1 > 0)
+  }
+
   claim if result is some(:getaway(_, loot)) { loot == old @loot }
 
   // A theft is reported, and counted as loot, just when an insect goes from the air to this beak.

@@ -42,6 +42,12 @@ spec fn Forest.adds_only_lies(self, earlier: Forest) -> Bool {
   }
 }
 
+spec fn Forest.adds_one_lie(self, earlier: Forest, liar: Int) -> Bool {
+  @calls.last() is some(call)
+    and identical(@calls, earlier.calls + [call])
+    and (call.caller, call.motive, call.age) == (liar, :lie, 0)
+}
+
 // Whether all that has happened to the birds since `earlier` is that some have seen a theft.
 spec fn Forest.is_only_robbed(self, earlier: Forest) -> Bool {
   identical(@surroundings(), earlier.surroundings())

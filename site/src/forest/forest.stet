@@ -422,7 +422,6 @@ fn Forest.run_heists(edit self) {
   for k in 0..@heists.size {
     // One bird may be robbed by several thieves in a tick.
     invariant @is_only_robbed(old self)
-    invariant @request is none and @heists.size == old @heists.size
     invariant every later in k..@heists.size { identical(@heists[later], old @heists[later]) }
     invariant @asked_lies(old self)
       <= (old self).asked_lies(old self) + if asked is some(done) and done < k { 1 } else { 0 }

@@ -39,26 +39,28 @@ All of these times are the forest's, so a pause holds them up and hurrying short
 
 ## Its rules
 
-These are proved at every tick of the forest that the page runs, whatever the seed, wherever the eagle flies, whenever you cry eagle, and with or without mimics. They hold of newcomers too. The first two are about the birds that live through the tick, and the sixth covers the rest.
+The forest moves in ticks, 30 to a second. These rules are proved of every tick, except for the parts that say otherwise. They hold wherever the eagle flies, whenever you cry eagle, with or without mimics, and of newcomers too. The first two are about living birds.
 
-1. **A bird dives only when it sees the eagle, or the calls that it hears outweigh its doubt,** and it always takes cover then. A call weighs its loudness times the bird's trust in that voice. So silence never frightens a bird, and nor do species that it doesn't trust at all. A bird hears just the rings that reach it, unless the call is its own or it's a liar that's busy thieving. A lie carries as far as a true alarm, and sounds exactly like one, whether or not you asked for it.
-2. **Trust changes only through what that bird witnessed.** It rises only when the bird has both heard that voice's alarm and seen the eagle. It falls only when the bird heard the alarm and saw no eagle, or saw one of that species snatch an insect. An alarm earns or costs the amount that's given below.
-3. **Each dropped insect ends up in one beak or on the ground.** A diving or taken bird drops what it holds, and those dropped always equal those falling, snatched and landed. None can be snatched twice or after it lands, and none falls for more than three seconds. A thief counts an insect as loot just when it goes to that thief's own beak.
+1. **A bird dives only when it sees the eagle, or the calls that it hears outweigh its doubt,** and it always dives then. A call weighs its loudness times the bird's trust in that voice, so silence never frightens a bird, and nor does a voice that it doesn't trust at all. It hears every ring that reaches it, except its own, and a thief hears none while it's after insects. A lie carries as far as a true alarm and sounds just like one, whether or not you asked for it.
+2. **Trust changes only through what that bird witnessed.** It rises only when the bird has both heard that voice's alarm and seen the eagle. It falls only when the bird heard the alarm and saw no eagle, or saw one of that species snatch an insect. A true alarm earns a quarter of the trust that's missing, and a false one costs a seventh of what's left.
+3. **Each dropped insect ends up in one beak or on the ground.** A diving or taken bird drops what it holds, and those dropped always equal those falling, snatched and landed. None can be snatched twice or after it lands, and none falls for more than three seconds. A thief's loot is just what went into its own beak.
 4. **Only drongos and shrikes lie or steal,** and only drongos mimic. Any other alarm comes from a bird that sees the eagle, or from a babbler that believes the calls that it hears.
-5. **A bird is taken only by an eagle that's there and within 4 units,** and never under a bush or behind a trunk. The eagle takes one whenever there's such a bird, unless it has taken one in the last 14 ticks.
-6. **No bird is taken twice.** Once it's taken, nothing about it changes, it doesn't call or steal, and its loot stays counted. Just 1,800 ticks later, a bird of its species and flock replaces it, with the first trust, nothing heard, and a number that no bird has had.
+5. **A bird is taken only by an eagle that's there and within 4 units,** and never under a bush or behind a trunk. After a catch, the eagle takes none for half a second, and then takes one as soon as it can. That it makes its first catch as soon as it can is only tested.
+6. **No bird is taken twice.** Once it's taken, nothing about it changes, it doesn't call or steal, and its loot stays counted. Sixty seconds later, a bird of its species and flock replaces it, with the starting trust, nothing heard, and a number that no bird has had.
 7. **The living always number 2,800, less those taken, plus the newcomers.**
-8. **A request to cry eagle raises one lie at most,** beyond those of birds that were already slipping in to tell one, and it's gone after one tick. Making it changes nothing else. If one of that flock's liars is alive, not hiding, and done with its last lie, that flock has a lie in that tick. No request gives a thief more than its four seconds.
+8. **A request to cry eagle raises one lie at most,** not counting those of birds that were already slipping in to tell one. It changes nothing until the next tick, and is gone after that. If one of that flock's liars can lie in that tick, the flock has a lie. Two parts are only tested: that a drongo or shrike can lie whenever it's alive, not hiding and done with its last lie, and that no request gives a thief more than its four seconds.
 
-Of the page, it's proved that the news never calls every alarm false while the eagle or the ring of a sighting is there, as of the moment that it's written.
+Just one thing is proved of the page. The news never says that every alarm is false if, as it's written, the eagle is there or a true alarm's ring is still spreading.
 
-The proofs stop at the geometry. They take the code's word for whether a ring reaches a bird, how loud it is there and when it fades, how far a bird sees or a beak reaches, what's within a distance, whether a trunk is in the way, and whether the eagle is low enough to see. They also take the first trust, the loudest chorus and the three-second limits from the code's constants. They don't rule out a crash, they don't say that any bird ever calls unasked, steals or comes out of cover, or which bird in reach is taken, or why, or which liar answers a request, and they say nothing else of the page. So these are only tested:
+The proofs take the code's word for the geometry: whether a ring reaches a bird, how loud it is there and when it fades, how far a bird sees or a beak reaches, how far apart things are, whether a trunk is in the way, and whether the eagle is low enough to see. They also take its word for the starting trust, the most that calls can add up to, and the three-second limits. They don't rule out a crash, or a forest in which no bird ever calls unasked, steals or comes out of cover.
 
-- **That geometry, those constants, and the birds' movements.** That includes that a ring is heard just once, that a frightened bird darts to the nearest bush, that a thief listens again after four seconds, and that a theft costs just a third, and only with its victim. forest/audit.tests has a plain model that works out each bird's trust and fear, each catch, and who lies, which the forest has to match exactly at every tick. It follows the page's forest through lies and an attack, three small ones through eight minutes of mimicry, two through thirty raids, two through a thousand cries of eagle, and generated woods with generated viewers.
+These are only tested:
+
+- **That geometry, those figures, and the birds' movements.** That includes that a ring is heard just once, that a frightened bird darts to the nearest bush, that a thief listens again after four seconds, and that a theft costs a third of its victim's trust and nobody else's. A plain model, in forest/audit.tests, works out each bird's trust and fear, each catch, and who lies, and the forest has to match it exactly at every tick. It follows the page's forest through lies and an attack, and smaller ones through mimicry, raids, cries of eagle and random play.
 - **That the nearest bird is the one taken, and the reason that it's given.** Also that a newcomer comes from the nearest bush, that a new liar lies, and that the forest's trust leaves out the taken.
-- **That the nearest liar is the one that's asked,** that every drongo and shrike can be, and that a press of the button or the key makes just one request. Also that a forest in which you never cry eagle runs as it did before you could: ten minutes alone end with the same figures.
+- **That the nearest liar is the one that answers your request,** and that a press of the button or the key makes just one request. Also that a forest in which you never cry eagle runs as it did before you could: ten minutes alone end with the same figures.
 - **The story:** that liars wear out their trust, that an attack restores it, that mimics spoil the tits' name, and that a forest which believes less loses more birds. One raid from each of the page's fourteen flocks takes 46 birds at the start, 71 after ten minutes alone, and 107 after ten with mimics. Of those, 0, 24 and 65 had ignored an alarm.
-- **The picture and the page.** Tests look in the picture for the floor, trunks, bushes, each species, hiding birds, whole and broken rings, insects, the shadow, feathers and the arrow. They read the page's figures, which have to be exact whenever it's paused, try the mouse, touch, keys and a lost GPU, and check that the figures and switches fit in 1280 by 720. They check that the six buttons and the news fit there too, and on a phone held either way.
+- **The picture and the page.** Tests look in the picture for the floor, trunks, bushes, each species, hiding birds, whole and broken rings, insects, the shadow, feathers and the arrow. They read the page's figures, which have to be exact whenever it's paused, try the mouse, touch, keys and a lost GPU, and check that the figures and switches fit in 1280 by 720. They check that the six buttons and the news fit there too, and on a phone of 390 by 780, held either way.
 
 It has only been seen on a software GPU. The sound has been run, but nobody has listened to it.
 

@@ -29,3 +29,33 @@ Two bugs, both on the page. I found no breach of the brief's three rules, and no
 - **Input, in Chromium.** C, Enter and Space held down, a double click, Caps Lock, C with the focus on a switch or the table, a drag off the forest, two mouse buttons at once, Space with the mouse, and 60 random steps.
 - **The picture,** on the software GPU, of a lie from close up and of a raid, and the buttons at ten sizes of screen. I had no real GPU, and didn't hear the sound.
 - **What's called proved.** In a scratch copy I made three slips at once, and all 214 claims were still proved: no shrike can be asked to lie, an answered request gives every other thief an extra tick, and the eagle takes nothing for its first nine hours. README.md now says that those parts of rules 5 and 8 are only tested.
+
+## 2027-01-08, a second look, of 2120d43
+
+Two more bugs, both on the page, and neither grave. I found no breach of the brief's three rules, and no panic. The code hasn't changed since the review above, so its bugs and questions still stand.
+
+### Bugs
+
+1. **A bird's panel sometimes shows it diving at calls that never reach its doubt.**
+   - Input: open the page, touch nothing, and watch the panel of Babbler 2646 for 37 seconds. In a page test, that's `wait(36300ms)`.
+   - Right answer: when the bird hides on the word of others, "Calls weigh" passes the mark. The panel itself says "It dives when calls pass the mark, its doubt of 31%", and this is the one place where a viewer can see the brief's first rule at work.
+   - What it did: at 36 seconds the bird "is hiding, on the word of others", while "Calls weigh" goes 0%, 23%, 6%, 0%. At 10 seconds (`wait(10300ms)`), the same bird "is ignoring an alarm" that weighs 27%. So it's shown ignoring the heavier alarm and diving at the lighter. At 14 seconds it dives too, with 30% at most.
+   - How often: in the forest's first minute alone, 738 of 11,463 dives would show like that, or one in sixteen, and by up to 16 points.
+2. **If you leave the page while holding the eagle, it's still held when you come back.**
+   - Input: in Chromium, come to the page from another. Hold the mouse on the forest, or tab to it and hold Space. Go Back, let go, and go Forward. Alt and the left arrow is Back, so a slip can do this while you fly with the keys.
+   - Right answer: the eagle leaves, since nothing is held. README.md has it fly "while you hold" the space bar, and a viewer who means to stay away can't.
+   - What it did: with no button down, the eagle stayed for the 30 seconds that I moved the mouse about. It took 2 more birds, and trust in drongos rose from 75% to 86%. A click on the forest ended that. After Space, a click didn't, but pressing Space again did.
+   - I sent the input through Chromium's debugger, and not from a real mouse or keyboard. It only happens when the browser has kept the page, and doesn't load it afresh.
+
+### For the owner to decide
+
+- **Should a drongo that's still believed take up another voice?** The switch and README.md say that *ignored* drongos mimic. In fact any drongo does after a lie that wins it fewer than four insects, whatever the reason. In ten minutes with a raid every 50 seconds, drongos gave up their own voice 12 times. At 4 of those first borrowed calls, 197 or more of the flock's 200 still believed drongos. With no eagle and no cries of mine, that was at most 26.
+- **Should a narrow screen be able to show the whole forest?** The picture is cropped to fill its space, and can't be zoomed out. Upright at 390 by 780, it shows 1,731 of the 2,800 birds. On a tablet of 768 by 1024 it shows 828, and the eagle's center is out of the picture for 99 of the first raid's 160 ticks.
+
+### What I tried
+
+- **The built site, in Chromium, for a long time.** After 106 minutes of the forest's time with both switches on, the birds and the insects added up, and the figures fit. Memory stayed level there, and over five real minutes on the software GPU with the draw calls skipped, running and paused.
+- **The sound,** by measuring what reaches the output. It plays for a lie and a raid, peaked at 0.15 of full scale in a hurried raid, and is silent when paused or off. I still haven't heard it.
+- **Touch and keys.** A pinch during a raid, a two-finger tap, a long press, turning the phone while holding, and a click that slips. Also the shortcuts with Ctrl, Alt and Meta, the order of Tab, and picking a voice by the keyboard.
+- **The layout,** at 17 sizes as the news changes length, with a larger font, and in high contrast, where the bars and the doubt's mark vanish but the figures stay. I looked closely at a bird at the front of the forest on three sizes of phone.
+- **The forest.** An eagle held at each of 2,347 places kept circling, and never stuck on a trunk. In ten minutes alone, every hidden bird was under a bush whenever I looked, which was each second. Of 177 catches, none was put down to ignoring an alarm that the bird had only heard in cover.

@@ -1,6 +1,6 @@
 import random
 import shading { vec2 }
-import test_tabs { css, open_tab, wait }
+import test_tabs { BrowserTab, css, open_tab, wait }
 import ../forest/call { Call }
 import ../forest/forest { Forest }
 import ../forest/insects { Insects }
@@ -124,4 +124,55 @@ test "a taken bird's panel stays as it was, even when its newcomer has come" wit
   expect tab.texts(css(".doing b")) == ["Babbler 2801"]
   tab.click("Start over")
   expect tab.texts(css(".doing")) == ["Babbler 2677 is feeding."]
+}
+
+// What the followed bird is doing, and the figure for "Calls weigh".
+fn panel_of(tab: BrowserTab) -> (Text, Text) {
+  (tab.texts(css(".doing"))[0], tab.texts(css(".mind .figure"))[5])
+}
+
+const hiding = "Babbler 2646 is hiding, on the word of others."
+
+test "a bird that hides on the word of others shows the calls at their heaviest" with test_tabs {
+  set_time_limit(4m)
+  (key, rate) = each(("x", 1), ("f", 5))
+  tab = open_tab("/")
+  tab.press(key)
+  var now = 0ms
+  for (time, words, figure) in [
+    (10300ms, "Babbler 2646 is ignoring an alarm.", "27%"),
+    (14300ms, hiding, "35%"),
+    (17s, hiding, "35%"),
+    (19700ms, hiding, "128%"),
+    (23500ms, hiding, "128%"),
+    (25s, "Babbler 2646 is about to come out.", "0%"),
+    (36300ms, hiding, "40%"),
+  ] {
+    wait((time - now) / rate)
+    now = time
+    expect panel_of(tab) == (words, figure)
+    expect tab.has_text(css("aside"), "heaviest") == (words == hiding)
+    expect tab.has_text(css("aside"), "It dives when calls pass the mark") == (words != hiding)
+  }
+}
+
+test "so does one that's already hiding when it's picked" with test_tabs {
+  set_time_limit(4m)
+  var twin = Forest(1)
+  run_twin(edit twin, 36300ms)
+  tab = open_tab("/")
+  tab.resize(1300, 660)
+  tap_at(tab, vec2(200, 300))
+  wait(36300ms)
+  tab.press("p")
+  expect tab.texts(css(".doing b")) != ["Babbler 2646"]
+
+  // It's picked on its way to the bush. From 36.5 seconds it's too deep in it to be seen or picked.
+  body = twin.birds[2645].body
+  tap_at(tab, pixel_of(body.was_at, body.height + 1.4))
+  expect panel_of(tab) == (hiding, "40%")
+  tab.press("p")
+  wait(700ms)
+  tab.press("p")
+  expect panel_of(tab) == (hiding, "40%")
 }

@@ -51,6 +51,8 @@ pub type Forest {
   claim every i, a in @birds {
     every j, b in @birds { i == j or a.serial != b.serial }
   }
+  // No bird is ever found unafraid with calls above its doubt.
+  claim every bird in @birds { bird.mind.has_weighed_calls() }
   claim every call in @calls { not call.has_faded() }
   // Only drongos and shrikes lie or steal, and only a lying drongo uses another's voice.
   claim every call in @calls {

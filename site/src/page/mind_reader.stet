@@ -12,19 +12,43 @@ table epitaph(reason: Reason) -> Str {
   :unwarned      => "was taken: it was unwarned"
 }
 
+const takes_their_word = "is hiding, on the word of others"
+const ignores_alarm = "is ignoring an alarm"
+
 fn doing(bird: Bird) -> Str {
   if bird.fate is some(fate) { return epitaph(fate.reason) }
 
   match bird.activity {
     :sheltering if bird.mind.knows_of_eagle() => "has seen the eagle"
-    :sheltering if bird.mind.is_afraid() => "is hiding, on the word of others"
+    :sheltering if bird.mind.is_afraid() => takes_their_word
     :sheltering => "is about to come out"
     :lurking => "is about to lie"
     :thieving => "is after dropped insects"
-    :foraging if bird.mind.awaits_eagle() => "is ignoring an alarm"
+    :foraging if bird.mind.awaits_eagle() => ignores_alarm
     :foraging if bird.species.is_sentinel => "is keeping watch"
     :foraging if bird.has_insect => "has found an insect"
     :foraging => "is feeding"
+  }
+}
+
+// What "Calls weigh" shows, in percent. `bar` has the width of each voice's part.
+data Weighing { bar: List<Int>, figure: Int }
+
+fn Weighing.of(bird: Bird) -> Weighing {
+  // Neither the bar nor the figure belies the words above them.
+  claim every shown in [result.bar.sum(), result.figure] {
+    if doing(bird) == takes_their_word { shown >= percent(bird.mind.doubt) }
+  }
+
+  claim every shown in [result.bar.sum(), result.figure] {
+    if doing(bird) == ignores_alarm and bird.mind.has_weighed_calls() {
+      shown <= percent(bird.mind.doubt)
+    }
+  }
+
+  Weighing {
+    bar: Species.all.map(voice => percent(bird.mind.opinion_of(voice).weight())),
+    figure: percent(bird.mind.alarm()),
   }
 }
 
@@ -53,16 +77,15 @@ pub view MindReader() {
 }
 
 view Scales(bird: Bird) {
+  live calls = Weighing.of(bird)
+
   <span class="trust">
     <span class="track">
       for voice in Species.all {
-        <span
-          class="fill of-{voice.name}"
-          style.width="{percent(bird.mind.opinion_of(voice).weight())}%"
-        ></span>
+        <span class="fill of-{voice.name}" style.width="{@calls.bar[Int(voice)]}%"></span>
       }
       <span class="doubt" style.left="{percent(bird.mind.doubt)}%"></span>
     </span>
-    <span class="figure">"{percent(bird.mind.alarm())}%"</span>
+    <span class="figure">"{@calls.figure}%"</span>
   </span>
 }

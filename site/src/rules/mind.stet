@@ -25,6 +25,7 @@ pub type Mind {
   pub readonly fear: Fear = 0,
   pub readonly eagle_memory: Memory = 0,
 }
+  claim @eagle_memory <= @fear
 
 pub fn Mind.new(doubt: Doubt) -> Mind {
   claim result.doubt == doubt and not result.is_afraid() and not result.knows_of_eagle()
@@ -53,6 +54,9 @@ pub spec fn Mind.feels_as(self, other: Mind) -> Bool {
 
 // The weight of all the calls that the bird hears now.
 pub fn Mind.alarm(self) -> Int { @opinions.sum(opinion => opinion.weight()) }
+
+// Whether it has acted on all that it hears, as it has once it has thought.
+pub spec fn Mind.has_weighed_calls(self) -> Bool { @is_afraid() or @alarm() <= @doubt }
 
 // Hearing a call changes no trust, and by itself frightens nobody.
 pub fn Mind.hear(edit self, voice: Species, loudness: Loudness) {
@@ -86,7 +90,7 @@ pub fn Mind.think(edit self, sees_eagle: Bool) -> Bool {
   spec has_reason = sees_eagle or calls > old @doubt
   claim result == (has_reason and not old @is_afraid())
   claim result == (@is_afraid() and not old @is_afraid())
-  claim @doubt == old @doubt
+  claim @doubt == old @doubt and @has_weighed_calls()
 
   // No bird is left in the open with the eagle in sight, however little it trusts. None is scared
   // off its food by silence or by callers that it has given up on, and none hides for ever.

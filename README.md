@@ -16,6 +16,10 @@ It needs a browser that has WebGPU.
     stet prove
     stet test     # takes a few minutes, as it draws on a software GPU
 
+## One bird's mind
+
+While a bird "is hiding, on the word of others", "Calls weigh" shows the calls at the heaviest that it has weighed them since it dived, and the panel says so. Every bird keeps that, whether or not you're following it. One that's frightened again when it's about to come out dives afresh. At other times, the panel shows the calls that still ring in its ears. The bar always ends where the figure says, up to 100%.
+
 ## When the eagle strikes
 
 All of these times are the forest's, so a pause holds them up and hurrying shortens them.
@@ -50,13 +54,16 @@ The forest moves in ticks, 30 to a second. These rules are proved of every tick,
 7. **The living always number 2,800, less those taken, plus the newcomers.**
 8. **A request to cry eagle raises one lie at most,** not counting those of birds that were already slipping in to tell one. It changes nothing until the next tick, and is gone after that. If one of that flock's liars can lie in that tick, the flock has a lie. Two parts are only tested: that a drongo or shrike can lie whenever it's alive, not hiding and done with its last lie, and that no request gives a thief more than its four seconds.
 
-Just one thing is proved of the page. The news never says that every alarm is false if, as it's written, the eagle is there or a true alarm's ring is still spreading.
+Two things are proved of what the page works out, though only tests check that it's then shown:
+
+- A panel never has a bird hiding on the word of others with calls below its doubt, or one of the forest's birds ignoring an alarm with calls above it. The two may round to the same percentage.
+- The news never says that every alarm is false if, as it's written, the eagle is there or a true alarm's ring is still spreading.
 
 The proofs take the code's word for the geometry: whether a ring reaches a bird, how loud it is there and when it fades, how far a bird sees or a beak reaches, how far apart things are, whether a trunk is in the way, and whether the eagle is low enough to see. They also take its word for the starting trust, the most that calls can add up to, and the three-second limits. They don't rule out a crash, or a forest in which no bird ever calls unasked, steals or comes out of cover.
 
 These are only tested:
 
-- **That geometry, those figures, and the birds' movements.** That includes that a ring is heard just once, that a frightened bird darts to the nearest bush, that a thief listens again after four seconds, and that a theft costs a third of its victim's trust and nobody else's. A plain model, in forest/audit.tests, works out each bird's trust and fear, each catch, and who lies, and the forest has to match it exactly at every tick. It follows the page's forest through lies and an attack, and smaller ones through mimicry, raids, cries of eagle and random play.
+- **That geometry, those figures, and the birds' movements.** That includes that a ring is heard just once, that a frightened bird darts to the nearest bush, that a thief listens again after four seconds, and that a theft costs a third of its victim's trust and nobody else's. A plain model, in forest/audit.tests, works out each bird's trust, fear and heaviest calls, each catch, and who lies, and the forest has to match it exactly at every tick. It follows the page's forest through lies and an attack, and smaller ones through mimicry, raids, cries of eagle and random play.
 - **That the nearest bird is the one taken, and the reason that it's given.** Also that a newcomer comes from the nearest bush, that a new liar lies, and that the forest's trust leaves out the taken.
 - **That the nearest liar is the one that answers your request,** and that a press of the button or the key makes just one request. Also that a forest in which you never cry eagle runs as it did before you could: ten minutes alone end with the same figures.
 - **The story:** that liars wear out their trust, that an attack restores it, that mimics spoil the tits' name, and that a forest which believes less loses more birds. One raid from each of the page's fourteen flocks takes 46 birds at the start, 71 after ten minutes alone, and 107 after ten with mimics. Of those, 0, 24 and 65 had ignored an alarm.

@@ -15,7 +15,8 @@ const long_ago = -1000
 // `heard_at` is the tick of the voice's latest alarm, until that's judged.
 data Score { trust: Int = 700, din: Int = 0, heard_at: Int? = none }
 
-// `dove_unseeing` and `ignored_until_it_saw` are about its latest dive from the open.
+// `dove_unseeing` and `ignored_until_it_saw` are about its latest dive from the open. `heaviest`
+// has what each voice weighed when the calls were heaviest, for as long as one fright lasts.
 data Witness {
   serial: Int,
   scores: [Score; 5] = [Score {}; 5],
@@ -24,6 +25,7 @@ data Witness {
   lied_at: Int = long_ago,
   dove_unseeing: Bool = false,
   ignored_until_it_saw: Bool = false,
+  heaviest: List<Int> = [0, 0, 0, 0, 0],
   fate: Fate? = none,
 }
 
@@ -190,6 +192,11 @@ fn Audit.sense(edit self, was: Bird) {
   }
 
   weight = witness.scores.sum(score => score.din * score.trust / 100)
+  if not witness.is_afraid(now - 1) { witness.heaviest.fill(0) }
+  if weight > witness.heaviest.sum() {
+    witness.heaviest = witness.scores.map(score => score.din * score.trust / 100)
+  }
+
   if witness.saw_eagle_at == now or weight > was.mind.doubt { witness.frightened_at = now }
   if witness.frightened_at == now and was.activity != :sheltering {
     witness.dove_unseeing = witness.saw_eagle_at != now
@@ -265,7 +272,11 @@ fn Audit.check_bird(self, was: Bird) {
 
   is_afraid = witness.is_afraid(@forest.now)
   expect bird.mind.is_afraid() == is_afraid and bird.mind.doubt == was.mind.doubt
-  if is_afraid { expect bird.activity == :sheltering and not bird.has_insect }
+  if is_afraid {
+    expect bird.activity == :sheltering and not bird.has_insect
+    expect bird.mind.heaviest == witness.heaviest
+  }
+
   if bird.activity == :sheltering {
     expect @forest.wood.bushes.any(bush => is_within(bird.body.goal, bush.at, bush.radius))
     if was.activity != :sheltering { expect is_afraid and not was.mind.is_afraid() }

@@ -90,8 +90,10 @@ test "at 1280 by 720, the switches and all the figures show without scrolling" {
   set_time_limit(2m)
   tab = open_tab("/")
   tab.resize(1280, 720)
-  tab.press("e")
-  wait(3s)
+  (key, time, words) = each(("e", 3s, "This time it's real."), ("c", 650ms, "heaviest"))
+  tab.press(key)
+  wait(time)
+  expect tab.has_text(css("main"), words)
 
   // Each part begins below the one before, so the switches cover nothing.
   var bottom = 0.0

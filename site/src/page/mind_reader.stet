@@ -31,25 +31,19 @@ fn doing(bird: Bird) -> Str {
   }
 }
 
-// What "Calls weigh" shows, in percent. `bar` has the width of each voice's part.
-data Weighing { bar: List<Int>, figure: Int }
-
-fn Weighing.of(bird: Bird) -> Weighing {
-  // Neither the bar nor the figure belies the words above them.
-  claim every shown in [result.bar.sum(), result.figure] {
-    if doing(bird) == takes_their_word { shown >= percent(bird.mind.doubt) }
+// The width of each voice's part of "Calls weigh", in percent. The figure is their sum.
+fn bar_of(bird: Bird) -> List<Int> {
+  // It never belies the words above it.
+  claim if doing(bird) == takes_their_word { result.sum() >= percent(bird.mind.doubt) }
+  claim if doing(bird) == ignores_alarm and bird.mind.has_weighed_calls() {
+    result.sum() <= percent(bird.mind.doubt)
   }
 
-  claim every shown in [result.bar.sum(), result.figure] {
-    if doing(bird) == ignores_alarm and bird.mind.has_weighed_calls() {
-      shown <= percent(bird.mind.doubt)
-    }
-  }
+  weights = if doing(bird) == takes_their_word { bird.mind.heaviest } else { bird.mind.weights() }
 
-  Weighing {
-    bar: Species.all.map(voice => percent(bird.mind.opinion_of(voice).weight())),
-    figure: percent(bird.mind.alarm()),
-  }
+  // Each part's ends are rounded, and not its width, or the parts could add up to the wrong side
+  // of the mark.
+  List.filled_by(weights.size, k => percent(weights[..k + 1].sum()) - percent(weights[..k].sum()))
 }
 
 pub view MindReader() {
@@ -69,7 +63,9 @@ pub view MindReader() {
     <dt>"Calls weigh"</dt>
     <dd><Scales bird={@bird}/></dd>
   </dl>
-  if @bird.is_alive() {
+  if doing(@bird) == takes_their_word {
+    <p>"That's their heaviest since it dived, past its doubt of {@doubt}%."</p>
+  } else if @bird.is_alive() {
     <p>"It dives when calls pass the mark, its doubt of {@doubt}%."</p>
   } else {
     <p>"These are its last scores, and its doubt of {@doubt}%."</p>
@@ -77,15 +73,15 @@ pub view MindReader() {
 }
 
 view Scales(bird: Bird) {
-  live calls = Weighing.of(bird)
+  live bar = bar_of(bird)
 
   <span class="trust">
     <span class="track">
       for voice in Species.all {
-        <span class="fill of-{voice.name}" style.width="{@calls.bar[Int(voice)]}%"></span>
+        <span class="fill of-{voice.name}" style.width="{@bar[Int(voice)]}%"></span>
       }
       <span class="doubt" style.left="{percent(bird.mind.doubt)}%"></span>
     </span>
-    <span class="figure">"{@calls.figure}%"</span>
+    <span class="figure">"{@bar.sum()}%"</span>
   </span>
 }

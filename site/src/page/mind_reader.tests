@@ -175,4 +175,20 @@ test "so does one that's already hiding when it's picked" with test_tabs {
   wait(700ms)
   tab.press("p")
   expect panel_of(tab) == (hiding, "40%")
+  track = tab.bounding_box(css(".mind dd:last-child .track"))
+  parts = tab.bounding_boxes(css(".mind dd:last-child .fill"))
+  expect (parts.sum(part => part.width) / track.width * 100.0).round() == 40.0
+}
+
+test "the bar gives each voice its part, and ends just where the figure says" {
+  var forest = Forest(1)
+  run_twin(edit forest, 37s)
+  expect bar_of(forest.birds[2645]).sum() == 40
+  for bird in forest.birds {
+    weights = if doing(bird) == takes_their_word { bird.mind.heaviest } else { bird.mind.weights() }
+    expect bar_of(bird).sum() == (weights.sum() + 5) / 10
+    for k, width in bar_of(bird) { expect (width * 10 - weights[k]).abs() < 10 }
+  }
+
+  expect forest.birds.any(bird => bar_of(bird).count(width => width > 0) > 1)
 }

@@ -1,5 +1,6 @@
 // What one bird believes, and when that sends it diving for cover. A Mind knows nothing of the
 // world but what its bird is told through `hear`, `see_theft` and `think`.
+import arrays
 import ./opinion {
   Loudness, Opinion, Trust, fading_per_tick, first_trust, full_trust, full_voice, loudest,
   patience_ticks,
@@ -19,13 +20,21 @@ pub type Doubt = Int where 1 <= it <= full_trust
 type Fear = Int where 0 <= it <= fear_ticks
 type Memory = Int where 0 <= it <= memory_ticks
 
+// What each voice's calls weigh, in the species' order.
+pub type Weights = [Int; species_count]
+
+// `heaviest` has the calls at the heaviest that the bird has weighed them since its latest dive.
+// It's kept for the viewer, and decides nothing.
 pub type Mind {
   opinions: [Opinion; species_count],
   pub readonly doubt: Doubt,
   pub readonly fear: Fear = 0,
   pub readonly eagle_memory: Memory = 0,
+  pub readonly heaviest: Weights = [0; species_count],
 }
   claim @eagle_memory <= @fear
+  // A fear that the eagle doesn't account for came from calls that outweighed the doubt.
+  claim if @eagle_memory < @fear { @heaviest.sum() > @doubt }
 
 pub fn Mind.new(doubt: Doubt) -> Mind {
   claim result.doubt == doubt and not result.is_afraid() and not result.knows_of_eagle()
@@ -51,6 +60,8 @@ pub fn Mind.awaits_eagle(self) -> Bool { @opinions.any(opinion => opinion.awaits
 pub spec fn Mind.feels_as(self, other: Mind) -> Bool {
   identical(self, Mind { ..other, opinions: @opinions })
 }
+
+pub fn Mind.weights(self) -> Weights { arrays.map(@opinions, opinion => opinion.weight()) }
 
 // The weight of all the calls that the bird hears now.
 pub fn Mind.alarm(self) -> Int { @opinions.sum(opinion => opinion.weight()) }
@@ -101,6 +112,11 @@ pub fn Mind.think(edit self, sees_eagle: Bool) -> Bool {
 
   claim @fear == if has_reason { fear_ticks } else { max(old @fear - 1, 0) }
 
+  // A dive starts the record of the heaviest calls afresh, and it then only rises.
+  claim if @is_afraid() {
+    @heaviest.sum() == if result { calls } else { max(old @heaviest.sum(), calls) }
+  }
+
   // Trust moves only on an alarm that this bird heard, by whether this bird saw the eagle.
   claim @eagle_memory == if sees_eagle { memory_ticks } else { max(old @eagle_memory - 1, 0) }
   claim every species: Species {
@@ -112,17 +128,25 @@ pub fn Mind.think(edit self, sees_eagle: Bool) -> Bool {
     is_fading(old @opinion_of(species), @opinion_of(species), @knows_of_eagle())
   }
 
-  was_afraid = @is_afraid()
-  @fear = if sees_eagle or @alarm() > @doubt { fear_ticks } else { max(@fear - 1, 0) }
+  (was_afraid, alarm) = (@is_afraid(), @alarm())
+  is_frightened = sees_eagle or alarm > @doubt
+  dives = is_frightened and not was_afraid
+  if dives or (was_afraid and alarm > @heaviest.sum()) { @heaviest = @weights() }
+  @fear = if is_frightened { fear_ticks } else { max(@fear - 1, 0) }
   @eagle_memory = if sees_eagle { memory_ticks } else { max(@eagle_memory - 1, 0) }
 
   knows_of_eagle = @knows_of_eagle()
   for k in 0..species_count {
+    invariant every done in 0..k {
+      is_fair_verdict(old @opinions[done], @opinions[done], knows_of_eagle)
+        and is_fading(old @opinions[done], @opinions[done], knows_of_eagle)
+    }
+
     // Most species are silent most of the time, and there's then nothing to review.
     if @opinions[k].din > 0 or @opinions[k].awaits_eagle() { @opinions[k].review(knows_of_eagle) }
   }
 
-  @is_afraid() and not was_afraid
+  dives
 }
 
 spec fn is_fair_verdict(earlier: Opinion, later: Opinion, saw_eagle: Bool) -> Bool {

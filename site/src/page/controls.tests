@@ -130,6 +130,23 @@ test "the followed drongo cries eagle in the next tick, by the button or its key
   expect tab.has_text(css(".news"), "A drongo cried eagle, and stole")
 }
 
+test "the page tells of my lie from the tick that it ends, for five seconds" {
+  set_time_limit(2m)
+  tab = open_tab("/")
+  wait(2020ms)
+  tab.press("c")
+
+  // It ends in tick 181, at 6.03 seconds.
+  wait(4040ms)
+  for _ in 0..50 {
+    expect tab.texts(css(".news")) == ["At your word, a shrike cried eagle, and stole 18 insects."]
+    wait(100ms)
+  }
+
+  wait(540ms)
+  expect tab.texts(css(".news")) == ["A drongo cried eagle, and stole 19 insects."]
+}
+
 test "the panel stays with a bird that a shrike cries eagle beside" {
   set_time_limit(2m)
   tab = open_tab("/")

@@ -90,3 +90,35 @@ test "a lie that was asked for is counted against its caller, and the news tells
   loot = forest.insects.ledger.snatched_by(1)
   expect news_of(forest) == "A drongo cried eagle{disguise}, and stole {loot} insects."
 }
+
+// Presses C after each of these ticks, and returns the news after every tick, from the first.
+fn news_with_cries(presses: [Int], ticks: Int) -> List<Text> {
+  var forest = Forest(1), news = List<Text>()
+  while forest.now <= ticks {
+    news.push(news_of(forest))
+    if presses.has(forest.now) { forest.cry_eagle(copy forest.birds[2645]) }
+    forest.tick()
+  }
+
+  news
+}
+
+fn my_shrike_stole(loot: Int) -> Text {
+  "At your word, a shrike cried eagle, and stole {loot} insects."
+}
+
+test "the news tells of my lie for five seconds, whatever others end" {
+  set_time_limit(2m)
+  early = news_with_cries([60], 348)
+  expect early[181..331].all(news => news == my_shrike_stole(18))
+  expect early[331..].all(news => news.starts_with("A "))
+  expect early[348] == "A drongo cried eagle, and stole 19 insects."
+  expect news_with_cries([720], 990)[841..].all(news => news == my_shrike_stole(2))
+}
+
+test "a later lie of mine replaces it on ending" {
+  set_time_limit(2m)
+  twice = news_with_cries([60, 90], 360)
+  expect twice[181..211].all(news => news == my_shrike_stole(15))
+  expect twice[211..].all(news => news == my_shrike_stole(16))
+}

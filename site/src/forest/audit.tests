@@ -2,6 +2,7 @@
 // that it makes of that. The model has its own numbers, and shares only `is_within` and
 // `has_clear_view` with the code, which wood.tests checks against whole-number geometry.
 import shading { Vec2, vec2 }
+import ../page/report { Report }
 import ../rules/species { Species }
 import ./bird { Bird }
 import ./call { Call }
@@ -15,6 +16,12 @@ const long_ago = -1000
 // `heard_at` is the tick of the voice's latest alarm, until that's judged.
 data Score { trust: Int = 700, din: Int = 0, heard_at: Int? = none }
 
+// `earlier_loot` is what its teller had stolen before it.
+data Lie { voice: Species, is_mine: Bool, earlier_loot: Int }
+
+// A lie that has ended, and what the news should say of it.
+data Story { ended_at: Int, is_mine: Bool, words: Text }
+
 // `dove_unseeing` and `ignored_until_it_saw` are about its latest dive from the open. `heaviest`
 // has what each voice weighed when the calls were heaviest, for as long as one fright lasts.
 data Witness {
@@ -23,6 +30,7 @@ data Witness {
   saw_eagle_at: Int = long_ago,
   frightened_at: Int = long_ago,
   lied_at: Int = long_ago,
+  lie: Lie? = none,
   dove_unseeing: Bool = false,
   ignored_until_it_saw: Bool = false,
   heaviest: List<Int> = [0, 0, 0, 0, 0],
@@ -32,7 +40,7 @@ data Witness {
 // `has_passed` says, for each bird, whether the ring has already gone by it.
 data Ring { call: Call, made_at: Int, has_passed: List<Bool> }
 
-// `request` is the bird that the viewer has just cried eagle beside. The last four count the rarer
+// `request` is the bird that the viewer has just cried eagle beside. The last five count the rarer
 // things that the audit has met.
 data Audit {
   forest: Forest,
@@ -41,8 +49,11 @@ data Audit {
   last_catch: Int = long_ago,
   reasons: List<Reason> = [],
   newcomers: Int = 0,
+  eagle_seen_at: Int = long_ago,
+  stories: List<Story> = [],
   request: Bird? = none,
   asked_lies: Int = 0,
+  stories_held_back: Int = 0,
   mimicked_calls: Int = 0,
   ignored_calls: Int = 0,
   blocked_views: Int = 0,
@@ -122,6 +133,7 @@ fn Audit.tick(edit self) {
   expect seen_in_air.map(origin) == in_air.map(origin)
 
   @check_liars(earlier)
+  @note_endings(earlier)
   for call in @forest.calls.filter(call => call.age == 0) {
     @check_call(call, earlier.birds[call.caller])
     @rings.push(Ring { call, made_at: now, has_passed: List.filled(earlier.birds.size, false) })
@@ -138,6 +150,7 @@ fn Audit.tick(edit self) {
   toll = @forest.chronicle.toll
   expect Reason.all.map(reason => @reasons.count(other => other == reason))
     == [toll.too_slow, toll.ignored_alarm, toll.unwarned]
+  @check_news()
 }
 
 fn origin(insect: Insect) -> (Int, Int, Vec2) { (insect.number, insect.owner, insect.from) }
@@ -314,20 +327,65 @@ fn Audit.check_liars(edit self, earlier: Forest) {
   var liars = able
     .filter(was => was.activity == :lurking and birds[was.number].body.has_arrived())
     .map(was => was.number)
+  var asked: Int? = none
   if @request.take() is some(followed) {
     place = if followed.is_alive() { birds[followed.number].body.at } else { followed.body.at }
     in_turn = able
       .filter(was => was.flock == followed.flock)
       .sorted_by(was => was.serial)
       .sorted_by(was => (birds[was.number].body.at - place).length_squared())
-    if in_turn.first() is some(nearest) and not liars.has(nearest.number) {
-      liars.push(nearest.number)
+    asked = in_turn.first()?.number
+    if asked is some(nearest) and not liars.has(nearest) {
+      liars.push(nearest)
       @asked_lies += 1
     }
   }
 
   lies = @forest.calls.filter(call => call.age == 0 and call.motive == :lie)
   expect lies.map(call => call.caller) == liars.sorted()
+  for call in lies {
+    earlier_loot = @forest.insects.ledger.snatched_by(birds[call.caller].serial)
+    @witnesses[call.caller].lie = Lie {
+      voice: call.voice,
+      is_mine: asked == call.caller,
+      earlier_loot,
+    }
+  }
+}
+
+// A lie ends when its teller stops thieving. One whose teller is taken has no ending.
+fn Audit.note_endings(edit self, earlier: Forest) {
+  for was in earlier.birds {
+    if was.activity != :thieving or @witnesses[was.number].fate is not none { continue }
+    if @forest.birds[was.number].activity == :thieving { continue }
+
+    lie = @witnesses[was.number].lie.take() else panic("a thief has lied")
+    opening = if lie.is_mine { "At your word, a" } else { "A" }
+    disguise = if lie.voice == was.species { "" } else { " in a {lie.voice.name}'s voice" }
+    outcome = match @forest.insects.ledger.snatched_by(was.serial) - lie.earlier_loot {
+      0 => "got nothing for it"
+      1 => "stole 1 insect"
+      loot => "stole {loot} insects"
+    }
+
+    words = "{opening} {was.species.name} cried eagle{disguise}, and {outcome}."
+    @stories.push(Story { ended_at: @forest.now, is_mine: lie.is_mine, words })
+  }
+}
+
+// The eagle comes first, then a lie of mine for five seconds, and then the last lie of any.
+fn Audit.check_news(edit self) {
+  (now, news) = (@forest.now, Report.of(@forest, @forest.birds[0]).news)
+  if @forest.eagle.nearness >= 0.4 { @eagle_seen_at = now }
+  if now - @eagle_seen_at <= 300 {
+    expect news.starts_with(if @eagle_seen_at == now { "This time" } else { "The eagle has gone" })
+    return
+  }
+
+  mine = @stories.last_where(story => story.is_mine and now - story.ended_at < 150)
+  if mine is not none and mine != @stories.last() { @stories_held_back += 1 }
+  story = if mine is none { @stories.last() } else { mine }
+  expect news == (story?.words else "The sky is empty. Any alarm that you see now is false.")
 }
 
 // The viewer is shown why each call was made, and that has to be the truth.
@@ -420,6 +478,17 @@ test "so does every bird while the viewer keeps crying eagle, beside the living 
   }
 
   expect 100 < audit.asked_lies < 900 and audit.mimicked_calls > 10 and audit.newcomers > 5
+}
+
+test "the news tells of each lie of mine in turn, among all the others of the page's forest" {
+  set_time_limit(4m)
+  var audit = Audit(Forest(1))
+  for press, ticks in [170, 30, 1, 280, 149, 150, 151, 320] {
+    audit.cry_eagle(copy audit.forest.birds[press * 1237 % 2800])
+    audit.run(ticks)
+  }
+
+  expect audit.asked_lies >= 6 and audit.stories_held_back > 300
 }
 
 // What a viewer can do to the forest.

@@ -37,7 +37,8 @@ All of these times are the forest's, so a pause holds them up and hurrying short
 - **Who calls.** In the next tick, once the birds have moved, the sentinel of your bird's flock that's nearest to it raises a false alarm from where it stands. That may be your bird itself. A tie goes to the lower number, as the page shows it.
 - **Who is passed over.** One that has been taken, is in cover or making for it, or is still after the insects of its last lie. So is every tit, although tits keep watch too, since only drongos and shrikes ever lie. One that's already slipping in among the feeders can be asked, and then tells its lie early.
 - **While none can,** the button is dimmed and C does nothing. A request that can't be met in its tick lapses.
-- **From there on it's a lie like any other,** in a mimic's voice if the caller has one. So the news tells of it only until the next lie ends, and not during an eagle's visit or the ten seconds after. The caller then waits as usual before it lies unasked, but can be asked again at once.
+- **From there on it's a lie like any other,** in a mimic's voice if the caller has one. The caller then waits as usual before it lies unasked, but can be asked again at once.
+- **The news** tells how it turned out, beginning "At your word", for five seconds of the forest's time after it ends, and then until another lie ends. A later lie of yours replaces it on ending. The eagle's news comes first, and the five seconds run on behind it. A lie whose teller is taken has no outcome to tell.
 - **While the forest is paused,** the request waits, and several presses count as one. It's for the bird that you were following at the last of them, even if you pick another. Start over forgets it.
 - **If your bird has been taken,** the caller is the one of its flock that's nearest to where that happened.
 
@@ -63,7 +64,7 @@ The proofs take the code's word for the geometry: whether a ring reaches a bird,
 
 These are only tested:
 
-- **That geometry, those figures, and the birds' movements.** That includes that a ring is heard just once, that a frightened bird darts to the nearest bush, that a thief listens again after four seconds, and that a theft costs a third of its victim's trust and nobody else's. A plain model, in forest/audit.tests, works out each bird's trust, fear and heaviest calls, each catch, and who lies, and the forest has to match it exactly at every tick. It follows the page's forest through lies and an attack, and smaller ones through mimicry, raids, cries of eagle and random play.
+- **That geometry, those figures, and the birds' movements.** That includes that a ring is heard just once, that a frightened bird darts to the nearest bush, that a thief listens again after four seconds, and that a theft costs a third of its victim's trust and nobody else's. A plain model, in forest/audit.tests, works out each bird's trust, fear and heaviest calls, each catch, who lies, and which lie the news tells of, and the forest has to match it exactly at every tick. It follows the page's forest through lies and an attack, and smaller ones through mimicry, raids, cries of eagle and random play.
 - **That the nearest bird is the one taken, and the reason that it's given.** Also that a newcomer comes from the nearest bush, that a new liar lies, and that the forest's trust leaves out the taken.
 - **That the nearest liar is the one that answers your request,** and that a press of the button or the key makes just one request. Also that a forest in which you never cry eagle runs as it did before you could: ten minutes alone end with the same figures.
 - **The story:** that liars wear out their trust, that an attack restores it, that mimics spoil the tits' name, and that a forest which believes less loses more birds. One raid from each of the page's fourteen flocks takes 46 birds at the start, 71 after ten minutes alone, and 107 after ten with mimics. Of those, 0, 24 and 65 had ignored an alarm.

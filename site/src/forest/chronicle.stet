@@ -6,14 +6,16 @@ import ./fate { Reason, Toll }
 // What the birds of one species have done.
 pub data Conduct { sightings: Int = 0, hearsay: Int = 0, lies: Int = 0, thefts: Int = 0 }
 
-// How a lie turned out.
-pub data Getaway { thief: Species, voice: Species, loot: Int }
+// How a lie turned out, and whether the viewer had asked for it.
+pub data Getaway { thief: Species, voice: Species, loot: Int, was_asked: Bool }
 
-// `last_visit` is the latest tick in which the eagle was low enough to be seen, and `visit_toll` is
-// what it has taken since it came down for that visit.
+// `last_asked` is the latest getaway that was the viewer's, and its tick. `last_visit` is the latest
+// tick in which the eagle was low enough to be seen, and `visit_toll` is what it has taken since it
+// came down for that visit.
 pub type Chronicle {
   conduct: [Conduct; species_count] = [Conduct {}; species_count],
-  pub last_getaway: Getaway? = none,
+  pub readonly last_getaway: Getaway? = none,
+  pub readonly last_asked: (Getaway, Int)? = none,
   pub readonly last_visit: Int? = none,
   pub readonly visit_toll: Toll = Toll {},
   pub readonly toll: Toll = Toll {},
@@ -33,6 +35,11 @@ pub fn Chronicle.note_call(edit self, caller: Species, motive: Motive) {
 }
 
 pub fn Chronicle.note_theft(edit self, thief: Species) { @conduct[Int(thief)].thefts += 1 }
+
+pub fn Chronicle.note_getaway(edit self, getaway: Getaway, now: Int) {
+  @last_getaway = getaway
+  if getaway.was_asked { @last_asked = (getaway, now) }
+}
 
 pub fn Chronicle.note_eagle(edit self, now: Int) {
   if @last_visit != now - 1 { @visit_toll = Toll {} }

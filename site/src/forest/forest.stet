@@ -5,7 +5,7 @@ import ../rules/mind { Mind }
 import ../rules/species { Species }
 import ./bird { Bird }
 import ./call { Call }
-import ./chronicle { Chronicle, Getaway }
+import ./chronicle { Chronicle }
 import ./eagle { Eagle }
 import ./fate { vacant_ticks }
 import ./flock { Flock, flock_size }
@@ -457,7 +457,7 @@ fn Forest.run_heist(edit self, k: Int, is_asked: Bool) {
   deed = @heists[k].tick(edit @birds[thief], is_asked, flock_at, @wood, edit @insects, edit @rng)
     else return
   @carry_out(deed, thief)
-  if deed is :getaway(_, _) and @drongos_mimic and @birds[thief].species == :drongo {
+  if deed is :getaway(_) and @drongos_mimic and @birds[thief].species == :drongo {
     @heists[k].rethink_voice(edit @rng)
   }
 }
@@ -501,7 +501,7 @@ fn Forest.carry_out(edit self, deed: Deed, thief: Int) {
       @birds[insect.owner].suffer_theft(species, insect.at(), @wood)
       @chronicle.note_theft(species)
     }
-    :getaway(voice, loot) => @chronicle.last_getaway = Getaway { thief: species, voice, loot }
+    :getaway(getaway) => @chronicle.note_getaway(getaway, @now)
   }
 }
 

@@ -1,6 +1,7 @@
 import shading { vec2 }
 import ./body { Body }
 import ./call { Motive }
+import ./chronicle { Getaway }
 import ./fate { Toll }
 import ./ground { is_within }
 import ./wood { Bush, Trunk }
@@ -162,7 +163,8 @@ test "a getaway is reported in the voice of its lie, even if mimicry has been st
   run_for(edit forest, 5)
   loot = forest.insects.ledger.snatched_by(0)
   expect loot > 0
-  expect forest.chronicle.last_getaway == Getaway { thief: :drongo, voice: :tit, loot }
+  expect forest.chronicle.last_getaway
+    == Getaway { thief: :drongo, voice: :tit, loot, was_asked: false }
 }
 
 // One flock with no liars, in a wood whose only bush is far from it.
@@ -417,7 +419,8 @@ test "a drongo that's asked lies from where it stands, steals for four seconds, 
 
   loot = forest.insects.ledger.snatched_by(1)
   expect loot > 0 and forest.birds[1].activity == :foraging
-  expect forest.chronicle.last_getaway == Getaway { thief: :drongo, voice: :drongo, loot }
+  expect forest.chronicle.last_getaway
+    == Getaway { thief: :drongo, voice: :drongo, loot, was_asked: true }
 
   // A drongo leaves from 40 to 120 seconds between lies.
   got_away_at = forest.now

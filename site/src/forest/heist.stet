@@ -4,6 +4,7 @@ import shading { Vec2 }
 import ../rules/species { Species }
 import ../rules/ticks { ticks_per_second }
 import ./bird { Bird }
+import ./chronicle { Getaway }
 import ./ground { is_within }
 import ./insects { Insect, Insects }
 import ./witness { is_liar, is_unmoved }
@@ -23,10 +24,10 @@ table seconds_between_lies(species: Species) -> Int? {
   else    => none
 }
 
-type Stage = biding | creeping | snatching(lied_as: Species)
+type Stage = biding | creeping | snatching(lied_as: Species, was_asked: Bool)
 
 // What a liar has just done, for the forest to act on.
-pub type Deed = lie(voice: Species) | theft(Insect) | getaway(voice: Species, loot: Int)
+pub type Deed = lie(voice: Species) | theft(Insect) | getaway(Getaway)
 
 // `thief` is the liar's number. `wait` is how many ticks are left of biding or snatching. `voice`
 // is the one that its next lie will be in.
@@ -56,7 +57,7 @@ pub spec fn Heist.is_creeping(self) -> Bool { @stage == :creeping }
 
 // Whether the thief could cry eagle now, if it were asked to.
 pub fn Heist.can_lie(self, thief: Bird) -> Bool {
-  thief.is_alive() and thief.activity != :sheltering and @stage is not :snatching(_)
+  thief.is_alive() and thief.activity != :sheltering and @stage is not :snatching(_, _)
 }
 
 // A thief that `is_asked` lies from where it stands, if it can.
@@ -82,12 +83,19 @@ pub fn Heist.tick(
   claim if is_asked and (old self).can_lie(old thief) { result is some(:lie(_)) }
 
   // Whoever asks, a lie gives its thief four seconds, and nothing gives it more.
-  claim if result is some(:lie(_)) { @stage is :snatching(_) and @wait == 120 }
-  claim if old @stage is :snatching(_) {
-    result is some(:getaway(_, _)) or (result is not some(:lie(_)) and @wait == old @wait - 1 > 0)
+  claim if result is some(:lie(_)) { @stage is :snatching(_, _) and @wait == 120 }
+  claim if old @stage is :snatching(_, _) {
+    result is some(:getaway(_)) or (result is not some(:lie(_)) and @wait == old @wait - 1 > 0)
   }
 
-  claim if result is some(:getaway(_, loot)) { loot == old @loot }
+  // A getaway is put down to the viewer just when its lie was asked for.
+  claim if result is some(:lie(voice)) { @stage == :snatching(voice, is_asked) }
+  claim if old @stage is :snatching(voice, was_asked) {
+    @stage == old @stage
+      or result == :getaway(Getaway { thief: thief.species, voice, loot: old @loot, was_asked })
+  }
+
+  claim if result is some(:getaway(getaway)) { getaway.loot == old @loot }
 
   // A theft is reported, and counted as loot, just when an insect goes from the air to this beak.
   claim if result is some(:theft(insect)) {
@@ -110,18 +118,18 @@ pub fn Heist.tick(
   claim insects.ledger.follows(old insects.ledger) and insects.ledger.now == old insects.ledger.now
   claim insects.ledger.dropped == old insects.ledger.dropped
 
-  if is_asked and @can_lie(thief) { return @cry_eagle(edit thief) }
+  if is_asked and @can_lie(thief) { return @cry_eagle(edit thief, is_asked) }
 
   @wait -= 1
   is_scared_off = thief.activity == :sheltering
   match @stage {
     :biding => if @wait <= 0 and not is_scared_off { @creep_in(edit thief, flock_at, wood) }
     :creeping if is_scared_off => (@stage, @wait) = (:biding, 10 * ticks_per_second)
-    :creeping if thief.body.has_arrived() => return @cry_eagle(edit thief)
+    :creeping if thief.body.has_arrived() => return @cry_eagle(edit thief, is_asked)
     :creeping => {}
-    :snatching(lied_as) if @wait <= 0 or is_scared_off =>
-      return @get_away(edit thief, lied_as, edit rng)
-    :snatching(_) => return @chase(edit thief, edit insects)
+    :snatching(lied_as, was_asked) if @wait <= 0 or is_scared_off =>
+      return @get_away(edit thief, lied_as, was_asked, edit rng)
+    :snatching(_, _) => return @chase(edit thief, edit insects)
   }
 
   none
@@ -135,10 +143,10 @@ fn Heist.creep_in(edit self, edit thief: Bird, flock_at: Vec2, wood: Wood) {
   thief.body.head_for(wood.in_the_open(flock_at + thief.spot * 0.2), :flying)
 }
 
-fn Heist.cry_eagle(edit self, edit thief: Bird) -> Deed {
+fn Heist.cry_eagle(edit self, edit thief: Bird, is_asked: Bool) -> Deed {
   proved require thief.activity != :sheltering and is_liar(thief.species)
 
-  (@stage, @wait, @loot) = (:snatching(@voice), snatching_ticks, 0)
+  (@stage, @wait, @loot) = (:snatching(@voice, is_asked), snatching_ticks, 0)
   thief.take_up(:thieving)
   :lie(@voice)
 }
@@ -153,10 +161,10 @@ fn Heist.chase(edit self, edit thief: Bird, edit insects: Insects) -> Deed? {
   :theft(insect)
 }
 
-fn Heist.get_away(edit self, edit thief: Bird, lied_as: Species, edit rng: Rng) -> Deed {
+fn Heist.get_away(edit self, edit thief: Bird, lied_as: Species, was_asked: Bool, edit rng: Rng) -> Deed {
   (@stage, @wait) = (:biding, @usual_wait / 2 + rng.below(@usual_wait))
   if thief.activity == :thieving { thief.take_up(:foraging) }
-  :getaway(lied_as, @loot)
+  :getaway(Getaway { thief: thief.species, voice: lied_as, loot: @loot, was_asked })
 }
 
 // Real drongos do this: when one alarm stops working, they copy another species'.

@@ -127,7 +127,7 @@ test "the followed drongo cries eagle in the next tick, by the button or its key
   expect tab.texts(css(".doing")) == ["Drongo 2602 is after dropped insects."]
   wait(250ms)
   expect tab.texts(css(".doing")) == ["Drongo 2602 is keeping watch."]
-  expect tab.has_text(css(".news"), "A drongo cried eagle, and stole")
+  expect tab.has_text(css(".news"), "At your word, a drongo cried eagle, and stole")
 }
 
 test "the page tells of my lie from the tick that it ends, for five seconds" {

@@ -3,7 +3,7 @@ import ../forest/forest { quiet_forest }
 expect [0, 4, 5, 704, 995, 1000].map(percent) == [0, 0, 1, 70, 100, 100]
 
 fn story(thief: Species, voice: Species, loot: Int) -> Text {
-  tell_of(Getaway { thief, voice, loot })
+  tell_of(Getaway { thief, voice, loot, was_asked: false })
 }
 
 expect story(:drongo, :drongo, 0) == "A drongo cried eagle, and got nothing for it."
@@ -88,7 +88,8 @@ test "a lie that was asked for is counted against its caller, and the news tells
   }
 
   loot = forest.insects.ledger.snatched_by(1)
-  expect news_of(forest) == "A drongo cried eagle{disguise}, and stole {loot} insects."
+  expect news_of(forest)
+    == "At your word, a drongo cried eagle{disguise}, and stole {loot} insects."
 }
 
 // Presses C after each of these ticks, and returns the news after every tick, from the first.

@@ -1,0 +1,108 @@
+import shading { vec2 }
+import test_tabs { BrowserTab, TestColor, css, open_blank_tab, wait }
+import ../forest/forest { Forest }
+import ../looking { color_at, hold_pointer, look, pixel_of, run_twin, tap_at }
+
+with test_tabs
+
+// The forest is paused before its first tick.
+fn open_screen(width: Int, height: Int) -> BrowserTab {
+  tab = open_blank_tab()
+  tab.add_gpu()
+  tab.add_touch_screen()
+  tab.resize(width, height)
+  tab.visit("/")
+  tab.set_gpu_drawing(false)
+  tab.press("p")
+  wait(50ms)
+  tab
+}
+
+fn canvas_size(tab: BrowserTab) -> Vec2 {
+  box = tab.bounding_box(css("canvas"))
+  vec2(F32(box.width), F32(box.height))
+}
+
+test "an upright tablet opens with most of the birds in view" {
+  set_time_limit(2m)
+  (width, height) = each((768, 1024), (800, 1280), (1024, 1366))
+  tab = open_blank_tab()
+  tab.resize(width, height)
+  tab.visit("/")
+  size = canvas_size(tab)
+  var opening = Camera()
+  opening.resize(size.x / size.y)
+  (first, last) = (opening.point_at(vec2(0, 0)), opening.point_at(vec2(1, 1)))
+  points = Forest(1).birds.map(bird => to_stage(bird.body.at))
+  expect points.count(point => first.x < point.x < last.x and first.y < point.y < last.y) > 1400
+}
+
+type Zoomer = fingers | wheel | minus_key
+
+fn zoom_out(tab: BrowserTab, zoomer: Zoomer) {
+  match zoomer {
+    :fingers => {
+      tab.finger_down(css("canvas"), 50.0, 150.0, finger: 1)
+      tab.finger_down(css("canvas"), 350.0, 150.0, finger: 2)
+      tab.finger_move(css("canvas"), 80.0, 150.0, finger: 2)
+      for finger in [2, 1] { tab.finger_up(finger: finger) }
+    }
+    :wheel => for _ in 0..10 { tab.scroll_by(css("canvas"), 0.0, 120.0) }
+    :minus_key => for _ in 0..10 { tab.press_in(css("canvas"), "-") }
+  }
+}
+
+test "zooming out shows the whole forest between plain bands, and taps and holds still land" {
+  set_time_limit(8m)
+  (width, height, zoomer) =
+    each((768, 1024, Zoomer.minus_key), (390, 780, :fingers), (1300, 400, :wheel))
+  tab = open_screen(width, height)
+  zoom_out(tab, zoomer)
+  look(tab)
+
+  // The whole stage would be 960 by 660 in `pixel_of`'s pixels.
+  size = canvas_size(tab)
+  scale = min(size.x / 960, size.y / 660)
+  corner = (size - vec2(960, 660) * scale) / 2
+  across = if corner.x > corner.y { vec2(1, 0) } else { vec2(0, 1) }
+  for side in [across, -across] {
+    edge = size / 2 + side * vec2(480, 330) * scale
+    for k in -3..=3 {
+      along = across.perpendicular() * F32(k * 50)
+      expect color_at(tab, edge + along + side * 2) == TestColor { r: 14, g: 23, b: 18, a: 255 }
+      expect color_at(tab, edge + along - side * 2) != TestColor { r: 14, g: 23, b: 18, a: 255 }
+    }
+  }
+
+  var twin = Forest(1)
+  pixels = twin.birds.map(bird => corner + pixel_of(bird.body.at, 1.2) * scale)
+  expect pixels.all(pixel => 0 < pixel.x < size.x and 0 < pixel.y < size.y)
+  leftmost = copy twin.birds.sorted_by(bird => pixels[bird.number].x)[0]
+  tap_at(tab, pixels[leftmost.number])
+  expect tab.texts(css(".doing b")) == ["{leftmost.species.title} {leftmost.number + 1}"]
+
+  place = corner + pixel_of(leftmost.body.at) * scale
+  tab.press("p")
+  hold_pointer(tab, F64(place.x), F64(place.y))
+  wait(1010ms)
+  tab.press("p")
+  twin.eagle.steer(leftmost.body.at)
+  run_twin(edit twin, 1s)
+  expect twin.insects.ledger.dropped > 0
+  expect tab.texts(css(".tally dd"))[0] == twin.insects.ledger.dropped.with_commas()
+}
+
+test "a tap in a band counts as at the picture's nearest edge" {
+  set_time_limit(4m)
+  tab = open_screen(1300, 400)
+  zoom_out(tab, :minus_key)
+
+  // The picture is 582 pixels wide, and its left edge is 189 from the canvas's.
+  birds = Forest(1).birds
+  for y in [F32(120), 240] {
+    edge = vec2(0, y * 660 / 400)
+    nearest = birds.sorted_by(bird => (pixel_of(bird.body.at, 1.2) - edge).length())[0]
+    tap_at(tab, vec2(5, y))
+    expect tab.texts(css(".doing b")) == ["{nearest.species.title} {nearest.number + 1}"]
+  }
+}

@@ -103,9 +103,19 @@ aside .doing { font-size: 0.85rem; color: var(--ink); }
   .news { padding: 0.3rem 0.6rem; border-radius: 0.5rem; background: #0e1712; font-size: 0.85rem; text-shadow: none; }
 }
 
-@media (max-width: 760px) and (orientation: portrait) {
+/* On an upright screen the notebook goes below, since beside it the forest would be a narrow strip. */
+@media (orientation: portrait) {
   main { grid-template: 58dvh minmax(0, 1fr) / minmax(0, 1fr); }
-  aside { gap: 0.9rem; border-left: 0; }
+  aside { border-left: 0; }
+}
+
+@media (min-width: 761px) and (orientation: portrait) {
+  aside { display: grid; grid-template: repeat(4, auto) / 1fr 1fr; grid-auto-flow: column; column-gap: 2rem; align-content: start; }
+  aside section:first-of-type { grid-row: span 3; }
+}
+
+@media (max-width: 760px) and (orientation: portrait) {
+  aside { gap: 0.9rem; }
   .name { padding-block: 0.3rem; }
   .what-if { row-gap: 0.45rem; }
   .hint { padding-inline: 0.6rem; font-size: 0.72rem; }

@@ -8,9 +8,9 @@ import ./game
 const close_zoom: F32 = 3
 
 // What the camera glides toward. It stays where it's put after the viewer has moved it by hand.
-type Aim = whole_forest | followed_bird | by_hand
+type Aim = opening_view | followed_bird | by_hand
 
-var aim = Aim.whole_forest
+var aim = Aim.opening_view
 pub var camera = Camera()
 pub live is_close = @aim == :followed_bird
 
@@ -22,7 +22,7 @@ pub fn toggle_dye(species: Species) {
 }
 
 pub fn toggle_close_look() {
-  @aim = if @is_close { :whole_forest } else { :followed_bird }
+  @aim = if @is_close { :opening_view } else { :followed_bird }
 }
 
 pub fn drag_and_zoom(at: Vec2, moved: Vec2, scale: F32) {
@@ -34,7 +34,7 @@ pub fn resize(aspect: F32) { @camera.resize(aspect) }
 
 pub fn advance(seconds: F32) {
   match @aim {
-    :whole_forest => @camera.glide_home(seconds)
+    :opening_view => @camera.glide_home(seconds)
     :followed_bird => @camera.glide(to_stage(game.followed.body.at), close_zoom, seconds)
     :by_hand => {}
   }

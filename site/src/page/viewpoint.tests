@@ -2,6 +2,7 @@ import shading { vec2 }
 import test_tabs { BrowserTab, TestColor, css, open_blank_tab, wait }
 import ../forest/forest { Forest }
 import ../looking { color_at, hold_pointer, look, pixel_of, run_twin, tap_at }
+import ../picture/stage { to_ground }
 
 with test_tabs
 
@@ -35,6 +36,13 @@ test "an upright tablet opens with most of the birds in view" {
   (first, last) = (opening.point_at(vec2(0, 0)), opening.point_at(vec2(1, 1)))
   points = Forest(1).birds.map(bird => to_stage(bird.body.at))
   expect points.count(point => first.x < point.x < last.x and first.y < point.y < last.y) > 1400
+
+  // The whole notebook still shows, and no part of it covers another or the forest.
+  boxes = tab.bounding_boxes(css("canvas, aside > *"))
+  for k, box in boxes {
+    expect box.x + box.width <= F64(width) and box.y + box.height <= F64(height)
+    expect not boxes[..k].any(other => other.overlaps(box))
+  }
 }
 
 type Zoomer = fingers | wheel | minus_key
@@ -74,21 +82,26 @@ test "zooming out shows the whole forest between plain bands, and taps and holds
     }
   }
 
-  var twin = Forest(1)
-  pixels = twin.birds.map(bird => corner + pixel_of(bird.body.at, 1.2) * scale)
+  birds = Forest(1).birds
+  pixels = birds.map(bird => corner + pixel_of(bird.body.at, 1.2) * scale)
   expect pixels.all(pixel => 0 < pixel.x < size.x and 0 < pixel.y < size.y)
-  leftmost = copy twin.birds.sorted_by(bird => pixels[bird.number].x)[0]
+  leftmost = birds.sorted_by(bird => pixels[bird.number].x)[0]
   tap_at(tab, pixels[leftmost.number])
   expect tab.texts(css(".doing b")) == ["{leftmost.species.title} {leftmost.number + 1}"]
 
-  place = corner + pixel_of(leftmost.body.at) * scale
-  tab.press("p")
-  hold_pointer(tab, F64(place.x), F64(place.y))
-  wait(1010ms)
-  tab.press("p")
-  twin.eagle.steer(leftmost.body.at)
+  // A tenth of a unit changes the panic, so the twin's eagle is held at just the same whole pixel.
+  // The picture has a whole number of those, and is stretched by the fraction that's left over.
+  held = (corner + pixel_of(leftmost.body.at) * scale).map(part => part.round())
+  from_middle = (held / size - 0.5) * size.map(part => part.round())
+  var twin = Forest(1)
+  twin.eagle.steer(to_ground(from_middle / (3 * scale) + vec2(0, 110)))
   run_twin(edit twin, 1s)
   expect twin.insects.ledger.dropped > 0
+
+  tab.press("p")
+  hold_pointer(tab, F64(held.x), F64(held.y))
+  wait(1010ms)
+  tab.press("p")
   expect tab.texts(css(".tally dd"))[0] == twin.insects.ledger.dropped.with_commas()
 }
 

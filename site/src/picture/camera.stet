@@ -5,30 +5,42 @@ import ./stage { stage }
 const home = vec2(0, 114)
 const closest_zoom: F32 = 6
 
-// `aspect` is the canvas's width over its height.
+// `aspect` is the canvas's width over its height. At a `zoom` of 1 the stage just fills the canvas,
+// and whatever doesn't fit is cropped.
 pub type Camera { center: Vec2 = home, zoom: F32 = 1, aspect: F32 = stage.size.x / stage.size.y }
 
 pub fn Camera.new() -> Camera { Camera {} }
 
-pub fn Camera.resize(edit self, aspect: F32) { @aspect = aspect }
-
-// The stage always fills the canvas, so whatever doesn't fit is cropped.
-pub fn Camera.shown(self) -> Camera2d {
-  size = vec2(@aspect, 1) * (min(stage.size.y, stage.size.x / @aspect) / @zoom)
-  top_left = (@center - size / 2).min(stage.top_left + stage.size - size).max(stage.top_left)
-  Camera2d { top_left, size }
+pub fn Camera.resize(edit self, aspect: F32) {
+  @aspect = aspect
+  @zoom = max(@zoom, @widest_zoom())
 }
 
-// A pointer that has been dragged off the canvas counts as being at its edge.
+// The zoom at which the whole stage just fits.
+fn Camera.widest_zoom(self) -> F32 {
+  stretch = @aspect * stage.size.y / stage.size.x
+  min(stretch, 1 / stretch)
+}
+
+// It stays within the stage, except along an axis where it's the larger. There it's centered.
+pub fn Camera.shown(self) -> Camera2d {
+  size = vec2(@aspect, 1) * (min(stage.size.y, stage.size.x / @aspect) / @zoom)
+  middle = stage.top_left + stage.size / 2
+  leeway = (stage.size - size).max(Vec2.zero()) / 2
+  Camera2d { top_left: @center.min(middle + leeway).max(middle - leeway) - size / 2, size }
+}
+
+// A pointer that's in a band, or has been dragged off the canvas, counts as at the picture's edge.
 pub fn Camera.point_at(self, uv: Vec2) -> Vec2 {
   shown = @shown()
-  shown.top_left + uv.map(saturate) * shown.size
+  point = shown.top_left + uv.map(saturate) * shown.size
+  point.min(stage.top_left + stage.size).max(stage.top_left)
 }
 
 // Whatever was shown at `uv - moved` ends up at `uv`, and `scale` times as large.
 pub fn Camera.drag_and_zoom(edit self, uv: Vec2, moved: Vec2, scale: F32) {
   held = @point_at(uv - moved)
-  @zoom = clamp(@zoom * scale, 1, closest_zoom)
+  @zoom = clamp(@zoom * scale, @widest_zoom(), closest_zoom)
   @center = held - (uv.map(saturate) - 0.5) * @shown().size
 }
 

@@ -7,7 +7,7 @@ test "zooming keeps the point under the pointer, and dragging carries it along" 
   expect (camera.point_at(vec2(0.4, 0.5)) - point).length() < 0.01
 }
 
-test "the camera never shows what's off the stage" (width: u8, gestures: List<(i8, i8, u8)>) {
+test "a pointer never lands off the stage" (width: u8, gestures: List<(i8, i8, u8)>) {
   var camera = Camera()
   camera.resize((F32(width) + 1) / 64)
   for (x, y, scale) in gestures {

@@ -3,7 +3,7 @@ import browser
 import gpu
 import graphics { Frame, RenderPass }
 import random
-import shading { Camera2d, black, transparent }
+import shading { Camera2d, Vec2, srgb, transparent, vec2 }
 import ../forest/forest { Forest }
 import ../forest/wood { Trunk, Wood }
 import ../rules/species { Species }
@@ -17,8 +17,11 @@ import ./foliage { Leaf }
 import ./light
 import ./marker
 import ./rings
-import ./stage { Scene }
+import ./stage { Scene, stage }
 import ./trunks
+
+// What shows where the stage runs out. It's the page's background in style.css.
+const band_color = srgb(0x0e1712)
 
 // The things that never move, which are sent to the GPU once.
 pub type Scenery {
@@ -49,18 +52,32 @@ pub fn draw(canvas: HTMLCanvasElement, forest: Forest, scenery: Scenery, viewing
   camera = viewing.camera
   time = (F32(forest.now) + viewing.blend) * tick_seconds
   scene = Scene { time, pixel: camera.size.y / F32(frame.height) }
-  layers = frame.render_to_texture(frame.width, frame.height, transparent, (edit pass) => {
-    pass.camera = camera
+  (width, height) = (frame.width, frame.height)
+  layers = frame.render_to_texture(width, height, transparent, (edit pass) => {
+    aim_at_stage(edit pass, camera, width, height)
     draw_layers(edit pass, forest, scenery, viewing, scene)
   })
 
-  frame.render_to_screen(black, (edit pass) => {
-    pass.camera = camera
+  frame.render_to_screen(band_color, (edit pass) => {
+    aim_at_stage(edit pass, camera, width, height)
     pass.fill(pixel => {
       beams = light.sunbeams(pixel.position_2d(), scene)
       light.develop(pixel.sample(layers, pixel.uv).rgb() + beams, pixel.uv)
     })
   })
+}
+
+// Sets the camera, and keeps the pass from drawing in the bands on either side of the stage.
+fn aim_at_stage(edit pass: RenderPass, camera: Camera2d, width: Size, height: Size) {
+  (left, top) = nearest_pixel(stage.top_left, camera, width, height)
+  (right, bottom) = nearest_pixel(stage.top_left + stage.size, camera, width, height)
+  pass.camera = camera
+  pass.set_scissor(left, top, right - left, bottom - top)
+}
+
+fn nearest_pixel(point: Vec2, camera: Camera2d, width: Size, height: Size) -> (Int, Int) {
+  pixel = (point - camera.top_left) / camera.size * vec2(F32(width), F32(height))
+  (pixel.x.round().to_int_clamped(0, width), pixel.y.round().to_int_clamped(0, height))
 }
 
 fn draw_layers(

@@ -1,0 +1,55 @@
+import test_tabs { BrowserTab, css, open_tab, wait }
+
+with test_tabs
+
+type Grip = mouse | finger | space_bar
+
+fn take_hold(tab: BrowserTab, grip: Grip) {
+  match grip {
+    :mouse => {
+      tab.point_at(css("canvas"), 480.0, 400.0)
+      tab.pointer_down()
+    }
+    :finger => tab.finger_down(css("canvas"), 400.0, 300.0)
+    :space_bar => {
+      tab.focus(css("canvas"))
+      tab.key_down("space")
+    }
+  }
+}
+
+fn has_eagle(tab: BrowserTab) -> Bool { tab.has_text(css(".news"), "This time it's real.") }
+
+// This uses a finger that no grip does, since the grips are never lifted.
+fn expect_tap_to_pick_a_bird(tab: BrowserTab) {
+  expect tab.texts(css(".doing b")) == ["Babbler 2646"]
+  tab.finger_down(css("canvas"), 200.0, 300.0, finger: 2)
+  tab.finger_up(finger: 2)
+  expect tab.texts(css(".doing b")) != ["Babbler 2646"]
+}
+
+// test/back_and_forward.py does the same for leaving the page.
+test "hiding the tab lets go of the eagle" {
+  set_time_limit(4m)
+  tab = open_tab("/")
+  take_hold(tab, each(Grip.mouse, Grip.space_bar))
+  wait(2s)
+  expect has_eagle(tab)
+  tab.hide()
+  tab.show()
+  wait(3s)
+  expect tab.has_text(css(".news"), "The eagle has gone")
+  expect_tap_to_pick_a_bird(tab)
+}
+
+test "a raid goes on when its hidden tab is shown again" {
+  set_time_limit(2m)
+  tab = open_tab("/")
+  tab.press("e")
+  wait(1s)
+  tab.hide()
+  wait(10s)
+  tab.show()
+  wait(3s)
+  expect has_eagle(tab)
+}

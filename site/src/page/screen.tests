@@ -53,3 +53,27 @@ test "a raid goes on when its hidden tab is shown again" {
   wait(3s)
   expect has_eagle(tab)
 }
+
+test "whatever was pressed, and for however long, a hidden tab comes back with nothing held" {
+  set_time_limit(8m)
+  grips = Grip.all.filter(_ => each(false, true))
+  (has_raid, time) = (each(false, true), each(100ms, 300ms))
+  tab = open_tab("/")
+  tab.press("p")
+  if has_raid { tab.press("e") }
+  for grip in grips { take_hold(tab, grip) }
+  wait(time)
+  tab.hide()
+  wait(1s)
+  tab.show()
+  tab.press("p")
+  wait(500ms)
+
+  // A brief press may yet be a tap, and two pointers are a pinch. Neither holds the eagle.
+  was_held = grips.has(:space_bar) or (time > 200ms and grips.has(:mouse) != grips.has(:finger))
+  expect has_eagle(tab) == (has_raid and not was_held)
+  expect_tap_to_pick_a_bird(tab)
+  tapped = tab.texts(css(".doing b"))
+  tab.press_in(css("canvas"), "right")
+  expect tab.texts(css(".doing b")) != tapped
+}

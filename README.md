@@ -13,9 +13,9 @@
 
 It needs a browser that has WebGPU.
 
-    stet run      # serves it at http://127.0.0.1:8080
+    stet run               # serves it at http://127.0.0.1:8080
     stet prove
-    stet test     # takes a few minutes, as it draws on a software GPU
+    stet test --scripts    # takes some minutes, as it draws on a software GPU
 
 ## One bird's mind
 
@@ -69,7 +69,8 @@ These are only tested:
 - **That the nearest bird is the one taken, and the reason that it's given.** Also that a newcomer comes from the nearest bush, that a new liar lies, and that the forest's trust leaves out the taken.
 - **That the nearest liar is the one that answers your request,** and that a press of the button or the key makes just one request. Also that a forest in which you never cry eagle runs as it did before you could: ten minutes alone end with the same figures.
 - **The story:** that liars wear out their trust, that an attack restores it, that mimics spoil the tits' name, and that a forest which believes less loses more birds. One raid from each of the page's fourteen flocks takes 46 birds at the start, 71 after ten minutes alone, and 107 after ten with mimics. Of those, 0, 24 and 65 had ignored an alarm.
-- **The picture and the page.** Tests look in the picture for the floor, trunks, bushes, each species, hiding birds, whole and broken rings, insects, the shadow, feathers and the arrow. They read the page's figures, which have to be exact whenever it's paused, try the mouse, touch, keys and a lost GPU, and check that the figures and switches fit in 1280 by 720. They zoom out on a tablet, a phone and a wide window, and check that an upright tablet opens with most of the birds in view. They check that the six buttons and the news fit in 1280 by 720 too, and on a phone of 390 by 780, held either way.
+- **The picture and the page.** Tests look in the picture for the floor, trunks, bushes, each species, hiding birds, whole and broken rings, insects, the shadow, feathers and the arrow. They read the page's figures, which have to be exact whenever it's paused, try the mouse, touch, keys, a hidden tab and a lost GPU, and check that the figures and switches fit in 1280 by 720. They zoom out on a tablet, a phone and a wide window, and check that an upright tablet opens with most of the birds in view. They check that the six buttons and the news fit in 1280 by 720 too, and on a phone of 390 by 780, held either way.
+- **Going Back and Forward** with the eagle held, which test/back_and_forward.py tries on the built site. It needs Python and Chromium.
 
 It has only been seen on a software GPU. The sound has been run, but nobody has listened to it.
 
@@ -79,7 +80,7 @@ It has only been seen on a software GPU. The sound has been run, but nobody has 
 - A bird gives the eagle three seconds to appear. If it doesn't see it, it counts the alarm as false, so a true alarm can cost trust. Another call in that voice starts the wait again, so a run of them costs just once. An alarm that comes within three seconds after it saw the eagle counts as true, even if it was a lie.
 - Feeding birds see very little, sentinels see far, and frightened birds see farthest. A thief is deaf to alarms for the four seconds after its lie, unless the sight of the eagle scares it off.
 - A mimic's false alarm is blamed on the voice, and its theft on the thief. Only the bird that dropped the insect resents a theft.
-- Letting go of the eagle calls off a raid, even one that was sent while you held it.
+- Letting go of the eagle calls off a raid, even one that was sent while you held it. Leaving the page, or hiding its tab, lets go of it, however it was held. A raid goes on if you weren't holding it.
 
 ## The code
 

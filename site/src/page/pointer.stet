@@ -39,6 +39,12 @@ pub fn cancel(event: PointerEvent) {
   stop_steering()
 }
 
+// Forgets every press, as if each had been canceled.
+pub fn let_go() {
+  @pointers = Pointers()
+  stop_steering()
+}
+
 pub fn turn_wheel(event: PointerEvent) {
   move_camera(gestures.wheel(event, always_zooms: true), event)
 }

@@ -43,6 +43,15 @@ task play {
   }
 }
 
+// A button, finger or key that's let go while the page is away is never reported.
+task let_go_on_leaving {
+  loop {
+    await Window.wait_for(["pagehide", "visibilitychange"])
+    pointer.let_go()
+    keyboard.let_go()
+  }
+}
+
 fn draw() {
   canvas = @surface else return
   still_things = @scenery else return

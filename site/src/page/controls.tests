@@ -262,3 +262,43 @@ test "all six buttons show without scrolling, and none covers another or the new
     expect not boxes[..k].any(other => other.overlaps(box))
   }
 }
+
+fn open_on_touch_screen(width: Int, height: Int) -> BrowserTab {
+  tab = open_blank_tab()
+  tab.add_touch_screen()
+  tab.resize(width, height)
+  tab.visit("/")
+  tab
+}
+
+fn expect_buttons_in_reach(tab: BrowserTab, width: Int, height: Int) {
+  boxes = tab.bounding_boxes(css(".news, .controls button"))
+  expect boxes.size == 7 and not tab.overflows_horizontally(css("html"))
+  for k, box in boxes {
+    expect 0.0 <= box.x and box.x + box.width <= F64(width)
+    expect 0.0 <= box.y and box.y + box.height <= F64(height)
+    expect not boxes[..k].any(other => other.overlaps(box))
+  }
+
+  // Pointing fails where a button is cut off or covered.
+  for k, box in boxes[1..] {
+    expect box.width >= 44.0 and box.height >= 44.0
+    tab.point_at(css(".controls button:nth-of-type({k + 1})"), box.width - 1.0, 22.0)
+  }
+}
+
+test "a small phone shows all six buttons whole, before and after the news of my lie" {
+  set_time_limit(4m)
+  sizes = [(568, 320), (592, 336), (640, 360), (320, 568)]
+  tab = open_on_touch_screen(568, 320)
+  for (time, news) in [(2020ms, "The sky is empty."), (4400ms, "At your word, a shrike")] {
+    wait(time)
+    expect tab.has_text(css(".news"), news)
+    for (width, height) in sizes {
+      tab.resize(width, height)
+      expect_buttons_in_reach(tab, width, height)
+    }
+
+    tab.press("c")
+  }
+}

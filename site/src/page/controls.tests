@@ -1,4 +1,4 @@
-import test_tabs { BrowserTab, css, open_blank_tab, open_tab, wait }
+import test_tabs { BrowserTab, becomes_true, css, open_blank_tab, open_tab, wait }
 import ../forest/forest { Forest }
 import ../looking { follow_watchful_drongo, pixel_of, tap_at }
 
@@ -300,5 +300,31 @@ test "a small phone shows all six buttons whole, before and after the news of my
     }
 
     tab.press("c")
+  }
+}
+
+test "so does every screen from 568 by 320, held either way, with the longest news" {
+  set_time_limit(4m)
+  tab = open_on_touch_screen(568, 320)
+  tab.focus(css("canvas"))
+  tab.key_down("space")
+  wait(600ms)
+  tab.key_up("space")
+  expect becomes_true(2s, () => tab.has_text(css(".news"), "true alarms are still spreading"))
+  tab.press("p")
+
+  // A dimmed button can't be pointed at, so this follows a bird whose flock is still out.
+  tab.finger_down(css("canvas"), 20.0, 100.0)
+  tab.finger_up()
+
+  // These are even steps, and both sides of each size at which style.css changes the layout.
+  longer_sides = List.filled_by(16, k => 568 + k * 29) + [639, 640, 760, 761, 870, 871]
+  for long in longer_sides {
+    for short in [320, 500, 501, long - 1] {
+      for (width, height) in [(long, short), (short, long)] {
+        tab.resize(width, height)
+        expect_buttons_in_reach(tab, width, height)
+      }
+    }
   }
 }

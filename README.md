@@ -69,7 +69,7 @@ These are only tested:
 - **That the nearest bird is the one taken, and the reason that it's given.** Also that a newcomer comes from the nearest bush, that a new liar lies, and that the forest's trust leaves out the taken.
 - **That the nearest liar is the one that answers your request,** and that a press of the button or the key makes just one request. Also that a forest in which you never cry eagle runs as it did before you could: ten minutes alone end with the same figures.
 - **The story:** that liars wear out their trust, that an attack restores it, that mimics spoil the tits' name, and that a forest which believes less loses more birds. One raid from each of the page's fourteen flocks takes 46 birds at the start, 71 after ten minutes alone, and 107 after ten with mimics. Of those, 0, 24 and 65 had ignored an alarm.
-- **The picture and the page.** Tests look in the picture for the floor, trunks, bushes, each species, hiding birds, whole and broken rings, insects, the shadow, feathers and the arrow. They read the page's figures, which have to be exact whenever it's paused, try the mouse, touch, keys, a hidden tab and a lost GPU, and check that the figures and switches fit in 1280 by 720. They zoom out on a tablet, a phone and a wide window, and check that an upright tablet opens with most of the birds in view. They check that the six buttons and the news fit in 1280 by 720 too, and on a phone of 390 by 780, held either way.
+- **The picture and the page.** Tests look in the picture for the floor, trunks, bushes, each species, hiding birds, whole and broken rings, insects, the shadow, feathers and the arrow. They read the page's figures, which have to be exact whenever it's paused, try the mouse, touch, keys, a hidden tab and a lost GPU, and check that the figures and switches fit in 1280 by 720. They zoom out on a tablet, a phone and a wide window, and check that an upright tablet opens with most of the birds in view. They check that the six buttons and the news fit in 1280 by 720 too, and on 176 sizes of touch screen from 568 by 320 up, held either way, where each button is at least 44 pixels both ways.
 - **Going Back and Forward** with the eagle held, which test/back_and_forward.py tries on the built site. It needs Python and Chromium.
 
 It has only been seen on a software GPU. The sound has been run, but nobody has listened to it.

@@ -103,6 +103,16 @@ aside .doing { font-size: 0.85rem; color: var(--ink); }
   .news { padding: 0.3rem 0.6rem; border-radius: 0.5rem; background: #0e1712; font-size: 0.85rem; text-shadow: none; }
 }
 
+/* On a small phone held sideways, the forest is narrower than the buttons. So they and the news have a strip below both columns. */
+@media (max-width: 639px) and (orientation: landscape) {
+  main { grid-template-rows: calc(100dvh - 4rem); }
+  .forest { overflow: visible; }
+  .forest footer { position: fixed; flex-wrap: nowrap; gap: 0.4rem; background: none; }
+  .news { padding-block: 0; line-height: 1.1; }
+  .controls { flex: none; width: min-content; }
+  .hint { padding-inline: 0.6rem; font-size: 0.72rem; }
+}
+
 /* On an upright screen the notebook goes below, since beside it the forest would be a narrow strip. */
 @media (orientation: portrait) {
   main { grid-template: 58dvh minmax(0, 1fr) / minmax(0, 1fr); }

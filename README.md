@@ -35,7 +35,7 @@ All of these times are the forest's, so a pause holds them up and hurrying short
 
 ## When you cry eagle
 
-- **Who calls.** In the next tick, once the birds have moved, the sentinel of your bird's flock that's nearest to it raises a false alarm from where it stands. That may be your bird itself. A tie goes to the lower number, as the page shows it.
+- **Who calls.** In the next tick, once the birds have moved, the sentinel of your bird's flock that's nearest to it raises a false alarm from where it stands. That may be your bird itself. The nearest liar answers even if your bird is too far off to hear it. A tie goes to the lower number, as the page shows it.
 - **Who is passed over.** One that has been taken, is in cover or making for it, or is still after the insects of its last lie. So is every tit, although tits keep watch too, since only drongos and shrikes ever lie. One that's already slipping in among the feeders can be asked, and then tells its lie early.
 - **While none can,** the button is dimmed and C does nothing. A request that can't be met in its tick lapses.
 - **From there on it's a lie like any other,** in a mimic's voice if the caller has one. The caller then waits as usual before it lies unasked, but can be asked again at once.
@@ -79,6 +79,7 @@ It has only been seen on a software GPU. The sound has been run, but nobody has 
 - Trust starts at 70%, and doesn't heal with time. A true alarm earns a quarter of what's missing. A false one costs a seventh of what's left, and being robbed costs a third.
 - A bird gives the eagle three seconds to appear. If it doesn't see it, it counts the alarm as false, so a true alarm can cost trust. Another call in that voice starts the wait again, so a run of them costs just once. An alarm that comes within three seconds after it saw the eagle counts as true, even if it was a lie.
 - Feeding birds see very little, sentinels see far, and frightened birds see farthest. A thief is deaf to alarms for the four seconds after its lie, unless the sight of the eagle scares it off.
+- A mimic changes its voice after any lie that wins it fewer than four insects, even if its flock believes it.
 - A mimic's false alarm is blamed on the voice, and its theft on the thief. Only the bird that dropped the insect resents a theft.
 - Letting go of the eagle calls off a raid, even one that was sent while you held it. Leaving the page, or hiding its tab, lets go of it, however it was held. A raid goes on if you weren't holding it.
 

@@ -9,9 +9,9 @@ pub data Conduct { sightings: Int = 0, hearsay: Int = 0, lies: Int = 0, thefts: 
 // How a lie turned out, and whether the viewer had asked for it.
 pub data Getaway { thief: Species, voice: Species, loot: Int, was_asked: Bool }
 
-// `last_asked` is the latest getaway that was the viewer's, and its tick. `last_visit` is the latest
-// tick in which the eagle was low enough to be seen, and `visit_toll` is what it has taken since it
-// came down for that visit.
+// `last_asked` is the latest getaway that was the viewer's, and its tick. `last_visit` is the
+// latest tick in which the eagle was low enough to be seen, and `visit_toll` is what it has taken
+// since it came down for that visit.
 pub type Chronicle {
   conduct: [Conduct; species_count] = [Conduct {}; species_count],
   pub readonly last_getaway: Getaway? = none,

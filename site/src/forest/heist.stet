@@ -161,7 +161,13 @@ fn Heist.chase(edit self, edit thief: Bird, edit insects: Insects) -> Deed? {
   :theft(insect)
 }
 
-fn Heist.get_away(edit self, edit thief: Bird, lied_as: Species, was_asked: Bool, edit rng: Rng) -> Deed {
+fn Heist.get_away(
+  edit self,
+  edit thief: Bird,
+  lied_as: Species,
+  was_asked: Bool,
+  edit rng: Rng,
+) -> Deed {
   (@stage, @wait) = (:biding, @usual_wait / 2 + rng.below(@usual_wait))
   if thief.activity == :thieving { thief.take_up(:foraging) }
   :getaway(Getaway { thief: thief.species, voice: lied_as, loot: @loot, was_asked })

@@ -1,6 +1,5 @@
 // What one bird believes, and when that sends it diving for cover. A Mind knows nothing of the
 // world but what its bird is told through `hear`, `see_theft` and `think`.
-import arrays
 import ./opinion {
   Loudness, Opinion, Trust, fading_per_tick, first_trust, full_trust, full_voice, loudest,
   patience_ticks,
@@ -61,7 +60,11 @@ pub spec fn Mind.feels_as(self, other: Mind) -> Bool {
   identical(self, Mind { ..other, opinions: @opinions })
 }
 
-pub fn Mind.weights(self) -> Weights { arrays.map(@opinions, opinion => opinion.weight()) }
+pub fn Mind.weights(self) -> Weights {
+  var weights: Weights = [0; species_count]
+  for k, opinion in @opinions { weights[k] = opinion.weight() }
+  weights
+}
 
 // The weight of all the calls that the bird hears now.
 pub fn Mind.alarm(self) -> Int { @opinions.sum(opinion => opinion.weight()) }

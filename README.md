@@ -4,7 +4,7 @@
 
 - **Hold and drag** to fly the eagle's shadow between the trunks, or press E to send it on a raid. It takes the birds that it finds in the open. Real attacks build trust, which makes lying pay.
 - **Stay away** for a few minutes, and the liars wear theirs out. Then send the eagle, and see how many ignore the alarm. F hurries time, and P pauses it.
-- **Tap a bird** to see its scores, and the calls that it's weighing against its doubt. Z follows it closely, and the wheel or a pinch zooms.
+- **Tap a bird** to see its scores, and the calls that it's weighing against its doubt. Z follows it closely, and the wheel or a pinch zooms. A bird that's too deep in a bush to be drawn can't be picked.
 - **Zoom out** to see the whole forest on any screen, between plain bands. A tap or a hold in a band counts as at the picture's nearest edge. On an upright screen, the forest is above the figures.
 - **Cry eagle,** or press C, to have the drongo or shrike that's nearest to that bird lie at once, and watch the panic and the theft from close up.
 - **With just a keyboard,** tab to the forest. The arrows pick a bird, or fly the eagle while you hold the space bar, and + and - zoom.

@@ -1,12 +1,15 @@
 import math { tau }
 import shading { Vec2, direction, vec2 }
 import test_tabs { BrowserTab, css, open_tab, wait }
+import ./driving {
+  doomed, follow_doomed_bird, follow_watchful_drongo, hold_pointer, open_page, pixel_of, run_twin,
+  tap_at, watchful,
+}
 import ./forest/call { Call }
 import ./forest/forest { Forest }
 import ./looking {
-  color_at, colors_near, crosses_ring, doomed, follow_doomed_bird, follow_watchful_drongo,
-  hold_pointer, is_insect_green, look, open_forest, pixel_of, run_twin, shows_near, shows_ring,
-  species_colored, watchful,
+  color_at, colors_near, crosses_ring, is_insect_green, look, shows_near, shows_ring,
+  species_colored,
 }
 import ./rules/species { Species }
 
@@ -19,7 +22,7 @@ test "a browser with no GPU is told so" {
 
 test "the floor fades into bright mist, and trunks and bushes stand on it" {
   set_time_limit(8m)
-  tab = open_forest()
+  tab = open_page(has_gpu: true)
   look(tab)
   (near, far) = (color_at(tab, vec2(480, 650)), color_at(tab, vec2(285, 72)))
   expect 30 < near.g < 150 and near.b < near.g
@@ -44,7 +47,7 @@ test "the floor fades into bright mist, and trunks and bushes stand on it" {
 
 test "birds are drawn where they stand, in their species' colors" {
   set_time_limit(8m)
-  tab = open_forest()
+  tab = open_page(has_gpu: true)
   look(tab)
   birds = Forest(1).birds.sorted_by(bird => bird.body.at.y)
   for species in Species.all {
@@ -58,7 +61,7 @@ test "birds are drawn where they stand, in their species' colors" {
 
 test "the eagle's shadow comes to the pointer, and goes when that's let go" {
   set_time_limit(8m)
-  tab = open_forest()
+  tab = open_page(has_gpu: true)
   hold_pointer(tab, 520.0, 340.0)
   wait(750ms)
   look(tab)
@@ -74,7 +77,7 @@ test "the eagle's shadow comes to the pointer, and goes when that's let go" {
 
 test "sentinels that see the eagle send out rings of their own colors, and insects fly up" {
   set_time_limit(8m)
-  tab = open_forest()
+  tab = open_page(has_gpu: true)
   hold_pointer(tab, 480.0, 315.0)
   wait(700ms)
   look(tab)
@@ -97,7 +100,7 @@ test "picking a voice colors the birds that believe it, and darkens those that d
   set_time_limit(8m)
   var twin = Forest(1)
   run_twin(edit twin, 60s)
-  tab = open_forest()
+  tab = open_page(has_gpu: true)
   tab.press("f")
   wait(12s)
   tab.press("p")
@@ -118,7 +121,7 @@ test "a lie's ring is broken, and the birds that believe it peek out of bushes" 
   set_time_limit(8m)
   var twin = Forest(1)
   while not twin.calls.any(is_plain_lie) { twin.tick() }
-  tab = open_forest()
+  tab = open_page(has_gpu: true)
   wait(Duration.from_ms(twin.now * 1000 / 30))
   look(tab)
 
@@ -139,7 +142,7 @@ fn is_plain_lie(call: Call) -> Bool { call.motive == :lie and call.from.y < 340 
 
 test "crying eagle starts a broken ring in the drongo's color, from where it stands" {
   set_time_limit(8m)
-  tab = open_forest()
+  tab = open_page(has_gpu: true)
   follow_watchful_drongo(tab)
   tab.press("c")
   tab.press("p")
@@ -163,14 +166,11 @@ test "crying eagle starts a broken ring in the drongo's color, from where it sta
 
 test "looking closer centers the followed bird under its arrow, even after the GPU is lost" {
   set_time_limit(8m)
-  tab = open_forest()
+  tab = open_page(has_gpu: true)
   tab.press("p")
   shrikes = Forest(1).birds.filter(bird => bird.species == :shrike)
   shrike = shrikes.sorted_by(bird => (bird.body.at - vec2(0, 350)).length())[0]
-  pixel = pixel_of(shrike.body.at, 1)
-  tab.point_at(css("canvas"), F64(pixel.x), F64(pixel.y))
-  tab.pointer_down()
-  tab.pointer_up()
+  tap_at(tab, pixel_of(shrike.body.at, 1))
   tab.click("Look closer")
   tab.lose_gpu(missing_for: 1s)
   wait(3s)
@@ -195,7 +195,7 @@ fn shows_arrow_over(tab: BrowserTab, place: Vec2) -> Bool {
 
 test "feathers in its color mark where a bird was taken, and then neither it nor its arrow shows" {
   set_time_limit(8m)
-  tab = open_forest()
+  tab = open_page(has_gpu: true)
   var twin = follow_doomed_bird(tab)
   look(tab)
   expect shows_arrow_over(tab, twin.birds[doomed].body.at)

@@ -1,72 +1,15 @@
-// Helpers for the tests that open the page on a GPU and look at its picture.
+// Helpers for the tests that look at the picture, in a page that was opened with a GPU.
 import shading { Vec2, direction, vec2 }
-import test_tabs { BrowserTab, TestColor, css, open_blank_tab, wait }
+import test_tabs { BrowserTab, TestColor, css, wait }
+import ./driving { pixel_of }
 import ./forest/call { Call }
-import ./forest/forest { Forest }
 import ./rules/species { Species }
 
-// The number of the bird that `follow_doomed_bird` follows.
-pub const doomed = 2676
-
-// The number of the bird that `follow_watchful_drongo` follows.
-pub const watchful = 2601
-
-// The canvas shows the whole stage, at three pixels to a unit. Drawing is slow in a test, so it's
-// only on while the test looks.
-pub fn open_forest() -> BrowserTab {
-  tab = open_blank_tab()
-  tab.add_gpu()
-  tab.resize(1300, 660)
-  tab.visit("/")
-  tab.set_gpu_drawing(false)
-  tab
-}
-
+// Drawing is slow in a test, so it's only on while the test looks.
 pub fn look(tab: BrowserTab) {
   tab.set_gpu_drawing(true)
   wait(34ms)
   tab.set_gpu_drawing(false)
-}
-
-// The forest is paused until the press counts as a hold, so the eagle comes at the very next tick.
-pub fn hold_pointer(tab: BrowserTab, x: F64, y: F64) {
-  tab.press("p")
-  tab.point_at(css("canvas"), x, y)
-  tab.pointer_down()
-  wait(250ms)
-  tab.press("p")
-}
-
-pub fn tap_at(tab: BrowserTab, pixel: Vec2) {
-  tab.point_at(css("canvas"), F64(pixel.x), F64(pixel.y))
-  tab.pointer_down()
-  tab.pointer_up()
-}
-
-// Follows the first bird that a raid on the nearest flock will take, and starts that raid. Returns
-// a twin of the forest, in the same state.
-pub fn follow_doomed_bird(tab: BrowserTab) -> Forest {
-  var twin = Forest(1)
-  start = twin.birds[doomed].body.at
-  tab.press("p")
-  tap_at(tab, pixel_of(start, 0.9))
-  tab.press("e")
-  tab.press("p")
-  twin.raid(start)
-  twin
-}
-
-// Pauses the forest before its first tick, and follows a drongo of the nearest flock.
-pub fn follow_watchful_drongo(tab: BrowserTab) {
-  tab.resize(1300, 660)
-  tab.press("p")
-  tap_at(tab, pixel_of(Forest(1).birds[watchful].body.at, 1.4))
-  expect tab.texts(css(".doing")) == ["Drongo 2602 is keeping watch."]
-}
-
-// Where a place should be drawn. This is worked out by hand, and shares nothing with the page.
-pub fn pixel_of(place: Vec2, height: F32 = 0) -> Vec2 {
-  vec2(480 + 1170 * place.x / place.y, 1170 * (215 - height) / place.y - 330)
 }
 
 pub fn color_at(tab: BrowserTab, pixel: Vec2) -> TestColor {
@@ -91,12 +34,6 @@ pub fn colors_near(tab: BrowserTab, pixel: Vec2) -> List<TestColor> {
 
 pub fn shows_near(tab: BrowserTab, pixel: Vec2, species: Species) -> Bool {
   colors_near(tab, pixel).count(color => species_colored(color) == species) >= 3
-}
-
-// The page's forest always starts from the same seed, so a test can run a twin of it to learn where
-// things should be.
-pub fn run_twin(edit twin: Forest, time: Duration) {
-  for _ in 0..time.ms() * 30 / 1000 { twin.tick() }
 }
 
 // Whether most of a call's ring is found, in the color of its voice. Birds, bushes and trunks hide

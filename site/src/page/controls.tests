@@ -1,6 +1,6 @@
-import test_tabs { BrowserTab, becomes_true, css, open_blank_tab, open_tab, wait }
+import test_tabs { BrowserTab, becomes_true, css, open_tab, wait }
+import ../driving { first_followed, follow_watchful_drongo, has_eagle, open_page, pixel_of, tap_at }
 import ../forest/forest { Forest }
-import ../looking { follow_watchful_drongo, pixel_of, tap_at }
 
 with test_tabs
 
@@ -13,7 +13,7 @@ test "the eagle can be sent by its button or its key" {
   tab = open_tab("/")
   if each(true, false) { tab.click("Send the eagle") } else { tab.press("e") }
   wait(2s)
-  expect tab.has_text(css(".news"), "This time it's real.")
+  expect has_eagle(tab)
   expect tab.texts(css(".standings td:nth-child(3)"))[2] != "0"
 }
 
@@ -44,7 +44,7 @@ test "the eagle hunts by itself when it's let, and starting over undoes everythi
   tab = open_tab("/")
   tab.click("The eagle hunts by itself")
   wait(2s)
-  expect tab.has_text(css(".news"), "This time it's real.")
+  expect has_eagle(tab)
   tab.click("Start over")
   wait(400ms)
   expect tab.has_text(css(".news"), "The sky is empty.") and seconds_charted(tab) == 0
@@ -88,12 +88,11 @@ test "a key that's held down does just what one press does" {
 
 test "at 1280 by 720, the switches and all the figures show without scrolling" {
   set_time_limit(2m)
-  tab = open_tab("/")
-  tab.resize(1280, 720)
-  (key, time, words) = each(("e", 3s, "This time it's real."), ("c", 650ms, "heaviest"))
+  tab = open_page(width: 1280, height: 720)
+  (key, time) = each(("e", 3s), ("c", 650ms))
   tab.press(key)
   wait(time)
-  expect tab.has_text(css("main"), words)
+  expect if key == "e" { has_eagle(tab) } else { tab.has_text(css("aside"), "heaviest") }
 
   // Each part begins below the one before, so the switches cover nothing.
   var bottom = 0.0
@@ -112,7 +111,7 @@ fn lies_in(tab: BrowserTab) -> List<Text> { tab.texts(css(".standings td:nth-chi
 
 test "the followed drongo cries eagle in the next tick, by the button or its key" {
   set_time_limit(2m)
-  tab = open_tab("/")
+  tab = open_page()
   follow_watchful_drongo(tab)
   tab.press("p")
   if each(true, false) { tab.click("Cry eagle") } else { tab.press("c") }
@@ -160,7 +159,7 @@ test "the panel stays with a bird that a shrike cries eagle beside" {
 
 test "presses wait for the end of a pause, count as one, and stay with the bird they were for" {
   set_time_limit(2m)
-  tab = open_tab("/")
+  tab = open_page()
   follow_watchful_drongo(tab)
   paused = tab.texts(css("aside, .news"))
   for _ in 0..3 {
@@ -171,7 +170,10 @@ test "presses wait for the end of a pause, count as one, and stay with the bird 
   expect tab.texts(css("aside, .news")) == paused
 
   // The nearest liar to this one is a shrike.
-  if each(false, true) { tap_at(tab, pixel_of(Forest(1).birds[2645].body.at, 0.9)) }
+  if each(false, true) {
+    tap_at(tab, pixel_of(Forest(1).birds[first_followed].body.at, 0.9))
+  }
+
   tab.press("p")
   for time in [60ms, 800ms] {
     wait(time)
@@ -241,15 +243,12 @@ test "all six buttons show without scrolling, and none covers another or the new
   set_time_limit(2m)
   (width, height, is_touched) =
     each((1280, 720, false), (390, 780, false), (390, 780, true), (780, 390, true))
-  tab = open_blank_tab()
-  if is_touched { tab.add_touch_screen() }
-  tab.resize(width, height)
-  tab.visit("/")
+  tab = open_page(width: width, height: height, has_touch: is_touched)
 
   // The news is at its longest during a raid.
   tab.press("e")
   wait(500ms)
-  expect tab.has_text(css(".news"), "This time it's real.")
+  expect has_eagle(tab)
 
   // The forest cuts off whatever goes past its edge.
   forest = tab.bounding_box(css(".forest"))
@@ -261,14 +260,6 @@ test "all six buttons show without scrolling, and none covers another or the new
     expect 0.0 <= box.y and box.y + box.height <= forest.height
     expect not boxes[..k].any(other => other.overlaps(box))
   }
-}
-
-fn open_on_touch_screen(width: Int, height: Int) -> BrowserTab {
-  tab = open_blank_tab()
-  tab.add_touch_screen()
-  tab.resize(width, height)
-  tab.visit("/")
-  tab
 }
 
 // Pointing fails where a button is cut off or covered. It's slow, so it starts at `first_pointed`.
@@ -291,7 +282,7 @@ fn expect_buttons_in_reach(tab: BrowserTab, width: Int, height: Int, first_point
 test "a small phone shows all six buttons whole, before and after the news of my lie" {
   set_time_limit(4m)
   sizes = [(568, 320), (592, 336), (640, 360), (320, 568)]
-  tab = open_on_touch_screen(568, 320)
+  tab = open_page(width: 568, height: 320, has_touch: true)
   for (time, news) in [(2020ms, "The sky is empty."), (4400ms, "At your word, a shrike")] {
     wait(time)
     expect tab.has_text(css(".news"), news)
@@ -306,7 +297,7 @@ test "a small phone shows all six buttons whole, before and after the news of my
 
 test "so does every screen from 568 by 320, held either way, with the longest news" {
   set_time_limit(8m)
-  tab = open_on_touch_screen(568, 320)
+  tab = open_page(width: 568, height: 320, has_touch: true)
   tab.focus(css("canvas"))
   tab.key_down("space")
   wait(600ms)

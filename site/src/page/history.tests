@@ -1,3 +1,5 @@
+import ../driving { first_followed }
+
 fn sample_of(shrike: F64, has_eagle: Bool = false) -> Sample {
   Sample { trust: [1.0, shrike, 1.0, 1.0, 1.0], has_eagle }
 }
@@ -43,7 +45,7 @@ test "each catch has one dot, in its own second" {
   var history = History(Sample.of(forest))
 
   // This raid takes birds at ticks 5, 20, 59 and 92.
-  forest.raid(forest.birds[2645].body.at)
+  forest.raid(forest.birds[first_followed].body.at)
   for _ in 0..8 {
     for _ in 0..30 { forest.tick() }
     history.add(Sample.of(forest))

@@ -1,21 +1,26 @@
 import test_tabs { BrowserTab, css, open_tab, wait }
+import ../driving {
+  doomed, follow_doomed_bird, followed_name, has_eagle, name_of, open_page, pixel_of, run_twin,
+  tap_at,
+}
+import ../forest/bird { Bird }
 import ../forest/forest { Forest }
-import ../looking { doomed, follow_doomed_bird, pixel_of, run_twin, tap_at }
 import ../picture/stage { to_stage }
 import ./picking
 
 with test_tabs
 
-fn followed_in(tab: BrowserTab) -> Int {
-  name = tab.texts(css(".doing b"))[0]
-  ((name.cut(' ').1 else "").to_int() else panic("a bird's name ends in its number")) - 1
+// The twin of the bird that the page follows.
+fn followed_in(tab: BrowserTab, twin: Forest) -> Bird {
+  name = followed_name(tab)
+  twin.birds.first_where(bird => name_of(bird) == name) else panic("the twin has no {name}")
 }
 
 test "an arrow key picks another bird" {
   tab = open_tab("/")
-  first = followed_in(tab)
+  first = followed_name(tab)
   tab.press_in(css("canvas"), "left")
-  expect followed_in(tab) != first
+  expect followed_name(tab) != first
 }
 
 test "the eagle is held by the space bar, until that's let go or the focus leaves" {
@@ -24,10 +29,10 @@ test "the eagle is held by the space bar, until that's let go or the focus leave
   tab.focus(css("canvas"))
   tab.key_down("space")
   wait(2s)
-  expect tab.has_text(css(".news"), "This time it's real.")
+  expect has_eagle(tab)
   if each(true, false) { tab.key_up("space") } else { tab.focus("Pause") }
   wait(1s)
-  expect not tab.has_text(css(".news"), "This time it's real.")
+  expect not has_eagle(tab)
 }
 
 fn arrow_along(way: Vec2) -> Str {
@@ -40,18 +45,19 @@ fn arrow_along(way: Vec2) -> Str {
 
 test "the arrows lead to any bird that a tap could pick" {
   set_time_limit(4m)
-  targets = picking.targets_in(Forest(1), 0, 0)
+  twin = Forest(1)
+  targets = picking.targets_in(twin, 0, 0)
   goal = targets[each(0, 777, 1999)]
   tab = open_tab("/")
   tab.press("p")
   for _ in 0..150 {
-    here = targets[followed_in(tab)]
+    here = targets[followed_in(tab, twin).number]
     if here != goal {
       tab.press_in(css("canvas"), arrow_along(goal.point - here.point))
     }
   }
 
-  expect followed_in(tab) == goal.number
+  expect followed_name(tab) == name_of(twin.birds[goal.number])
 }
 
 test "the arrows take a held eagle wherever a drag could" {
@@ -64,7 +70,8 @@ test "the arrows take a held eagle wherever a drag could" {
   )
   tab = open_tab("/")
   tab.press("p")
-  bird = followed_in(tab)
+  var twin = Forest(1)
+  bird = followed_in(tab, twin)
   tab.focus(css("canvas"))
   tab.key_down("space")
   tab.key_down(arrow)
@@ -73,33 +80,28 @@ test "the arrows take a held eagle wherever a drag could" {
   tab.press("p")
   wait(1050ms)
 
-  var twin = Forest(1)
-  twin.eagle.steer(twin.birds[bird].body.at + offset)
+  twin.eagle.steer(bird.body.at + offset)
   run_twin(edit twin, 1s)
   expect tab.texts(css(".tally dd"))[0] == twin.insects.ledger.dropped.with_commas()
-  expect followed_in(tab) == bird
+  expect followed_name(tab) == name_of(bird)
 }
 
 test "plus zooms in on the middle of the picture, and minus zooms out again" {
   set_time_limit(2m)
-  tab = open_tab("/")
-  tab.resize(1300, 660)
+  tab = open_page()
   tab.press("p")
   bird = Forest(1).birds.sorted_by(one => (pixel_of(one.body.at) - vec2(300, 500)).length())[0]
   pixel = pixel_of(bird.body.at, 1)
   for (key, picks_it) in [("+", false), ("-", true)] {
     tab.press_in(css("canvas"), key)
-    tab.point_at(css("canvas"), F64(pixel.x), F64(pixel.y))
-    tab.pointer_down()
-    tab.pointer_up()
-    expect (followed_in(tab) == bird.number) == picks_it
+    tap_at(tab, pixel)
+    expect (followed_name(tab) == name_of(bird)) == picks_it
   }
 }
 
 test "the arrows and E work from where the followed bird was taken" {
   set_time_limit(2m)
-  tab = open_tab("/")
-  tab.resize(1300, 660)
+  tab = open_page()
   var twin = follow_doomed_bird(tab)
   wait(10010ms)
   run_twin(edit twin, 10s)
@@ -114,15 +116,14 @@ test "the arrows and E work from where the followed bird was taken" {
   expect tab.texts(css(".tally dd"))[0] == twin.insects.ledger.dropped.with_commas()
 
   tab.press_in(css("canvas"), "left")
-  picked = twin.birds[followed_in(tab)]
+  picked = followed_in(tab, twin)
   step = to_stage(picked.body.at) - to_stage(place)
   expect picked.is_alive() and step.x < 0 and step.length() < 30
 }
 
 test "a close camera stays where the followed bird was taken, even when its newcomer has come" {
   set_time_limit(4m)
-  tab = open_tab("/")
-  tab.resize(1300, 660)
+  tab = open_page()
   var twin = follow_doomed_bird(tab)
   tab.press("z")
   tab.press("f")
@@ -136,5 +137,5 @@ test "a close camera stays where the followed bird was taken, even when its newc
 
   expect tab.texts(css(".census dd"))[4] == "1"
   tap_at(tab, vec2(480, 330))
-  expect (twin.birds[followed_in(tab)].body.at - place).length() < 6
+  expect (followed_in(tab, twin).body.at - place).length() < 6
 }

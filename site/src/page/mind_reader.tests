@@ -1,10 +1,13 @@
 import random
 import shading { vec2 }
 import test_tabs { BrowserTab, css, open_tab, wait }
+import ../driving {
+  doomed, first_followed, follow_doomed_bird, followed_name, name_of, open_page, pixel_of, run_twin,
+  tap_at,
+}
 import ../forest/call { Call }
 import ../forest/forest { Forest }
 import ../forest/insects { Insects }
-import ../looking { doomed, follow_doomed_bird, pixel_of, run_twin, tap_at }
 
 test "a tap shows that bird's mind, and doesn't bring the eagle" with test_tabs {
   set_time_limit(2m)
@@ -14,15 +17,11 @@ test "a tap shows that bird's mind, and doesn't bring the eagle" with test_tabs 
   victim = twin.birds.min_by(bird => bird.mind.trust_in(:drongo)) else panic("there are birds")
   expect victim.mind.trust_in(:drongo) < 500
 
-  tab = open_tab("/")
-  tab.resize(1300, 660)
-  pixel = pixel_of(start[victim.number].body.at, 1)
-  tab.point_at(css("canvas"), F64(pixel.x), F64(pixel.y))
-  tab.pointer_down()
-  tab.pointer_up()
+  tab = open_page()
+  tap_at(tab, pixel_of(start[victim.number].body.at, 1))
   wait(8050ms)
 
-  expect tab.texts(css(".doing b")) == ["{victim.species.title} {victim.number + 1}"]
+  expect followed_name(tab) == name_of(victim)
   amounts = Species.all.map(voice => Int(victim.mind.trust_in(voice))) + [victim.mind.alarm()]
   expect tab.texts(css(".mind .figure")) == amounts.map(amount => "{(amount + 5) / 10}%")
   expect tab.has_text(css("aside"), "its doubt of {(victim.mind.doubt + 5) / 10}%.")
@@ -77,8 +76,7 @@ test "a tap on a head that peeks out of a bush shows that bird's mind" with test
   set_time_limit(2m)
   var twin = Forest(1)
   run_twin(edit twin, 2995ms)
-  tab = open_tab("/")
-  tab.resize(1300, 660)
+  tab = open_page()
   wait(2995ms)
   tab.press("p")
 
@@ -87,11 +85,8 @@ test "a tap on a head that peeks out of a bush shows that bird's mind" with test
     bird => bird.is_hidden() and bird.species == :babbler and bird.number * 37 % 101 < 25
   )
   for bird in peeking[..6] {
-    pixel = pixel_of(bird.body.at + vec2(bird.body.facing * 0.6, 0), 2.9)
-    tab.point_at(css("canvas"), F64(pixel.x), F64(pixel.y))
-    tab.pointer_down()
-    tab.pointer_up()
-    expect tab.texts(css(".doing b")) == ["Babbler {bird.number + 1}"]
+    tap_at(tab, pixel_of(bird.body.at + vec2(bird.body.facing * 0.6, 0), 2.9))
+    expect followed_name(tab) == name_of(bird)
   }
 }
 
@@ -100,8 +95,7 @@ expect Reason.all.map(reason => Text(epitaph(reason)))
 
 test "a taken bird's panel stays as it was, even when its newcomer has come" with test_tabs {
   set_time_limit(4m)
-  tab = open_tab("/")
-  tab.resize(1300, 660)
+  tab = open_page()
   var twin = follow_doomed_bird(tab)
   expect tab.texts(css(".doing")) == ["Babbler 2677 is feeding."]
   wait(1s)
@@ -121,7 +115,7 @@ test "a taken bird's panel stays as it was, even when its newcomer has come" wit
   tap_at(tab, pixel_of(place, 0.9))
   expect not tab.has_text(css(".doing"), "was taken")
   tap_at(tab, pixel_of(twin.birds[doomed].body.at, 0.9))
-  expect tab.texts(css(".doing b")) == ["Babbler 2801"]
+  expect followed_name(tab) == "Babbler 2801"
   tab.click("Start over")
   expect tab.texts(css(".doing")) == ["Babbler 2677 is feeding."]
 }
@@ -160,15 +154,14 @@ test "so does one that's already hiding when it's picked" with test_tabs {
   set_time_limit(4m)
   var twin = Forest(1)
   run_twin(edit twin, 36300ms)
-  tab = open_tab("/")
-  tab.resize(1300, 660)
+  tab = open_page()
   tap_at(tab, vec2(200, 300))
   wait(36300ms)
   tab.press("p")
-  expect tab.texts(css(".doing b")) != ["Babbler 2646"]
+  expect followed_name(tab) != "Babbler 2646"
 
   // It's picked on its way to the bush. From 36.5 seconds it's too deep in it to be seen or picked.
-  body = twin.birds[2645].body
+  body = twin.birds[first_followed].body
   tap_at(tab, pixel_of(body.was_at, body.height + 1.4))
   expect panel_of(tab) == (hiding, "40%")
   tab.press("p")
@@ -183,7 +176,7 @@ test "so does one that's already hiding when it's picked" with test_tabs {
 test "the bar gives each voice its part, and ends just where the figure says" {
   var forest = Forest(1)
   run_twin(edit forest, 37s)
-  expect bar_of(forest.birds[2645]).sum() == 40
+  expect bar_of(forest.birds[first_followed]).sum() == 40
   for bird in forest.birds {
     weights = if doing(bird) == takes_their_word { bird.mind.heaviest } else { bird.mind.weights() }
     expect bar_of(bird).sum() == (weights.sum() + 5) / 10

@@ -1,7 +1,7 @@
 import shading { vec2 }
 import test_tabs { BrowserTab, css, open_tab, wait }
+import ../driving { followed_name, has_eagle, name_of, open_page, pixel_of }
 import ../forest/forest { Forest }
-import ../looking { pixel_of }
 
 with test_tabs
 
@@ -11,16 +11,15 @@ test "a finger flies the eagle, until its touch is interrupted" {
   tab.finger_down(css("canvas"), 300.0, 500.0)
   tab.finger_move(css("canvas"), 400.0, 500.0)
   wait(1s)
-  expect tab.has_text(css(".news"), "This time it's real.")
+  expect has_eagle(tab)
   tab.cancel_touch()
   wait(1s)
-  expect not tab.has_text(css(".news"), "This time it's real.")
+  expect not has_eagle(tab)
 }
 
 // Flies the eagle for a third of a second, midway between two of the chart's samples.
 fn swoop() -> BrowserTab {
-  tab = open_tab("/")
-  tab.resize(1300, 660)
+  tab = open_page()
   wait(1850ms)
   tab.point_at(css("canvas"), 480.0, 500.0)
   tab.pointer_down()
@@ -49,8 +48,7 @@ test "the true alarms that a swoop leaves behind aren't called false" {
 
 test "two fingers zoom in, and don't bring the eagle" {
   set_time_limit(2m)
-  tab = open_tab("/")
-  tab.resize(1300, 660)
+  tab = open_page()
   wait(17ms)
   tab.press("p")
   tab.finger_down(css("canvas"), 480.0, 450.0, finger: 1)
@@ -65,7 +63,7 @@ test "two fingers zoom in, and don't bring the eagle" {
   pixel = pixel_of(bird.body.at, 1) * 2 - vec2(480, 450)
   tab.finger_down(css("canvas"), F64(pixel.x), F64(pixel.y))
   tab.finger_up()
-  expect tab.texts(css(".doing b")) == ["{bird.species.title} {bird.number + 1}"]
+  expect followed_name(tab) == name_of(bird)
 
   tab.press("p")
   tab.finger_down(css("canvas"), 480.0, 450.0, finger: 1)
@@ -76,7 +74,6 @@ test "two fingers zoom in, and don't bring the eagle" {
 
 test "the page fits a phone" {
   set_time_limit(2m)
-  tab = open_tab("/")
-  tab.resize(360, 740)
+  tab = open_page(width: 360, height: 740)
   for part in ["html", "aside", "footer"] { expect not tab.overflows_horizontally(css(part)) }
 }

@@ -1,3 +1,4 @@
+import ../driving { first_followed }
 import ../forest/forest { quiet_forest }
 
 expect [0, 4, 5, 704, 995, 1000].map(percent) == [0, 0, 1, 70, 100, 100]
@@ -35,7 +36,7 @@ test "the news gives each visit's own toll while it lasts, and for ten seconds a
   var forest = Forest(1)
   for _ in 0..2 {
     start = forest.now
-    forest.raid(forest.birds[2645].body.at)
+    forest.raid(forest.birds[first_followed].body.at)
     while not forest.eagle.is_present() { forest.tick() }
     var toll = Toll {}
     while forest.eagle.is_present() {
@@ -63,7 +64,7 @@ test "the news gives each visit's own toll while it lasts, and for ten seconds a
 
 test "a bird is in cover only once it's hiding under a bush, and is counted out of the living" {
   var forest = Forest(1)
-  forest.raid(forest.birds[2645].body.at)
+  forest.raid(forest.birds[first_followed].body.at)
   for _ in 0..24 { forest.tick() }
   hiding = forest.birds.filter(bird => bird.is_alive() and bird.activity == :sheltering)
   covered = hiding.count(
@@ -97,7 +98,7 @@ fn news_with_cries(presses: [Int], ticks: Int) -> List<Text> {
   var forest = Forest(1), news = List<Text>()
   while forest.now <= ticks {
     news.push(news_of(forest))
-    if presses.has(forest.now) { forest.cry_eagle(copy forest.birds[2645]) }
+    if presses.has(forest.now) { forest.cry_eagle(copy forest.birds[first_followed]) }
     forest.tick()
   }
 

@@ -1,4 +1,5 @@
 import test_tabs { BrowserTab, css, open_tab, wait }
+import ../driving { followed_name, has_eagle }
 
 with test_tabs
 
@@ -18,14 +19,12 @@ fn take_hold(tab: BrowserTab, grip: Grip) {
   }
 }
 
-fn has_eagle(tab: BrowserTab) -> Bool { tab.has_text(css(".news"), "This time it's real.") }
-
 // This uses a finger that no grip does, since the grips are never lifted.
 fn expect_tap_to_pick_a_bird(tab: BrowserTab) {
-  expect tab.texts(css(".doing b")) == ["Babbler 2646"]
+  expect followed_name(tab) == "Babbler 2646"
   tab.finger_down(css("canvas"), 200.0, 300.0, finger: 2)
   tab.finger_up(finger: 2)
-  expect tab.texts(css(".doing b")) != ["Babbler 2646"]
+  expect followed_name(tab) != "Babbler 2646"
 }
 
 // test/back_and_forward.py does the same for leaving the page.
@@ -73,7 +72,7 @@ test "whatever was pressed, and for however long, a hidden tab comes back with n
   was_held = grips.has(:space_bar) or (time > 200ms and grips.has(:mouse) != grips.has(:finger))
   expect has_eagle(tab) == (has_raid and not was_held)
   expect_tap_to_pick_a_bird(tab)
-  tapped = tab.texts(css(".doing b"))
+  tapped = followed_name(tab)
   tab.press_in(css("canvas"), "right")
-  expect tab.texts(css(".doing b")) != tapped
+  expect followed_name(tab) != tapped
 }

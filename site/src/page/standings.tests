@@ -1,6 +1,6 @@
 import test_tabs { css, open_tab, wait }
+import ../driving { run_twin }
 import ../forest/forest { Forest }
-import ../looking { run_twin }
 
 with test_tabs
 

@@ -1,23 +1,11 @@
 import shading { vec2 }
-import test_tabs { BrowserTab, TestColor, css, open_blank_tab, wait }
+import test_tabs { BrowserTab, TestColor, css, wait }
+import ../driving { followed_name, hold_pointer, name_of, open_page, pixel_of, run_twin, tap_at }
 import ../forest/forest { Forest }
-import ../looking { color_at, hold_pointer, look, pixel_of, run_twin, tap_at }
+import ../looking { color_at, look }
 import ../picture/stage { to_ground }
 
 with test_tabs
-
-// The forest is paused before its first tick.
-fn open_screen(width: Int, height: Int) -> BrowserTab {
-  tab = open_blank_tab()
-  tab.add_gpu()
-  tab.add_touch_screen()
-  tab.resize(width, height)
-  tab.visit("/")
-  tab.set_gpu_drawing(false)
-  tab.press("p")
-  wait(50ms)
-  tab
-}
 
 fn canvas_size(tab: BrowserTab) -> Vec2 {
   box = tab.bounding_box(css("canvas"))
@@ -27,9 +15,7 @@ fn canvas_size(tab: BrowserTab) -> Vec2 {
 test "an upright tablet opens with most of the birds in view" {
   set_time_limit(2m)
   (width, height) = each((768, 1024), (800, 1280), (1024, 1366))
-  tab = open_blank_tab()
-  tab.resize(width, height)
-  tab.visit("/")
+  tab = open_page(width: width, height: height)
   size = canvas_size(tab)
   var opening = Camera()
   opening.resize(size.x / size.y)
@@ -47,7 +33,10 @@ test "an upright tablet opens with most of the birds in view" {
 
 type Zoomer = fingers | wheel | minus_key
 
-fn zoom_out(tab: BrowserTab, zoomer: Zoomer) {
+// On a page that has just opened, this pauses the forest before its first tick.
+fn pause_and_zoom_out(tab: BrowserTab, zoomer: Zoomer) {
+  tab.press("p")
+  wait(50ms)
   match zoomer {
     :fingers => {
       tab.finger_down(css("canvas"), 50.0, 150.0, finger: 1)
@@ -64,8 +53,8 @@ test "zooming out shows the whole forest between plain bands, and taps and holds
   set_time_limit(8m)
   (width, height, zoomer) =
     each((768, 1024, Zoomer.minus_key), (390, 780, :fingers), (1300, 400, :wheel))
-  tab = open_screen(width, height)
-  zoom_out(tab, zoomer)
+  tab = open_page(width: width, height: height, has_touch: true, has_gpu: true)
+  pause_and_zoom_out(tab, zoomer)
   look(tab)
 
   // The whole stage would be 960 by 660 in `pixel_of`'s pixels.
@@ -87,7 +76,7 @@ test "zooming out shows the whole forest between plain bands, and taps and holds
   expect pixels.all(pixel => 0 < pixel.x < size.x and 0 < pixel.y < size.y)
   leftmost = birds.sorted_by(bird => pixels[bird.number].x)[0]
   tap_at(tab, pixels[leftmost.number])
-  expect tab.texts(css(".doing b")) == ["{leftmost.species.title} {leftmost.number + 1}"]
+  expect followed_name(tab) == name_of(leftmost)
 
   // A tenth of a unit changes the panic, so the twin's eagle is held at just the same whole pixel.
   // The picture has a whole number of those, and is stretched by the fraction that's left over.
@@ -107,8 +96,8 @@ test "zooming out shows the whole forest between plain bands, and taps and holds
 
 test "a tap in a band counts as at the picture's nearest edge" {
   set_time_limit(4m)
-  tab = open_screen(1300, 400)
-  zoom_out(tab, :minus_key)
+  tab = open_page(height: 400, has_touch: true, has_gpu: true)
+  pause_and_zoom_out(tab, :minus_key)
 
   // The picture is 582 pixels wide, and its left edge is 189 from the canvas's.
   birds = Forest(1).birds
@@ -116,6 +105,6 @@ test "a tap in a band counts as at the picture's nearest edge" {
     edge = vec2(0, y * 660 / 400)
     nearest = birds.sorted_by(bird => (pixel_of(bird.body.at, 1.2) - edge).length())[0]
     tap_at(tab, vec2(5, y))
-    expect tab.texts(css(".doing b")) == ["{nearest.species.title} {nearest.number + 1}"]
+    expect followed_name(tab) == name_of(nearest)
   }
 }

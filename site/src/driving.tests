@@ -36,6 +36,11 @@ pub fn run_twin(edit twin: Forest, time: Duration) {
   for _ in 0..time.ms() * 30 / 1000 { twin.tick() }
 }
 
+pub fn canvas_size(tab: BrowserTab) -> Vec2 {
+  box = tab.bounding_box(css("canvas"))
+  vec2(F32(box.width), F32(box.height))
+}
+
 // Where a place should be drawn. This is worked out by hand, and shares nothing with the page.
 pub fn pixel_of(place: Vec2, height: F32 = 0) -> Vec2 {
   vec2(480 + 1170 * place.x / place.y, 1170 * (215 - height) / place.y - 330)

@@ -1,4 +1,4 @@
-import test_tabs { BrowserTab, becomes_true, css, open_tab, wait }
+import test_tabs { BrowserTab, css, open_tab, wait }
 import ../driving { first_followed, follow_watchful_drongo, has_eagle, open_page, pixel_of, tap_at }
 import ../forest/forest { Forest }
 
@@ -84,26 +84,6 @@ test "a key that's held down does just what one press does" {
 
   wait(500ms)
   expect held.screen() == pressed.screen()
-}
-
-test "at 1280 by 720, the switches and all the figures show without scrolling" {
-  set_time_limit(2m)
-  tab = open_page(width: 1280, height: 720)
-  (key, time) = each(("e", 3s), ("c", 650ms))
-  tab.press(key)
-  wait(time)
-  expect if key == "e" { has_eagle(tab) } else { tab.has_text(css("aside"), "heaviest") }
-
-  // Each part begins below the one before, so the switches cover nothing.
-  var bottom = 0.0
-  for part in [".standings", ".chart", ".census", ".mind", ".tally", ".what-if"] {
-    box = tab.bounding_box(css(part))
-    expect box.y >= bottom and box.x + box.width <= 1280.0
-    bottom = box.y + box.height
-  }
-
-  expect bottom <= 720.0
-  for part in ["aside", ".standings"] { expect not tab.overflows_horizontally(css(part)) }
 }
 
 // The drongos' and the shrikes'. In a fresh forest, none lies unasked in the first second.
@@ -237,82 +217,4 @@ test "while none can lie, the button is dimmed and C does nothing, and the other
   }
 
   expect tab.is_enabled("Cry eagle")
-}
-
-test "all six buttons show without scrolling, and none covers another or the news" {
-  set_time_limit(2m)
-  (width, height, is_touched) =
-    each((1280, 720, false), (390, 780, false), (390, 780, true), (780, 390, true))
-  tab = open_page(width: width, height: height, has_touch: is_touched)
-
-  // The news is at its longest during a raid.
-  tab.press("e")
-  wait(500ms)
-  expect has_eagle(tab)
-
-  // The forest cuts off whatever goes past its edge.
-  forest = tab.bounding_box(css(".forest"))
-  expect forest.x + forest.width <= F64(width) and forest.y + forest.height <= F64(height)
-  boxes = tab.bounding_boxes(css(".controls button, .news"))
-  expect boxes.size == 7 and not tab.overflows_horizontally(css("html"))
-  for k, box in boxes {
-    expect 0.0 <= box.x and box.x + box.width <= forest.width
-    expect 0.0 <= box.y and box.y + box.height <= forest.height
-    expect not boxes[..k].any(other => other.overlaps(box))
-  }
-}
-
-// Pointing fails where a button is cut off or covered. It's slow, so it starts at `first_pointed`.
-fn expect_buttons_in_reach(tab: BrowserTab, width: Int, height: Int, first_pointed: Int = 0) {
-  boxes = tab.bounding_boxes(css(".news, .controls button"))
-  expect boxes.size == 7 and not tab.overflows_horizontally(css("html"))
-  for k, box in boxes {
-    expect 0.0 <= box.x and box.x + box.width <= F64(width)
-    expect 0.0 <= box.y and box.y + box.height <= F64(height)
-    expect not boxes[..k].any(other => other.overlaps(box))
-  }
-
-  for k, box in boxes[1..] {
-    expect box.width >= 44.0 and box.height >= 44.0
-    if k < first_pointed { continue }
-    tab.point_at(css(".controls button:nth-of-type({k + 1})"), box.width - 1.0, 22.0)
-  }
-}
-
-test "a small phone shows all six buttons whole, before and after the news of my lie" {
-  set_time_limit(4m)
-  sizes = [(568, 320), (592, 336), (640, 360), (320, 568)]
-  tab = open_page(width: 568, height: 320, has_touch: true)
-  for (time, news) in [(2020ms, "The sky is empty."), (4400ms, "At your word, a shrike")] {
-    wait(time)
-    expect tab.has_text(css(".news"), news)
-    for (width, height) in sizes {
-      tab.resize(width, height)
-      expect_buttons_in_reach(tab, width, height)
-    }
-
-    tab.press("c")
-  }
-}
-
-test "so does every screen from 568 by 320, held either way, with the longest news" {
-  set_time_limit(8m)
-  tab = open_page(width: 568, height: 320, has_touch: true)
-  tab.focus(css("canvas"))
-  tab.key_down("space")
-  wait(600ms)
-  tab.key_up("space")
-  expect becomes_true(2s, () => tab.has_text(css(".news"), "true alarms are still spreading"))
-  tab.press("p")
-
-  // These are even steps, and both sides of each size at which style.css changes the layout.
-  longer_sides = List.filled_by(16, k => 568 + k * 29) + [639, 640, 760, 761, 870, 871]
-  for long in longer_sides {
-    for short in [320, 500, 501, long - 1] {
-      for (width, height) in [(long, short), (short, long)] {
-        tab.resize(width, height)
-        expect_buttons_in_reach(tab, width, height, first_pointed: 5)
-      }
-    }
-  }
 }

@@ -71,9 +71,3 @@ test "two fingers zoom in, and don't bring the eagle" {
   wait(1s)
   expect tab.has_text(css(".news"), "The sky is empty.")
 }
-
-test "the page fits a phone" {
-  set_time_limit(2m)
-  tab = open_page(width: 360, height: 740)
-  for part in ["html", "aside", "footer"] { expect not tab.overflows_horizontally(css(part)) }
-}

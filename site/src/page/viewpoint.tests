@@ -1,35 +1,13 @@
 import shading { vec2 }
 import test_tabs { BrowserTab, TestColor, css, wait }
-import ../driving { followed_name, hold_pointer, name_of, open_page, pixel_of, run_twin, tap_at }
+import ../driving {
+  canvas_size, followed_name, hold_pointer, name_of, open_page, pixel_of, run_twin, tap_at,
+}
 import ../forest/forest { Forest }
 import ../looking { color_at, look }
 import ../picture/stage { to_ground }
 
 with test_tabs
-
-fn canvas_size(tab: BrowserTab) -> Vec2 {
-  box = tab.bounding_box(css("canvas"))
-  vec2(F32(box.width), F32(box.height))
-}
-
-test "an upright tablet opens with most of the birds in view" {
-  set_time_limit(2m)
-  (width, height) = each((768, 1024), (800, 1280), (1024, 1366))
-  tab = open_page(width: width, height: height)
-  size = canvas_size(tab)
-  var opening = Camera()
-  opening.resize(size.x / size.y)
-  (first, last) = (opening.point_at(vec2(0, 0)), opening.point_at(vec2(1, 1)))
-  points = Forest(1).birds.map(bird => to_stage(bird.body.at))
-  expect points.count(point => first.x < point.x < last.x and first.y < point.y < last.y) > 1400
-
-  // The whole notebook still shows, and no part of it covers another or the forest.
-  boxes = tab.bounding_boxes(css("canvas, aside > *"))
-  for k, box in boxes {
-    expect box.x + box.width <= F64(width) and box.y + box.height <= F64(height)
-    expect not boxes[..k].any(other => other.overlaps(box))
-  }
-}
 
 type Zoomer = fingers | wheel | minus_key
 

@@ -434,7 +434,7 @@ test "through lies and an attack, every bird in the page's forest does as the mo
   expect forest.living() < 2800
 }
 
-test "so does every bird while mimics wear out its trust, and an attack restores it" {
+test "every bird does as the model says while mimics wear out its trust, and an attack restores it" {
   set_time_limit(4m)
   var audit = Audit(Forest(each(2, 3, 4), flock_count: 1))
   audit.forest.let_drongos_mimic(true)
@@ -445,7 +445,7 @@ test "so does every bird while mimics wear out its trust, and an attack restores
   expect audit.mimicked_calls >= 3 and audit.forest.trust_in(:drongo) > worn_trust
 }
 
-test "so does every newcomer, while the eagle keeps coming back" {
+test "every newcomer does as the model says, while the eagle keeps coming back" {
   set_time_limit(4m)
   var audit = Audit(Forest(each(5, 6), flock_count: 2))
   audit.forest.let_drongos_mimic(true)
@@ -458,7 +458,7 @@ test "so does every newcomer, while the eagle keeps coming back" {
   expect audit.forest.birds.any(bird => bird.serial >= 400 and bird.mind.trust_in(:tit) > 700)
 }
 
-test "so does every bird while the viewer keeps crying eagle, beside the living and the taken" {
+test "every bird does as the model says while the viewer cries eagle, beside living and taken birds" {
   set_time_limit(4m)
   var audit = Audit(Forest(each(7, 8), flock_count: 2))
   audit.forest.let_drongos_mimic(true)
@@ -502,7 +502,7 @@ type Move =
 
 type Moves = List<(Move, u8)> where it.size <= 8
 
-test "so does every bird in any wood, whatever the viewer does" (seed: u32, moves: Moves) {
+test "every bird does as the model says, in any wood and any play" (seed: u32, moves: Moves) {
   set_time_limit(4m)
   var audit = Audit(Forest(seed, flock_count: 2))
   for (move, ticks) in moves {

@@ -150,7 +150,8 @@ test "a bird that hides on the word of others shows the calls at their heaviest"
   }
 }
 
-test "so does one that's already hiding when it's picked" with test_tabs {
+test "a bird that's already hiding when it's picked shows the calls at their heaviest"
+    with test_tabs {
   set_time_limit(4m)
   var twin = Forest(1)
   run_twin(edit twin, 36300ms)

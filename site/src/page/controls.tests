@@ -8,6 +8,10 @@ fn seconds_charted(tab: BrowserTab) -> Int {
   (tab.attribute(css(".chart .of-tit"), "points") else "").split(' ').list().size - 1
 }
 
+fn is_pressed(tab: BrowserTab, label: Str) -> Bool {
+  tab.attribute(label, "aria-pressed") == "true"
+}
+
 test "the eagle can be sent by its button or its key" {
   set_time_limit(2m)
   tab = open_tab("/")
@@ -31,6 +35,27 @@ test "time can be hurried five times over, stopped, and started again" {
   expect seconds_charted(tab) == 6
 }
 
+test "hurrying ends a pause, and hurrying again goes back to the normal pace" {
+  set_time_limit(2m)
+  tab = open_tab("/")
+  tab.press("p")
+  tab.press("f")
+  expect is_pressed(tab, "Hurry time") and not is_pressed(tab, "Pause")
+  wait(2050ms)
+  expect seconds_charted(tab) == 10
+  tab.press("f")
+  wait(2s)
+  expect seconds_charted(tab) == 12
+}
+
+test "Z presses and releases Look closer, and zooming by hand releases it too" {
+  tab = open_tab("/")
+  for (key, is_close) in [("z", true), ("-", false), ("z", true), ("z", false)] {
+    tab.press_in(css("canvas"), key)
+    expect is_pressed(tab, "Look closer") == is_close
+  }
+}
+
 test "mimicry can be switched on" {
   tab = open_tab("/")
   expect not tab.is_checked("Ignored drongos mimic other voices")
@@ -52,6 +77,37 @@ test "the eagle hunts by itself when it's let, and starting over undoes everythi
   expect not tab.is_checked("The eagle hunts by itself")
 }
 
+test "the eagle hunts every fifty seconds, until that's switched off" {
+  set_time_limit(8m)
+  tab = open_tab("/")
+  tab.click("The eagle hunts by itself")
+  for (time, is_there) in [(2s, true), (38s, false), (12s, true)] {
+    wait(time)
+    expect has_eagle(tab) == is_there
+  }
+
+  wait(8s)
+  tab.click("The eagle hunts by itself")
+  wait(42s)
+  expect not has_eagle(tab)
+  wait(18s)
+  expect tab.texts(css(".census dd")) == ["2,800", "2", "1", "3", "6"]
+}
+
+test "starting over ends mimicry and hurry, but keeps the close look and the picked voice" {
+  set_time_limit(2m)
+  tab = open_tab("/")
+  tab.click("Ignored drongos mimic other voices")
+  tab.click(css(".name.of-shrike"))
+  tab.press("z")
+  tab.press("f")
+  wait(2s)
+  tab.click("Start over")
+  expect not tab.is_checked("Ignored drongos mimic other voices")
+  expect is_pressed(tab, "Look closer") and not is_pressed(tab, "Hurry time")
+  expect tab.texts(css(".hint")) == ["Bright birds still believe shrikes. Dark ones have stopped."]
+}
+
 test "the forest goes on through an uproar with the sound on" {
   set_time_limit(2m)
   tab = open_tab("/")
@@ -59,7 +115,7 @@ test "the forest goes on through an uproar with the sound on" {
   tab.click("Hear the calls")
   tab.press("e")
   wait(2100ms)
-  expect tab.attribute("Hear the calls", "aria-pressed") == "true" and seconds_charted(tab) == 2
+  expect is_pressed(tab, "Hear the calls") and seconds_charted(tab) == 2
 }
 
 test "holding P down pauses the forest" {
@@ -67,7 +123,7 @@ test "holding P down pauses the forest" {
   tab.key_down("p")
   tab.key_repeat("p")
   tab.key_up("p")
-  expect tab.attribute("Pause", "aria-pressed") == "true"
+  expect is_pressed(tab, "Pause")
 }
 
 test "a key that's held down does just what one press does" {
@@ -123,6 +179,23 @@ test "the page tells of my lie from the tick that it ends, for five seconds" {
   }
 
   wait(540ms)
+  expect tab.texts(css(".news")) == ["A drongo cried eagle, and stole 19 insects."]
+}
+
+test "a pause holds up the five seconds of my lie's news" {
+  set_time_limit(2m)
+  tab = open_tab("/")
+  wait(2020ms)
+  tab.press("c")
+  wait(4480ms)
+  tab.press("p")
+  mine = "At your word, a shrike cried eagle, and stole 18 insects."
+  wait(20s)
+  expect tab.texts(css(".news")) == [mine]
+  tab.press("p")
+  wait(4300ms)
+  expect tab.texts(css(".news")) == [mine]
+  wait(800ms)
   expect tab.texts(css(".news")) == ["A drongo cried eagle, and stole 19 insects."]
 }
 
@@ -203,7 +276,7 @@ test "while none can lie, the button is dimmed and C does nothing, and the other
 
   // The button still had the focus when it was dimmed.
   tab.press("p")
-  expect tab.attribute("Pause", "aria-pressed") == "true"
+  expect is_pressed(tab, "Pause")
   expect tab.is_disabled("Cry eagle")
 
   // It comes back with a bird of another flock, a new forest, or the end of a thief's four seconds.

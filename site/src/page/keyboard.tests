@@ -35,6 +35,25 @@ test "the eagle is held by the space bar, until that's let go or the focus leave
   expect not has_eagle(tab)
 }
 
+test "letting go of the space bar calls off a raid that would have gone on" {
+  set_time_limit(2m)
+  is_held = each(true, false)
+  tab = open_tab("/")
+  tab.focus(css("canvas"))
+  if is_held { tab.key_down("space") }
+  wait(1s)
+  tab.press("e")
+  wait(1s)
+  if is_held { tab.key_up("space") }
+  wait(3s)
+  if is_held {
+    expect tab.texts(css(".news"))
+      == ["The eagle has gone. It took 1 bird, which hadn't ignored an alarm."]
+  } else {
+    expect has_eagle(tab)
+  }
+}
+
 fn arrow_along(way: Vec2) -> Str {
   if way.x.abs() >= way.y.abs() {
     if way.x < 0 { "left" } else { "right" }

@@ -24,6 +24,18 @@ test "left alone for ten minutes, the page's forest runs as it always has" {
   expect report.standings.map(row => row.lies) == [296, 120, 0, 0, 0]
 }
 
+test "after five minutes of mimics, even the honest tits have lost some trust" {
+  set_time_limit(4m)
+  var forest = Forest(1)
+  forest.let_drongos_mimic(true)
+  for _ in 0..9000 { forest.tick() }
+  report = Report.of(forest, forest.birds[0])
+  expect report.standings.map(row => row.trust) == [8, 25, 67, 12, 70]
+  expect report.standings.map(row => row.lies) == [147, 58, 0, 0, 0]
+  expect report.standings.map(row => row.rumors) == [0, 0, 0, 244, 0]
+  expect report.insects == InsectCounts { dropped: 4959, stolen: 2649, on_ground: 2306, falling: 4 }
+}
+
 test tell_of_toll {
   Toll {}                                => "No bird was caught."
   Toll { unwarned: 1 }                   => "It took 1 bird, which hadn't ignored an alarm."

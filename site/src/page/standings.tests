@@ -13,6 +13,17 @@ test "every species starts out equally trusted" {
   expect tab.is_visible("The sky is empty. Any alarm that you see now is false.")
 }
 
+test "one voice is picked at a time, and picking it again leaves none" {
+  tab = open_tab("/")
+  tab.click(css(".name.of-shrike"))
+  tab.click(css(".name.of-tit"))
+  expect tab.texts(css(".name[aria-pressed=true] b")) == ["Tit"]
+  expect tab.texts(css(".hint")) == ["Bright birds still believe tits. Dark ones have stopped."]
+  tab.click(css(".name.of-tit"))
+  expect tab.count(css(".name[aria-pressed=true]")) == 0
+  expect tab.is_visible("Hold and drag to fly the eagle. Tap a bird to read its mind.")
+}
+
 test "the page shows the forest's own figures" {
   set_time_limit(2m)
   tab = open_tab("/")

@@ -85,6 +85,6 @@ It has only been seen on a software GPU. The sound has been run, but nobody has 
 
 ## The code
 
-In site/src, rules/ has one bird's mind and the insects' account, forest/ moves the birds and the eagle, picture/ has the shaders, and page/ has the controls and figures. Start with rules/mind.stet, and then `Forest.tick` in forest/forest.stet, whose claims use the words that forest/witness.stet defines. In the code, a bird's `number` is its place in the forest's list, which its newcomer takes over. The number that the page shows is its `serial`, plus one.
+In site/src, rules/ has one bird's mind and the insects' account, forest/ moves the birds and the eagle, picture/ has the shaders, and page/ has the controls and figures. Start with rules/mind.stet, and then `Forest.tick` in forest/forest.stet, whose claims use the words that forest/witness.stet defines. A bird has a `number`, which the page shows and no other bird ever has, and a `slot` in the forest's list, which its newcomer takes over.
 
 The page uses Stet's look, data_table, gestures, icons, shortcuts and tooltips. It leaves out extra/zoomable, which would enlarge the canvas's pixels and take over the drag that flies the eagle. It also leaves out toasts, since the news changes every second or two and would pile up.

@@ -205,7 +205,7 @@ test "feathers in its color mark where a bird was taken, and then neither it nor
   look(tab)
   run_twin(edit twin, 1700ms)
   [babbler, warbler] = twin.birds.filter(bird => not bird.is_alive()) else panic("two are taken")
-  expect (babbler.number, babbler.species, warbler.species) == (doomed, :babbler, :warbler)
+  expect (babbler.slot, babbler.species, warbler.species) == (doomed, :babbler, :warbler)
   (amber, white) = (pixel_of(babbler.body.at), pixel_of(warbler.body.at))
   expect patch_of(tab, amber, :babbler) > 50 and patch_of(tab, amber, :warbler) < 10
   expect patch_of(tab, white, :warbler) > 50 and patch_of(tab, white, :babbler) < 10

@@ -2,16 +2,16 @@
 import shading { Vec2, vec2 }
 import test_tabs { BrowserTab, css, open_blank_tab, wait }
 import ./forest/bird { Bird }
-import ./forest/forest { Forest }
+import ./forest/forest { Forest, Slot }
 
-// The number of Babbler 2646, which a fresh page follows.
-pub const first_followed = 2645
+// A fresh page follows Babbler 2646.
+pub const first_followed = Slot(2645)
 
-// The number of the bird that `follow_doomed_bird` follows.
-pub const doomed = 2676
+// `follow_doomed_bird` follows Babbler 2677.
+pub const doomed = Slot(2676)
 
-// The number of the bird that `follow_watchful_drongo` follows.
-pub const watchful = 2601
+// `follow_watchful_drongo` follows Drongo 2602.
+pub const watchful = Slot(2601)
 
 // At the usual size, the canvas shows the whole stage at three pixels to a unit, as `pixel_of`
 // expects. A GPU draws nothing until the test calls `look`.
@@ -90,4 +90,4 @@ pub fn followed_name(tab: BrowserTab) -> Text {
 }
 
 // What the page should call a bird.
-pub fn name_of(bird: Bird) -> Text { "{bird.species.title} {bird.serial + 1}" }
+pub fn name_of(bird: Bird) -> Text { "{bird.species.title} {bird.number}" }

@@ -3,11 +3,12 @@
 // `has_clear_view` with the code, which wood.tests checks against whole-number geometry.
 import shading { Vec2, vec2 }
 import ../page/report { Report }
+import ../rules/bird_number { BirdNumber }
 import ../rules/species { Species }
 import ./bird { Bird }
 import ./call { Call }
 import ./fate { Fate, Reason }
-import ./forest { Forest }
+import ./forest { Forest, Slot }
 import ./ground { is_within }
 import ./insects { Insect }
 
@@ -25,7 +26,7 @@ data Story { ended_at: Int, is_mine: Bool, words: Text }
 // `dove_unseeing` and `ignored_until_it_saw` are about its latest dive from the open. `heaviest`
 // has what each voice weighed when the calls were heaviest, for as long as one fright lasts.
 data Witness {
-  serial: Int,
+  number: BirdNumber,
   scores: [Score; 5] = [Score {}; 5],
   saw_eagle_at: Int = long_ago,
   frightened_at: Int = long_ago,
@@ -38,13 +39,13 @@ data Witness {
 }
 
 // `has_passed` says, for each bird, whether the ring has already gone by it.
-data Ring { call: Call, made_at: Int, has_passed: List<Bool> }
+data Ring { call: Call, made_at: Int, has_passed: SideTable<Slot, Bool> }
 
 // `request` is the bird that the viewer has just cried eagle beside. The last five count the rarer
 // things that the audit has met.
 data Audit {
   forest: Forest,
-  witnesses: List<Witness>,
+  witnesses: SideTable<Slot, Witness>,
   rings: List<Ring> = [],
   last_catch: Int = long_ago,
   reasons: List<Reason> = [],
@@ -60,7 +61,9 @@ data Audit {
 }
 
 fn Audit.new(take forest: Forest) -> Audit {
-  Audit { witnesses: List.filled_by(forest.birds.size, serial => Witness { serial }), forest }
+  var witnesses = SideTable<Slot, Witness>.filled(forest.birds, Witness { number: 0 })
+  for k, bird in forest.birds { witnesses[bird.slot].number = BirdNumber(k + 1) }
+  Audit { forest, witnesses }
 }
 
 fn Witness.is_afraid(self, now: Int) -> Bool { now - @frightened_at < 90 }
@@ -107,21 +110,21 @@ fn Audit.tick(edit self) {
   var dropped = earlier.insects.ledger.dropped
   var droppers = List<Bird>()
   if @prey_among(earlier.birds) is some(prey) {
-    reason = @witnesses[prey.number].reason(prey.activity != :sheltering)
-    (@witnesses[prey.number].fate, @last_catch) = (Fate { tick: now, reason }, now)
+    reason = @witnesses[prey.slot].reason(prey.activity != :sheltering)
+    (@witnesses[prey.slot].fate, @last_catch) = (Fate { tick: now, reason }, now)
     @reasons.push(reason)
     if prey.has_insect { droppers.push(prey) }
   }
 
   for was in earlier.birds {
-    if @witnesses[was.number].fate is not none { continue }
+    if @witnesses[was.slot].fate is not none { continue }
 
     @sense(was)
-    if was.has_insect and @witnesses[was.number].is_afraid(now) { droppers.push(was) }
+    if was.has_insect and @witnesses[was.slot].is_afraid(now) { droppers.push(was) }
   }
 
   for was in droppers {
-    in_air.push(Insect { number: dropped, owner: was.number, from: was.body.at, to: was.body.at })
+    in_air.push(Insect { number: dropped, owner: was.slot, from: was.body.at, to: was.body.at })
     dropped += 1
   }
 
@@ -136,12 +139,13 @@ fn Audit.tick(edit self) {
   @note_endings(earlier)
   for call in @forest.calls.filter(call => call.age == 0) {
     @check_call(call, earlier.birds[call.caller])
-    @rings.push(Ring { call, made_at: now, has_passed: List.filled(earlier.birds.size, false) })
+    has_passed = SideTable<Slot, Bool>.filled(earlier.birds, false)
+    @rings.push(Ring { call, made_at: now, has_passed })
   }
 
   expect @forest.calls == @rings.map(ring => Call { ..ring.call, age: now - ring.made_at })
   for was in earlier.birds {
-    if @witnesses[was.number].fate?.tick == now - 1800 { @welcome(was) } else { @check_bird(was) }
+    if @witnesses[was.slot].fate?.tick == now - 1800 { @welcome(was) } else { @check_bird(was) }
   }
 
   expect @forest.newcomers == @newcomers
@@ -153,7 +157,7 @@ fn Audit.tick(edit self) {
   @check_news()
 }
 
-fn origin(insect: Insect) -> (Int, Int, Vec2) { (insect.number, insect.owner, insect.from) }
+fn origin(insect: Insect) -> (Int, Slot, Vec2) { (insect.number, insect.owner, insect.from) }
 
 fn Audit.prey_among(self, birds: [Bird]) -> Bird? {
   (eagle, wood) = (@forest.eagle, @forest.wood)
@@ -162,12 +166,12 @@ fn Audit.prey_among(self, birds: [Bird]) -> Bird? {
   var nearest: Bird? = none, least: F32 = 1000
   for bird in birds {
     at = bird.body.at
-    if @witnesses[bird.number].fate is not none or not is_within(at, eagle.at, 4) { continue }
+    if @witnesses[bird.slot].fate is not none or not is_within(at, eagle.at, 4) { continue }
     if wood.bushes.any(bush => is_within(at, bush.at, bush.radius)) { continue }
     if not wood.has_clear_view(at, eagle.at) { continue }
 
     distance = (at - eagle.at).length_squared()
-    if distance < least or (distance == least and bird.serial < (nearest?.serial else 0)) {
+    if distance < least or (distance == least and bird.number < (nearest?.number else 0)) {
       (nearest, least) = (bird, distance)
     }
   }
@@ -178,16 +182,16 @@ fn Audit.prey_among(self, birds: [Bird]) -> Bird? {
 // Has the model listen, look and think, from where the bird was as the tick began.
 fn Audit.sense(edit self, was: Bird) {
   (now, eye, eagle_at) = (@forest.now, was.body.at, @forest.eagle.at)
-  edit witness = @witnesses[was.number]
+  edit witness = @witnesses[was.slot]
   had_unjudged_alarm = witness.has_unjudged_alarm()
   var has_heard = false
   for edit ring in @rings {
-    if ring.has_passed[was.number] or not is_within(eye, ring.call.from, ring.radius(now)) {
+    if ring.has_passed[was.slot] or not is_within(eye, ring.call.from, ring.radius(now)) {
       continue
     }
 
-    ring.has_passed[was.number] = true
-    if ring.call.caller == was.number or was.activity == :thieving { continue }
+    ring.has_passed[was.slot] = true
+    if ring.call.caller == was.slot or was.activity == :thieving { continue }
 
     loudness =
       (100 * (1 - 0.6 * ring.radius(now) / ring.range())).to_int() else panic("it's finite")
@@ -228,12 +232,12 @@ fn Audit.follow_thefts(edit self, edit in_air: List<Insect>, earlier: Forest) {
   if ledger.snatched == earlier.insects.ledger.snatched { return }
 
   var thefts = 0
-  for number, thief in @forest.birds {
-    loot = ledger.snatched_by(thief.serial) - earlier.insects.ledger.snatched_by(thief.serial)
+  for thief in @forest.birds {
+    loot = ledger.snatched_by(thief.number) - earlier.insects.ledger.snatched_by(thief.number)
     if loot == 0 { continue }
 
     thefts += loot
-    expect @witnesses[number].fate is none
+    expect @witnesses[thief.slot].fate is none
     stolen = copy in_air.min_by(insect => (insect.at() - thief.body.at).length_squared())
       else panic("a thief was given an insect when none was in the air")
     expect loot == 1 and thief.activity == :thieving and is_within(thief.body.at, stolen.at(), 2)
@@ -255,29 +259,29 @@ fn Audit.follow_thefts(edit self, edit in_air: List<Insect>, earlier: Forest) {
 
 // The model forgets the bird that was taken. Its newcomer never hears a ring that has gone by.
 fn Audit.welcome(edit self, was: Bird) {
-  bird = copy @forest.birds[was.number]
-  @witnesses[was.number] = Witness { serial: @witnesses.size + @newcomers }
+  bird = copy @forest.birds[was.slot]
   @newcomers += 1
+  @witnesses[was.slot] = Witness { number: BirdNumber(@forest.birds.size + @newcomers) }
   for edit ring in @rings {
-    ring.has_passed[was.number] = is_within(bird.body.at, ring.call.from, ring.radius(@forest.now))
+    ring.has_passed[was.slot] = is_within(bird.body.at, ring.call.from, ring.radius(@forest.now))
   }
 
   flock_at = @forest.flocks[was.flock].at
   bush = @forest.wood.bushes.sorted_by(other => (other.at - flock_at).length_squared())[0]
   expect (bird.species, bird.flock, bird.body.at) == (was.species, was.flock, bush.at)
-  expect @forest.insects.ledger.snatched_by(bird.serial) == 0
+  expect @forest.insects.ledger.snatched_by(bird.number) == 0
   @check_bird(bird)
 }
 
 fn Audit.check_bird(self, was: Bird) {
-  (bird, witness) = (@forest.birds[was.number], @witnesses[was.number])
+  (bird, witness) = (@forest.birds[was.slot], @witnesses[was.slot])
   for k, score in witness.scores {
     opinion = bird.mind.opinion_of(Species.all[k])
     expect opinion.trust == score.trust
     expect opinion.din == score.din
   }
 
-  expect bird.fate == witness.fate and bird.serial == witness.serial
+  expect bird.fate == witness.fate and bird.number == witness.number
   if witness.fate is not none {
     expect bird.body == was.body and bird.mind == was.mind and not bird.has_insect
     return
@@ -308,7 +312,7 @@ fn Audit.check_bird(self, was: Bird) {
 // `was` and `bird` are one bird, as a tick begins and as it ends.
 fn Audit.can_lie(self, was: Bird, bird: Bird) -> Bool {
   (was.species is :drongo | :shrike)
-    and @witnesses[was.number].fate is none
+    and @witnesses[was.slot].fate is none
     and was.activity != :thieving
     and bird.activity != :sheltering
 }
@@ -322,19 +326,23 @@ fn Audit.cry_eagle(edit self, followed: Bird) {
 
 // The birds that lie in a tick are those that have finished slipping in, and the one that's asked.
 fn Audit.check_liars(edit self, earlier: Forest) {
-  birds = @forest.birds
-  able = earlier.birds.filter(was => @can_lie(was, birds[was.number]))
+  able = earlier.birds.filter(was => @can_lie(was, @forest.birds[was.slot]))
   var liars = able
-    .filter(was => was.activity == :lurking and birds[was.number].body.has_arrived())
-    .map(was => was.number)
-  var asked: Int? = none
+    .filter(was => was.activity == :lurking and @forest.birds[was.slot].body.has_arrived())
+    .map(was => was.slot)
+  var asked: Slot? = none
   if @request.take() is some(followed) {
-    place = if followed.is_alive() { birds[followed.number].body.at } else { followed.body.at }
+    place = if followed.is_alive() {
+      @forest.birds[followed.slot].body.at
+    } else {
+      followed.body.at
+    }
+
     in_turn = able
       .filter(was => was.flock == followed.flock)
-      .sorted_by(was => was.serial)
-      .sorted_by(was => (birds[was.number].body.at - place).length_squared())
-    asked = in_turn.first()?.number
+      .sorted_by(was => was.number)
+      .sorted_by(was => (@forest.birds[was.slot].body.at - place).length_squared())
+    asked = in_turn.first()?.slot
     if asked is some(nearest) and not liars.has(nearest) {
       liars.push(nearest)
       @asked_lies += 1
@@ -344,7 +352,7 @@ fn Audit.check_liars(edit self, earlier: Forest) {
   lies = @forest.calls.filter(call => call.age == 0 and call.motive == :lie)
   expect lies.map(call => call.caller) == liars.sorted()
   for call in lies {
-    earlier_loot = @forest.insects.ledger.snatched_by(birds[call.caller].serial)
+    earlier_loot = @forest.insects.ledger.snatched_by(@forest.birds[call.caller].number)
     @witnesses[call.caller].lie = Lie {
       voice: call.voice,
       is_mine: asked == call.caller,
@@ -356,13 +364,13 @@ fn Audit.check_liars(edit self, earlier: Forest) {
 // A lie ends when its teller stops thieving. One whose teller is taken has no ending.
 fn Audit.note_endings(edit self, earlier: Forest) {
   for was in earlier.birds {
-    if was.activity != :thieving or @witnesses[was.number].fate is not none { continue }
-    if @forest.birds[was.number].activity == :thieving { continue }
+    if was.activity != :thieving or @witnesses[was.slot].fate is not none { continue }
+    if @forest.birds[was.slot].activity == :thieving { continue }
 
-    lie = @witnesses[was.number].lie.take() else panic("a thief has lied")
+    lie = @witnesses[was.slot].lie.take() else panic("a thief has lied")
     opening = if lie.is_mine { "At your word, a" } else { "A" }
     disguise = if lie.voice == was.species { "" } else { " in a {lie.voice.name}'s voice" }
-    outcome = match @forest.insects.ledger.snatched_by(was.serial) - lie.earlier_loot {
+    outcome = match @forest.insects.ledger.snatched_by(was.number) - lie.earlier_loot {
       0 => "got nothing for it"
       1 => "stole 1 insect"
       loot => "stole {loot} insects"
@@ -455,7 +463,7 @@ test "every newcomer does as the model says, while the eagle keeps coming back" 
   }
 
   expect audit.newcomers > 20 and audit.reasons.has(:too_slow) and audit.reasons.has(:unwarned)
-  expect audit.forest.birds.any(bird => bird.serial >= 400 and bird.mind.trust_in(:tit) > 700)
+  expect audit.forest.birds.any(bird => bird.number > 400 and bird.mind.trust_in(:tit) > 700)
 }
 
 test "every bird does as the model says while the viewer cries eagle, beside living and taken birds" {

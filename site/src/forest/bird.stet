@@ -2,6 +2,7 @@
 import math { tau }
 import random { Rng }
 import shading { Vec2, direction, vec2 }
+import ../rules/bird_number { BirdNumber }
 import ../rules/mind { Mind }
 import ../rules/opinion { loudest, patience_ticks }
 import ../rules/species { Species }
@@ -10,6 +11,7 @@ import ./call { Call, Motive }
 import ./eagle { Eagle }
 import ./fate { Fate, Reason }
 import ./flock { Flock, flock_size, species_of_member, spot_of_member }
+import ./forest { Slot }
 import ./ground { between, is_within }
 import ./insects { Insects }
 import ./voice { Voice }
@@ -24,15 +26,12 @@ const longest_hop: F32 = 8
 // A bird that's lurking or thieving is steered by its Heist.
 pub type Activity = foraging | sheltering | lurking | thieving
 
-// A newcomer takes over the `number` of the bird that it replaces, but no two birds ever have the
-// same `serial`, which is what the page calls it by. For the first birds, the two are equal.
-//
 // `spot` is its usual place, measured from the middle of its flock. `pause` is how many more ticks
 // it will stay where it is. `dive_reason` is what will be said if it's taken before it next comes
 // out of cover. Once it has a `fate`, the rest stays as it was when the bird was taken.
 pub type Bird {
-  pub readonly number: Int,
-  pub readonly serial: Int,
+  pub readonly slot: Slot,
+  pub readonly number: BirdNumber,
   pub readonly species: Species,
   pub readonly flock: Int,
   pub readonly mind: Mind,
@@ -45,7 +44,7 @@ pub type Bird {
   dive_reason: Reason = :unwarned,
   pub readonly fate: Fate? = none,
 }
-  claim @voice.species == @species and @species == species_of_member(@number % flock_size)
+  claim @voice.species == @species and @species == species_of_member(Int(@slot) % flock_size)
   claim @fate is none or not @has_insect
   // A frightened bird is in cover or making for it, and takes no insect there.
   claim if @mind.is_afraid() { @activity == :sheltering }
@@ -53,25 +52,32 @@ pub type Bird {
   // A thieving bird hears no alarms, and an honest one is never left deaf like that.
   claim if @activity is :lurking | :thieving { is_liar(@species) }
 
-// Birds are numbered through the whole forest, a flock at a time.
-pub fn Bird.new(number: Int, flocks: [Flock], edit rng: Rng) -> Bird {
-  (flock, member) = (number / flock_size, number % flock_size)
+// One of the first birds. They fill the forest's slots a flock at a time.
+pub fn Bird.new(slot: Slot, flocks: [Flock], edit rng: Rng) -> Bird {
+  (flock, member) = (Int(slot) / flock_size, Int(slot) % flock_size)
   species = species_of_member(member)
   spot = spot_of_member(member).rotate(direction(F32(flock))) + small_step(edit rng) / 2
   var body = Body(ground.keep_inside(flocks[flock].at + spot))
   body.head_for(ground.keep_inside(body.at + small_step(edit rng)), :hopping)
   mind = Mind(rng.between(110, 380))
   voice = Voice(species)
-  Bird { number, serial: number, species, flock, mind, voice, body, spot, pause: rng.below(40) }
+  number = BirdNumber(Int(slot) + 1)
+  Bird { slot, number, species, flock, mind, voice, body, spot, pause: rng.below(40) }
 }
 
 // It flies to its spot from the bush that's nearest to its flock.
-pub fn Bird.newcomer(number: Int, serial: Int, flocks: [Flock], wood: Wood, edit rng: Rng) -> Bird {
-  claim result.number == number and result.flock == number / flock_size and result.serial == serial
+pub fn Bird.newcomer(
+  slot: Slot,
+  number: BirdNumber,
+  flocks: [Flock],
+  wood: Wood,
+  edit rng: Rng,
+) -> Bird {
+  claim (result.slot, result.number, result.flock) == (slot, number, Int(slot) / flock_size)
   claim result.is_alive() and result.activity == :foraging and not result.has_insect
   claim result.mind == Mind(result.mind.doubt)
 
-  var bird = Bird { ..Bird(number, flocks, edit rng), serial }
+  var bird = Bird { ..Bird(slot, flocks, edit rng), number }
   flock_at = flocks[bird.flock].at
   bird.body = Body(wood.nearest_bush(flock_at).at)
   bird.go_to_spot(flock_at, wood, edit rng)
@@ -114,7 +120,7 @@ pub fn Bird.tick(
   // A bird that dives lets go of its insect, and nothing else drops one.
   claim if drops_insect(old self, around) {
     insects.ledger.dropped == old insects.ledger.dropped + 1
-      and insects.in_sight.last()?.owner == @number
+      and insects.in_sight.last()?.owner == @slot
   } else {
     identical(insects, old insects)
   }
@@ -152,7 +158,7 @@ fn Bird.listen(edit self, calls: [Call]) {
   for k, call in calls {
     invariant has_listened(old self, self, calls[..k])
 
-    if call.reaches(@body) and call.caller != @number {
+    if call.reaches(@body) and call.caller != @slot {
       @mind.hear(call.voice, call.loudness())
       @voice.hear(call.voice)
     }
@@ -197,17 +203,17 @@ pub fn Bird.fall_prey(edit self, now: Int, edit insects: Insects, edit rng: Rng)
   claim is_taken(old self, self, now)
   claim if old @has_insect {
     insects.ledger.dropped == old insects.ledger.dropped + 1
-      and insects.in_sight.last()?.owner == @number
+      and insects.in_sight.last()?.owner == @slot
   } else {
     identical(insects, old insects)
   }
 
-  if @has_insect { insects.drop_at(@body.at, @number, edit rng) }
+  if @has_insect { insects.drop_at(@body.at, @slot, edit rng) }
   (@fate, @has_insect) = (Fate { tick: now, reason: @reason_if_taken() }, false)
 }
 
 pub fn Bird.cry(self, motive: Motive) -> Call {
-  Call { caller: @number, voice: @species, motive, from: @body.at }
+  Call { caller: @slot, voice: @species, motive, from: @body.at }
 }
 
 // Returns true if the bird dives.
@@ -219,7 +225,7 @@ fn Bird.dive_if_alarmed(
   edit rng: Rng,
 ) -> Bool {
   if not @mind.think(is_eagle_seen) { return false }
-  if @has_insect { insects.drop_at(@body.at, @number, edit rng) }
+  if @has_insect { insects.drop_at(@body.at, @slot, edit rng) }
 
   bush = wood.nearest_bush(@body.at)
   perch =

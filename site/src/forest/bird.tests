@@ -7,7 +7,7 @@ const one_trunk = Wood {
 
 fn feeder_at(place: Vec2) -> Bird {
   var rng = random.new(1)
-  Bird { ..Bird(100, [Flock { at: place, heading: 0 }], edit rng), body: Body(place) }
+  Bird { ..Bird(Slot(100), [Flock { at: place, heading: 0 }], edit rng), body: Body(place) }
 }
 
 test "a theft that's behind a trunk, or too far off to see, changes no trust" {
@@ -29,7 +29,7 @@ test "a trunk hides the eagle" {
 }
 
 // Spreads a call from (0, 400) until its ring has passed the bird.
-fn hear_out(edit bird: Bird, voice: Species, motive: Motive, caller: Int = 0) {
+fn hear_out(edit bird: Bird, voice: Species, motive: Motive, caller: Slot = Slot(0)) {
   var call = Call { caller, voice, motive, from: vec2(0, 400), age: 1 }
   while not call.has_faded() {
     bird.listen([call])
@@ -51,13 +51,13 @@ test "a call is fainter the farther off it is, whether or not it's true" {
 
 test "a bird doesn't heed its own call" {
   var bird = feeder_at(vec2(0, 400))
-  hear_out(edit bird, :babbler, :hearsay, caller: 100)
+  hear_out(edit bird, :babbler, :hearsay, caller: bird.slot)
   expect dins(bird) == [0, 0, 0, 0, 0]
 }
 
 test "a bird listens whatever it's doing, unless it's thieving" {
   var rng = random.new(1)
-  drongo = Bird(1, [Flock { at: vec2(0, 400), heading: 0 }], edit rng)
+  drongo = Bird(Slot(1), [Flock { at: vec2(0, 400), heading: 0 }], edit rng)
   var bird = Bird { ..drongo, body: Body(vec2(0, 400)), activity: Activity.all[each(0..4)] }
   hear_out(edit bird, :tit, :sighting)
   expect dins(bird) == [0, 0, if bird.activity == :thieving { 0 } else { 98 }, 0, 0]
@@ -74,7 +74,7 @@ fn warbler() -> Bird {
   }
 
   var rng = random.new(1)
-  Bird { ..Bird(102, [Flock { at: vec2(0, 400), heading: 0 }], edit rng), mind }
+  Bird { ..Bird(Slot(102), [Flock { at: vec2(0, 400), heading: 0 }], edit rng), mind }
 }
 
 // What happens to a bird in one tick, or in several quiet ones.
@@ -83,7 +83,7 @@ type Event = hears(Species) | sees_eagle | hears_and_sees(Species) | waits(ticks
 fn live_through(edit bird: Bird, event: Event) {
   var eagle = Eagle(), calls = List<Call>(), insects = Insects(), rng = random.new(1)
   if event is :hears(voice) | :hears_and_sees(voice) {
-    calls.push(Call { caller: 0, voice, motive: :sighting, from: bird.body.at, age: 1 })
+    calls.push(Call { caller: Slot(0), voice, motive: :sighting, from: bird.body.at, age: 1 })
   }
 
   if event is :sees_eagle | :hears_and_sees(_) {

@@ -4,6 +4,7 @@ import ../rules/opinion { Loudness, full_voice }
 import ../rules/species { Species }
 import ../rules/ticks { tick_seconds }
 import ./body { Body }
+import ./forest { Slot }
 import ./ground { Bounds, is_within }
 
 // This is faster than any bird, so none can get back outside a ring.
@@ -13,7 +14,7 @@ pub const ring_growth: F32 = 46 * tick_seconds
 pub type Motive = sighting | hearsay | lie
 
 // `age` is in ticks.
-pub data Call { caller: Int, voice: Species, motive: Motive, from: Vec2, age: Size = 0 }
+pub data Call { caller: Slot, voice: Species, motive: Motive, from: Vec2, age: Size = 0 }
 
 pub table range_of(voice: Species) -> F32 {
   :drongo or :shrike => 56

@@ -2,7 +2,7 @@ import shading { vec2 }
 
 // How loud the call is, each time that the body hears it.
 fn listen(take body: Body) -> List<Int> {
-  var call = Call { caller: 0, voice: :tit, motive: :sighting, from: vec2(0, 0), age: 1 }
+  var call = Call { caller: Slot(0), voice: :tit, motive: :sighting, from: vec2(0, 0), age: 1 }
   var heard = List<Int>()
   while not call.has_faded() {
     if call.reaches(body) { heard.push(call.loudness()) }

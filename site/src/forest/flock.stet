@@ -16,7 +16,7 @@ const golden_angle: F32 = 2.39996
 
 pub data Flock { at: Vec2, heading: F32 }
 
-// The species of each of a flock's birds, by its number in the flock.
+// The species of each of a flock's birds, by its position in the flock.
 pub table species_of_member(member: Int) -> Species {
   0..=2  => :drongo
   3..=5  => :shrike

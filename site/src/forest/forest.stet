@@ -1,6 +1,7 @@
 // The whole living forest. It has no pictures in it, so it runs the same in a test as on the page.
 import random { Rng }
 import shading { Vec2 }
+import ../rules/bird_number { BirdNumber }
 import ../rules/mind { Mind }
 import ../rules/species { Species }
 import ./bird { Bird }
@@ -22,6 +23,10 @@ import ./wood { Wood }
 
 part proofs/forest
 
+// Where a bird is in the forest's list. A newcomer takes over the slot of the bird that it
+// replaces, so over time a slot holds several birds. To name one for good, use its BirdNumber.
+pub type Slot = index of Forest.birds
+
 // A taken bird stays in `birds` until a newcomer replaces it. `next_strike` is the first tick in
 // which another can be taken. `request` is the bird beside which the viewer wants a lie in the next
 // tick.
@@ -42,31 +47,32 @@ pub type Forest {
   rng: Rng,
 }
   claim @birds.size == @flocks.size * flock_size
-  claim every number, bird in @birds { bird.number == number and bird.flock == number / flock_size }
+  claim every k, bird in @birds { Int(bird.slot) == k and bird.flock == k / flock_size }
   // The living are those that there were at first, less those taken, plus the newcomers.
   claim @birds.count(bird => bird.is_alive())
     == @birds.size - birds_taken(@chronicle.toll) + @newcomers
-  // No serial is given out twice.
-  claim @newcomers >= 0 and every bird in @birds { 0 <= bird.serial < @birds.size + @newcomers }
+  // No number is given out twice.
+  claim @newcomers >= 0
+    and every bird in @birds { 0 < Int(bird.number) <= @birds.size + @newcomers }
   claim every i, a in @birds {
-    every j, b in @birds { i == j or a.serial != b.serial }
+    every j, b in @birds { i == j or a.number != b.number }
   }
   // No bird is ever found unafraid with calls above its doubt.
   claim every bird in @birds { bird.mind.has_weighed_calls() }
   claim every call in @calls { not call.has_faded() }
   // Only drongos and shrikes lie or steal, and only a lying drongo uses another's voice.
   claim every call in @calls {
-    @birds.get(call.caller) is some(caller) and is_in_character(call, caller.species)
+    @birds.get(Int(call.caller)) is some(caller) and is_in_character(call, caller.species)
   }
   claim every heist in @heists {
-    @birds.get(heist.thief) is some(thief)
+    @birds.get(Int(heist.thief)) is some(thief)
       and is_liar(thief.species)
       and (heist.voice == thief.species or (@drongos_mimic and thief.species == :drongo))
   }
-  claim every serial: Int {
-    if @insects.ledger.snatched_by(serial) != 0 {
-      0 <= serial < @birds.size + @newcomers
-        and every bird in @birds { bird.serial != serial or is_liar(bird.species) }
+  claim every number: BirdNumber {
+    if @insects.ledger.snatched_by(number) != 0 {
+      0 < Int(number) <= @birds.size + @newcomers
+        and every bird in @birds { bird.number != number or is_liar(bird.species) }
     }
   }
   // The third rule. The ledger keeps the forest's time, and is never swapped or turned back.
@@ -87,7 +93,7 @@ spec fn is_in_character(call: Call, caller: Species) -> Bool {
 }
 
 spec fn is_explained(call: Call, birds: [Bird], around: Surroundings) -> Bool {
-  birds.get(call.caller) is some(caller)
+  birds.get(Int(call.caller)) is some(caller)
     and caller.is_alive()
     and has_true_motive(call, caller, around)
 }
@@ -103,7 +109,7 @@ pub fn Forest.new(seed: Int, flock_count: Size = 14) -> Forest {
   var rng = random.new(seed)
   wood = Wood(edit rng)
   flocks = flock.gather(flock_count, edit rng)
-  birds = List.filled_by(flock_count * flock_size, number => Bird(number, flocks, edit rng))
+  birds = List.filled_by(flock_count * flock_size, k => Bird(Slot(k), flocks, edit rng))
 
   heists = birds.filter_map(bird => Heist.planned_by(bird, edit rng))
   Forest { wood, flocks, birds, heists, rng }
@@ -142,7 +148,7 @@ fn Forest.heist_nearest(self, bird: Bird) -> Int? {
 
   able.min_by(k => {
     thief = @birds[@heists[k].thief]
-    ((thief.body.at - at).length_squared(), thief.serial)
+    ((thief.body.at - at).length_squared(), thief.number)
   })
 }
 
@@ -156,8 +162,8 @@ pub spec fn Forest.shows_theft(self, earlier: Forest, bird: Bird, species: Speci
   any thief in @birds {
     thief.species == species
       and thief.is_alive()
-      and @insects.ledger.snatched_by(thief.serial)
-        > earlier.insects.ledger.snatched_by(thief.serial)
+      and @insects.ledger.snatched_by(thief.number)
+        > earlier.insects.ledger.snatched_by(thief.number)
       and any place: Vec2 {
         is_within(thief.body.at, place, beak_reach) and can_see(bird, place, @wood)
       }
@@ -183,13 +189,13 @@ pub spec fn Forest.asked_lies(self, earlier: Forest) -> Int {
 }
 
 pub spec fn Forest.can_lie_in(self, heist: Heist, flock: Int) -> Bool {
-  @birds.get(heist.thief) is some(thief) and thief.flock == flock and heist.can_lie(thief)
+  @birds.get(Int(heist.thief)) is some(thief) and thief.flock == flock and heist.can_lie(thief)
 }
 
 // Whether one of a flock's birds lied in the latest tick.
 pub spec fn Forest.has_lie_in(self, flock: Int) -> Bool {
   any call in @calls {
-    call.age == 0 and call.motive == :lie and call.caller / flock_size == flock
+    call.age == 0 and call.motive == :lie and Int(call.caller) / flock_size == flock
   }
 }
 
@@ -212,7 +218,7 @@ pub fn Forest.tick(edit self) {
   // Nothing more happens to a taken bird, until a bird that has never been seen takes its place.
   claim every k, was in old @birds {
     if is_due_a_newcomer(was, @now) {
-      is_newcomer(was, @birds[k]) and @birds[k].serial >= @birds.size + old @newcomers
+      is_newcomer(was, @birds[k]) and Int(@birds[k].number) > @birds.size + old @newcomers
     } else {
       was.is_alive() or identical(@birds[k], was)
     }
@@ -222,15 +228,15 @@ pub fn Forest.tick(edit self) {
 
   // Only the living call or steal, and a taken thief's loot stays in the ledger as it was.
   claim every call in @calls {
-    call.age > 0 or survives((old @birds)[call.caller], @birds[call.caller])
+    call.age > 0 or survives((old self).birds[call.caller], @birds[call.caller])
   }
 
-  claim every serial: Int {
-    @insects.ledger.snatched_by(serial) == old @insects.ledger.snatched_by(serial)
+  claim every number: BirdNumber {
+    @insects.ledger.snatched_by(number) == old @insects.ledger.snatched_by(number)
       or any thief in @birds {
-        thief.serial == serial
+        thief.number == number
           and is_liar(thief.species)
-          and survives((old @birds)[thief.number], thief)
+          and survives((old self).birds[thief.slot], thief)
       }
   }
 
@@ -258,7 +264,7 @@ pub fn Forest.tick(edit self) {
   // It's met whenever one of that flock's liars is alive, in the open, and done with its last lie.
   claim if old @request is some(bird) {
     @has_lie_in(bird.flock) or every heist in old @heists {
-      not ((old @birds)[heist.thief].is_alive() and @can_lie_in(heist, bird.flock))
+      not ((old self).birds[heist.thief].is_alive() and @can_lie_in(heist, bird.flock))
     }
   }
 
@@ -346,10 +352,10 @@ fn Forest.let_eagle_strike(edit self) {
 
   if @now < @next_strike { return }
 
-  number = prey_of(@eagle, @birds, @wood) else return
-  proof witness.exposed_bird_sees_eagle(@birds[number], around)
-  @chronicle.note_catch(@birds[number].reason_if_taken())
-  @birds[number].fall_prey(@now, edit @insects, edit @rng)
+  slot = prey_of(@eagle, @birds, @wood) else return
+  proof witness.exposed_bird_sees_eagle(@birds[slot], around)
+  @chronicle.note_catch(@birds[slot].reason_if_taken())
+  @birds[slot].fall_prey(@now, edit @insects, edit @rng)
   @next_strike = @now + ticks_between_catches
 }
 
@@ -366,21 +372,20 @@ fn Forest.move_birds(edit self) {
   claim @insects.ledger.dropped
     == old @insects.ledger.dropped + (old @birds).count(was => drops_insect(was, around))
 
-  calls_by_flock = List.filled_by(@flocks.size, number => @calls_near_flock(number))
-  for number, edit bird in @birds {
-    invariant every k in 0..number { has_reacted(old @birds[k], @birds[k], around) }
+  calls_by_flock = List.filled_by(@flocks.size, flock => @calls_near_flock(flock))
+  for k, edit bird in @birds {
+    invariant every done in 0..k { has_reacted(old @birds[done], @birds[done], around) }
     invariant every call in @calls { call.age > 0 or is_explained(call, old @birds, around) }
     invariant every call in @calls { call.age > 0 or call.motive != :lie }
     invariant identical(@calls.filter(call => call.age > 0), old @calls)
     invariant @insects.ledger.dropped
-      == old @insects.ledger.dropped
-        + (old @birds)[..number].count(was => drops_insect(was, around))
+      == old @insects.ledger.dropped + (old @birds)[..k].count(was => drops_insect(was, around))
 
     if not bird.is_alive() { continue }
 
     (calls, flock_at) = (calls_by_flock[bird.flock][..], @flocks[bird.flock].at)
     alarm = bird.tick(calls, @eagle, @wood, flock_at, edit @insects, edit @rng)
-    proof unheard_calls_do_nothing(old @birds[number], bird, calls, around)
+    proof unheard_calls_do_nothing(old @birds[k], bird, calls, around)
     if alarm is some(call) {
       @calls.push(call)
       @chronicle.note_call(bird.species, call.motive)
@@ -389,17 +394,17 @@ fn Forest.move_birds(edit self) {
 }
 
 // The calls that could reach any of a flock's birds, which saves trying every call on every bird.
-fn Forest.calls_near_flock(self, number: Int) -> List<Call> {
-  proved require 0 <= number < @flocks.size
+fn Forest.calls_near_flock(self, flock: Int) -> List<Call> {
+  proved require 0 <= flock < @flocks.size
 
   claim every bird in @birds {
     every voice: Species {
-      if bird.flock == number { clamor(bird, voice, result) == clamor(bird, voice, @calls) }
+      if bird.flock == flock { clamor(bird, voice, result) == clamor(bird, voice, @calls) }
     }
   }
 
-  members = @birds[number * flock_size..(number + 1) * flock_size]
-  var bounds = Bounds.around(@flocks[number].at)
+  members = @birds[flock * flock_size..(flock + 1) * flock_size]
+  var bounds = Bounds.around(@flocks[flock].at)
   for k, bird in members {
     invariant every done in members[..k] { bounds.has(done.body.at) }
 
@@ -428,7 +433,7 @@ fn Forest.run_heists(edit self) {
     invariant @asked_lies(old self)
       <= (old self).asked_lies(old self) + if asked is some(done) and done < k { 1 } else { 0 }
     invariant if asked is some(done) and done < k {
-      @has_lie_in(old @heists[done].thief / flock_size)
+      @has_lie_in(Int(old @heists[done].thief) / flock_size)
     }
 
     spec before = self
@@ -462,8 +467,8 @@ fn Forest.run_heist(edit self, k: Int, is_asked: Bool) {
   }
 }
 
-fn Forest.carry_out(edit self, deed: Deed, thief: Int) {
-  proved require 0 <= thief < @birds.size
+fn Forest.carry_out(edit self, deed: Deed, thief: Slot) {
+  proved require Int(thief) < @birds.size
   proved require if deed is :lie(voice) {
     is_in_character(Call { ..@birds[thief].cry(:lie), voice }, @birds[thief].species)
   }
@@ -473,7 +478,7 @@ fn Forest.carry_out(edit self, deed: Deed, thief: Int) {
   claim every k, was in old @birds {
     is_unmoved(was, @birds[k]) and every kind: Species {
       is_blamed = deed is :theft(insect)
-        and insect.owner == k
+        and insect.owner == was.slot
         and was.is_alive()
         and kind == old @birds[thief].species
         and can_see(was, insect.at(), @wood)
@@ -516,7 +521,7 @@ fn Forest.welcome_newcomers(edit self) {
   claim every k, was in old @birds { @has_welcomed(old self, was, @birds[k]) }
   claim @newcomers == old @newcomers + (old @birds).count(was => is_due_a_newcomer(was, @now))
 
-  for number in 0..@birds.size {
+  for k in 0..@birds.size {
     invariant identical(
       (@calls, @eagle, @wood, @insects, @now),
       old (@calls, @eagle, @wood, @insects, @now),
@@ -524,32 +529,33 @@ fn Forest.welcome_newcomers(edit self) {
     invariant identical((@chronicle, @request), old (@chronicle, @request))
       and @next_strike == old @next_strike
     invariant @birds.size == old @birds.size
-    invariant every k in 0..number { @has_welcomed(old self, old @birds[k], @birds[k]) }
-    invariant every k in number..@birds.size { identical(@birds[k], old @birds[k]) }
+    invariant every done in 0..k { @has_welcomed(old self, old @birds[done], @birds[done]) }
+    invariant every later in k..@birds.size { identical(@birds[later], old @birds[later]) }
     invariant @newcomers
-      == old @newcomers + (old @birds)[..number].count(was => is_due_a_newcomer(was, @now))
+      == old @newcomers + (old @birds)[..k].count(was => is_due_a_newcomer(was, @now))
 
-    if @birds[number].fate is some(fate) and @now - fate.tick == vacant_ticks { @welcome(number) }
+    if @birds[k].fate is some(fate) and @now - fate.tick == vacant_ticks { @welcome(Slot(k)) }
   }
 }
 
-fn Forest.welcome(edit self, number: Int) {
-  proved require 0 <= number < @birds.size and not @birds[number].is_alive()
+fn Forest.welcome(edit self, slot: Slot) {
+  proved require Int(slot) < @birds.size and not @birds[slot].is_alive()
 
-  @birds[number] = Bird.newcomer(number, @birds.size + @newcomers, @flocks, @wood, edit @rng)
+  number = BirdNumber(@birds.size + @newcomers + 1)
+  @birds[slot] = Bird.newcomer(slot, number, @flocks, @wood, edit @rng)
   @newcomers += 1
-  heist = Heist.planned_by(@birds[number], edit @rng) else return
+  heist = Heist.planned_by(@birds[slot], edit @rng) else return
   for edit other in @heists {
-    if other.thief == number { other = heist }
+    if other.thief == slot { other = heist }
   }
 }
 
-// What has become of a bird. It stays as it was last seen, once a newcomer has its place.
+// What has become of a bird. It stays as it was last seen, once a newcomer has its slot.
 pub fn Forest.latest_of(self, bird: Bird) -> Bird {
-  claim result.serial == bird.serial
+  claim result.number == bird.number
 
-  latest = @birds[bird.number]
-  if latest.serial == bird.serial { latest } else { bird }
+  latest = @birds[bird.slot]
+  if latest.number == bird.number { latest } else { bird }
 }
 
 pub fn Forest.living(self) -> Int { @birds.count(bird => bird.is_alive()) }

@@ -116,7 +116,7 @@ test "a mimic's theft is blamed on the thief, and its false alarm on the voice" 
   expect Species.all.map(species => forest.chronicle.conduct_of(species).thefts) == [1, 0, 0, 0, 0]
 
   run_for(edit forest, 5)
-  mind = forest.birds[victim.number].mind
+  mind = forest.birds[victim.slot].mind
   expect (mind.trust_in(:drongo), mind.trust_in(:tit)) == (466, 600)
 }
 
@@ -161,7 +161,7 @@ test "a getaway is reported in the voice of its lie, even if mimicry has been st
   while forest.calls.is_empty() { forest.tick() }
   forest.let_drongos_mimic(false)
   run_for(edit forest, 5)
-  loot = forest.insects.ledger.snatched_by(0)
+  loot = forest.insects.ledger.snatched_by(forest.birds[0].number)
   expect loot > 0
   expect forest.chronicle.last_getaway
     == Getaway { thief: :drongo, voice: :tit, loot, was_asked: false }
@@ -185,36 +185,36 @@ fn lower_eagle(edit forest: Forest) -> Vec2 {
 }
 
 // Puts a bird under the eagle for a tick.
-fn offer(edit forest: Forest, number: Int) {
-  forest.birds[number].body = Body(lower_eagle(edit forest))
+fn offer(edit forest: Forest, slot: Slot) {
+  forest.birds[slot].body = Body(lower_eagle(edit forest))
   forest.tick()
 }
 
-fn taken_in(forest: Forest) -> List<Int> {
-  forest.birds.filter(bird => not bird.is_alive()).map(bird => bird.number)
+fn taken_in(forest: Forest) -> List<Slot> {
+  forest.birds.filter(bird => not bird.is_alive()).map(bird => bird.slot)
 }
 
 test "the eagle takes the nearest bird in the open, and no other for half a second" {
   var forest = bare_forest()
   at = lower_eagle(edit forest)
   forest.wood.bushes.push(Bush { at: at - vec2(6, 0), radius: 6 })
-  for (number, x) in [(100, -1), (101, 3), (102, 2)] {
-    forest.birds[number].body = Body(at + vec2(F32(x), 0))
+  for (slot, x) in [(Slot(100), -1), (Slot(101), 3), (Slot(102), 2)] {
+    forest.birds[slot].body = Body(at + vec2(F32(x), 0))
   }
 
   forest.tick()
-  expect taken_in(forest) == [102]
+  expect taken_in(forest) == [Slot(102)]
 
   // Letting go of the eagle and calling it back doesn't shorten the wait.
   forest.wood.bushes.truncate(1)
   for tick in 1..=14 {
     if tick == 7 { forest.eagle = Eagle() }
-    offer(edit forest, 101)
-    expect taken_in(forest) == [102]
+    offer(edit forest, Slot(101))
+    expect taken_in(forest) == [Slot(102)]
   }
 
-  offer(edit forest, 101)
-  expect taken_in(forest) == [101, 102]
+  offer(edit forest, Slot(101))
+  expect taken_in(forest) == [Slot(101), Slot(102)]
 }
 
 test "it reaches four units, and no farther" {
@@ -242,20 +242,20 @@ test "a trunk shields a bird, and a tie goes to the lower number" {
   forest.eagle.tick(forest.wood)
   forest.wood.trunks = [Trunk { at: at + vec2(1, 0), radius: 0.5 }]
   forest.birds[100].body = Body(at + vec2(2, 0))
-  for number in [102, 101, 103] { forest.birds[number].body = Body(at - vec2(3, 0)) }
-  expect prey_of(forest.eagle, forest.birds, forest.wood) == 101
+  for slot in [102, 101, 103] { forest.birds[slot].body = Body(at - vec2(3, 0)) }
+  expect prey_of(forest.eagle, forest.birds, forest.wood) == Slot(101)
 }
 
 test "a taken bird drops its insect, and neither resents its theft nor counts in the mean" {
   var forest = bare_forest()
   run_for(edit forest, 3)
-  number = forest.birds.find_where(bird => bird.has_insect) else panic("one has found an insect")
-  offer(edit forest, number)
+  slot = forest.birds.first_where(bird => bird.has_insect)?.slot else panic("one has an insect")
+  offer(edit forest, slot)
   [insect] = copy forest.insects.in_sight else panic("just its insect is dropped")
-  expect insect.owner == number and not forest.birds[number].has_insect
+  expect insect.owner == slot and not forest.birds[slot].has_insect
 
-  forest.carry_out(:theft(insect), 0)
-  expect forest.birds[number].mind.trust_in(:drongo) == 700
+  forest.carry_out(:theft(insect), Slot(0))
+  expect forest.birds[slot].mind.trust_in(:drongo) == 700
   expect forest.living() == 199 and forest.trust_in(:drongo) == 700
 }
 
@@ -267,9 +267,9 @@ test "a taken thief's ring spreads on, its loot stays stolen, and the other inse
   expect lie.motive == :lie and forest.birds[0].activity == :thieving
   expect forest.insects.ledger.falling.size > 5
 
-  offer(edit forest, 0)
+  offer(edit forest, Slot(0))
   forest.eagle.leave()
-  expect taken_in(forest) == [0]
+  expect taken_in(forest) == [Slot(0)]
   for age in lie.age + 1..=36 {
     expect forest.calls.has(Call { ..lie, age })
     forest.tick()
@@ -312,7 +312,7 @@ test "a new tit joins the flock 1,800 ticks after one is taken, and knows nothin
     forest.birds[6].suffer_theft(:drongo, forest.birds[6].body.at, forest.wood)
   }
 
-  offer(edit forest, 6)
+  offer(edit forest, Slot(6))
   forest.eagle = Eagle()
   taken = copy forest.birds[6]
   expect taken.species == :tit and taken.mind.trust_in(:drongo) < 50
@@ -325,7 +325,7 @@ test "a new tit joins the flock 1,800 ticks after one is taken, and knows nothin
   expect (forest.living(), forest.chronicle.toll.total(), forest.newcomers) == (200, 1, 1)
   expect forest.birds.count(bird => bird.is_alive() and bird.species == :tit) == 12
   newcomer = copy forest.birds[6]
-  expect newcomer.serial == 200 and newcomer.mind == Mind(newcomer.mind.doubt)
+  expect newcomer.number == 201 and newcomer.mind == Mind(newcomer.mind.doubt)
   expect newcomer.mind.trust_in(:drongo) == 700 and newcomer.body.at == vec2(-300, 400)
   expect forest.latest_of(taken) == taken
 
@@ -336,32 +336,33 @@ test "a new tit joins the flock 1,800 ticks after one is taken, and knows nothin
 
 test "in a tie a newcomer is spared, since the page gives it the higher number" {
   var forest = bare_forest()
-  offer(edit forest, 100)
+  offer(edit forest, Slot(100))
   forest.eagle = Eagle()
   run_for(edit forest, 60)
   forest.birds[100].body = Body(lower_eagle(edit forest))
-  offer(edit forest, 101)
-  expect taken_in(forest) == [101]
+  offer(edit forest, Slot(101))
+  expect taken_in(forest) == [Slot(101)]
 }
 
 test "a new liar lies in its own voice, and steals for its own beak" {
-  number = each(0, 3)
+  slot = Slot(each(0, 3))
   var forest = Forest(1, flock_count: 1)
   forest.let_drongos_mimic(true)
-  forest.heists.retain(heist => heist.thief == number)
-  if number == 0 { forest.heists[0].use_voice(:tit) }
+  forest.heists.retain(heist => heist.thief == slot)
+  if slot == Slot(0) { forest.heists[0].use_voice(:tit) }
   while forest.insects.ledger.in_beaks() == 0 { forest.tick() }
-  offer(edit forest, number)
+  (taken, newcomer) = (forest.birds[slot].number, BirdNumber(201))
+  offer(edit forest, slot)
   forest.eagle = Eagle()
   run_for(edit forest, 60)
-  expect forest.newcomers == 1 and forest.insects.ledger.snatched_by(200) == 0
+  expect forest.newcomers == 1 and forest.insects.ledger.snatched_by(newcomer) == 0
 
   while forest.calls.is_empty() { forest.tick() }
   lie = copy forest.calls[0]
-  expect (lie.caller, lie.motive, lie.voice) == (number, :lie, forest.birds[number].species)
+  expect (lie.caller, lie.motive, lie.voice) == (slot, :lie, forest.birds[slot].species)
   run_for(edit forest, 5)
-  expect forest.insects.ledger.snatched_by(number) == 1
-  expect forest.insects.ledger.snatched_by(200) > 0
+  expect forest.insects.ledger.snatched_by(taken) == 1
+  expect forest.insects.ledger.snatched_by(newcomer) > 0
 }
 
 // The page's forest, in which no bird lies unasked.
@@ -383,15 +384,15 @@ fn ask_beside(edit forest: Forest, bird: Bird) -> List<Call> {
   forest.calls.filter(call => call.age == 0 and call.motive == :lie)
 }
 
-fn callers_beside(edit forest: Forest, number: Int) -> List<Int> {
-  ask_beside(edit forest, copy forest.birds[number]).map(call => call.caller)
+fn callers_beside(edit forest: Forest, slot: Slot) -> List<Slot> {
+  ask_beside(edit forest, copy forest.birds[slot]).map(call => call.caller)
 }
 
 // Stands a bird in the middle of its flock, and others at these distances from it.
-fn arrange(edit forest: Forest, number: Int, others: [(Int, Int)]) {
-  middle = forest.flocks[number / 200].at
+fn arrange(edit forest: Forest, slot: Slot, others: [(Slot, Int)]) {
+  middle = forest.flocks[forest.birds[slot].flock].at
   at = vec2(middle.x.round(), middle.y.round())
-  forest.birds[number].body = Body(at)
+  forest.birds[slot].body = Body(at)
   for (other, x) in others { forest.birds[other].body = Body(at + vec2(F32(x), 0)) }
 }
 
@@ -410,14 +411,14 @@ test "a drongo that's asked lies from where it stands, steals for four seconds, 
   drongo = copy forest.birds[1]
   expect drongo.activity == :foraging and drongo.body.has_arrived()
   expect ask_beside(edit forest, drongo)
-    == [Call { caller: 1, voice: :drongo, motive: :lie, from: drongo.body.at }]
+    == [Call { caller: drongo.slot, voice: :drongo, motive: :lie, from: drongo.body.at }]
 
   for _ in 0..120 {
     expect forest.birds[1].activity == :thieving and forest.chronicle.last_getaway is none
     forest.tick()
   }
 
-  loot = forest.insects.ledger.snatched_by(1)
+  loot = forest.insects.ledger.snatched_by(drongo.number)
   expect loot > 0 and forest.birds[1].activity == :foraging
   expect forest.chronicle.last_getaway
     == Getaway { thief: :drongo, voice: :drongo, loot, was_asked: true }
@@ -431,9 +432,9 @@ test "a drongo that's asked lies from where it stands, steals for four seconds, 
 
 test "a shrike at 5 units calls before a drongo at 9, and loses a seventh of the warbler's trust" {
   var forest = quiet_forest()
-  warbler = forest.birds.find_where(bird => bird.species == :warbler and bird.mind.doubt == 300)
+  k = forest.birds.find_where(bird => bird.species == :warbler and bird.mind.doubt == 300)
     else panic("one has a doubt of 30%")
-  (drongo, shrike) = (warbler / 200 * 200, warbler / 200 * 200 + 3)
+  (warbler, drongo, shrike) = (Slot(k), Slot(k / 200 * 200), Slot(k / 200 * 200 + 3))
   arrange(edit forest, warbler, [(shrike, 5), (drongo, -9)])
   expect callers_beside(edit forest, warbler) == [shrike]
 
@@ -455,26 +456,26 @@ test "of two sentinels as near, the one with the lower number calls, and a newco
   var forest = quiet_forest()
   if is_new {
     forest.birds[1].fall_prey(0, edit forest.insects, edit forest.rng)
-    forest.welcome(1)
+    forest.welcome(Slot(1))
   }
 
-  arrange(edit forest, 102, [(3, 5), (1, -5)])
-  expect callers_beside(edit forest, 102) == [caller]
+  arrange(edit forest, Slot(102), [(Slot(3), 5), (Slot(1), -5)])
+  expect callers_beside(edit forest, Slot(102)) == [Slot(caller)]
   expect [1, 3].map(k => (forest.birds[k].body.at - forest.birds[102].body.at).length()) == [5, 5]
 }
 
 test "a tit is passed over, even if it's the bird itself, and so is a liar of another flock" {
   var forest = quiet_forest()
-  arrange(edit forest, 6, [(7, 1), (200, 2), (4, 12)])
-  expect callers_beside(edit forest, 6) == [4]
+  arrange(edit forest, Slot(6), [(Slot(7), 1), (Slot(200), 2), (Slot(4), 12)])
+  expect callers_beside(edit forest, Slot(6)) == [Slot(4)]
 }
 
 test "a second request passes over the thief, whose four seconds end when they would have" {
   var forest = quiet_forest()
-  expect callers_beside(edit forest, 1) == [1]
+  expect callers_beside(edit forest, Slot(1)) == [Slot(1)]
   for _ in 0..29 { forest.tick() }
-  callers = callers_beside(edit forest, 1)
-  expect callers.size <= 1 and not callers.has(1)
+  callers = callers_beside(edit forest, Slot(1))
+  expect callers.size <= 1 and not callers.has(Slot(1))
 
   for _ in 0..90 {
     expect forest.birds[1].activity == :thieving
@@ -486,10 +487,11 @@ test "a second request passes over the thief, whose four seconds end when they w
 
 test "each request in turn goes to the next nearest, until none is left" {
   var forest = quiet_forest()
-  arrange(edit forest, 102, [(4, 20), (2, -25), (0, 60), (5, -65), (1, 100), (3, -105)])
-  for caller in [4, 2, 0, 5, 1, 3] { expect callers_beside(edit forest, 102) == [caller] }
+  liars = [(4, 20), (2, -25), (0, 60), (5, -65), (1, 100), (3, -105)].map(((k, x)) => (Slot(k), x))
+  arrange(edit forest, Slot(102), liars)
+  for (caller, _) in liars { expect callers_beside(edit forest, Slot(102)) == [caller] }
   expect not forest.can_cry_eagle(forest.birds[102]) and forest.can_cry_eagle(forest.birds[302])
-  expect callers_beside(edit forest, 102).is_empty()
+  expect callers_beside(edit forest, Slot(102)).is_empty()
 }
 
 test "a request lapses if the last that could lie dives in that tick, and leaves no trace" {
@@ -497,7 +499,8 @@ test "a request lapses if the last that could lie dives in that tick, and leaves
   forest.heists.truncate(1)
   forest.birds[0].body = Body(lower_eagle(edit forest) + vec2(10, 0))
   var twin = copy forest
-  expect forest.can_cry_eagle(forest.birds[102]) and callers_beside(edit forest, 102).is_empty()
+  expect forest.can_cry_eagle(forest.birds[102])
+    and callers_beside(edit forest, Slot(102)).is_empty()
   twin.tick()
   expect forest.birds[0].activity == :sheltering
   (forest.eagle, twin.eagle) = (Eagle(), Eagle())
@@ -511,27 +514,28 @@ test "a request that's made while none can lie isn't kept, even if one could in 
   forest.tick()
   forest.eagle = Eagle()
   while not forest.can_cry_eagle(forest.birds[102]) {
-    expect callers_beside(edit forest, 102).is_empty()
+    expect callers_beside(edit forest, Slot(102)).is_empty()
   }
 
-  expect callers_beside(edit forest, 102) == [0]
+  expect callers_beside(edit forest, Slot(102)) == [Slot(0)]
 }
 
 test "a taken liar is passed over, and a request goes by where it was taken, not by its newcomer" {
   var forest = quiet_forest()
-  offer(edit forest, 0)
+  offer(edit forest, Slot(0))
   forest.eagle = Eagle()
   taken = copy forest.birds[0]
   run_for(edit forest, each(10, 65))
   forest.birds[4].body = Body(taken.body.at + vec2(3, 0))
-  expect not taken.is_alive() and ask_beside(edit forest, taken).map(call => call.caller) == [4]
+  expect not taken.is_alive()
+    and ask_beside(edit forest, taken).map(call => call.caller) == [Slot(4)]
 }
 
 test "one that's slipping in among the feeders tells its lie early, and only once" {
   var forest = Forest(1, flock_count: 1)
   forest.heists.truncate(1)
   forest.tick()
-  expect forest.birds[0].activity == :lurking and callers_beside(edit forest, 0) == [0]
+  expect forest.birds[0].activity == :lurking and callers_beside(edit forest, Slot(0)) == [Slot(0)]
   run_for(edit forest, 40)
   expect forest.chronicle.conduct_of(:drongo).lies == 1
 }
@@ -544,6 +548,6 @@ test "asking for a lie that was coming in that tick anyway changes nothing at al
     forest.tick()
   }
 
-  expect callers_beside(edit twin, 0) == [0]
+  expect callers_beside(edit twin, Slot(0)) == [Slot(0)]
   expect_same_future(forest, twin)
 }

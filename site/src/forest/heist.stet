@@ -1,10 +1,12 @@
 // A liar's trade: bide its time, slip in among the feeders, cry eagle, and snatch what they drop.
 import random { Rng }
 import shading { Vec2 }
+import ../rules/bird_number { BirdNumber }
 import ../rules/species { Species }
 import ../rules/ticks { ticks_per_second }
 import ./bird { Bird }
 import ./chronicle { Getaway }
+import ./forest { Slot }
 import ./ground { is_within }
 import ./insects { Insect, Insects }
 import ./witness { is_liar, is_unmoved }
@@ -29,10 +31,10 @@ type Stage = biding | creeping | snatching(lied_as: Species, was_asked: Bool)
 // What a liar has just done, for the forest to act on.
 pub type Deed = lie(voice: Species) | theft(Insect) | getaway(Getaway)
 
-// `thief` is the liar's number. `wait` is how many ticks are left of biding or snatching. `voice`
-// is the one that its next lie will be in.
+// `wait` is how many ticks are left of biding or snatching. `voice` is the one that the thief's
+// next lie will be in.
 pub type Heist {
-  pub readonly thief: Int,
+  pub readonly thief: Slot,
   pub readonly voice: Species,
   usual_wait: Int,
   wait: Int,
@@ -43,14 +45,20 @@ pub type Heist {
 // This is none for an honest bird.
 pub fn Heist.planned_by(bird: Bird, edit rng: Rng) -> Heist? {
   claim (result is not none) == is_liar(bird.species)
-  claim if result is some(heist) { heist.thief == bird.number and heist.voice == bird.species }
+  claim if result is some(heist) { heist.thief == bird.slot and heist.voice == bird.species }
 
   usual_wait = (try seconds_between_lies(bird.species)) * ticks_per_second
 
   // A few lie at once, so that there's something to watch from the start.
-  is_first = bird.serial == bird.number and bird.number % 1000 == 0
-  wait = if is_first { bird.number / 30 } else { rng.below(usual_wait) }
-  Heist { thief: bird.number, voice: bird.species, usual_wait, wait }
+  position = Int(bird.slot)
+  is_newcomer = Int(bird.number) != position + 1
+  wait = if position % 1000 == 0 and not is_newcomer {
+    position / 30
+  } else {
+    rng.below(usual_wait)
+  }
+
+  Heist { thief: bird.slot, voice: bird.species, usual_wait, wait }
 }
 
 pub spec fn Heist.is_creeping(self) -> Bool { @stage == :creeping }
@@ -70,7 +78,7 @@ pub fn Heist.tick(
   edit insects: Insects,
   edit rng: Rng,
 ) -> Deed? {
-  proved require thief.number == @thief and is_liar(thief.species) and thief.is_alive()
+  proved require thief.slot == @thief and is_liar(thief.species) and thief.is_alive()
 
   claim @thief == old @thief and @voice == old @voice
   claim is_unmoved(old thief, thief) and identical(thief.mind, old thief.mind)
@@ -103,15 +111,15 @@ pub fn Heist.tick(
       and is_within(thief.body.at, insect.at(), beak_reach)
       and (old insects.ledger).falling.has(insect.number)
       and not insects.ledger.falling.has(insect.number)
-      and insects.ledger.snatched_by(thief.serial)
-        == old insects.ledger.snatched_by(thief.serial) + 1
+      and insects.ledger.snatched_by(thief.number)
+        == old insects.ledger.snatched_by(thief.number) + 1
       and @loot == old @loot + 1
   } else {
     identical(insects, old insects) and (@loot == old @loot or result is some(:lie(_)))
   }
 
-  claim every other: Int {
-    other == thief.serial
+  claim every other: BirdNumber {
+    other == thief.number
       or insects.ledger.snatched_by(other) == old insects.ledger.snatched_by(other)
   }
 
@@ -155,7 +163,7 @@ fn Heist.chase(edit self, edit thief: Bird, edit insects: Insects) -> Deed? {
   insect = try insects.nearest_falling(thief.body.at, hunting_range)
   thief.body.head_for(insect.at(), :darting)
   if not is_within(thief.body.at, insect.at(), beak_reach) { return none }
-  if not insects.snatch(insect.number, thief.serial) { return none }
+  if not insects.snatch(insect.number, thief.number) { return none }
 
   @loot += 1
   :theft(insect)

@@ -1,7 +1,7 @@
 test "a mimic keeps a voice that won it four insects, and drops one that won three" (seed: u32) {
   (loot, is_kept) = each((4, true), (3, false))
   var rng = random.new(seed)
-  var heist = Heist { thief: 0, voice: :tit, usual_wait: 1, wait: 1, loot }
+  var heist = Heist { thief: Slot(0), voice: :tit, usual_wait: 1, wait: 1, loot }
   heist.rethink_voice(edit rng)
   expect (heist.voice == :tit) == is_kept and heist.voice.is_sentinel
 }

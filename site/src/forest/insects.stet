@@ -3,15 +3,17 @@
 import math { tau }
 import random { Rng }
 import shading { Vec2, direction, saturate }
+import ../rules/bird_number { BirdNumber }
 import ../rules/ledger { Ledger, fall_ticks }
+import ./forest { Slot }
 import ./ground { between, is_within }
 
 // An insect that has landed can be seen for this long, before it's lost among the leaves.
 const lingering_ticks = 45
 
-// `owner` is the number of the bird that dropped it. It's flung from `from`, and lands at `to`.
-// `age` is in ticks.
-pub data Insect { number: Int, owner: Int, from: Vec2, to: Vec2, age: Int = 0 }
+// `owner` is the bird that dropped it. It's flung from `from`, and lands at `to`. `age` is in
+// ticks.
+pub data Insect { number: Int, owner: Slot, from: Vec2, to: Vec2, age: Int = 0 }
 
 fn Insect.progress(self) -> F32 { saturate(F32(@age) / F32(fall_ticks)) }
 
@@ -49,7 +51,7 @@ pub type Insects {
 
 pub fn Insects.new() -> Insects { Insects {} }
 
-pub fn Insects.drop_at(edit self, from: Vec2, owner: Int, edit rng: Rng) {
+pub fn Insects.drop_at(edit self, from: Vec2, owner: Slot, edit rng: Rng) {
   claim @ledger.dropped == old @ledger.dropped + 1
   claim identical(@ledger.snatched, old @ledger.snatched)
   claim @in_sight.last() is some(insect) and insect.owner == owner and identical(insect.from, from)
@@ -65,7 +67,7 @@ pub fn Insects.nearest_falling(self, to: Vec2, range: F32) -> Insect? {
 }
 
 // Returns false if the insect is no longer in the air.
-pub fn Insects.snatch(edit self, number: Int, bird: Int) -> Bool {
+pub fn Insects.snatch(edit self, number: Int, bird: BirdNumber) -> Bool {
   claim result == (old @ledger).falling.has(number) and not @ledger.falling.has(number)
   claim if not result { identical(self, old self) }
   claim if result {

@@ -2,6 +2,7 @@
 import ../rules/ticks { ticks_per_second }
 import ./bird { Bird }
 import ./eagle { Eagle }
+import ./forest { Slot }
 import ./ground { is_within }
 import ./witness { Surroundings, is_exposed }
 import ./wood { Wood }
@@ -12,12 +13,12 @@ const reach: F32 = 4
 // The eagle's catches are at least this far apart.
 pub const ticks_between_catches = ticks_per_second / 2
 
-// The number of the nearest bird that the eagle can get at, if there is one.
-pub fn prey_of(eagle: Eagle, birds: [Bird], wood: Wood) -> Int? {
+// The nearest bird that the eagle can get at, if there is one.
+pub fn prey_of(eagle: Eagle, birds: [Bird], wood: Wood) -> Slot? {
   spec around = Surroundings { calls: [], eagle, wood }
   claim (result is none) == every bird in birds { not is_exposed(bird, around) }
-  claim if result is some(number) {
-    any prey in birds { prey.number == number and is_exposed(prey, around) }
+  claim if result is some(slot) {
+    any prey in birds { prey.slot == slot and is_exposed(prey, around) }
   }
 
   if not eagle.is_present() { return none }
@@ -30,5 +31,5 @@ pub fn prey_of(eagle: Eagle, birds: [Bird], wood: Wood) -> Int? {
       and wood.has_clear_view(at, eagle.at)
   })
 
-  exposed.min_by(bird => ((bird.body.at - eagle.at).length_squared(), bird.serial))?.number
+  exposed.min_by(bird => ((bird.body.at - eagle.at).length_squared(), bird.number))?.slot
 }

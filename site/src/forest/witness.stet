@@ -18,7 +18,7 @@ pub spec fn can_see(bird: Bird, place: Vec2, wood: Wood) -> Bool {
 }
 
 pub spec fn can_hear(bird: Bird, call: Call) -> Bool {
-  call.reaches(bird.body) and call.caller != bird.number and bird.activity != :thieving
+  call.reaches(bird.body) and call.caller != bird.slot and bird.activity != :thieving
 }
 
 // How loud a voice's calls are, of those that the bird hears in this tick.
@@ -109,8 +109,8 @@ pub spec fn remembers_truly(was: Bird, bird: Bird, around: Surroundings) -> Bool
 }
 
 pub spec fn is_same_bird(was: Bird, bird: Bird) -> Bool {
-  (bird.number, bird.serial, bird.species, bird.flock, bird.mind.doubt)
-    == (was.number, was.serial, was.species, was.flock, was.mind.doubt)
+  (bird.slot, bird.number, bird.species, bird.flock, bird.mind.doubt)
+    == (was.slot, was.number, was.species, was.flock, was.mind.doubt)
 }
 
 // Whether a bird is just where it was, in or out of cover, with the same fear and memories. Only
@@ -155,7 +155,7 @@ pub spec fn is_due_a_newcomer(bird: Bird, now: Int) -> Bool {
 
 // A newcomer is of the same kind and flock as the bird that it replaces, and has an untouched mind.
 pub spec fn is_newcomer(was: Bird, bird: Bird) -> Bool {
-  (bird.number, bird.species, bird.flock) == (was.number, was.species, was.flock)
+  (bird.slot, bird.species, bird.flock) == (was.slot, was.species, was.flock)
     and bird.is_alive()
     and bird.activity == :foraging
     and not bird.has_insect

@@ -1,7 +1,7 @@
 // The forest that the page shows, and the passing of its time.
 import shading { Vec2, vec2 }
 import ../forest/bird { Bird }
-import ../forest/forest { Forest }
+import ../forest/forest { Forest, Slot }
 import ../picture/birds { Figure }
 import ../rules/ticks { tick_seconds, ticks_per_second }
 import ./history { History, Sample }
@@ -30,7 +30,8 @@ pub var pace = Pace.normal
 pub var forest = Forest(seed)
 
 // The bird whose mind is shown. It's a copy, since the forest forgets one that was taken.
-pub var followed = @forest.birds[picking.nearest(picking.targets_in(@forest, 0, 0), vec2(0, 140))]
+pub var followed =
+  @forest.birds[picking.nearest(picking.targets_in(@forest, 0, none), vec2(0, 140))]
 
 pub live can_cry_eagle = @forest.can_cry_eagle(@followed)
 
@@ -100,7 +101,7 @@ pub fn let_eagle_hunt(may_hunt: Bool) {
 
 pub fn start_over() {
   @forest = Forest(seed)
-  @followed = @forest.birds[@followed.number]
+  @followed = @forest.birds[@followed.slot]
   @history = History(Sample.of(@forest))
   (@pace, @next_hunt) = (:normal, none)
   update_report()
@@ -111,21 +112,21 @@ pub fn let_drongos_mimic(may_mimic: Bool) {
   update_report()
 }
 
-// The number of the followed bird, unless it has been taken.
-pub fn marked() -> Int? {
-  if @followed.is_alive() { @followed.number } else { none }
+// The followed bird, unless it has been taken.
+pub fn marked() -> Slot? {
+  if @followed.is_alive() { @followed.slot } else { none }
 }
 
 pub fn follow_bird_at(point: Vec2) { follow(picking.nearest(targets(), point)) }
 
 pub fn follow_next_bird(way: Vec2) {
   start = Figure.of(@followed, blend(), none).middle()
-  if picking.next_along(targets(), start, marked(), way) is some(number) { follow(number) }
+  if picking.next_along(targets(), start, marked(), way) is some(slot) { follow(slot) }
 }
 
 fn targets() -> List<Target> { picking.targets_in(@forest, blend(), marked()) }
 
-fn follow(number: Int) {
-  @followed = @forest.birds[number]
+fn follow(slot: Slot) {
+  @followed = @forest.birds[slot]
   update_report()
 }

@@ -65,18 +65,19 @@ fn arrow_along(way: Vec2) -> Str {
 test "the arrows lead to any bird that a tap could pick" {
   set_time_limit(4m)
   twin = Forest(1)
-  targets = picking.targets_in(twin, 0, 0)
+  targets = picking.targets_in(twin, 0, none)
   goal = targets[each(0, 777, 1999)]
   tab = open_tab("/")
   tab.press("p")
   for _ in 0..150 {
-    here = targets[followed_in(tab, twin).number]
+    slot = followed_in(tab, twin).slot
+    here = targets.first_where(target => target.slot == slot) else panic("it's drawn")
     if here != goal {
       tab.press_in(css("canvas"), arrow_along(goal.point - here.point))
     }
   }
 
-  expect followed_name(tab) == name_of(twin.birds[goal.number])
+  expect followed_name(tab) == name_of(twin.birds[goal.slot])
 }
 
 test "the arrows take a held eagle wherever a drag could" {
@@ -152,7 +153,7 @@ test "a close camera stays where the followed bird was taken, even when its newc
   run_twin(edit twin, 1s)
   place = twin.birds[doomed].body.at
   run_twin(edit twin, 59350ms)
-  expect twin.birds[doomed].serial == 2800 and (twin.birds[doomed].body.at - place).length() > 12
+  expect twin.birds[doomed].number == 2801 and (twin.birds[doomed].body.at - place).length() > 12
 
   expect tab.texts(css(".census dd"))[4] == "1"
   tap_at(tab, vec2(480, 330))

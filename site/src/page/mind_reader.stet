@@ -51,7 +51,7 @@ pub view MindReader() {
   live doubt = percent(@bird.mind.doubt)
 
   <p class="doing of-{@bird.species.name}">
-    <b>"{@bird.species.title} {@bird.serial + 1}"</b>" {doing(@bird)}."
+    <b>"{@bird.species.title} {@bird.number}"</b>" {doing(@bird)}."
   </p>
   <dl class="mind">
     for voice in Species.all {

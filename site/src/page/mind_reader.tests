@@ -6,19 +6,18 @@ import ../driving {
   tap_at,
 }
 import ../forest/call { Call }
-import ../forest/forest { Forest }
+import ../forest/forest { Forest, Slot }
 import ../forest/insects { Insects }
 
 test "a tap shows that bird's mind, and doesn't bring the eagle" with test_tabs {
   set_time_limit(2m)
   var twin = Forest(1)
-  start = copy twin.birds
   run_twin(edit twin, 8s)
   victim = twin.birds.min_by(bird => bird.mind.trust_in(:drongo)) else panic("there are birds")
   expect victim.mind.trust_in(:drongo) < 500
 
   tab = open_page()
-  tap_at(tab, pixel_of(start[victim.number].body.at, 1))
+  tap_at(tab, pixel_of(Forest(1).birds[victim.slot].body.at, 1))
   wait(8050ms)
 
   expect followed_name(tab) == name_of(victim)
@@ -33,7 +32,7 @@ fn tick_alone(edit bird: Bird, calls: [Call], forest: Forest) {
 }
 
 fn lie_beside(bird: Bird) -> Call {
-  Call { caller: 0, voice: :drongo, motive: :lie, from: bird.body.at, age: 1 }
+  Call { caller: Slot(0), voice: :drongo, motive: :lie, from: bird.body.at, age: 1 }
 }
 
 test "the words follow what the bird has heard and seen" {
@@ -82,7 +81,7 @@ test "a tap on a head that peeks out of a bush shows that bird's mind" with test
 
   // A babbler's head is this far above the ground when it's in a bush, and a quarter of them show.
   peeking = twin.birds.filter(
-    bird => bird.is_hidden() and bird.species == :babbler and bird.number * 37 % 101 < 25
+    bird => bird.is_hidden() and bird.species == :babbler and Int(bird.number - 1) * 37 % 101 < 25
   )
   for bird in peeking[..6] {
     tap_at(tab, pixel_of(bird.body.at + vec2(bird.body.facing * 0.6, 0), 2.9))
@@ -107,7 +106,7 @@ test "a taken bird's panel stays as it was, even when its newcomer has come" wit
   run_twin(edit twin, 1s)
   place = twin.birds[doomed].body.at
   run_twin(edit twin, 70s)
-  expect twin.birds[doomed].serial == 2800
+  expect twin.birds[doomed].number == 2801
   expect tab.texts(css(".doing")) == ["Babbler 2677 was taken: it was unwarned."]
   expect tab.texts(css(".mind .figure")) == ["70%", "70%", "70%", "70%", "70%", "0%"]
   expect tab.has_text(css("aside"), "These are its last scores")

@@ -15,10 +15,10 @@ test "a tap picks the bird that's drawn there, whatever it's doing" (seed: u32, 
   var forest = Forest(seed, flock_count: 1)
   for _ in 0..ticks { forest.tick() }
   figures = forest.birds.map(bird => Figure.of(bird, 0.5, none))
-  targets = targets_in(forest, 0.5, 100)
-  for number, figure in figures {
+  targets = targets_in(forest, 0.5, Slot(100))
+  for k, figure in figures {
     is_drawn = figure.pose != :peeking or figure.peeks_out(figures[100])
-    expect (nearest(targets, middle_of(figure)) == number) == is_drawn
+    expect (nearest(targets, middle_of(figure)) == Slot(k)) == is_drawn
   }
 }
 
@@ -28,6 +28,6 @@ test "a taken bird can't be picked, and a tap on its place picks a living one" {
   while forest.living() == 200 { forest.tick() }
   taken = forest.birds.first_where(bird => not bird.is_alive()) else panic("one is taken")
   targets = targets_in(forest, 0, none)
-  expect targets.all(target => target.number != taken.number)
+  expect targets.all(target => target.slot != taken.slot)
   expect forest.birds[nearest(targets, middle_of(Figure.of(taken, 0, none)))].is_alive()
 }

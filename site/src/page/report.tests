@@ -1,5 +1,5 @@
 import ../driving { first_followed }
-import ../forest/forest { quiet_forest }
+import ../forest/forest { Slot, quiet_forest }
 
 expect [0, 4, 5, 704, 995, 1000].map(percent) == [0, 0, 1, 70, 100, 100]
 
@@ -92,7 +92,8 @@ test "a lie that was asked for is counted against its caller, and the news tells
   var forest = quiet_forest(drongos_voice: voice)
   forest.cry_eagle(copy forest.birds[1])
   forest.tick()
-  expect forest.calls.map(call => (call.caller, call.voice, call.motive)) == [(1, voice, :lie)]
+  expect forest.calls.map(call => (call.caller, call.voice, call.motive))
+    == [(Slot(1), voice, :lie)]
   expect Report.of(forest, forest.birds[1]).standings.map(row => row.lies) == [1, 0, 0, 0, 0]
 
   for _ in 0..120 {
@@ -100,7 +101,7 @@ test "a lie that was asked for is counted against its caller, and the news tells
     forest.tick()
   }
 
-  loot = forest.insects.ledger.snatched_by(1)
+  loot = forest.insects.ledger.snatched_by(forest.birds[1].number)
   expect news_of(forest)
     == "At your word, a drongo cried eagle{disguise}, and stole {loot} insects."
 }

@@ -38,7 +38,7 @@ pub fn play(call: Call) {
   (tone, volume) = (OscillatorNode(context), GainNode(context, gain: 0.0))
 
   // No two birds have quite the same pitch, and the distant ones are quieter.
-  tone.detune.value = F64(call.caller % 13 - 6) * 20.0
+  tone.detune.value = F64(Int(call.caller) % 13 - 6) * 20.0
   loudness = 20.0 / F64(call.from.y)
   for note in 0..song.notes {
     begins = start + F64(note) * song.seconds * 1.4

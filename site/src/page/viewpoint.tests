@@ -52,8 +52,8 @@ test "zooming out shows the whole forest between plain bands, and taps and holds
   birds = Forest(1).birds
   pixels = birds.map(bird => corner + pixel_of(bird.body.at, 1.2) * scale)
   expect pixels.all(pixel => 0 < pixel.x < size.x and 0 < pixel.y < size.y)
-  leftmost = birds.sorted_by(bird => pixels[bird.number].x)[0]
-  tap_at(tab, pixels[leftmost.number])
+  leftmost = birds.sorted_by(bird => pixels[Int(bird.slot)].x)[0]
+  tap_at(tab, pixels[Int(leftmost.slot)])
   expect followed_name(tab) == name_of(leftmost)
 
   // A tenth of a unit changes the panic, so the twin's eagle is held at just the same whole pixel.

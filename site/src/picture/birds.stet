@@ -41,7 +41,7 @@ pub fn Figure.of(bird: Bird, blend: F32, dyed_for: Species?) -> Figure {
     facing: bird.body.facing,
     pose: pose_of(bird),
     species: u32(Int(bird.species)),
-    seed: F32(bird.serial * 37 % 101) / 101,
+    seed: F32(Int(bird.number - 1) * 37 % 101) / 101,
     has_insect: bird.has_insect,
     dye: dyed_for.map(voice => dye_of(bird, voice)) else transparent,
   }

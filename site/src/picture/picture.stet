@@ -4,7 +4,7 @@ import gpu
 import graphics { Frame, RenderPass }
 import random
 import shading { Camera2d, Vec2, srgb, transparent, vec2 }
-import ../forest/forest { Forest }
+import ../forest/forest { Forest, Slot }
 import ../forest/wood { Trunk, Wood }
 import ../rules/species { Species }
 import ../rules/ticks { tick_seconds }
@@ -43,9 +43,9 @@ pub fn Scenery.new(wood: Wood) -> Scenery {
   }
 }
 
-// Frames fall between ticks, and `blend` says where, from 0 to 1. `followed` is the number of the
-// living bird to mark. With `dyed_for`, each bird is colored by its trust in that species.
-pub data Viewing { camera: Camera2d, blend: F32, followed: Int?, dyed_for: Species? }
+// Frames fall between ticks, and `blend` says where, from 0 to 1. `followed` is the living bird
+// to mark. With `dyed_for`, each bird is colored by its trust in that species.
+pub data Viewing { camera: Camera2d, blend: F32, followed: Slot?, dyed_for: Species? }
 
 pub fn draw(canvas: HTMLCanvasElement, forest: Forest, scenery: Scenery, viewing: Viewing) {
   var frame = Frame.new(canvas)
@@ -93,7 +93,7 @@ fn draw_layers(
     none
   })
 
-  followed = viewing.followed.map(number => Figure.of(forest.birds[number], viewing.blend, none))
+  followed = viewing.followed.map(slot => Figure.of(forest.birds[slot], viewing.blend, none))
   in_the_open = gpu.Buffer.of(figures.filter(figure => figure.pose != :peeking))
   in_bushes = gpu.Buffer.of(figures.filter(figure => figure.peeks_out(followed)))
 

@@ -1,16 +1,17 @@
 // The account of every insect that has been dropped. Each is in the air, in one beak or on the
 // ground, and only the methods here can move it from the first to the others.
+import ./bird_number { BirdNumber }
 import ./ticks { ticks_per_second }
 
 // A dropped insect flutters for this long before it lands.
 pub const fall_ticks = 3 * ticks_per_second
 
 // `falling` has the tick at which each insect in the air will land, by the insect's number.
-// `snatched` has how many each bird has caught, by the bird's serial.
+// `snatched` has how many each bird has caught.
 pub type Ledger {
   pub readonly dropped: Int = 0,
   pub readonly falling: Map<Int, Int> = Map(),
-  pub readonly snatched: Map<Int, Int> = Map(),
+  pub readonly snatched: Map<BirdNumber, Int> = Map(),
   pub readonly on_ground: Int = 0,
   pub readonly now: Int = 0,
 }
@@ -25,7 +26,7 @@ pub type Ledger {
 pub spec fn Ledger.follows(self, earlier: Ledger) -> Bool {
   @dropped >= earlier.dropped
     and @on_ground >= earlier.on_ground
-    and (every bird: Int { @snatched_by(bird) >= earlier.snatched_by(bird) })
+    and (every bird: BirdNumber { @snatched_by(bird) >= earlier.snatched_by(bird) })
     and every insect, lands_at in @falling {
       insect >= earlier.dropped or earlier.falling.get(insect) == lands_at
     }
@@ -35,7 +36,7 @@ pub fn Ledger.new() -> Ledger { Ledger {} }
 
 pub fn Ledger.in_beaks(self) -> Int { @snatched.values().sum() }
 
-pub fn Ledger.snatched_by(self, bird: Int) -> Int { @snatched.get(bird) else 0 }
+pub fn Ledger.snatched_by(self, bird: BirdNumber) -> Int { @snatched.get(bird) else 0 }
 
 // Returns the new insect's number.
 pub fn Ledger.drop_insect(edit self) -> Int {
@@ -50,11 +51,11 @@ pub fn Ledger.drop_insect(edit self) -> Int {
 }
 
 // Returns false if the insect has landed, or another bird got to it first.
-pub fn Ledger.snatch(edit self, insect: Int, bird: Int) -> Bool {
+pub fn Ledger.snatch(edit self, insect: Int, bird: BirdNumber) -> Bool {
   claim result == (old @falling).has(insect) and not @falling.has(insect)
   claim if not result { identical(self, old self) }
   claim if result { @snatched_by(bird) == old @snatched_by(bird) + 1 }
-  claim every other: Int {
+  claim every other: BirdNumber {
     other == bird or @snatched_by(other) == old @snatched_by(other)
   }
 

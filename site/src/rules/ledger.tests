@@ -1,10 +1,10 @@
 test "of two birds that reach one insect, only the first gets it" {
   var ledger = Ledger()
-  insect = ledger.drop_insect()
-  expect ledger.snatch(insect, 7)
-  expect not ledger.snatch(insect, 8)
+  (insect, first, second) = (ledger.drop_insect(), BirdNumber(7), BirdNumber(8))
+  expect ledger.snatch(insect, first)
+  expect not ledger.snatch(insect, second)
   for _ in 0..fall_ticks { ledger.tick() }
-  expect (ledger.snatched_by(7), ledger.snatched_by(8), ledger.on_ground) == (1, 0, 0)
+  expect (ledger.snatched_by(first), ledger.snatched_by(second), ledger.on_ground) == (1, 0, 0)
 }
 
 test "an insect lands after three seconds, and is then out of reach" {
@@ -13,7 +13,7 @@ test "an insect lands after three seconds, and is then out of reach" {
   for _ in 0..89 { ledger.tick() }
   expect ledger.on_ground == 0
   ledger.tick()
-  expect not ledger.snatch(insect, 7)
+  expect not ledger.snatch(insect, BirdNumber(7))
   expect (ledger.in_beaks(), ledger.on_ground) == (0, 1)
 }
 
@@ -31,7 +31,7 @@ test "the counts match a list of each insect's fate" (events: List<Event>) {
       }
       :snatch(insect, bird) => {
         is_in_air = fates.get(insect) is some(:in_air(_))
-        expect ledger.snatch(insect, bird) == is_in_air
+        expect ledger.snatch(insect, BirdNumber(bird)) == is_in_air
         if is_in_air { fates[insect] = :in_beak(bird) }
       }
       :wait(ticks) => {
@@ -43,7 +43,7 @@ test "the counts match a list of each insect's fate" (events: List<Event>) {
 
   expect ledger.on_ground == fates.count(fate => fate == :landed)
   for bird in 0..6 {
-    expect ledger.snatched_by(bird) == fates.count(fate => fate == :in_beak(bird))
+    expect ledger.snatched_by(BirdNumber(bird)) == fates.count(fate => fate == :in_beak(bird))
   }
 }
 

@@ -36,13 +36,13 @@ spec fn Forest.adds_only_lies(self, earlier: Forest) -> Bool {
   every call in @calls {
     (any was in earlier.calls { identical(was, call) })
       or (call.motive == :lie
-        and earlier.birds.get(call.caller) is some(liar)
+        and earlier.birds.get(Int(call.caller)) is some(liar)
         and liar.is_alive()
         and liar.activity != :sheltering)
   }
 }
 
-spec fn Forest.adds_one_lie(self, earlier: Forest, liar: Int) -> Bool {
+spec fn Forest.adds_one_lie(self, earlier: Forest, liar: Slot) -> Bool {
   @calls.last() is some(call)
     and identical(@calls, earlier.calls + [call])
     and (call.caller, call.motive, call.age) == (liar, :lie, 0)
@@ -56,10 +56,10 @@ spec fn Forest.is_only_robbed(self, earlier: Forest) -> Bool {
     and @birds.size == earlier.birds.size
     and @keeps_count_as(earlier)
     and (every k, was in earlier.birds { was.is_alive() or identical(@birds[k], was) })
-    and (every serial: Int {
-      @insects.ledger.snatched_by(serial) == earlier.insects.ledger.snatched_by(serial)
+    and (every number: BirdNumber {
+      @insects.ledger.snatched_by(number) == earlier.insects.ledger.snatched_by(number)
         or any thief in earlier.birds {
-          thief.serial == serial and is_liar(thief.species) and thief.is_alive()
+          thief.number == number and is_liar(thief.species) and thief.is_alive()
         }
     })
     and every k, was in earlier.birds {
@@ -98,7 +98,7 @@ spec fn Forest.keeps_count_as(self, earlier: Forest) -> Bool {
 
 spec fn Forest.has_welcomed(self, earlier: Forest, was: Bird, bird: Bird) -> Bool {
   if is_due_a_newcomer(was, @now) {
-    is_newcomer(was, bird) and bird.serial >= @birds.size + earlier.newcomers
+    is_newcomer(was, bird) and Int(bird.number) > @birds.size + earlier.newcomers
   } else {
     identical(bird, was)
   }

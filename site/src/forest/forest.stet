@@ -1,4 +1,5 @@
 // The whole living forest. It has no pictures in it, so it runs the same in a test as on the page.
+// The claims here go by the numbers of README.md's rules, and witness.stet defines their words.
 import random { Rng }
 import shading { Vec2 }
 import ../rules/bird_number { BirdNumber }
@@ -11,17 +12,18 @@ import ./eagle { Eagle }
 import ./fate { vacant_ticks }
 import ./flock { Flock, flock_size }
 import ./ground { Bounds, is_within }
-import ./heist { Deed, Heist, beak_reach }
+import ./heist { Deed, Heist }
 import ./insects { Insects }
 import ./strike { prey_of, ticks_between_catches }
 import ./witness {
-  Surroundings, birds_taken, can_see, clamor, drops_insect, earned_trust, has_true_motive,
-  hides_for_a_reason, is_due_a_newcomer, is_exposed, is_liar, is_newcomer, is_same_bird, is_taken,
-  is_unmoved, remembers_truly, sees_eagle, survives,
+  Surroundings, asked_lies, birds_in_a_flock, birds_taken, can_lie_in, can_see, clamor,
+  drops_insect, earned_trust, has_lie_in, hides_for_a_reason, is_due_a_newcomer, is_explained,
+  is_exposed, is_in_character, is_liar, is_newcomer, is_same_bird, is_taken, is_unmoved,
+  remembers_truly, sees_eagle, shows_theft, surroundings, survives,
 }
 import ./wood { Wood }
 
-part proofs/forest
+part phases, proofs/forest
 
 // Where a bird is in the forest's list. A newcomer takes over the slot of the bird that it
 // replaces, so over time a slot holds several birds. To name one for good, use its BirdNumber.
@@ -42,25 +44,19 @@ pub type Forest {
   pub readonly drongos_mimic: Bool = false,
   pub readonly newcomers: Int = 0,
   pub readonly request: Bird? = none,
-  next_strike: Int = 0,
-  heists: List<Heist>,
+  pub readonly next_strike: Int = 0,
+  pub readonly heists: List<Heist>,
   rng: Rng,
 }
   claim @birds.size == @flocks.size * flock_size
   claim every k, bird in @birds { Int(bird.slot) == k and bird.flock == k / flock_size }
-  // The living are those that there were at first, less those taken, plus the newcomers.
-  claim @birds.count(bird => bird.is_alive())
-    == @birds.size - birds_taken(@chronicle.toll) + @newcomers
-  // No number is given out twice.
-  claim @newcomers >= 0
-    and every bird in @birds { 0 < Int(bird.number) <= @birds.size + @newcomers }
-  claim every i, a in @birds {
-    every j, b in @birds { i == j or a.number != b.number }
-  }
-  // No bird is ever found unafraid with calls above its doubt.
+  // Rule 1. No bird is unafraid with calls above its doubt, and no ring outlasts its range.
   claim every bird in @birds { bird.mind.has_weighed_calls() }
   claim every call in @calls { not call.has_faded() }
-  // Only drongos and shrikes lie or steal, and only a lying drongo uses another's voice.
+  // Rule 3. The ledger keeps the forest's time, and is never swapped or turned back.
+  claim @insects.ledger.now == @now
+  claim every method { @insects.ledger.follows(old @insects.ledger) }
+  // Rule 4. Only drongos and shrikes lie or steal, and only a lying drongo uses another's voice.
   claim every call in @calls {
     @birds.get(Int(call.caller)) is some(caller) and is_in_character(call, caller.species)
   }
@@ -75,32 +71,24 @@ pub type Forest {
         and every bird in @birds { bird.number != number or is_liar(bird.species) }
     }
   }
-  // The third rule. The ledger keeps the forest's time, and is never swapped or turned back.
-  claim @insects.ledger.now == @now
-  claim every method { @insects.ledger.follows(old @insects.ledger) }
-  // Nothing that the viewer does reaches a bird, except through a tick.
+  // Rule 7. The living are those that there were at first, less those taken, plus the newcomers,
+  // and no number is given out twice.
+  claim @birds.count(bird => bird.is_alive())
+    == @birds.size - birds_taken(@chronicle.toll) + @newcomers
+  claim @newcomers >= 0
+    and every bird in @birds { 0 < Int(bird.number) <= @birds.size + @newcomers }
+  claim every i, a in @birds {
+    every j, b in @birds { i == j or a.number != b.number }
+  }
+  // Every rule relies on this. Nothing that the viewer does reaches a bird, except through a tick.
   claim every pub method except [tick] {
     identical((@birds, @calls, @insects), old (@birds, @calls, @insects))
       and (@next_strike, @newcomers) == old (@next_strike, @newcomers)
   }
 
-spec fn is_in_character(call: Call, caller: Species) -> Bool {
-  if call.motive == :lie {
-    is_liar(caller) and (call.voice == caller or caller == :drongo)
-  } else {
-    call.voice == caller
-  }
-}
-
-spec fn is_explained(call: Call, birds: [Bird], around: Surroundings) -> Bool {
-  birds.get(Int(call.caller)) is some(caller)
-    and caller.is_alive()
-    and has_true_motive(call, caller, around)
-}
-
 pub fn Forest.new(seed: Int, flock_count: Size = 14) -> Forest {
   claim result.calls.is_empty() and result.insects.ledger.dropped == 0
-  claim result.living() == flock_count * 200 and result.newcomers == 0
+  claim result.living() == flock_count * birds_in_a_flock and result.newcomers == 0
   claim result.insects.ledger.snatched.is_empty()
   claim every bird in result.birds {
     bird.activity == :foraging and bird.mind == Mind(bird.mind.doubt)
@@ -125,7 +113,8 @@ pub fn Forest.let_drongos_mimic(edit self, may_mimic: Bool) {
 
 // Asks for a lie beside a bird in the next tick. It does nothing while none of its flock can lie.
 pub fn Forest.cry_eagle(edit self, beside: Bird) {
-  spec is_possible = any heist in old @heists { (old self).can_lie_in(heist, beside.flock) }
+  // Rule 8. Asking changes nothing but the request.
+  spec is_possible = any heist in old @heists { can_lie_in(old self, heist, beside.flock) }
   claim identical(self, if is_possible { Forest { ..old self, request: beside } } else { old self })
 
   if @can_cry_eagle(beside) { @request = beside }
@@ -135,9 +124,9 @@ pub fn Forest.can_cry_eagle(self, beside: Bird) -> Bool { @heist_nearest(beside)
 
 // Which of `heists` has the nearest thief to a bird, of those in its flock that can lie now.
 fn Forest.heist_nearest(self, bird: Bird) -> Int? {
-  claim (result is none) == every heist in @heists { not @can_lie_in(heist, bird.flock) }
+  claim (result is none) == every heist in @heists { not can_lie_in(self, heist, bird.flock) }
   claim if result is some(k) {
-    @heists.get(k) is some(heist) and @can_lie_in(heist, bird.flock)
+    @heists.get(k) is some(heist) and can_lie_in(self, heist, bird.flock)
   }
 
   at = @latest_of(bird).body.at
@@ -152,167 +141,60 @@ fn Forest.heist_nearest(self, bird: Bird) -> Int? {
   })
 }
 
-// What there was to hear and see in the latest tick. A call that was made in it has no ring yet.
-pub spec fn Forest.surroundings(self) -> Surroundings {
-  Surroundings { calls: @calls.filter(call => call.age > 0), eagle: @eagle, wood: @wood }
+// What has become of a bird. It stays as it was last seen, once a newcomer has its slot.
+pub fn Forest.latest_of(self, bird: Bird) -> Bird {
+  claim result.number == bird.number
+
+  latest = @birds[bird.slot]
+  if latest.number == bird.number { latest } else { bird }
 }
 
-// Whether one of a species has snatched an insect since `earlier`, where the bird can see it.
-pub spec fn Forest.shows_theft(self, earlier: Forest, bird: Bird, species: Species) -> Bool {
-  any thief in @birds {
-    thief.species == species
-      and thief.is_alive()
-      and @insects.ledger.snatched_by(thief.number)
-        > earlier.insects.ledger.snatched_by(thief.number)
-      and any place: Vec2 {
-        is_within(thief.body.at, place, beak_reach) and can_see(bird, place, @wood)
-      }
-  }
-}
+pub fn Forest.living(self) -> Int { @birds.count(bird => bird.is_alive()) }
 
-pub spec fn Forest.has_struck_if_able(self, earlier: Forest, around: Surroundings) -> Bool {
-  toll = birds_taken(@chronicle.toll) - birds_taken(earlier.chronicle.toll)
-  if @now >= earlier.next_strike and any bird in earlier.birds { is_exposed(bird, around) } {
-    toll == 1 and @next_strike == @now + 15
-  } else {
-    toll == 0 and @next_strike == earlier.next_strike
-  }
-}
-
-// How many of the latest tick's lies were told by birds that weren't slipping in to tell one.
-pub spec fn Forest.asked_lies(self, earlier: Forest) -> Int {
-  @calls.count(
-    call => call.age == 0
-      and call.motive == :lie
-      and not any heist in earlier.heists { heist.thief == call.caller and heist.is_creeping() }
-  )
-}
-
-pub spec fn Forest.can_lie_in(self, heist: Heist, flock: Int) -> Bool {
-  @birds.get(Int(heist.thief)) is some(thief) and thief.flock == flock and heist.can_lie(thief)
-}
-
-// Whether one of a flock's birds lied in the latest tick.
-pub spec fn Forest.has_lie_in(self, flock: Int) -> Bool {
-  any call in @calls {
-    call.age == 0 and call.motive == :lie and Int(call.caller) / flock_size == flock
-  }
+// The mean of the living birds' trust in a species.
+pub fn Forest.trust_in(self, species: Species) -> Int {
+  @birds.sum(bird => if bird.is_alive() { bird.mind.trust_in(species) } else { 0 }) / @living()
 }
 
 pub fn Forest.tick(edit self) {
   claim @now == old @now + 1 and @birds.size == old @birds.size and identical(@wood, old @wood)
-  claim every k, was in old @birds {
-    if was.is_alive() { is_same_bird(was, @birds[k]) }
-  }
+  claim witness.the_living_keep_their_slots(old self, self)
 
-  // A bird is taken only by an eagle that's there and within reach, and never under a bush.
-  claim every k, was in old @birds {
-    if was.is_alive() and not @birds[k].is_alive() {
-      is_exposed(was, @surroundings()) and is_taken(was, @birds[k], @now)
-    }
-  }
+  // Rule 1. A bird dives just when it sees the eagle, or the calls outweigh its doubt.
+  claim witness.birds_hide_for_a_reason(old self, self)
+  claim witness.rings_come_from_calls(old self, self)
+  claim witness.rings_spread_on(old self, self)
+  claim witness.none_stays_out_in_sight_of_the_eagle(old self, self)  // This is a cross-check.
 
-  // The eagle takes one bird whenever it can, and then none for half a second.
-  claim @has_struck_if_able(old self, @surroundings())
+  // Rule 2. Trust changes only through what that bird witnessed.
+  claim witness.birds_remember_truly(old self, self)
+  claim witness.trust_is_earned(old self, self)
+  claim witness.unheard_honest_species_keep_their_name(old self, self)  // This is a cross-check.
 
-  // Nothing more happens to a taken bird, until a bird that has never been seen takes its place.
-  claim every k, was in old @birds {
-    if is_due_a_newcomer(was, @now) {
-      is_newcomer(was, @birds[k]) and Int(@birds[k].number) > @birds.size + old @newcomers
-    } else {
-      was.is_alive() or identical(@birds[k], was)
-    }
-  }
+  // Rule 3. Each dropped insect ends up in one beak or on the ground.
+  claim witness.taken_birds_drop_their_insects(old self, self)
+  claim witness.dropped_insects_are_counted(old self, self)
 
+  // Rule 4. Only drongos and shrikes lie or steal, and any other alarm has a cause.
+  claim witness.alarms_have_true_motives(old self, self)
+  claim witness.only_living_liars_steal(old self, self)
+
+  // Rule 5. The eagle takes only a bird that it can get at, and then none for half a second.
+  claim witness.only_the_exposed_are_taken(old self, self)
+  claim witness.eagle_strikes_if_able(old self, self, surroundings(self))
+
+  // Rule 6. A taken bird is gone.
+  claim witness.the_taken_stay_as_they_were(old self, self)
+  claim witness.only_the_living_call(old self, self)
+
+  // Rule 7. A newcomer replaces it after sixty seconds.
+  claim witness.newcomers_come_when_due(old self, self)
   claim @newcomers == old @newcomers + (old @birds).count(was => is_due_a_newcomer(was, @now))
 
-  // Only the living call or steal, and a taken thief's loot stays in the ledger as it was.
-  claim every call in @calls {
-    call.age > 0 or survives((old self).birds[call.caller], @birds[call.caller])
-  }
-
-  claim every number: BirdNumber {
-    @insects.ledger.snatched_by(number) == old @insects.ledger.snatched_by(number)
-      or any thief in @birds {
-        thief.number == number
-          and is_liar(thief.species)
-          and survives((old self).birds[thief.slot], thief)
-      }
-  }
-
-  // Every ring comes from a call that was made, and is a tick older than it was.
-  claim every call in @surroundings().calls {
-    any was in old @calls { identical(was, Call { ..call, age: call.age - 1 }) }
-  }
-
-  // No ring stops short of its range, whether or not it's a lie's.
-  claim every was in old @calls {
-    call = Call { ..was, age: was.age + 1 }
-    call.has_faded() or any ring in @surroundings().calls { identical(ring, call) }
-  }
-
-  // No alarm is raised without cause, unless it's counted as a lie.
-  claim every call in @calls {
-    call.age > 0 or is_explained(call, old @birds, @surroundings())
-  }
-
-  // A request raises one lie at most, and never outlasts its tick. Without one, only a bird that
-  // has slipped in among the feeders lies.
+  // Rule 8. A request raises one lie at most, is met if it can be, and never outlasts its tick.
+  claim asked_lies(old self, self) <= if old @request is none { 0 } else { 1 }
+  claim witness.request_is_met_if_it_can_be(old self, self)
   claim @request is none
-  claim @asked_lies(old self) <= if old @request is none { 0 } else { 1 }
-
-  // It's met whenever one of that flock's liars is alive, in the open, and done with its last lie.
-  claim if old @request is some(bird) {
-    @has_lie_in(bird.flock) or every heist in old @heists {
-      not ((old self).birds[heist.thief].is_alive() and @can_lie_in(heist, bird.flock))
-    }
-  }
-
-  // A bird dives only when it sees the eagle, or the calls that it hears outweigh its doubt.
-  claim every k, was in old @birds {
-    if survives(was, @birds[k]) { hides_for_a_reason(was, @birds[k], @surroundings()) }
-  }
-
-  // Trust changes only through events that the bird witnessed.
-  claim every k, was in old @birds {
-    if survives(was, @birds[k]) { remembers_truly(was, @birds[k], @surroundings()) }
-  }
-
-  claim every k, was in old @birds {
-    every species: Species {
-      (trust, earned) =
-        (@birds[k].mind.trust_in(species), earned_trust(was, species, @surroundings()))
-      if survives(was, @birds[k]) {
-        trust == earned or (trust < earned and @shows_theft(old self, @birds[k], species))
-      }
-    }
-  }
-
-  // Every insect that a diving or taken bird held goes into the ledger, and no other does.
-  claim every k, was in old @birds {
-    if was.has_insect and not @birds[k].is_alive() { drops_insect(was, @surroundings()) }
-  }
-
-  claim @insects.ledger.dropped
-    == old @insects.ledger.dropped + (old @birds).count(was => drops_insect(was, @surroundings()))
-
-  // No bird is left in the open with the eagle in sight.
-  claim every k, was in old @birds {
-    if survives(was, @birds[k]) and sees_eagle(was, @surroundings()) {
-      @birds[k].activity == :sheltering
-    }
-  }
-
-  // An honest species can't lose its name with a bird that hasn't heard its voice, whoever steals.
-  claim every k, was in old @birds {
-    every species: Species {
-      has_heard = was.mind.opinion_of(species).awaits_eagle()
-        or clamor(was, species, @surroundings().calls) > 0
-      if was.is_alive() and not is_liar(species) and not has_heard {
-        @birds[k].mind.trust_in(species) == was.mind.trust_in(species)
-      }
-    }
-  }
 
   @now += 1
   flock.drift(edit @flocks, edit @rng)
@@ -330,237 +212,8 @@ pub fn Forest.tick(edit self) {
   spec robbed = self
   @welcome_newcomers()
   proof thefts_still_show(old self, moved, robbed, self)
-  proof parts_add_up(old self, struck, moved, robbed, self, @surroundings())
-}
-
-fn Forest.let_eagle_strike(edit self) {
-  proved require every call in @calls { call.age > 0 }
-
-  spec around = Surroundings { calls: old @calls, eagle: old @eagle, wood: old @wood }
-  claim identical(
-    (@calls, @eagle, @wood, @now, @newcomers),
-    old (@calls, @eagle, @wood, @now, @newcomers),
-  )
-  claim identical(@insects.ledger.snatched, old @insects.ledger.snatched)
-  claim @birds.size == old @birds.size
-  claim every k, was in old @birds { is_spared_or_taken(was, @birds[k], around, @now) }
-
-  claim @has_struck_if_able(old self, around)
-  claim identical((@heists, @request), old (@heists, @request))
-  claim @insects.ledger.dropped + @birds.count(bird => drops_insect(bird, around))
-    == old @insects.ledger.dropped + (old @birds).count(was => drops_insect(was, around))
-
-  if @now < @next_strike { return }
-
-  slot = prey_of(@eagle, @birds, @wood) else return
-  proof witness.exposed_bird_sees_eagle(@birds[slot], around)
-  @chronicle.note_catch(@birds[slot].reason_if_taken())
-  @birds[slot].fall_prey(@now, edit @insects, edit @rng)
-  @next_strike = @now + ticks_between_catches
-}
-
-fn Forest.move_birds(edit self) {
-  proved require every call in @calls { call.age > 0 }
-
-  spec around = Surroundings { calls: old @calls, eagle: old @eagle, wood: old @wood }
-  claim identical(@surroundings(), around) and @now == old @now and @birds.size == old @birds.size
-  claim every k, was in old @birds { has_reacted(was, @birds[k], around) }
-  claim every call in @calls { call.age > 0 or is_explained(call, old @birds, around) }
-  claim every call in @calls { call.age > 0 or call.motive != :lie }
-  claim @keeps_count_as(old self) and identical((@heists, @request), old (@heists, @request))
-  claim identical(@insects.ledger.snatched, old @insects.ledger.snatched)
-  claim @insects.ledger.dropped
-    == old @insects.ledger.dropped + (old @birds).count(was => drops_insect(was, around))
-
-  calls_by_flock = List.filled_by(@flocks.size, flock => @calls_near_flock(flock))
-  for k, edit bird in @birds {
-    invariant every done in 0..k { has_reacted(old @birds[done], @birds[done], around) }
-    invariant every call in @calls { call.age > 0 or is_explained(call, old @birds, around) }
-    invariant every call in @calls { call.age > 0 or call.motive != :lie }
-    invariant identical(@calls.filter(call => call.age > 0), old @calls)
-    invariant @insects.ledger.dropped
-      == old @insects.ledger.dropped + (old @birds)[..k].count(was => drops_insect(was, around))
-
-    if not bird.is_alive() { continue }
-
-    (calls, flock_at) = (calls_by_flock[bird.flock][..], @flocks[bird.flock].at)
-    alarm = bird.tick(calls, @eagle, @wood, flock_at, edit @insects, edit @rng)
-    proof unheard_calls_do_nothing(old @birds[k], bird, calls, around)
-    if alarm is some(call) {
-      @calls.push(call)
-      @chronicle.note_call(bird.species, call.motive)
-    }
-  }
-}
-
-// The calls that could reach any of a flock's birds, which saves trying every call on every bird.
-fn Forest.calls_near_flock(self, flock: Int) -> List<Call> {
-  proved require 0 <= flock < @flocks.size
-
-  claim every bird in @birds {
-    every voice: Species {
-      if bird.flock == flock { clamor(bird, voice, result) == clamor(bird, voice, @calls) }
-    }
-  }
-
-  members = @birds[flock * flock_size..(flock + 1) * flock_size]
-  var bounds = Bounds.around(@flocks[flock].at)
-  for k, bird in members {
-    invariant every done in members[..k] { bounds.has(done.body.at) }
-
-    bounds.stretch_to(bird.body.at)
-  }
-
-  @calls.filter(call => call.may_reach(bounds))
-}
-
-fn Forest.run_heists(edit self) {
-  claim @is_only_robbed(old self)
-  claim @adds_only_lies(old self)
-  claim @request is none
-  claim @asked_lies(old self)
-    <= (old self).asked_lies(old self) + if old @request is none { 0 } else { 1 }
-  claim if old @request is some(bird) {
-    @has_lie_in(bird.flock)
-      or every heist in old @heists { not (old self).can_lie_in(heist, bird.flock) }
-  }
-
-  asked = if @request.take() is some(bird) { @heist_nearest(bird) } else { none }
-  for k in 0..@heists.size {
-    // One bird may be robbed by several thieves in a tick.
-    invariant @is_only_robbed(old self)
-    invariant every later in k..@heists.size { identical(@heists[later], old @heists[later]) }
-    invariant @asked_lies(old self)
-      <= (old self).asked_lies(old self) + if asked is some(done) and done < k { 1 } else { 0 }
-    invariant if asked is some(done) and done < k {
-      @has_lie_in(Int(old @heists[done].thief) / flock_size)
-    }
-
-    spec before = self
-    @run_heist(k, asked == k)
-    proof thefts_add_up(old self, before, self)
-  }
-}
-
-fn Forest.run_heist(edit self, k: Int, is_asked: Bool) {
-  claim @is_only_robbed(old self)
-  claim @adds_only_lies(old self)
-  claim identical(@request, old @request) and @heists.size == old @heists.size
-  claim every other, heist in old @heists { other == k or identical(@heists[other], heist) }
-
-  spec was = old @heists[k]
-  claim if identical(@calls, old @calls) {
-    not (is_asked and was.can_lie(old @birds[was.thief]))
-  } else {
-    @adds_one_lie(old self, was.thief) and (is_asked or was.is_creeping())
-  }
-
-  thief = @heists[k].thief
-  if not @birds[thief].is_alive() { return }
-
-  flock_at = @flocks[@birds[thief].flock].at
-  deed = @heists[k].tick(edit @birds[thief], is_asked, flock_at, @wood, edit @insects, edit @rng)
-    else return
-  @carry_out(deed, thief)
-  if deed is :getaway(_) and @drongos_mimic and @birds[thief].species == :drongo {
-    @heists[k].rethink_voice(edit @rng)
-  }
-}
-
-fn Forest.carry_out(edit self, deed: Deed, thief: Slot) {
-  proved require Int(thief) < @birds.size
-  proved require if deed is :lie(voice) {
-    is_in_character(Call { ..@birds[thief].cry(:lie), voice }, @birds[thief].species)
-  }
-
-  // Only the insect's owner resents a theft, if it sees it, and it blames the thief's own species.
-  claim @birds.size == old @birds.size
-  claim every k, was in old @birds {
-    is_unmoved(was, @birds[k]) and every kind: Species {
-      is_blamed = deed is :theft(insect)
-        and insect.owner == was.slot
-        and was.is_alive()
-        and kind == old @birds[thief].species
-        and can_see(was, insect.at(), @wood)
-      trust = was.mind.trust_in(kind)
-      @birds[k].mind.trust_in(kind) == if is_blamed { trust * 2 / 3 } else { trust }
-    }
-  }
-
-  claim identical(@surroundings(), old @surroundings()) and identical(@insects, old @insects)
-  claim if deed is :lie(_) { @adds_one_lie(old self, thief) } else { identical(@calls, old @calls) }
-  claim identical((@heists, @request), old (@heists, @request)) and @keeps_count_as(old self)
-  claim every k, was in old @birds { was.is_alive() or identical(@birds[k], was) }
-  claim every call in @calls {
-    (any was in old @calls { identical(was, call) })
-      or (deed is :lie(_) and call.motive == :lie and call.caller == thief)
-  }
-
-  species = @birds[thief].species
-  match deed {
-    :lie(voice) => {
-      @calls.push(Call { ..@birds[thief].cry(:lie), voice })
-      @chronicle.note_call(species, :lie)
-    }
-    :theft(insect) => {
-      @birds[insect.owner].suffer_theft(species, insect.at(), @wood)
-      @chronicle.note_theft(species)
-    }
-    :getaway(getaway) => @chronicle.note_getaway(getaway, @now)
-  }
-}
-
-fn Forest.welcome_newcomers(edit self) {
-  claim identical(
-    (@calls, @eagle, @wood, @insects, @now),
-    old (@calls, @eagle, @wood, @insects, @now),
-  )
-  claim identical((@chronicle, @request), old (@chronicle, @request))
-    and @next_strike == old @next_strike
-  claim @birds.size == old @birds.size
-  claim every k, was in old @birds { @has_welcomed(old self, was, @birds[k]) }
-  claim @newcomers == old @newcomers + (old @birds).count(was => is_due_a_newcomer(was, @now))
-
-  for k in 0..@birds.size {
-    invariant identical(
-      (@calls, @eagle, @wood, @insects, @now),
-      old (@calls, @eagle, @wood, @insects, @now),
-    )
-    invariant identical((@chronicle, @request), old (@chronicle, @request))
-      and @next_strike == old @next_strike
-    invariant @birds.size == old @birds.size
-    invariant every done in 0..k { @has_welcomed(old self, old @birds[done], @birds[done]) }
-    invariant every later in k..@birds.size { identical(@birds[later], old @birds[later]) }
-    invariant @newcomers
-      == old @newcomers + (old @birds)[..k].count(was => is_due_a_newcomer(was, @now))
-
-    if @birds[k].fate is some(fate) and @now - fate.tick == vacant_ticks { @welcome(Slot(k)) }
-  }
-}
-
-fn Forest.welcome(edit self, slot: Slot) {
-  proved require Int(slot) < @birds.size and not @birds[slot].is_alive()
-
-  number = BirdNumber(@birds.size + @newcomers + 1)
-  @birds[slot] = Bird.newcomer(slot, number, @flocks, @wood, edit @rng)
-  @newcomers += 1
-  heist = Heist.planned_by(@birds[slot], edit @rng) else return
-  for edit other in @heists {
-    if other.thief == slot { other = heist }
-  }
-}
-
-// What has become of a bird. It stays as it was last seen, once a newcomer has its slot.
-pub fn Forest.latest_of(self, bird: Bird) -> Bird {
-  claim result.number == bird.number
-
-  latest = @birds[bird.slot]
-  if latest.number == bird.number { latest } else { bird }
-}
-
-pub fn Forest.living(self) -> Int { @birds.count(bird => bird.is_alive()) }
-
-// The mean of the living birds' trust in a species.
-pub fn Forest.trust_in(self, species: Species) -> Int {
-  @birds.sum(bird => if bird.is_alive() { bird.mind.trust_in(species) } else { 0 }) / @living()
+  proof birds_add_up(old self, struck, moved, robbed, self)
+  proof calls_add_up(old self, struck, moved, robbed, self)
+  proof loot_adds_up(old self, struck, moved, robbed, self)
+  proof honest_names_are_kept(old self, self)
 }

@@ -9,7 +9,7 @@ import ./chronicle { Getaway }
 import ./forest { Slot }
 import ./ground { is_within }
 import ./insects { Insect, Insects }
-import ./witness { is_liar, is_unmoved }
+import ./witness { four_seconds, is_liar, is_unmoved }
 import ./wood { Wood }
 
 const snatching_ticks = 4 * ticks_per_second
@@ -50,14 +50,9 @@ pub fn Heist.planned_by(bird: Bird, edit rng: Rng) -> Heist? {
   usual_wait = (try seconds_between_lies(bird.species)) * ticks_per_second
 
   // A few lie at once, so that there's something to watch from the start.
-  position = Int(bird.slot)
-  is_newcomer = Int(bird.number) != position + 1
-  wait = if position % 1000 == 0 and not is_newcomer {
-    position / 30
-  } else {
-    rng.below(usual_wait)
-  }
-
+  is_newcomer = Int(bird.number) != Int(bird.slot) + 1
+  is_first = Int(bird.slot) % 1000 == 0 and not is_newcomer
+  wait = if is_first { Int(bird.slot) / 30 } else { rng.below(usual_wait) }
   Heist { thief: bird.slot, voice: bird.species, usual_wait, wait }
 }
 
@@ -90,14 +85,16 @@ pub fn Heist.tick(
   claim if result is some(:lie(_)) { is_asked or (old self).is_creeping() }
   claim if is_asked and (old self).can_lie(old thief) { result is some(:lie(_)) }
 
-  // Whoever asks, a lie gives its thief four seconds, and nothing gives it more.
-  claim if result is some(:lie(_)) { @stage is :snatching(_, _) and @wait == 120 }
+  // A lie gives its thief four seconds, whoever asks, and nothing gives it more.
+  claim if result is some(:lie(voice)) {
+    @stage == :snatching(voice, is_asked) and @wait == four_seconds
+  }
+
   claim if old @stage is :snatching(_, _) {
     result is some(:getaway(_)) or (result is not some(:lie(_)) and @wait == old @wait - 1 > 0)
   }
 
   // A getaway is put down to the viewer just when its lie was asked for.
-  claim if result is some(:lie(voice)) { @stage == :snatching(voice, is_asked) }
   claim if old @stage is :snatching(voice, was_asked) {
     @stage == old @stage
       or result == :getaway(Getaway { thief: thief.species, voice, loot: old @loot, was_asked })

@@ -106,13 +106,14 @@ pub fn Mind.think(edit self, sees_eagle: Bool) -> Bool {
   claim result == (@is_afraid() and not old @is_afraid())
   claim @doubt == old @doubt and @has_weighed_calls()
 
-  // No bird is left in the open with the eagle in sight, however little it trusts. None is scared
-  // off its food by silence or by callers that it has given up on, and none hides for ever.
+  // These two are weaker, and are kept as cross-checks. No bird is left in the open with the eagle
+  // in sight, and none is scared off its food by silence or by callers that it has given up on.
   claim if sees_eagle { @is_afraid() }
   claim if result and not sees_eagle {
     any heard in old @opinions { heard.din > 0 and heard.trust > 0 }
   }
 
+  // No bird hides for ever.
   claim @fear == if has_reason { fear_ticks } else { max(old @fear - 1, 0) }
 
   // A dive starts the record of the heaviest calls afresh, and it then only rises.

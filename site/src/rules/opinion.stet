@@ -80,7 +80,6 @@ pub fn Opinion.review(edit self, knows_of_eagle: Bool) {
 // Being robbed costs the thief's species more than an empty sky does.
 pub fn Opinion.resent_theft(edit self) {
   claim @trust == old @trust * 2 / 3
-  claim @trust < old @trust or @trust == 0
   claim @din == old @din and @patience == old @patience
 
   @trust -= @trust.ceil_div(3)

@@ -1,4 +1,5 @@
-// What each part of Forest.tick does, and the lemmas that join those into its claims.
+// What each phase of Forest.tick does, and the lemmas that join those into its claims. No rule is
+// stated in these words.
 part of forest
 
 spec fn is_spared_or_taken(was: Bird, bird: Bird, around: Surroundings, now: Int) -> Bool {
@@ -50,7 +51,7 @@ spec fn Forest.adds_one_lie(self, earlier: Forest, liar: Slot) -> Bool {
 
 // Whether all that has happened to the birds since `earlier` is that some have seen a theft.
 spec fn Forest.is_only_robbed(self, earlier: Forest) -> Bool {
-  identical(@surroundings(), earlier.surroundings())
+  identical(surroundings(self), surroundings(earlier))
     and @now == earlier.now
     and @insects.ledger.dropped == earlier.insects.ledger.dropped
     and @birds.size == earlier.birds.size
@@ -65,7 +66,7 @@ spec fn Forest.is_only_robbed(self, earlier: Forest) -> Bool {
     and every k, was in earlier.birds {
       is_unmoved(was, @birds[k]) and every species: Species {
         loss = was.mind.trust_in(species) - @birds[k].mind.trust_in(species)
-        loss == 0 or (loss > 0 and @shows_theft(earlier, @birds[k], species))
+        loss == 0 or (loss > 0 and shows_theft(earlier, self, @birds[k], species))
       }
     }
 }
@@ -77,15 +78,15 @@ proof fn thefts_add_up(first: Forest, middle: Forest, last: Forest) {
 
   prove every k, bird in middle.birds {
     every species: Species {
-      if middle.shows_theft(first, bird, species) {
-        last.shows_theft(first, last.birds[k], species)
+      if shows_theft(first, middle, bird, species) {
+        shows_theft(first, last, last.birds[k], species)
       }
     }
   }
 
   prove every bird in last.birds {
     every species: Species {
-      if last.shows_theft(middle, bird, species) { last.shows_theft(first, bird, species) }
+      if shows_theft(middle, last, bird, species) { shows_theft(first, last, bird, species) }
     }
   }
 }
@@ -115,55 +116,71 @@ proof fn thefts_still_show(first: Forest, before: Forest, after: Forest, last: F
 
   claim every bird in after.birds {
     every species: Species {
-      if after.shows_theft(before, bird, species) { last.shows_theft(first, bird, species) }
+      if shows_theft(before, after, bird, species) { shows_theft(first, last, bird, species) }
     }
   }
 }
 
-// The forests are those at the start of a tick, and after each of its four parts.
-proof fn parts_add_up(
+// Whether these are the forests at the start of a tick, and after each of its four phases.
+spec fn are_phases(
   first: Forest,
   struck: Forest,
   moved: Forest,
   robbed: Forest,
   last: Forest,
-  around: Surroundings,
-) {
-  require first.birds.size == struck.birds.size == moved.birds.size == last.birds.size
-  require every k, was in first.birds { is_spared_or_taken(was, struck.birds[k], around, last.now) }
-  require every k, was in struck.birds { has_reacted(was, moved.birds[k], around) }
-  require robbed.is_only_robbed(moved)
-  require every k, was in robbed.birds { last.has_welcomed(robbed, was, last.birds[k]) }
+) -> Bool {
+  around = surroundings(last)
+  first.birds.size == struck.birds.size == moved.birds.size == last.birds.size
+    and (every k, was in first.birds { is_spared_or_taken(was, struck.birds[k], around, last.now) })
+    and (every k, was in struck.birds { has_reacted(was, moved.birds[k], around) })
+    and robbed.is_only_robbed(moved)
+    and every k, was in robbed.birds { last.has_welcomed(robbed, was, last.birds[k]) }
+}
+
+proof fn birds_add_up(first: Forest, struck: Forest, moved: Forest, robbed: Forest, last: Forest) {
+  require are_phases(first, struck, moved, robbed, last)
   require every bird in robbed.birds {
     every species: Species {
-      if robbed.shows_theft(moved, bird, species) { last.shows_theft(first, bird, species) }
+      if shows_theft(moved, robbed, bird, species) { shows_theft(first, last, bird, species) }
     }
   }
 
   claim every k, was in first.birds {
-    if was.is_alive() and not last.birds[k].is_alive() {
-      sees_eagle(was, around) and is_taken(was, last.birds[k], last.now)
-    }
+    if was.is_alive() and not last.birds[k].is_alive() { sees_eagle(was, surroundings(last)) }
   }
 
-  claim every k, was in first.birds {
-    if survives(was, last.birds[k]) {
-      hides_for_a_reason(was, last.birds[k], around) and remembers_truly(was, last.birds[k], around)
-    }
-  }
-
-  claim every k, was in first.birds {
-    every species: Species {
-      (trust, earned) = (last.birds[k].mind.trust_in(species), earned_trust(was, species, around))
-      if survives(was, last.birds[k]) {
-        trust == earned or (trust < earned and last.shows_theft(first, last.birds[k], species))
-      }
-    }
-  }
+  claim witness.only_the_exposed_are_taken(first, last)
+  claim witness.birds_hide_for_a_reason(first, last)
+  claim witness.birds_remember_truly(first, last)
+  claim witness.trust_is_earned(first, last)
 
   prove every k, was in first.birds {
     if survives(was, last.birds[k]) {
       identical(struck.birds[k], was) and identical(last.birds[k], robbed.birds[k])
     }
   }
+}
+
+proof fn calls_add_up(first: Forest, struck: Forest, moved: Forest, robbed: Forest, last: Forest) {
+  require are_phases(first, struck, moved, robbed, last)
+  require every call in moved.calls {
+    call.age > 0 or is_explained(call, struck.birds, surroundings(last))
+  }
+
+  require robbed.adds_only_lies(moved), identical(last.calls, robbed.calls)
+  claim witness.only_the_living_call(first, last)
+  claim witness.alarms_have_true_motives(first, last)
+}
+
+proof fn loot_adds_up(first: Forest, struck: Forest, moved: Forest, robbed: Forest, last: Forest) {
+  require are_phases(first, struck, moved, robbed, last)
+  require identical(moved.insects.ledger.snatched, first.insects.ledger.snatched)
+  require identical(last.insects, robbed.insects)
+  claim witness.only_living_liars_steal(first, last)
+}
+
+proof fn honest_names_are_kept(first: Forest, last: Forest) {
+  require first.birds.size == last.birds.size, witness.only_the_exposed_are_taken(first, last)
+  require witness.trust_is_earned(first, last), witness.only_living_liars_steal(first, last)
+  claim witness.unheard_honest_species_keep_their_name(first, last)
 }

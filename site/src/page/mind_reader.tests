@@ -1,13 +1,10 @@
-import random
 import shading { vec2 }
 import test_tabs { BrowserTab, css, open_tab, wait }
 import ../driving {
   doomed, first_followed, follow_doomed_bird, followed_name, name_of, open_page, pixel_of, run_twin,
   tap_at,
 }
-import ../forest/call { Call }
-import ../forest/forest { Forest, Slot }
-import ../forest/insects { Insects }
+import ../forest/forest { Forest }
 
 test "a tap shows that bird's mind, and doesn't bring the eagle" with test_tabs {
   set_time_limit(2m)
@@ -24,51 +21,6 @@ test "a tap shows that bird's mind, and doesn't bring the eagle" with test_tabs 
   amounts = Species.all.map(voice => Int(victim.mind.trust_in(voice))) + [victim.mind.alarm()]
   expect tab.texts(css(".mind .figure")) == amounts.map(amount => "{(amount + 5) / 10}%")
   expect tab.has_text(css("aside"), "its doubt of {(victim.mind.doubt + 5) / 10}%.")
-}
-
-fn tick_alone(edit bird: Bird, calls: [Call], forest: Forest) {
-  var insects = Insects(), rng = random.new(1)
-  _ = bird.tick(calls, forest.eagle, forest.wood, forest.flocks[0].at, edit insects, edit rng)
-}
-
-fn lie_beside(bird: Bird) -> Call {
-  Call { caller: Slot(0), voice: :drongo, motive: :lie, from: bird.body.at, age: 1 }
-}
-
-test "the words follow what the bird has heard and seen" {
-  var forest = Forest(1, flock_count: 1)
-  var bird = copy forest.birds[100]
-  expect doing(bird) == "is feeding"
-  tick_alone(edit bird, [lie_beside(bird)], forest)
-  expect doing(bird) == "is hiding, on the word of others"
-
-  for _ in 0..15 {
-    for _ in 0..300 { tick_alone(edit bird, [], forest) }
-    tick_alone(edit bird, [lie_beside(bird)], forest)
-  }
-
-  expect doing(bird) == "is ignoring an alarm"
-  forest.eagle.steer(bird.body.at)
-  for _ in 0..20 { forest.eagle.tick(forest.wood) }
-  tick_alone(edit bird, [], forest)
-  expect doing(bird) == "has seen the eagle"
-}
-
-test "a bird that saw the eagle, and heard nothing, is never said to have taken another's word" {
-  var forest = Forest(1, flock_count: 1)
-  quiet_forest = copy forest
-  var bird = copy forest.birds[100]
-  forest.eagle.steer(bird.body.at)
-  for _ in 0..20 { forest.eagle.tick(forest.wood) }
-  tick_alone(edit bird, [], forest)
-
-  var words = List<Text>()
-  while bird.activity == :sheltering {
-    if not words.has(doing(bird)) { words.push(doing(bird)) }
-    tick_alone(edit bird, [], quiet_forest)
-  }
-
-  expect words == ["has seen the eagle", "is about to come out"]
 }
 
 test "a tap on a head that peeks out of a bush shows that bird's mind" with test_tabs {
@@ -89,8 +41,20 @@ test "a tap on a head that peeks out of a bush shows that bird's mind" with test
   }
 }
 
-expect Reason.all.map(reason => Text(epitaph(reason)))
-  == ["was taken: it was too slow", "was taken: it ignored an alarm", "was taken: it was unwarned"]
+test words_for {
+  :taken(:too_slow)      => "was taken: it was too slow"
+  :taken(:ignored_alarm) => "was taken: it ignored an alarm"
+  :taken(:unwarned)      => "was taken: it was unwarned"
+  :hiding_from_eagle     => "has seen the eagle"
+  :hiding_on_their_word  => "is hiding, on the word of others"
+  :coming_out            => "is about to come out"
+  :lurking               => "is about to lie"
+  :thieving              => "is after dropped insects"
+  :ignoring_alarm        => "is ignoring an alarm"
+  :keeping_watch         => "is keeping watch"
+  :holding_insect        => "has found an insect"
+  :feeding               => "is feeding"
+}
 
 test "a taken bird's panel stays as it was, even when its newcomer has come" with test_tabs {
   set_time_limit(4m)
@@ -171,17 +135,4 @@ test "a bird that's already hiding when it's picked shows the calls at their hea
   track = tab.bounding_box(css(".mind dd:last-child .track"))
   parts = tab.bounding_boxes(css(".mind dd:last-child .fill"))
   expect (parts.sum(part => part.width) / track.width * 100.0).round() == 40.0
-}
-
-test "the bar gives each voice its part, and ends just where the figure says" {
-  var forest = Forest(1)
-  run_twin(edit forest, 37s)
-  expect bar_of(forest.birds[first_followed]).sum() == 40
-  for bird in forest.birds {
-    weights = if doing(bird) == takes_their_word { bird.mind.heaviest } else { bird.mind.weights() }
-    expect bar_of(bird).sum() == (weights.sum() + 5) / 10
-    for k, width in bar_of(bird) { expect (width * 10 - weights[k]).abs() < 10 }
-  }
-
-  expect forest.birds.any(bird => bar_of(bird).count(width => width > 0) > 1)
 }

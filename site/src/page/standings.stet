@@ -1,6 +1,7 @@
 // How far the forest trusts each species, and what has become of the birds and the insects.
 import extra/data_table { column }
 import ../rules/species { Species }
+import ./bar { Bar }
 import ./game
 import ./history { chart_height, chart_width }
 import ./viewpoint
@@ -27,7 +28,7 @@ pub view Standings() {
     view cell(standing, field) {
       match field {
         "species" => <Name species={standing.species}/>
-        "trust" => <TrustBar species={standing.species} percent={standing.trust}/>
+        "trust" => <Bar parts={[(standing.species, standing.trust)]}/>
         else => "{@table.cell_text(standing, field)}"
       }
     }
@@ -44,16 +45,6 @@ view Name(species: Species) {
     <b>{species.title}</b>
     <small>{character_of(species)}</small>
   </button>
-}
-
-pub view TrustBar(species: Species, percent: Int, doubt: Int? = none) {
-  <span class="trust of-{species.name}">
-    <span class="track">
-      <span class="fill" style.width="{percent}%"></span>
-      if doubt is some(mark) { <span class="doubt" style.left="{mark}%"></span> }
-    </span>
-    <span class="figure">"{percent}%"</span>
-  </span>
 }
 
 pub view TrustChart() {

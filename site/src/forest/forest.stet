@@ -200,6 +200,7 @@ pub fn Forest.tick(edit self) {
   flock.drift(edit @flocks, edit @rng)
   @eagle.tick(@wood)
   if @eagle.is_present() { @chronicle.note_eagle(@now) }
+  if @request is not none { @chronicle.note_request(@now) }
   @insects.tick()
   prove @insects.ledger.now == @now  // This spares the prover a long search.
   for edit call in @calls { call.age += 1 }

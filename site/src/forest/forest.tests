@@ -1,4 +1,5 @@
 import shading { vec2 }
+import ../driving { first_followed }
 import ./body { Body }
 import ./call { Motive }
 import ./chronicle { Getaway }
@@ -159,12 +160,13 @@ test "a getaway is reported in the voice of its lie, even if mimicry has been st
   forest.heists.truncate(1)
   forest.heists[0].use_voice(:tit)
   while forest.calls.is_empty() { forest.tick() }
+  lied_at = forest.now
   forest.let_drongos_mimic(false)
   run_for(edit forest, 5)
   loot = forest.insects.ledger.snatched_by(forest.birds[0].number)
   expect loot > 0
   expect forest.chronicle.last_getaway
-    == Getaway { thief: :drongo, voice: :tit, loot, was_asked: false }
+    == Getaway { thief: :drongo, voice: :tit, loot, was_asked: false, tick: lied_at + 120 }
 }
 
 // One flock with no liars, in a wood whose only bush is far from it.
@@ -421,13 +423,24 @@ test "a drongo that's asked lies from where it stands, steals for four seconds, 
   loot = forest.insects.ledger.snatched_by(drongo.number)
   expect loot > 0 and forest.birds[1].activity == :foraging
   expect forest.chronicle.last_getaway
-    == Getaway { thief: :drongo, voice: :drongo, loot, was_asked: true }
+    == Getaway { thief: :drongo, voice: :drongo, loot, was_asked: true, tick: forest.now }
 
   // A drongo leaves from 40 to 120 seconds between lies.
   got_away_at = forest.now
   while forest.birds[1].activity == :foraging { forest.tick() }
   expect forest.birds[1].activity == :lurking and 1200 <= forest.now - got_away_at < 3600
   expect forest.chronicle.conduct_of(:drongo).lies == 1
+}
+
+test "the viewer is answered in the tick of a request and as its lie ends, and in no other" {
+  var forest = Forest(1), answered = List<Int>()
+  while forest.now < 400 {
+    if forest.now == 60 { forest.cry_eagle(copy forest.birds[first_followed]) }
+    forest.tick()
+    if forest.chronicle.answers_viewer(forest.now) { answered.push(forest.now) }
+  }
+
+  expect answered == [61, 181] and forest.chronicle.last_getaway?.was_asked == false
 }
 
 test "a shrike at 5 units calls before a drongo at 9, and loses a seventh of the warbler's trust" {

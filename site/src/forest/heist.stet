@@ -68,6 +68,7 @@ pub fn Heist.tick(
   edit self,
   edit thief: Bird,
   is_asked: Bool,
+  now: Int,
   flock_at: Vec2,
   wood: Wood,
   edit insects: Insects,
@@ -96,8 +97,8 @@ pub fn Heist.tick(
 
   // A getaway is put down to the viewer just when its lie was asked for.
   claim if old @stage is :snatching(voice, was_asked) {
-    @stage == old @stage
-      or result == :getaway(Getaway { thief: thief.species, voice, loot: old @loot, was_asked })
+    getaway = Getaway { thief: thief.species, voice, loot: old @loot, was_asked, tick: now }
+    @stage == old @stage or result == :getaway(getaway)
   }
 
   claim if result is some(:getaway(getaway)) { getaway.loot == old @loot }
@@ -133,7 +134,7 @@ pub fn Heist.tick(
     :creeping if thief.body.has_arrived() => return @cry_eagle(edit thief, is_asked)
     :creeping => {}
     :snatching(lied_as, was_asked) if @wait <= 0 or is_scared_off =>
-      return @get_away(edit thief, lied_as, was_asked, edit rng)
+      return @get_away(edit thief, lied_as, was_asked, now, edit rng)
     :snatching(_, _) => return @chase(edit thief, edit insects)
   }
 
@@ -171,11 +172,12 @@ fn Heist.get_away(
   edit thief: Bird,
   lied_as: Species,
   was_asked: Bool,
+  now: Int,
   edit rng: Rng,
 ) -> Deed {
   (@stage, @wait) = (:biding, @usual_wait / 2 + rng.below(@usual_wait))
   if thief.activity == :thieving { thief.take_up(:foraging) }
-  :getaway(Getaway { thief: thief.species, voice: lied_as, loot: @loot, was_asked })
+  :getaway(Getaway { thief: thief.species, voice: lied_as, loot: @loot, was_asked, tick: now })
 }
 
 // Real drongos do this: when one alarm stops working, they copy another species'.

@@ -130,8 +130,15 @@ fn Forest.run_heist(edit self, k: Int, is_asked: Bool) {
   if not @birds[thief].is_alive() { return }
 
   flock_at = @flocks[@birds[thief].flock].at
-  deed = @heists[k].tick(edit @birds[thief], is_asked, flock_at, @wood, edit @insects, edit @rng)
-    else return
+  deed = @heists[k].tick(
+    edit @birds[thief],
+    is_asked,
+    @now,
+    flock_at,
+    @wood,
+    edit @insects,
+    edit @rng,
+  ) else return
   @carry_out(deed, thief)
   if deed is :getaway(_) and @drongos_mimic and @birds[thief].species == :drongo {
     @heists[k].rethink_voice(edit @rng)
@@ -177,7 +184,7 @@ fn Forest.carry_out(edit self, deed: Deed, thief: Slot) {
       @birds[insect.owner].suffer_theft(species, insect.at(), @wood)
       @chronicle.note_theft(species)
     }
-    :getaway(getaway) => @chronicle.note_getaway(getaway, @now)
+    :getaway(getaway) => @chronicle.note_getaway(getaway)
   }
 }
 

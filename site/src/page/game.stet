@@ -61,14 +61,11 @@ pub fn advance(seconds: F32) {
 fn tick() {
   if @next_hunt is some(due) and due <= @forest.now { hunt() }
 
-  // The viewer who has cried eagle sees the figures change along with the ring, and is told the
-  // outcome as soon as there is one.
-  is_asked = @forest.request is not none
   @forest.tick()
   @followed = @forest.latest_of(@followed)
   if @forest.calls.last() is some(call) and call.age == 0 { sound.play(call) }
-  has_outcome = @forest.chronicle.last_asked is some((_, ended)) and ended == @forest.now
-  if is_asked or has_outcome or @forest.now % ticks_per_report == 0 { update_report() }
+  is_report_due = @forest.now % ticks_per_report == 0
+  if is_report_due or @forest.chronicle.answers_viewer(@forest.now) { update_report() }
   if @forest.now % ticks_per_second == 0 { @history.add(Sample.of(@forest)) }
 }
 

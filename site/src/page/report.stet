@@ -13,9 +13,6 @@ const empty_sky = "The sky is empty. Any alarm that you see now is false."
 // A visit's toll stays in the news for this long after the eagle leaves.
 const toll_ticks = 10 * ticks_per_second
 
-// No other bird's lie replaces the viewer's for this long after it ends.
-const asked_lie_ticks = 5 * ticks_per_second
-
 // `trust` is a percentage. The rest count the species' alarms, by why they were raised.
 pub data Standing { species: Species, trust: Int, sightings: Int, lies: Int, rumors: Int }
 pub Standing is fields.Fields
@@ -88,11 +85,7 @@ fn news_of(forest: Forest) -> Text {
     return "The eagle has gone. {tell_of_toll(toll)}"
   }
 
-  if forest.chronicle.last_asked is some((asked, tick)) and forest.now - tick < asked_lie_ticks {
-    return tell_of(asked)
-  }
-
-  getaway = forest.chronicle.last_getaway else return empty_sky
+  getaway = forest.chronicle.lie_in_the_news(forest.now) else return empty_sky
   tell_of(getaway)
 }
 

@@ -4,7 +4,7 @@ import ../forest/forest { Slot, quiet_forest }
 expect [0, 4, 5, 704, 995, 1000].map(percent) == [0, 0, 1, 70, 100, 100]
 
 fn story(thief: Species, voice: Species, loot: Int) -> Text {
-  tell_of(Getaway { thief, voice, loot, was_asked: false })
+  tell_of(Getaway { thief, voice, loot, was_asked: false, tick: 0 })
 }
 
 expect story(:drongo, :drongo, 0) == "A drongo cried eagle, and got nothing for it."

@@ -1,28 +1,22 @@
 // The buttons over the forest, and the keys that do the same.
-import icons { Icon }
+import icons { Drawing, Icon }
 import widgets/shortcuts { Command, Listener }
 import widgets/tooltips { Tooltips }
 import ./game
 import ./sound
 import ./viewpoint
 
-type Order = send_eagle | cry_eagle | look_closer | hurry | pause | listen
+// The buttons, from left to right. A toggle shows just its icon, and has its label for a tip.
+table Order   | label: Str       | shortcut: Str | icon: Drawing      | tip: Str? {
+  send_eagle  | "Send the eagle" | "e"           | icons.feather      | "A raid on five flocks"
+  cry_eagle   | "Cry eagle"      | "c"           | icons.megaphone    | "A false alarm beside your bird"
+  look_closer | "Look closer"    | "z"           | icons.binoculars   | none
+  hurry       | "Hurry time"     | "f"           | icons.fast_forward | none
+  pause       | "Pause"          | "p"           | icons.pause        | none
+  listen      | "Hear the calls" | "s"           | icons.volume_2     | none
+}
 
-const commands: List<Command<Order>> = [
-  Command { id: Order.send_eagle, label: "Send the eagle", keys: "e" },
-  Command { id: Order.cry_eagle, label: "Cry eagle", keys: "c" },
-  Command { id: Order.look_closer, label: "Look closer", keys: "z" },
-  Command { id: Order.hurry, label: "Hurry time", keys: "f" },
-  Command { id: Order.pause, label: "Pause", keys: "p" },
-  Command { id: Order.listen, label: "Hear the calls", keys: "s" },
-]
-
-var listener = Listener()
-
-pub fn press_key(event: KeyEvent) {
-  order = @listener.press(event, commands) else return
-  if event.repeat { return }
-
+fn carry_out(order: Order) {
   match order {
     :send_eagle => game.send_eagle()
     :cry_eagle => game.cry_eagle()
@@ -33,65 +27,49 @@ pub fn press_key(event: KeyEvent) {
   }
 }
 
+// This is none for a button that isn't a toggle.
+fn is_on(order: Order) -> Bool? {
+  match order {
+    :send_eagle | :cry_eagle => none
+    :look_closer => viewpoint.is_close
+    :hurry => game.pace == :hurried
+    :pause => game.pace == :paused
+    :listen => sound.is_on
+  }
+}
+
+const commands: List<Command<Order>> =
+  Order.all.map(order => Command { id: order, label: order.label, keys: order.shortcut })
+
+var listener = Listener()
+
+pub fn press_key(event: KeyEvent) {
+  order = @listener.press(event, commands) else return
+  if not event.repeat { carry_out(order) }
+}
+
 pub view Controls() {
   <div class="controls">
-    <button
-      class="primary"
-      data-tip="A raid on five flocks"
-      data-tip-keys="E"
-      on.click={game.send_eagle()}
-    >
-      <Icon name={icons.feather}/>"Send the eagle"
-    </button>
-    <button
-      disabled={not game.can_cry_eagle}
-      data-tip="A false alarm beside your bird"
-      data-tip-keys="C"
-      on.click={game.cry_eagle()}
-    >
-      <Icon name={icons.megaphone}/>"Cry eagle"
-    </button>
-    <Toggle
-      label="Look closer"
-      shortcut="Z"
-      is_on={viewpoint.is_close}
-      on.flip={viewpoint.toggle_close_look()}
-    >
-      <Icon name={icons.binoculars}/>
-    </Toggle>
-    <Toggle
-      label="Hurry time"
-      shortcut="F"
-      is_on={game.pace == :hurried}
-      on.flip={game.toggle_pace(:hurried)}
-    >
-      <Icon name={icons.fast_forward}/>
-    </Toggle>
-    <Toggle
-      label="Pause"
-      shortcut="P"
-      is_on={game.pace == :paused}
-      on.flip={game.toggle_pace(:paused)}
-    >
-      <Icon name={icons.pause}/>
-    </Toggle>
-    <Toggle label="Hear the calls" shortcut="S" is_on={sound.is_on} on.flip={sound.toggle()}>
-      <Icon name={if sound.is_on { icons.volume_2 } else { icons.volume_x }}/>
-    </Toggle>
+    for order in Order.all { <Button order={order}/> }
     <Tooltips/>
   </div>
 }
 
-view Toggle(label: Str, shortcut: Str, is_on: Bool, children: view(), on.flip) {
+view Button(order: Order) {
+  live is_toggle = is_on(order) is not none
+
   <button
-    class="icon"
-    aria-label={label}
-    aria-pressed={is_on}
-    data-tip={label}
-    data-tip-keys={shortcut}
-    on.click={on.flip()}
+    class.primary={order == :send_eagle}
+    class.icon={@is_toggle}
+    disabled={order == :cry_eagle and not game.can_cry_eagle}
+    aria-label={if @is_toggle { order.label } else { none }}
+    aria-pressed={is_on(order)}
+    data-tip={order.tip else order.label}
+    data-tip-keys={order.shortcut.upper_ascii()}
+    on.click={carry_out(order)}
   >
-    children()
+    <Icon name={if order == :listen and not sound.is_on { icons.volume_x } else { order.icon }}/>
+    if not @is_toggle { "{order.label}" }
   </button>
 }
 

@@ -12,6 +12,24 @@ fn is_pressed(tab: BrowserTab, label: Str) -> Bool {
   tab.attribute(label, "aria-pressed") == "true"
 }
 
+test "each button has its name, its tip and its key, and only the toggles can be pressed in" {
+  tab = open_tab("/")
+  expect tab.texts(css(".controls button")) == ["Send the eagle", "Cry eagle", "", "", "", ""]
+  for k, (label, tip, key, pressed) in [
+    ("Send the eagle", "A raid on five flocks", "E", "neither"),
+    ("Cry eagle", "A false alarm beside your bird", "C", "neither"),
+    ("Look closer", "Look closer", "Z", "false"),
+    ("Hurry time", "Hurry time", "F", "false"),
+    ("Pause", "Pause", "P", "false"),
+    ("Hear the calls", "Hear the calls", "S", "false"),
+  ] {
+    button = css(".controls button:nth-of-type({k + 1})")
+    expect tab.name_of(button) == label and tab.attribute(button, "data-tip") == tip
+    expect tab.attribute(button, "data-tip-keys") == key
+    expect (tab.attribute(button, "aria-pressed") else "neither") == pressed
+  }
+}
+
 test "the eagle can be sent by its button or its key" {
   set_time_limit(2m)
   tab = open_tab("/")
@@ -128,7 +146,7 @@ test "holding P down pauses the forest" {
 
 test "a key that's held down does just what one press does" {
   set_time_limit(2m)
-  key = commands[each(0..commands.size)].keys
+  key = Order.all[each(0..Order.all.size)].shortcut
   (pressed, held) = (open_tab("/"), open_tab("/"))
   pressed.press(key)
   held.key_down(key)

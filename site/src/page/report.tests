@@ -1,4 +1,4 @@
-import ../driving { first_followed }
+import ../driving { first_followed, run_twin }
 import ../forest/forest { Slot, quiet_forest }
 
 expect [0, 4, 5, 704, 995, 1000].map(percent) == [0, 0, 1, 70, 100, 100]
@@ -136,4 +136,23 @@ test "a later lie of mine replaces it on ending" {
   twice = news_with_cries([60, 90], 360)
   expect twice[181..211].all(news => news == my_shrike_stole(15))
   expect twice[211..].all(news => news == my_shrike_stole(16))
+}
+
+test "README.md's example goes as it says, wherever in the first two seconds C is pressed" {
+  set_time_limit(4m)
+  var forest = Forest(1)
+  for _ in 0..each(0, 20, 60) { forest.tick() }
+  forest.cry_eagle(copy forest.birds[first_followed])
+  run_twin(edit forest, 4100ms)
+  expect news_of(forest).starts_with("At your word, a shrike cried eagle, and stole")
+
+  run_twin(edit forest, 10m)
+  standings = Report.of(forest, forest.birds[first_followed]).standings
+  expect standings[0].trust < 5 and standings[2].trust == 70
+
+  forest.raid(forest.birds[first_followed].body.at)
+  run_twin(edit forest, 1s)
+  expect news_of(forest).starts_with("This time it's real.")
+  run_twin(edit forest, 10s)
+  expect news_of(forest).starts_with("The eagle has gone. It took")
 }

@@ -200,13 +200,6 @@ fn Forest.welcome_newcomers(edit self) {
   claim @newcomers == old @newcomers + (old @birds).count(was => is_due_a_newcomer(was, @now))
 
   for k in 0..@birds.size {
-    invariant identical(
-      (@calls, @eagle, @wood, @insects, @now),
-      old (@calls, @eagle, @wood, @insects, @now),
-    )
-    invariant identical((@chronicle, @request), old (@chronicle, @request))
-      and @next_strike == old @next_strike
-    invariant @birds.size == old @birds.size
     invariant every done in 0..k { @has_welcomed(old self, old @birds[done], @birds[done]) }
     invariant every later in k..@birds.size { identical(@birds[later], old @birds[later]) }
     invariant @newcomers
